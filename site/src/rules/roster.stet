@@ -1,0 +1,111 @@
+// Which magpie has which job. Nothing here knows where anything is.
+
+// There's one magpie for each of the lunar mansions.
+pub const flock_size = 28
+
+// A walker needs a bird under each foot, one to step on next, and two on their way round.
+pub const smallest_crew = 5
+pub const most_resting = flock_size - 2 * smallest_crew
+
+pub type Bird = Int where 0 <= it < flock_size
+
+pub table Lover | title: Str {
+  weaver        | "Weaver Girl"
+  cowherd       | "Cowherd"
+}
+
+pub fn Lover.partner(self) -> Lover {
+  if self == :weaver { :cowherd } else { :weaver }
+}
+
+// A `place` counts from 0, which is the plank nearest the walker or the next bird to land.
+pub type Duty =
+  | plank(lover: Lover, place: Int)
+  | flying(lover: Lover, place: Int)
+  | resting(perch: Int)
+
+// The birds that carry one walker, in the order in which they'll be trodden on. The first `landed`
+// of them are the planks of the bridge, and the others are in the air.
+pub data Crew { birds: List<Bird>, landed: Int }
+
+pub fn Crew.flying(self) -> Int { @birds.size - @landed }
+
+pub type Roster { pub readonly crews: [Crew; 2], pub readonly resting: List<Bird> }
+  // Each walker always has enough birds at work, and two of them are in place for the feet.
+  claim every crew in @crews {
+    crew.birds.size >= smallest_crew and 2 <= crew.landed <= crew.birds.size
+  }
+  // Every magpie has exactly one job.
+  claim every bird in 0..flock_size {
+    times_in(@crews[0].birds, bird) + times_in(@crews[1].birds, bird) + times_in(@resting, bird)
+      == 1
+  }
+  claim @crews[0].birds.size + @crews[1].birds.size + @resting.size == flock_size
+
+spec fn times_in(birds: [Bird], bird: Int) -> Int { birds.count(other => other == bird) }
+
+pub fn Roster.new() -> Roster {
+  hers = Crew { birds: [0, 1, 2, 3, 4, 5, 6, 7, 8, 9, 10, 11, 12, 13], landed: 7 }
+  his = Crew { birds: [14, 15, 16, 17, 18, 19, 20, 21, 22, 23, 24, 25, 26, 27], landed: 7 }
+  Roster { crews: [hers, his], resting: [] }
+}
+
+pub fn Roster.crew(self, lover: Lover) -> read Crew { @crews[Int(lover)] }
+
+pub fn Roster.at_work(self) -> Int {
+  claim result == flock_size - @resting.size and result >= 10
+
+  @crews[0].birds.size + @crews[1].birds.size
+}
+
+pub fn Roster.duty(self, bird: Bird) -> Duty {
+  for lover in Lover.all {
+    crew = @crew(lover)
+    place = crew.birds.find(bird) else continue
+    return if place < crew.landed {
+      :plank(lover, place)
+    } else {
+      :flying(lover, place - crew.landed)
+    }
+  }
+
+  :resting(@resting.find(bird) else panic("every magpie has a job"))
+}
+
+// The first bird in the air becomes the far end of the bridge.
+pub fn Roster.land(edit self, lover: Lover) {
+  require @crew(lover).flying() > 0
+
+  @crews[Int(lover)].landed += 1
+}
+
+// The bird at the near end of the bridge drops away, and queues behind the others in the air.
+pub fn Roster.release(edit self, lover: Lover) {
+  require @crew(lover).landed > 2
+  claim @crew(lover).birds == (old @crew(lover).birds)[1..] + [old @crew(lover).birds[0]]
+
+  edit crew = @crews[Int(lover)]
+  trodden = crew.birds.remove(0)
+  crew.birds.push(trodden)
+  crew.landed -= 1
+}
+
+// Sends off the last bird of the larger crew, unless that would leave fewer than two in the air.
+pub fn Roster.rest_one(edit self) -> Bool {
+  claim if result { @resting.size == old @resting.size + 1 } else { identical(self, old self) }
+
+  edit crew = @crews[if @crews[0].birds.size >= @crews[1].birds.size { 0 } else { 1 }]
+  if crew.birds.size <= smallest_crew or crew.flying() <= 2 { return false }
+  @resting.push(crew.birds.remove(crew.birds.size - 1))
+  true
+}
+
+// Calls the latest bird to rest back to the smaller crew.
+pub fn Roster.recall_one(edit self) -> Bool {
+  claim result == (old @resting.size > 0)
+  claim @resting.size == max(old @resting.size - 1, 0)
+
+  bird = @resting.pop() else return false
+  @crews[if @crews[0].birds.size <= @crews[1].birds.size { 0 } else { 1 }].birds.push(bird)
+  true
+}
