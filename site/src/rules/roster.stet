@@ -58,6 +58,10 @@ pub fn Roster.at_work(self) -> Int {
   @crews[0].birds.size + @crews[1].birds.size
 }
 
+pub fn Roster.is_plank(self, bird: Bird) -> Bool {
+  @crews.any(crew => crew.birds[..crew.landed].has(bird))
+}
+
 pub fn Roster.duty(self, bird: Bird) -> Duty {
   for lover in Lover.all {
     crew = @crew(lover)
