@@ -1,0 +1,35 @@
+// The growing end of a bridge. It glides along, and a bird lands on it after each pace.
+import math { pi }
+import ./geometry { Point, bearing_of, level, turn_between, up }
+import ./sky { Lure }
+
+// These are in radians, and the first two are for each pace. They keep the bridge walkable.
+const sharpest_turn = 0.55
+const sharpest_bend = 0.2
+const steepest_slope = 0.42
+
+pub data Tip { at: Point, bearing: F64, slope: F64 = 0.0 }
+
+pub fn Tip.forward(self) -> Point { level(@bearing) * @slope.cos() + up * @slope.sin() }
+
+// Heads for the lure's circle, and then follows it. A lure that's too high to reach on the way is
+// reached while circling, which makes a spiral.
+pub fn Tip.follow(edit self, lure: Lure, paces: F64) {
+  offset = lure.at - @at
+  range = offset.x.hypot(offset.z)
+  direct = turn_between(@bearing, bearing_of(offset))
+  wide = if range > lure.radius {
+    (lure.radius / range).asin()
+  } else {
+    pi / 2.0 + 1.0 - range / lure.radius
+  }
+
+  @glide(direct - wide.copysign(direct), offset, sharpest_turn, paces)
+}
+
+fn Tip.glide(edit self, turn: F64, offset: Point, agility: F64, paces: F64) {
+  slope = offset.y.atan2(max(offset.x.hypot(offset.z), 1.0)).clamp(-steepest_slope, steepest_slope)
+  @slope += (slope - @slope).clamp(-sharpest_bend, sharpest_bend) * paces
+  @bearing += (turn * 3.0).clamp(-agility, agility) * paces
+  @at = @at + @forward() * paces
+}
