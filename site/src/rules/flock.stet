@@ -61,6 +61,13 @@ pub fn Flock.last_plank(self, lover: Lover) -> Point {
   @places[crew.birds[crew.landed - 1]]
 }
 
+// The way that a bridge runs at one of its planks.
+pub fn Flock.along_bridge(self, lover: Lover, place: Int) -> Point {
+  birds = @roster.crew(lover).birds
+  ahead = max(place, 1)
+  @places[birds[ahead]] - @places[birds[ahead - 1]]
+}
+
 // Puts the walker's weight on the next bird, and lets the one behind go. It refuses if the foot
 // that this would lift has no bird to go to.
 pub fn Flock.step(edit self, lover: Lover) -> Bool {

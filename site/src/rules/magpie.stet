@@ -1,0 +1,100 @@
+// How one magpie chooses its way through the air, and how it holds itself.
+import ./flock { Tick }
+import ./geometry { Point, bearing_of, bezier, catch_up, level, origin, turn_between, up }
+import ./walker { Walker }
+
+// They're named for the twenty-eight lunar mansions.
+pub const names: [Str] = [
+  "Horn", "Neck", "Root", "Room", "Heart", "Tail", "Basket",
+  "Ladle", "Ox", "Girl", "Emptiness", "Rooftop", "Encampment", "Wall",
+  "Legs", "Bond", "Stomach", "Hairy Head", "Net", "Turtle Beak", "Three Stars",
+  "Well", "Ghost", "Willow", "Star", "Bow", "Wings", "Chariot",
+]
+
+const cruising_speed = 16.0
+
+// A flight to the tip of a bridge. A lap starts from under the walker's heel, and any other flight
+// starts from wherever the bird was when it was called.
+data Flight { from: Point, is_lap: Bool, progress: F64 = 0.0 }
+
+pub type Magpie {
+  flight: Flight? = none,
+  pub readonly velocity: Point = origin,
+  pub readonly bearing: F64,
+  pub readonly pitch: F64 = 0.0,
+  pub readonly roll: F64 = 0.0,
+  // This is an angle, which goes once round for each beat of the wings.
+  pub readonly wingbeat: F64,
+  // These go from 0 to 1, as the bird starts to flap, or folds its wings to perch.
+  pub readonly effort: F64 = 0.0,
+  pub readonly folded: F64 = 0.0,
+  pub readonly times_trodden: Int = 0,
+  // How far to one side of the bridge it flies its laps, so that the birds don't collide.
+  lane: F64,
+}
+
+pub fn Magpie.new(number: Int, bearing: F64) -> Magpie {
+  Magpie { bearing, wingbeat: F64(number) * 2.4, lane: F64(number % 3 - 1) * 1.1 }
+}
+
+pub fn Magpie.bear_foot(edit self) { @times_trodden += 1 }
+pub fn Magpie.drop_away(edit self, from: Point) { @flight = Flight { from, is_lap: true } }
+
+// Where to be next, so as to land on the tip just as the `queued` birds ahead have had their turns.
+// `heel` is where the walker is.
+pub fn Magpie.race(edit self, at: Point, walker: Walker, heel: Point, queued: Int) -> Point {
+  var flight = @flight else Flight { from: at, is_lap: false }
+  paces_left = F64(queued + 1) - walker.laying
+  share = if paces_left <= 0.0 { 1.0 } else { walker.advance / (paces_left + walker.advance) }
+  flight.progress += (1.0 - flight.progress) * share
+  @flight = flight
+
+  tip = walker.tip
+  if not flight.is_lap {
+    return bezier(flight.from, flight.from - up * 1.5, tip.at - up * 2.5, tip.at, flight.progress)
+  }
+
+  below = level(tip.bearing).cross(up) * @lane - up * 3.6
+  bezier(flight.from, heel + below, tip.at + tip.forward() * 0.6 + below, tip.at, flight.progress)
+}
+
+// Where to be next, to get to `goal` in its own time. A keener bird follows a moving goal closer.
+pub fn Magpie.seek(edit self, at: Point, goal: Point, keenness: F64, tick: Tick) -> Point {
+  @flight = none
+  offset = goal - at
+  wanted = offset.normalize_or_zero() * min(offset.length() * keenness, cruising_speed)
+  at + @velocity.mix(wanted, catch_up(keenness * 3.0, tick)) * tick
+}
+
+// Faces the way that it has just moved, and banks into the turn.
+pub fn Magpie.fly(edit self, velocity: Point, tick: Tick) {
+  ground_speed = velocity.x.hypot(velocity.z)
+  turn = turn_between(@bearing, bearing_of(velocity)) * min(ground_speed / 2.0, 1.0)
+  @lean(turn, velocity.y.atan2(ground_speed + 1.5), tick)
+  @work_wings(velocity, 1.0, 0.0, tick)
+}
+
+// Lies along the bridge with its wings spread.
+pub fn Magpie.hold_still(edit self, along: Point, tick: Tick) {
+  @lean(turn_between(@bearing, bearing_of(along)), along.y * 0.5, tick)
+  @work_wings(origin, 0.0, 0.0, tick)
+}
+
+pub fn Magpie.perch(edit self, velocity: Point, tick: Tick) {
+  @lean(turn_between(@bearing, 0.9 + @lane * 0.4), 0.65, tick)
+  @work_wings(velocity, 0.0, 1.0, tick)
+}
+
+fn Magpie.lean(edit self, turn: F64, pitch: F64, tick: Tick) {
+  share = catch_up(12.0, tick)
+  @bearing += turn * share
+  @pitch += (pitch - @pitch) * share
+  @roll += ((turn * 1.5).clamp(-0.9, 0.9) - @roll) * share
+}
+
+fn Magpie.work_wings(edit self, velocity: Point, effort: F64, folded: F64, tick: Tick) {
+  @velocity = velocity
+  @effort += (effort - @effort) * catch_up(9.0, tick)
+  @folded += (folded - @folded) * catch_up(7.0, tick)
+  @wingbeat += (5.0 + 8.0 * @effort + min(velocity.length(), 12.0) * 1.4) * tick
+}

@@ -1,0 +1,79 @@
+// The timing of one lover's walk. There are two rhythms: the walker's strides take birds off the
+// near end of the bridge, and the tip lays them at the far end. Either will wait for the other.
+import ./flock { Flock, Tick }
+import ./geometry { Point, bearing_of, distance }
+import ./roster { Bird, Crew, Lover, smallest_crew }
+import ./sky { Lure }
+import ./tip { Tip }
+
+pub const stride_seconds = 0.5
+
+// The oldest footfalls are forgotten, so that a walk can go on for ever.
+pub const longest_route = 1500
+
+pub type Walker {
+  pub readonly lover: Lover,
+  pub readonly tip: Tip,
+  // These two go from 0 to 1, when a foot or a bird is due to land.
+  pub readonly stride: F64 = 0.0,
+  pub readonly laying: F64 = 0.0,
+  // How far the tip moved in the latest tick.
+  pub readonly advance: F64 = 0.0,
+  pub readonly steps: Int = 0,
+  pub readonly route: List<Point>,
+}
+
+pub fn Walker.new(lover: Lover, flock: Flock) -> Walker {
+  start = sky.bank(lover)
+  end = flock.last_plank(lover)
+  Walker { lover, tip: Tip { at: end, bearing: bearing_of(end - start) }, route: [start] }
+}
+
+// The point on the bridge that's under the walker's weight.
+pub fn Walker.place(self, flock: Flock) -> Point {
+  feet = flock.feet[Int(@lover)]
+  ahead = flock.places[flock.next_bird(@lover)]
+  feet.planted.mix(feet.behind.mix(ahead, min(@stride, 1.0)), 0.5)
+}
+
+pub fn Walker.extend_toward(edit self, lure: Lure, crew: Crew, tick: Tick) {
+  @keep_time(crew, tick)
+  @tip.follow(lure, @advance)
+}
+
+// The tip hurries when too many birds are in the air, and dawdles when there are too few. That
+// makes the bridge about half as long as its crew, whatever size that is.
+fn Walker.keep_time(edit self, crew: Crew, tick: Tick) {
+  in_air = F64(crew.flying()) - @laying + @stride
+  usual = 2.0 + F64(crew.birds.size - smallest_crew) * 0.55
+  is_waiting = @laying >= 1.0 or crew.flying() == 0
+  @advance = if is_waiting { 0.0 } else { (in_air / usual).clamp(0.4, 1.5) * tick / stride_seconds }
+  @laying += @advance
+}
+
+// Makes the next bird a plank, once it's due and has arrived.
+pub fn Walker.lay_plank(edit self, edit flock: Flock) {
+  claim identical(flock.places, old flock.places)
+
+  crew = flock.roster.crew(@lover)
+  bird = crew.birds.get(crew.landed) else return
+  if @laying < 1.0 or distance(flock.places[bird], @tip.at) > 0.01 { return }
+  flock.land(@lover)
+  @laying -= 1.0
+}
+
+// Returns the bird that a foot came down on, if one did.
+pub fn Walker.walk(edit self, edit flock: Flock, tick: Tick) -> Bird? {
+  claim identical(flock.places, old flock.places)
+  claim @steps == old @steps + (if result is none { 0 } else { 1 })
+  claim if result is some(bird) { flock.feet[Int(@lover)].planted == flock.places[bird] }
+
+  if @stride < 1.0 { @stride += tick / stride_seconds }
+  next = flock.next_bird(@lover)
+  if @stride < 1.0 or not flock.step(@lover) { return none }
+  @stride -= 1.0
+  @steps += 1
+  @route.push(flock.places[next])
+  if @route.size > longest_route { @route.remove_range(0, 1) }
+  next
+}
