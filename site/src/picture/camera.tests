@@ -1,0 +1,17 @@
+import math { pi }
+import ../rules/geometry { distance, origin }
+
+test "seen square on, x runs to the right and y runs up" {
+  lens = Camera { focus: origin, bearing: -pi / 2.0, pitch: 0.0 }.lens(spot(900.0, 600.0))
+  seen = lens.see(point(3.0, 2.0, 0.0)) else panic("it's in front of the eye")
+  expect (seen.at - spot(510.0, 260.0)).length() < 0.001
+  expect lens.see(point(0.0, 0.0, 80.0)) is none
+}
+
+test "the place under a spot is the place that's seen there" {
+  camera = Camera { bearing: each(-2.0, 0.3), pitch: each(-1.2, 0.5), zoom: each(0.8, 3.0) }
+  lens = camera.lens(spot(640.0, 480.0))
+  place = point(4.0, -1.0, 2.5)
+  seen = lens.see(place) else panic("it's in front of the eye")
+  expect distance(lens.place_under(seen.at, lens.depth_of(place)), place) < 0.001
+}

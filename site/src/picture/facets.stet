@@ -1,0 +1,103 @@
+// Everything solid in the figure is made of flat triangles, each in one shade of one ink.
+import math { tau }
+import ../rules/geometry { Point, level, point, up }
+import ./camera { Lens, Spot }
+import ./inks { Ink }
+
+const sunlight = point(-0.55, 0.72, 0.42)
+
+// A facet with a `tone` keeps that shade, and any other is lit by the way that it faces.
+pub data Facet { a: Point, b: Point, c: Point, ink: Ink, tone: F64? = none }
+
+// A facet as it lands on the paper. `color` is a position in the palette.
+pub data Patch { a: Spot, b: Spot, c: Spot, depth: F64, color: Int }
+
+pub data Mesh { facets: List<Facet> = [] }
+
+// A thing's own axes, so that it can be modeled at the origin.
+pub data Frame { at: Point, forward: Point, upward: Point, right: Point }
+
+pub fn Frame.new(
+  at: Point,
+  bearing: F64,
+  pitch: F64 = 0.0,
+  roll: F64 = 0.0,
+  size: F64 = 1.0,
+) -> Frame {
+  forward = level(bearing) * pitch.cos() + up * pitch.sin()
+  across = level(bearing).cross(up)
+  right = across * roll.cos() - across.cross(forward) * roll.sin()
+  Frame { at, forward: forward * size, upward: right.cross(forward) * size, right: right * size }
+}
+
+pub fn Frame.place(self, ahead: F64, above: F64, aside: F64 = 0.0) -> Point {
+  @at + @forward * ahead + @upward * above + @right * aside
+}
+
+pub fn Mesh.triangle(edit self, a: Point, b: Point, c: Point, ink: Ink) {
+  @facets.push(Facet { a, b, c, ink })
+}
+
+pub fn Mesh.quad(edit self, a: Point, b: Point, c: Point, d: Point, ink: Ink) {
+  @triangle(a, b, c, ink)
+  @triangle(a, c, d, ink)
+}
+
+// An open tube, whose radius goes from `start` to `end`. It's a cone if `end` is 0.
+pub fn Mesh.tube(
+  edit self,
+  from: Point,
+  to: Point,
+  start: F64,
+  end: F64,
+  ink: Ink,
+  sides: Int = 4,
+) {
+  axis = (to - from).normalize_or_zero()
+
+  // Nothing in the figure lines up with this slanted direction for long.
+  across = axis.cross(point(0.48, 0.6, 0.64)).normalize_or_zero()
+  over = axis.cross(across)
+  spokes = List.filled_by(2 * sides + 2, n => {
+    angle = F64(n) * tau / F64(2 * sides)
+    across * angle.cos() + over * angle.sin()
+  })
+
+  for n in 0..2 * sides by 2 {
+    (corner, peak) = (from + spokes[n + 2] * start, to + spokes[n + 1] * end)
+    @triangle(from + spokes[n] * start, corner, peak, ink)
+    if end > 0.0 { @triangle(peak, corner, to + spokes[n + 3] * end, ink) }
+  }
+}
+
+// A rounded lump, which reaches from `center` to plus and minus `half`.
+pub fn Mesh.gem(edit self, center: Point, half: Point, radius: F64, ink: Ink) {
+  (low, high) = (center - half * 0.45, center + half * 0.45)
+  @tube(low, center - half, radius, 0.0, ink, sides: 5)
+  @tube(low, high, radius, radius, ink, sides: 5)
+  @tube(high, center + half, -radius, 0.0, ink, sides: 5)
+}
+
+// The facets that can be seen, in the order in which they were added.
+pub fn Mesh.flattened(self, lens: Lens) -> List<Patch> {
+  @facets.filter_map(facet => facet.patch(lens))
+}
+
+// The same, with the furthest first, so that nearer ones are painted over them.
+pub fn Mesh.back_to_front(self, lens: Lens) -> List<Patch> {
+  var patches = @flattened(lens)
+  patches.sort_with((a, b) => a.depth > b.depth)
+  patches
+}
+
+fn Facet.patch(self, lens: Lens) -> Patch? {
+  (a, b, c) = (try lens.see(@a), try lens.see(@b), try lens.see(@c))
+  color = @ink.shade(@tone else @light(lens.eye))
+  Patch { a: a.at, b: b.at, c: c.at, depth: a.depth + b.depth + c.depth, color }
+}
+
+// How well lit the side that faces the eye is, from 0 to 1.
+fn Facet.light(self, eye: Point) -> F64 {
+  normal = (@b - @a).cross(@c - @a).normalize_or_zero()
+  0.5 + 0.5 * normal.dot(sunlight) * normal.dot(eye - @a).sign()
+}
