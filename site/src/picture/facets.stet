@@ -9,8 +9,9 @@ const sunlight = point(-0.55, 0.72, 0.42)
 // A facet with a `tone` keeps that shade, and any other is lit by the way that it faces.
 pub data Facet { a: Point, b: Point, c: Point, ink: Ink, tone: F64? = none }
 
-// A facet as it lands on the paper. `color` is a position in the palette.
-pub data Patch { a: Spot, b: Spot, c: Spot, depth: F64, color: Int }
+// A facet as it lands on the paper. `color` is a position in the palette. White needs an outline,
+// to stand out from the paper.
+pub data Patch { a: Spot, b: Spot, c: Spot, depth: F64, color: Int, is_outlined: Bool }
 
 pub data Mesh { facets: List<Facet> = [] }
 
@@ -41,6 +42,11 @@ pub fn Mesh.triangle(edit self, a: Point, b: Point, c: Point, ink: Ink) {
 pub fn Mesh.quad(edit self, a: Point, b: Point, c: Point, d: Point, ink: Ink) {
   @triangle(a, b, c, ink)
   @triangle(a, c, d, ink)
+}
+
+// A ribbon, from points that are on its two edges by turns.
+pub fn Mesh.strip(edit self, points: [Point], ink: Ink) {
+  for n in 2..points.size { @triangle(points[n - 2], points[n - 1], points[n], ink) }
 }
 
 // An open tube, whose radius goes from `start` to `end`. It's a cone if `end` is 0.
@@ -93,7 +99,14 @@ pub fn Mesh.back_to_front(self, lens: Lens) -> List<Patch> {
 fn Facet.patch(self, lens: Lens) -> Patch? {
   (a, b, c) = (try lens.see(@a), try lens.see(@b), try lens.see(@c))
   color = @ink.shade(@tone else @light(lens.eye))
-  Patch { a: a.at, b: b.at, c: c.at, depth: a.depth + b.depth + c.depth, color }
+  Patch {
+    a: a.at,
+    b: b.at,
+    c: c.at,
+    depth: a.depth + b.depth + c.depth,
+    color,
+    is_outlined: @ink == :white,
+  }
 }
 
 // How well lit the side that faces the eye is, from 0 to 1.

@@ -81,6 +81,7 @@ fn Crossing.steer(edit self, lover: Lover, tick: Tick) {
 
 fn Crossing.walk(edit self, lover: Lover, tick: Tick) {
   edit walker = @walkers[Int(lover)]
+  walker.turn_toward(@flock.along_bridge(lover, 0), tick)
   walker.lay_plank(edit @flock)
   hindmost = @flock.roster.crew(lover).birds[0]
   trodden = walker.walk(edit @flock, tick) else return

@@ -51,11 +51,11 @@ pub fn Magpie.race(edit self, at: Point, walker: Walker, heel: Point, queued: In
 
   tip = walker.tip
   if not flight.is_lap {
-    return bezier(flight.from, flight.from - up * 1.5, tip.at - up * 2.5, tip.at, flight.progress)
+    return bezier(flight.from, flight.from - up * 3.0, tip.at - up * 4.0, tip.at, flight.progress)
   }
 
-  below = level(tip.bearing).cross(up) * @lane - up * 3.6
-  bezier(flight.from, heel + below, tip.at + tip.forward() * 0.6 + below, tip.at, flight.progress)
+  below = level(tip.bearing).cross(up) * @lane - up * 5.0
+  bezier(flight.from, heel + below, tip.at + tip.forward() * 1.2 + below, tip.at, flight.progress)
 }
 
 // Where to be next, to get to `goal` in its own time. A keener bird follows a moving goal closer.

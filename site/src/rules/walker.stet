@@ -1,7 +1,8 @@
 // The timing of one lover's walk. There are two rhythms: the walker's strides take birds off the
 // near end of the bridge, and the tip lays them at the far end. Either will wait for the other.
+import math { pi }
 import ./flock { Flock, Tick }
-import ./geometry { Point, bearing_of, distance }
+import ./geometry { Point, bearing_of, catch_up, distance, eased, turn_between, up }
 import ./roster { Bird, Crew, Lover, smallest_crew }
 import ./sky { Lure }
 import ./tip { Tip }
@@ -14,6 +15,7 @@ pub const longest_route = 1500
 pub type Walker {
   pub readonly lover: Lover,
   pub readonly tip: Tip,
+  pub readonly facing: F64,
   // These two go from 0 to 1, when a foot or a bird is due to land.
   pub readonly stride: F64 = 0.0,
   pub readonly laying: F64 = 0.0,
@@ -26,7 +28,8 @@ pub type Walker {
 pub fn Walker.new(lover: Lover, flock: Flock) -> Walker {
   start = sky.bank(lover)
   end = flock.last_plank(lover)
-  Walker { lover, tip: Tip { at: end, bearing: bearing_of(end - start) }, route: [start] }
+  facing = bearing_of(end - start)
+  Walker { lover, tip: Tip { at: end, bearing: facing }, facing, route: [start] }
 }
 
 // The point on the bridge that's under the walker's weight.
@@ -34,6 +37,23 @@ pub fn Walker.place(self, flock: Flock) -> Point {
   feet = flock.feet[Int(@lover)]
   ahead = flock.places[flock.next_bird(@lover)]
   feet.planted.mix(feet.behind.mix(ahead, min(@stride, 1.0)), 0.5)
+}
+
+// The foot is in the air for most of a stride, and both are down for the rest.
+fn Walker.swing(self) -> F64 { eased(@stride / 0.85) }
+
+// How high the swinging foot is raised.
+pub fn Walker.lift(self) -> F64 { 0.4 * (pi * @swing()).sin() }
+
+// Where the left foot and the right foot are.
+pub fn Walker.soles(self, flock: Flock) -> (Point, Point) {
+  feet = flock.feet[Int(@lover)]
+  swinging = feet.behind.mix(flock.places[flock.next_bird(@lover)], @swing()) + up * @lift()
+  if @steps % 2 == 0 { (feet.planted, swinging) } else { (swinging, feet.planted) }
+}
+
+pub fn Walker.turn_toward(edit self, direction: Point, tick: Tick) {
+  @facing += turn_between(@facing, bearing_of(direction)) * catch_up(5.0, tick)
 }
 
 pub fn Walker.extend_toward(edit self, lure: Lure, crew: Crew, tick: Tick) {

@@ -1,0 +1,62 @@
+// A magpie, folded as if from paper.
+import ../rules/geometry { Point }
+import ../rules/magpie { Magpie }
+import ./facets { Frame, Mesh }
+
+// A bird's place is the middle of its back, since that's where a foot comes down.
+pub fn add_magpie(edit mesh: Mesh, at: Point, magpie: Magpie) {
+  frame = Frame(at, magpie.bearing, pitch: magpie.pitch, roll: magpie.roll, size: 0.8)
+  for side in [-1.0, 1.0] {
+    add_flank(edit mesh, frame, side)
+    add_tail(edit mesh, frame, side, magpie)
+    add_wing(edit mesh, frame, side, magpie)
+  }
+}
+
+fn add_flank(edit mesh: Mesh, frame: Frame, side: F64) {
+  back = frame.at
+  crown = frame.place(0.56, 0.16)
+  cheek = frame.place(0.55, -0.04, 0.15 * side)
+  chin = frame.place(0.68, -0.1)
+  flank = frame.place(0.1, -0.16, 0.27 * side)
+  belly = frame.place(0.08, -0.48)
+  rump = frame.place(-0.52, -0.16)
+  mesh.triangle(crown, frame.place(0.95, 0.0), chin, :black)
+  mesh.triangle(crown, chin, cheek, :black)
+  mesh.quad(back, crown, cheek, flank, :black)
+  mesh.quad(cheek, chin, belly, flank, :black)
+  mesh.triangle(back, flank, rump, :black)
+  mesh.triangle(flank, belly, rump, :white)
+}
+
+// A plank lowers its tail, to make room for the bird behind.
+fn add_tail(edit mesh: Mesh, frame: Frame, side: F64, magpie: Magpie) {
+  droop = 0.5 * (1.0 - max(magpie.effort, magpie.folded))
+  edge = frame.place(-1.25, -0.28 - droop * 0.8, 0.2 * side)
+  mesh.triangle(frame.place(-0.35, -0.12), edge, frame.place(-1.6, -0.16 - droop), :teal)
+}
+
+fn add_wing(edit mesh: Mesh, frame: Frame, side: F64, magpie: Magpie) {
+  // The outer half of the wing follows the inner half a little late.
+  sweep = 0.1 + 0.75 * magpie.effort
+  arm = wing_bone(frame, side, 0.1 + sweep * magpie.wingbeat.sin(), magpie.folded)
+  hand = wing_bone(frame, side, 1.3 * sweep * (magpie.wingbeat - 0.9).sin(), magpie.folded)
+  chord = frame.forward * (1.0 - 0.6 * magpie.folded)
+
+  shoulder = frame.place(0.3, -0.05, 0.14 * side)
+  hip = frame.place(-0.25, -0.09, 0.12 * side)
+  wrist = shoulder + arm * 0.6 + chord * 0.12
+  trailing = hip + arm * 0.6 - chord * 0.1
+  tip = wrist + hand * 0.78 - chord * 0.25
+  feather = trailing + hand * 0.5 + chord * 0.05
+  mesh.triangle(shoulder, wrist, hip, :black)
+  mesh.triangle(hip, wrist, trailing, :teal)
+  mesh.triangle(wrist, feather, trailing, :white)
+  mesh.triangle(wrist, tip, feather, :black)
+}
+
+// The direction of a wing that's raised by `angle`, and swung back along the body as it folds.
+fn wing_bone(frame: Frame, side: F64, angle: F64, folded: F64) -> Point {
+  spread = frame.right * (side * angle.cos()) + frame.upward * angle.sin()
+  spread.mix(frame.place(-0.6, -0.16, 0.14 * side) - frame.at, folded)
+}
