@@ -40,7 +40,7 @@
   align-items: baseline;
   gap: 1rem;
 
-  h1 { font-size: 1.6rem; font-weight: 400; font-style: italic; letter-spacing: 0 }
+  h1 { margin: 0; font-size: 1.6rem; font-weight: 400; font-style: italic; letter-spacing: 0 }
   p { font-size: 0.72rem; letter-spacing: 0.14em; text-transform: uppercase }
   p:last-child { text-align: end }
 }

@@ -1,10 +1,20 @@
-import test_tabs { css, open_tab, wait }
+import test_tabs { css }
+import ./helpers { canvas, color_of, is_dark, open_figure }
+import ./rules/geometry { point }
 
 with test_tabs
 
-test "the page opens on the figure" {
-  tab = open_tab("/")
-  wait(100ms)
+test "the figure opens on a teal river between ochre banks, and a bridge with a gap in it" {
+  tab = open_figure()
   expect tab.texts(css("h1")) == ["Not Quite Enough Magpies"]
-  expect tab.bounding_box(css("canvas")).height > 500.0
+  expect tab.bounding_box(canvas()).height > 500.0
+  river = color_of(tab, point(0.0, -5.0, 5.0))
+  expect river.g > river.r + 25 and river.b > river.r
+  for side in [-1.0, 1.0] {
+    bank = color_of(tab, point(17.5 * side, 0.0, -4.0 * side))
+    expect bank.r > bank.g > bank.b + 40
+    for x in [1.7, 5.7, 12.7] { expect is_dark(tab, point(x * side, 0.0, 0.0)) }
+  }
+
+  expect not is_dark(tab, point(0.0, 0.0, 0.0))
 }

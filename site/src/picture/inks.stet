@@ -1,4 +1,5 @@
 // The printer has ochre, teal and black, and keeps a little red for corrections.
+import ../rules/roster { Lover }
 
 // Each ink runs from its darkest shade to its lightest.
 pub table Ink | dark: Int | light: Int {
@@ -6,16 +7,21 @@ pub table Ink | dark: Int | light: Int {
   teal        | 0x0b3d42  | 0x35968f
   wash        | 0x4b9891  | 0xdcdfbd
   ochre       | 0x87520f  | 0xf0bb52
-  sand        | 0xcf9f4e  | 0xf3dfaa
+  sand        | 0xbf8d48  | 0xf3dfaa
   white       | 0xcdc3a4  | 0xfffbec
   red         | 0x8c2413  | 0xe05a34
 }
 
 pub const paper = "#efe3c0"
+pub const starlight = "#fffbec"
 pub const black = "#1d2122"
 pub const teal = "#17666a"
 pub const ochre = "#a86a14"
 pub const red = "#b5361c"
+
+pub fn color_of(lover: Lover) -> Text {
+  if lover == :weaver { ochre } else { teal }
+}
 
 const shades = 16
 

@@ -60,11 +60,9 @@ fn add_weaver(edit mesh: Mesh, pose: Pose) {
   mesh.tube(frame.place(0.0, 2.18), frame.place(0.0, 2.62), 0.3, 0.42, :ochre, sides: 5)
   mesh.tube(frame.place(0.0, 2.62), frame.place(0.0, 2.9), 0.42, 0.0, :teal, sides: 5)
   add_arms(edit mesh, pose, :ochre, 0.38)
-  for side in [-1.0, 1.0] {
-    bun = frame.place(-0.2, 3.58, 0.27 * side)
-    mesh.gem(bun, (bun - frame.place(-0.1, 3.2)) * 0.46, 0.2, :black)
-    add_scarf(edit mesh, pose, side)
-  }
+  mesh.gem(frame.place(-0.24, 3.66), frame.upward * 0.3 - frame.forward * 0.1, 0.21, :black)
+  mesh.tube(frame.place(-0.62, 3.68, -0.35), frame.place(0.25, 3.45, 0.35), 0.07, 0.0, :ochre)
+  for side in [-1.0, 1.0] { add_scarf(edit mesh, pose, side) }
 }
 
 // She weaves the clouds, and wears a length of one.

@@ -1,19 +1,39 @@
 // Paints one frame of the figure, from the paper upward.
+import browser
 import ../rules/crossing { Crossing }
+import ../rules/geometry { eased }
 import ../rules/roster { Lover }
 import ./bird_shape { add_magpie }
 import ./camera { Lens }
+import ./chart
 import ./facets { Mesh }
+import ./inks
 import ./lover_shapes { add_lover }
-import ./pen { Pen, fill_patches }
+import ./pen { Pen, fill_patches, fill_sparkles }
+import ./river
+import ./scenery
 
 pub fn paint(pen: Pen, lens: Lens, crossing: Crossing) {
+  paint_ground(pen, lens, crossing.seconds)
+  chart.draw_routes(pen, lens, crossing)
   fill_patches(pen, cast(crossing).back_to_front(lens))
+}
+
+// The ground goes under everything else, so that it never hides a bird. From below, the river is
+// faint, as if it were being seen through.
+fn paint_ground(pen: Pen, lens: Lens, seconds: F64) {
+  pen.global_alpha = 0.5 + 0.5 * eased((lens.eye.y - river.surface) / 2.0)
+  fill_patches(pen, river.mosaic.flattened(lens))
+  pen.global_alpha = 1
+  fill_sparkles(pen, lens, river.sparkles(seconds), inks.starlight)
+  chart.draw_lines(pen, lens)
+  fill_patches(pen, scenery.banks.back_to_front(lens))
 }
 
 // Every magpie is drawn in every frame, whatever its job.
 fn cast(crossing: Crossing) -> Mesh {
-  var mesh = Mesh {}
+  var mesh = scenery.belongings
+  scenery.add_stars(edit mesh, crossing.seconds)
   for bird, place in crossing.flock.places { add_magpie(edit mesh, place, crossing.magpies[bird]) }
   for lover in Lover.all { add_lover(edit mesh, crossing, lover) }
   mesh

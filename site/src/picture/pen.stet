@@ -1,8 +1,11 @@
 // The few kinds of mark that the figure is drawn with.
 import browser
-import ./camera { Spot, spot }
+import math { tau }
+import ../rules/geometry { Point }
+import ./camera { Lens, Spot, spot }
 import ./facets { Patch }
 import ./inks
+import ./river { Sparkle }
 
 pub type Pen = CanvasRenderingContext2D
 
@@ -38,5 +41,58 @@ pub fn fill_patches(pen: Pen, patches: [Patch]) {
       pen.close_path()
       pen.stroke()
     }
+  }
+}
+
+// A line breaks off where it passes behind the eye.
+pub fn stroke_in_space(pen: Pen, lens: Lens, lines: [List<Point>], color: Str, width: F64) {
+  pen.begin_path()
+  for line in lines {
+    var is_down = false
+    for place in line {
+      seen = lens.see(place)
+      if seen?.at is some(at) {
+        if is_down { pen.line_to(at.x, at.y) } else { pen.move_to(at.x, at.y) }
+      }
+
+      is_down = seen is not none
+    }
+  }
+
+  stroke(pen, color, width)
+}
+
+pub fn stroke(pen: Pen, color: Str, width: F64) {
+  pen.stroke_style = color
+  pen.line_width = width
+  pen.stroke()
+}
+
+pub fn fill_dots(pen: Pen, lens: Lens, places: [Point], color: Str) {
+  pen.fill_style = color
+  for place in places {
+    seen = lens.see(place) else continue
+    circle(pen, seen.at, (seen.scale * 0.09).clamp(1.0, 4.0))
+    pen.fill()
+  }
+}
+
+pub fn circle(pen: Pen, center: Spot, radius: F64) {
+  pen.begin_path()
+  pen.arc(center.x, center.y, radius, 0, tau)
+}
+
+pub fn fill_sparkles(pen: Pen, lens: Lens, sparkles: [Sparkle], color: Str) {
+  pen.fill_style = color
+  for sparkle in sparkles {
+    seen = lens.see(sparkle.at) else continue
+    (x, y, reach) = (seen.at.x, seen.at.y, sparkle.size * seen.scale)
+    pen.begin_path()
+    pen.move_to(x - reach, y)
+    pen.quadratic_curve_to(x, y, x, y - reach)
+    pen.quadratic_curve_to(x, y, x + reach, y)
+    pen.quadratic_curve_to(x, y, x, y + reach)
+    pen.quadratic_curve_to(x, y, x - reach, y)
+    pen.fill()
   }
 }

@@ -1,0 +1,35 @@
+// Finds places in the sky on the canvas, so that tests can look at them and point at them.
+import test_tabs { BrowserTab, TestColor, css, open_blank_tab, wait }
+import ./picture/camera { Camera, Spot, spot }
+import ./rules/geometry { Point }
+
+pub fn canvas() -> Text { css("canvas") }
+
+// Frames are slow to paint without a GPU, and the story doesn't depend on their rate.
+pub fn open_figure() -> BrowserTab {
+  tab = open_blank_tab()
+  tab.set_frame_rate(4)
+  tab.visit("/")
+  wait(500ms)
+  tab
+}
+
+pub fn spot_of(tab: BrowserTab, place: Point, from: Camera = Camera {}) -> Spot {
+  box = tab.bounding_box(canvas())
+  from.lens(spot(box.width, box.height)).see(place)?.at else panic("it's behind the eye")
+}
+
+pub fn color_of(tab: BrowserTab, place: Point, from: Camera = Camera {}) -> TestColor {
+  at = spot_of(tab, place, from: from)
+  tab.color_at(canvas(), at.x, at.y)
+}
+
+// Black and solid teal have less red in them than any shade of the river. One pixel might fall on a
+// white feather or a seam, so this tries its neighbors too.
+pub fn is_dark(tab: BrowserTab, place: Point, from: Camera = Camera {}) -> Bool {
+  at = spot_of(tab, place, from: from)
+  [(0.0, 0.0), (-2.0, 0.0), (2.0, 0.0), (0.0, 2.0)].any(((across, down)) => {
+    color = tab.color_at(canvas(), at.x + across, at.y + down)
+    color.a > 200 and color.r < 70
+  })
+}

@@ -1,0 +1,55 @@
+// The thin lines that make the scene a diagram.
+import math { tau }
+import random
+import ../rules/crossing { Crossing }
+import ../rules/geometry { Point, level, point, up }
+import ../rules/roster { Lover }
+import ../rules/sky
+import ./camera { Lens }
+import ./inks
+import ./pen { Pen, fill_dots, fill_sparkles, stroke_in_space }
+import ./river { Sparkle }
+
+// The rim is graduated in quarters of a lunar mansion.
+const graduations = 112
+
+fn on_rim(mark: Int, beyond: F64) -> Point {
+  level(F64(mark) * tau / F64(graduations)) * (sky.chart_radius + beyond) + up * river.surface
+}
+
+const rim: List<List<Point>> = List.filled_by(graduations, mark => {
+  [on_rim(mark + 1, 0.0), on_rim(mark, 0.0), on_rim(mark, if mark % 4 == 0 { 1.1 } else { 0.45 })]
+})
+
+// There's a notch for each pace, so a reader can check the caption's sum.
+const ruler: List<List<Point>> = List.filled_by(sky.river_paces, pace => {
+  start = point(F64(pace - sky.river_paces / 2), -0.6, 0.0)
+  [start + point(1.0, 0.0, 0.0), start, start - up * (if pace % 5 == 0 { 0.6 } else { 0.3 })]
+})
+
+const dipper: List<List<Point>> = [sky.dipper + [sky.dipper[3]]]
+
+const field_stars = scatter_field_stars()
+
+fn scatter_field_stars() -> List<Sparkle> {
+  var rng = random.new(707)
+  List.filled_by(150, _ => Sparkle {
+    at: level(rng.float() * tau) * (24.0 + 14.0 * rng.float()) + up * (rng.float() * 22.0 - 12.0),
+    size: 0.14 + 0.3 * rng.float().powi(3),
+  })
+}
+
+pub fn draw_lines(pen: Pen, lens: Lens) {
+  // Only those beyond the scene are drawn, since a near one would be a blot on it.
+  fill_sparkles(pen, lens, field_stars.filter(star => star.at.dot(lens.forward) > 0.0), inks.black)
+  stroke_in_space(pen, lens, rim, "{inks.black}88", 0.7)
+  stroke_in_space(pen, lens, ruler, "{inks.black}99", 0.7)
+  stroke_in_space(pen, lens, dipper, inks.black, 0.9)
+}
+
+// Each footfall leaves a dot.
+pub fn draw_routes(pen: Pen, lens: Lens, crossing: Crossing) {
+  for lover in Lover.all {
+    fill_dots(pen, lens, crossing.walker(lover).route, inks.color_of(lover))
+  }
+}
