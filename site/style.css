@@ -60,3 +60,26 @@ figure {
 }
 
 canvas { position: absolute; inset: 0; width: 100%; height: 100%; touch-action: none }
+
+.corner { position: absolute; inset: auto 0.5rem 0.5rem auto; display: flex; gap: 0.35rem }
+
+button, select {
+  min-height: 1.9rem;
+  height: auto;
+  padding-block: 0.15rem;
+  border: 1px solid var(--black);
+  background-color: var(--paper);
+  box-shadow: none;
+  color: var(--black);
+  font-size: 0.9rem;
+  font-weight: 400;
+}
+
+button { padding-inline: 0.6rem }
+button:hover:enabled { background-color: #fbf3da }
+button:disabled { opacity: 1; border-color: #a99d7c; color: #857a5e }
+
+h2 { margin: 0; font-size: 0.72rem; letter-spacing: 0.14em; text-transform: uppercase }
+
+dialog { border: 3px double var(--black); background: var(--paper); color: var(--black) }
+dialog dl { margin-block: 1rem }

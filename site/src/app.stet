@@ -1,15 +1,16 @@
 // A page of a textbook, whose figure has got away from it.
 import ./figure
+import ./keys
 
 view Page() {
-  <main class="leaf light">
+  <main class="leaf light" on.keydown={keys.press(event)}>
     <header>
       <p>"Chapter VII · Spans and Shortfalls"</p>
       <h1>"Not Quite Enough Magpies"</h1>
       <p>"Celestial Engineering · 77"</p>
     </header>
     <figure>
-      <div class="plate"><figure.Sky/></div>
+      <figure.Plate/>
     </figure>
   </main>
 }

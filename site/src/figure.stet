@@ -1,9 +1,11 @@
 // The canvas, and the loop that keeps it moving.
 import browser
-import ./picture/camera { Camera }
+import ./hand
+import ./keys
 import ./picture/painter
 import ./picture/pen { start_page }
 import ./story
+import ./viewpoint
 
 // A hidden tab gets no frames, so a long gap counts as a short one.
 const longest_frame_ms = 250.0
@@ -16,14 +18,33 @@ fn animate(canvas: HTMLCanvasElement) {
     seconds = (now - last_frame).clamp(0.0, longest_frame_ms) / 1000.0
     last_frame = now
     story.run(seconds)
-    painter.paint(pen, Camera {}.lens(start_page(pen)), story.crossing)
+    viewpoint.glide(start_page(pen), seconds)
+    painter.paint(pen, viewpoint.lens(), story.crossing)
   }
 }
 
-pub view Sky() {
+pub view Plate() {
+  <div class="plate">
+    <Sky/>
+    <div class="corner">
+      <button on.click={story.toggle_pause()}>
+        if story.is_paused { "Play" } else { "Pause" }
+      </button>
+      <button disabled={not viewpoint.has_moved} on.click={viewpoint.reset()}>"Reset view"</button>
+      <keys.KeysButton/>
+    </div>
+  </div>
+}
+
+view Sky() {
   <canvas
     role="img"
     aria-label="The Weaver Girl and the Cowherd cross the Milky Way on two short bridges of magpies"
+    on.pointerdown={hand.press(event)}
+    on.pointermove={hand.move(event)}
+    on.pointerup={hand.lift(event)}
+    on.pointercancel={hand.cancel(event)}
+    on.wheel.prevent={hand.roll_wheel(event)}
     on.mount={await animate(element)}
   ></canvas>
 }

@@ -2,5 +2,10 @@
 import ./rules/crossing { Crossing }
 
 pub var crossing = Crossing()
+pub var is_paused = Window.matches_media("(prefers-reduced-motion: reduce)")
 
-pub fn run(seconds: F64) { @crossing.run(seconds) }
+pub fn toggle_pause() { @is_paused = not @is_paused }
+
+pub fn run(seconds: F64) {
+  if not @is_paused { @crossing.run(seconds) }
+}

@@ -15,6 +15,30 @@ const nearest = 0.8
 // The camera looks at `focus` along `bearing`, and downward by `pitch`.
 pub data Camera { focus: Point = middle, bearing: F64 = -1.47, pitch: F64 = 0.46, zoom: F64 = 1.0 }
 
+// A tall canvas is given a view from behind one bank, so that the crossing runs up the page.
+pub fn Camera.fitting(size: Spot) -> Camera {
+  if size.x > size.y { Camera {} } else { Camera { bearing: -0.6, pitch: 0.8, zoom: 1.25 } }
+}
+
+// The sky turns as if its near side had been dragged by this many pixels.
+pub fn Camera.turned(self, drag: Spot) -> Camera {
+  Camera {
+    ..self,
+    bearing: @bearing + drag.x * 0.006,
+    pitch: (@pitch + drag.y * 0.006).clamp(-1.5, 1.5),
+  }
+}
+
+// What's at `about` stays there, except that zooming out draws the focus back to the middle. So the
+// scene can't be lost.
+pub fn Camera.zoomed(self, factor: F64, about: Spot, size: Spot) -> Camera {
+  zoom = (@zoom * factor).clamp(0.7, 6.0)
+  lens = @lens(size)
+  offset = lens.place_under(about, lens.depth_of(@focus)).mix(@focus, @zoom / zoom) - middle
+  leash = 26.0 * max(1.0 - 1.0 / zoom, 0.0)
+  Camera { ..self, zoom, focus: middle + offset.normalize_or_zero() * min(offset.length(), leash) }
+}
+
 pub fn Camera.approach(edit self, goal: Camera, share: F64) {
   @focus = @focus.mix(goal.focus, share)
   @bearing += turn_between(@bearing, goal.bearing) * share

@@ -15,3 +15,13 @@ test "the place under a spot is the place that's seen there" {
   seen = lens.see(place) else panic("it's in front of the eye")
   expect distance(lens.place_under(seen.at, lens.depth_of(place)), place) < 0.001
 }
+
+test "zooming in holds on to what's under the pointer, and zooming out finds the middle again" {
+  (size, pointer) = (spot(900.0, 600.0), spot(700.0, 200.0))
+  lens = Camera {}.lens(size)
+  place = lens.place_under(pointer, lens.depth_of(middle))
+  closer = Camera {}.zoomed(3.0, pointer, size)
+  seen = closer.lens(size).see(place) else panic("it's in front of the eye")
+  expect (seen.at - pointer).length() < 0.001
+  expect closer.zoomed(0.01, spot(0.0, 0.0), size) == Camera { zoom: 0.7 }
+}

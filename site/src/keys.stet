@@ -1,0 +1,49 @@
+// The keyboard's shortcuts, and the sheet that lists them.
+import widgets/dialog
+import widgets/shortcuts { Command }
+import ./hand
+import ./story
+import ./viewpoint
+
+table Shortcut | keys: Str | label: Str {
+  left         | "left"    | "Turn left"
+  right        | "right"   | "Turn right"
+  up           | "up"      | "Turn up"
+  down         | "down"    | "Turn down"
+  zoom_in      | "plus"    | "Look closer"
+  zoom_out     | "-"       | "Stand back"
+  reset        | "0"       | "Reset the view"
+  pause        | "p"       | "Pause or play"
+}
+
+const commands: List<Command<Shortcut>> =
+  Shortcut.all.map(id => Command { id, label: id.label, keys: id.keys })
+
+var listener = shortcuts.Listener()
+
+pub fn press(event: KeyEvent) {
+  shortcut = @listener.press(event, commands) else return
+  match shortcut {
+    :left => hand.push(-1.0, 0.0)
+    :right => hand.push(1.0, 0.0)
+    :up => hand.push(0.0, -1.0)
+    :down => hand.push(0.0, 1.0)
+    :zoom_in => viewpoint.zoom_on_middle(1.25)
+    :zoom_out => viewpoint.zoom_on_middle(0.8)
+    :reset => viewpoint.reset()
+    :pause => story.toggle_pause()
+  }
+}
+
+pub view KeysButton() {
+  var is_open = false
+
+  <button class="wide-only" on.click={@is_open = true}>"Keys"</button>
+  if @is_open {
+    <dialog.Dialog aria-label="Keyboard shortcuts" on.close={@is_open = false}>
+      <h2>"Appendix: the keyboard"</h2>
+      <shortcuts.Sheet commands={commands}/>
+      <button on.click={@is_open = false}>"Close"</button>
+    </dialog.Dialog>
+  }
+}

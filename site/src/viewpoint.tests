@@ -1,0 +1,46 @@
+import test_tabs { BrowserTab, css, open_blank_tab, wait }
+import ./helpers { canvas, is_dark, open_figure }
+import ./rules/geometry { point }
+
+with test_tabs
+
+// The ox is large, black and stays where it is, so it shows which way the camera is facing.
+fn is_seen_from(tab: BrowserTab, from: Camera) -> Bool {
+  is_dark(tab, point(19.1, 1.4, 2.0), from: from)
+}
+
+test "dragging turns the sky, and the view can be reset" {
+  tab = open_figure()
+  expect is_seen_from(tab, Camera {}) and tab.is_disabled("Reset view")
+  tab.point_at(canvas(), 300.0, 450.0)
+  tab.pointer_down()
+  tab.point_at(canvas(), 150.0, 400.0)
+  tab.pointer_up()
+  wait(1s)
+  expect is_seen_from(tab, Camera { bearing: -2.37, pitch: 0.16 })
+  expect not is_seen_from(tab, Camera {})
+  tab.click("Reset view")
+  wait(1s)
+  expect is_seen_from(tab, Camera {}) and tab.is_disabled("Reset view")
+}
+
+test "the keys turn and zoom it too, as their sheet says" {
+  tab = open_figure()
+  for key in ["left", "left", "-"] { tab.press(key) }
+  wait(1s)
+  expect is_seen_from(tab, Camera { bearing: -1.95, zoom: 0.8 })
+  tab.click("Keys")
+  expect tab.has_text(css("dialog"), "Stand back")
+}
+
+test "a reader who prefers less motion gets a still figure until they press Play" {
+  tab = open_blank_tab()
+  tab.set_frame_rate(4)
+  tab.set_reduced_motion(true)
+  tab.visit("/")
+  wait(5s)
+  expect is_dark(tab, point(1.7, 0.0, 0.0))
+  tab.click("Play")
+  wait(5s)
+  expect not is_dark(tab, point(1.7, 0.0, 0.0)) and tab.is_visible("Pause")
+}
