@@ -83,3 +83,13 @@ h2 { margin: 0; font-size: 0.72rem; letter-spacing: 0.14em; text-transform: uppe
 
 dialog { border: 3px double var(--black); background: var(--paper); color: var(--black) }
 dialog dl { margin-block: 1rem }
+
+aside { display: grid; align-content: start; gap: 1rem; overflow-y: auto; margin: -3px; padding: 0 3px }
+aside h2 { padding-top: 0.3rem; border-top: 2px solid var(--black) }
+
+.apparatus { display: grid; gap: 0.55rem }
+.apparatus label { gap: 0.15rem; font-size: 0.95rem; font-weight: 400 }
+.note { margin: 0.15rem 0 0; color: var(--faint); font-size: 0.85rem; font-style: italic; line-height: 1.25 }
+
+/* This keeps room for a second line, so that the controls below don't jump. */
+.apparatus .note { min-height: 2lh }

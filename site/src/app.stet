@@ -1,4 +1,5 @@
 // A page of a textbook, whose figure has got away from it.
+import ./apparatus { Apparatus }
 import ./figure
 import ./keys
 
@@ -12,5 +13,8 @@ view Page() {
     <figure>
       <figure.Plate/>
     </figure>
+    <aside>
+      <Apparatus/>
+    </aside>
   </main>
 }

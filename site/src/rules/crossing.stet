@@ -2,11 +2,14 @@
 import ./flock { Flock, Tick, is_within, longest_tick, top_speed }
 import ./geometry { Point, bearing_of, distance }
 import ./magpie { Magpie }
-import ./roster { Bird, Lover, flock_size }
+import ./roster { Bird, Lover, flock_size, most_resting }
 import ./sky
-import ./walker { Walker }
+import ./walker { Walker, stride_seconds }
 
 const printed_seconds = 2.5
+
+// Birds leave work or come back to it one at a time, at least this many seconds apart.
+const shift_gap = 0.15
 
 pub type Act =
   | printed  // The figure is still only a figure.
@@ -19,6 +22,8 @@ pub type Crossing {
   pub readonly act: Act = :printed,
   pub readonly seconds: F64 = 0.0,
   pub readonly act_seconds: F64 = 0.0,
+  pub readonly wanted_resting: Int = 0,
+  next_shift_at: F64 = 0.0,
 }
 
 // The figure starts with the birds laid end to end from both banks, and a gap in the middle.
@@ -40,6 +45,13 @@ pub fn Crossing.walker(self, lover: Lover) -> read Walker { @walkers[Int(lover)]
 pub fn Crossing.place_of(self, lover: Lover) -> Point { @walker(lover).place(@flock) }
 pub fn Crossing.steps(self) -> Int { @walkers[0].steps + @walkers[1].steps }
 
+// The average time between one treading of a working bird and the next.
+pub fn Crossing.lap_seconds(self) -> F64 { F64(@flock.roster.at_work()) / 2.0 * stride_seconds }
+
+pub fn Crossing.send_to_rest(edit self, count: Int) {
+  @wanted_resting = count.clamp(0, most_resting)
+}
+
 pub fn Crossing.run(edit self, seconds: F64) {
   ticks = (seconds / longest_tick).ceil()
   for _ in 0..ticks.to_int_clamped() { @advance(min(seconds / ticks, longest_tick)) }
@@ -54,6 +66,7 @@ pub fn Crossing.advance(edit self, tick: Tick) {
   @seconds += tick
   @act_seconds += tick
   if @act != :printed and tick > 0.0 {
+    @change_shifts()
     for lover in Lover.all { @steer(lover, tick) }
     @fly(tick)
     for lover in Lover.all { @walk(lover, tick) }
@@ -69,6 +82,13 @@ fn Crossing.move_story_on(edit self) {
 fn Crossing.begin(edit self, act: Act) {
   @act = act
   @act_seconds = 0.0
+}
+
+fn Crossing.change_shifts(edit self) {
+  resting = @flock.roster.resting.size
+  if resting == @wanted_resting or @seconds < @next_shift_at { return }
+  has_changed = if resting < @wanted_resting { @flock.rest_one() } else { @flock.recall_one() }
+  if has_changed { @next_shift_at = @seconds + shift_gap }
 }
 
 fn Crossing.steer(edit self, lover: Lover, tick: Tick) {
