@@ -1,4 +1,5 @@
 // The whole story, a tick at a time.
+import ./festival { Parade }
 import ./flock { Flock, Tick, is_within, longest_tick, top_speed }
 import ./geometry { Point, bearing_of, distance }
 import ./magpie { Magpie }
@@ -7,6 +8,13 @@ import ./sky
 import ./walker { Walker, stride_seconds }
 
 const printed_seconds = 2.5
+const parting_seconds = 2.5
+
+// Left alone, the lovers stroll for this long before they make for each other.
+const stroll_seconds = 24.0
+
+// Lovers who have just parted need time to get clear, or they'd meet again at once.
+const shortest_walk_seconds = 3.0
 
 // Birds leave work or come back to it one at a time, at least this many seconds apart.
 const shift_gap = 0.15
@@ -14,6 +22,9 @@ const shift_gap = 0.15
 pub type Act =
   | printed  // The figure is still only a figure.
   | walking
+  | closing  // The two bridges have touched, and the lovers are walking to the join.
+  | festival
+  | parting  // The birds are coming back to work.
 
 pub type Crossing {
   pub readonly flock: Flock,
@@ -23,7 +34,11 @@ pub type Crossing {
   pub readonly seconds: F64 = 0.0,
   pub readonly act_seconds: F64 = 0.0,
   pub readonly wanted_resting: Int = 0,
+  pub readonly meetings: Int = 0,
+  pub readonly steps_at_meeting: Int = 0,
+  parade: Parade? = none,
   next_shift_at: F64 = 0.0,
+  strolls_until: F64 = printed_seconds + stroll_seconds,
 }
 
 // The figure starts with the birds laid end to end from both banks, and a gap in the middle.
@@ -45,11 +60,26 @@ pub fn Crossing.walker(self, lover: Lover) -> read Walker { @walkers[Int(lover)]
 pub fn Crossing.place_of(self, lover: Lover) -> Point { @walker(lover).place(@flock) }
 pub fn Crossing.steps(self) -> Int { @walkers[0].steps + @walkers[1].steps }
 
+pub fn Crossing.meeting_place(self) -> Point {
+  @flock.last_plank(:weaver).mix(@flock.last_plank(:cowherd), 0.5)
+}
+
+pub fn Crossing.are_apart(self) -> Bool { @act is :printed | :walking }
+pub fn Crossing.is_strolling(self) -> Bool { @are_apart() and @seconds < @strolls_until }
+
 // The average time between one treading of a working bird and the next.
 pub fn Crossing.lap_seconds(self) -> F64 { F64(@flock.roster.at_work()) / 2.0 * stride_seconds }
 
 pub fn Crossing.send_to_rest(edit self, count: Int) {
   @wanted_resting = count.clamp(0, most_resting)
+}
+
+pub fn Crossing.bring_together(edit self) { @strolls_until = 0.0 }
+
+pub fn Crossing.part(edit self) {
+  if @act != :festival { return }
+  @parade = none
+  @begin(:parting)
 }
 
 pub fn Crossing.run(edit self, seconds: F64) {
@@ -76,7 +106,32 @@ pub fn Crossing.advance(edit self, tick: Tick) {
 }
 
 fn Crossing.move_story_on(edit self) {
-  if @act == :printed and @act_seconds >= printed_seconds { @begin(:walking) }
+  match @act {
+    :printed if @act_seconds >= printed_seconds => @begin(:walking)
+    :closing if @walkers.all(walker => walker.is_at_end(@flock)) => @celebrate()
+    :parting if @act_seconds >= parting_seconds => @set_off_again()
+    else => return
+  }
+}
+
+// No bird would sleep through this, so the resting ones are called back.
+fn Crossing.celebrate(edit self) {
+  @meetings += 1
+  @steps_at_meeting = @steps()
+  @wanted_resting = 0
+  @parade = Parade(@walker(:weaver).route, @walker(:cowherd).route)
+  @begin(:festival)
+}
+
+fn Crossing.set_off_again(edit self) {
+  for edit walker in @walkers { walker.set_off_again(@flock) }
+  @strolls_until = @seconds + stroll_seconds
+  @begin(:walking)
+}
+
+fn Crossing.do_bridges_touch(self) -> Bool {
+  gap = @flock.last_plank(:weaver) - @flock.last_plank(:cowherd)
+  @act_seconds >= shortest_walk_seconds and gap.length() <= 1.7 and gap.y.abs() <= 0.7
 }
 
 fn Crossing.begin(edit self, act: Act) {
@@ -92,21 +147,34 @@ fn Crossing.change_shifts(edit self) {
 }
 
 fn Crossing.steer(edit self, lover: Lover, tick: Tick) {
-  @walkers[Int(lover)].extend_toward(
-    sky.stroll(lover, @act_seconds),
-    @flock.roster.crew(lover),
-    tick,
-  )
+  if @act != :walking { return }
+  crew = @flock.roster.crew(lover)
+  other = @walker(lover.partner()).tip.at
+  if @is_strolling() or @act_seconds < shortest_walk_seconds {
+    @walkers[Int(lover)].extend_toward(sky.stroll(lover, @act_seconds), crew, tick)
+  } else {
+    @walkers[Int(lover)].extend_to_meet(other, crew, tick)
+  }
 }
 
 fn Crossing.walk(edit self, lover: Lover, tick: Tick) {
+  if @act == :walking {
+    @walkers[Int(lover)].lay_plank(edit @flock)
+    if @do_bridges_touch() { @begin(:closing) }
+  }
+
+  gaze = @gaze(lover)
   edit walker = @walkers[Int(lover)]
-  walker.turn_toward(@flock.along_bridge(lover, 0), tick)
-  walker.lay_plank(edit @flock)
+  walker.turn_toward(gaze, tick)
   hindmost = @flock.roster.crew(lover).birds[0]
   trodden = walker.walk(edit @flock, tick) else return
   @magpies[trodden].bear_foot()
   if hindmost != trodden { @magpies[hindmost].drop_away(@flock.places[hindmost]) }
+}
+
+fn Crossing.gaze(self, lover: Lover) -> Point {
+  if @are_apart() or not @walker(lover).is_at_end(@flock) { return @flock.along_bridge(lover, 0) }
+  @place_of(lover.partner()) - @place_of(lover)
 }
 
 fn Crossing.fly(edit self, tick: Tick) {
@@ -124,11 +192,21 @@ fn Crossing.choose_mark(edit self, bird: Bird, tick: Tick) -> Point {
   match @flock.roster.duty(bird) {
     :plank(_, _) => at
     :resting(perch) => @magpies[bird].seek(at, sky.perch(perch), 1.6, tick)
+    :flying(lover, queued) if @act != :walking => {
+      goal = @festival_goal(bird, lover, queued)
+      @magpies[bird].seek(at, goal, 4.5, tick)
+    }
     :flying(lover, queued) => {
       heel = @place_of(lover)
       @magpies[bird].race(at, @walkers[Int(lover)], heel, queued)
     }
   }
+}
+
+fn Crossing.festival_goal(self, bird: Bird, lover: Lover, queued: Int) -> Point {
+  parade = @parade else return festival.wheel(@meeting_place(), bird, @seconds)
+  if @act_seconds < festival.burst_seconds { return festival.burst(@meeting_place(), bird) }
+  parade.goal(lover, queued, @act_seconds)
 }
 
 fn Crossing.pose(edit self, bird: Bird, velocity: Point, tick: Tick) {

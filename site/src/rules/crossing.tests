@@ -62,3 +62,56 @@ test "asking too many to rest leaves ten at work, and the lovers don't lose a st
     expect distance(crossing.flock.places[bird], sky.perch(perch)) < 0.05
   }
 }
+
+fn Crossing.meets_within(edit self, seconds: F64) -> Bool {
+  deadline = @seconds + seconds
+  while @act != :festival and @seconds < deadline { @advance(0.02) }
+  @act == :festival
+}
+
+test "left alone, the lovers stroll and then meet, and that wakes the resting birds" {
+  var crossing = Crossing()
+  crossing.send_to_rest(each(0, 7, 18))
+  expect not crossing.meets_within(26.0)
+  expect crossing.meets_within(15.0)
+  expect 1.0 < distance(crossing.place_of(:weaver), crossing.place_of(:cowherd)) < 2.8
+  crossing.run(4.0)
+  expect crossing.flock.roster.at_work() == 28
+  expect crossing.meetings == 1 and crossing.steps() == crossing.steps_at_meeting
+}
+
+test "the flock bursts out, and then each free bird flies the whole of both routes" {
+  var crossing = Crossing()
+  expect crossing.meets_within(45.0)
+  crossing.run(1.3)
+  center = crossing.meeting_place()
+  expect crossing.flock.places.count(place => distance(place, center) > 8.0) == 24
+
+  // The birds leap over the part that's next to the lovers.
+  routes = (crossing.walker(:weaver).route + crossing.walker(:cowherd).route).filter(
+    place => distance(place, center) > 6.0
+  )
+  var unvisited = List.filled(flock_size, routes)
+  for _ in 0..400 {
+    crossing.run(0.1)
+    for bird, at in crossing.flock.places {
+      unvisited[bird].retain(place => distance(place, at) > 3.0)
+    }
+  }
+
+  expect unvisited.count(places => places.is_empty()) == 24
+}
+
+test "lovers who are parted walk new routes, and can meet again" {
+  var crossing = Crossing()
+  crossing.part()
+  expect crossing.act == :printed
+  crossing.bring_together()
+  expect crossing.meets_within(20.0)
+  crossing.run(5.0)
+  crossing.part()
+  crossing.run(2.5 + 8.0)
+  expect crossing.act == :walking and crossing.walker(:weaver).route.size == 17
+  crossing.bring_together()
+  expect crossing.meets_within(20.0) and crossing.meetings == 2
+}

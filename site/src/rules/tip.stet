@@ -27,6 +27,19 @@ pub fn Tip.follow(edit self, lure: Lure, paces: F64) {
   @glide(direct - wide.copysign(direct), offset, sharpest_turn, paces)
 }
 
+// Heads for the other bridge's tip. If that's too far above or below, the two wind round each other
+// until they're level. They turn more sharply as they close, or they could circle for ever.
+pub fn Tip.meet(edit self, other: Point, paces: F64) {
+  offset = other - @at
+  range = offset.x.hypot(offset.z)
+  if offset.y.abs() > 0.4 + 0.6 * range {
+    @follow(Lure { at: other, radius: 4.0 }, paces)
+  } else {
+    turn = turn_between(@bearing, bearing_of(offset))
+    @glide(turn, offset + up * offset.y, sharpest_turn + 2.0 / max(range, 1.5), paces)
+  }
+}
+
 fn Tip.glide(edit self, turn: F64, offset: Point, agility: F64, paces: F64) {
   slope = offset.y.atan2(max(offset.x.hypot(offset.z), 1.0)).clamp(-steepest_slope, steepest_slope)
   @slope += (slope - @slope).clamp(-sharpest_bend, sharpest_bend) * paces

@@ -61,6 +61,23 @@ pub fn Walker.extend_toward(edit self, lure: Lure, crew: Crew, tick: Tick) {
   @tip.follow(lure, @advance)
 }
 
+pub fn Walker.extend_to_meet(edit self, other: Point, crew: Crew, tick: Tick) {
+  @keep_time(crew, tick)
+  @tip.meet(other, @advance)
+}
+
+// Whether the walker has a foot on each of the bridge's last two birds.
+pub fn Walker.is_at_end(self, flock: Flock) -> Bool {
+  @stride >= 1.0 and flock.roster.crew(@lover).landed == 2
+}
+
+// Starts a new route, off to one side, so that two who are face to face go opposite ways.
+pub fn Walker.set_off_again(edit self, flock: Flock) {
+  @tip = Tip { at: flock.last_plank(@lover), bearing: @facing + pi / 2.0 }
+  @laying = 0.0
+  @route = [flock.feet[Int(@lover)].planted]
+}
+
 // The tip hurries when too many birds are in the air, and dawdles when there are too few. That
 // makes the bridge about half as long as its crew, whatever size that is.
 fn Walker.keep_time(edit self, crew: Crew, tick: Tick) {
