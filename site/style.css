@@ -93,3 +93,28 @@ aside h2 { padding-top: 0.3rem; border-top: 2px solid var(--black) }
 
 /* This keeps room for a second line, so that the controls below don't jump. */
 .apparatus .note { min-height: 2lh }
+
+.meeting:enabled { background-color: var(--black); color: var(--paper) }
+.meeting:hover:enabled { background-color: var(--teal) }
+
+figcaption {
+  display: grid;
+  grid-template-columns: 1fr 1fr;
+  gap: 0.5rem 1.75rem;
+  min-height: 3lh;
+  font-size: 1.02rem;
+  line-height: 1.3;
+
+  p { margin: 0 }
+  b { font-variant: small-caps; letter-spacing: 0.03em }
+  del { color: inherit; text-decoration: line-through 2px var(--red) }
+}
+
+.remark { color: var(--faint); font-style: italic; font-variant-numeric: tabular-nums }
+.correction { color: var(--red) }
+
+@media (prefers-reduced-motion: no-preference) {
+  .correction span { animation: print 120ms backwards }
+}
+
+@keyframes print { from { opacity: 0 } }

@@ -1,5 +1,6 @@
 // A page of a textbook, whose figure has got away from it.
 import ./apparatus { Apparatus }
+import ./caption { Caption }
 import ./figure
 import ./keys
 
@@ -12,6 +13,7 @@ view Page() {
     </header>
     <figure>
       <figure.Plate/>
+      <Caption/>
     </figure>
     <aside>
       <Apparatus/>

@@ -6,6 +6,7 @@ pub view Apparatus() {
   <section class="apparatus">
     <h2>"Apparatus"</h2>
     <Resting/>
+    <Meeting/>
   </section>
 }
 
@@ -37,4 +38,26 @@ view Resting() {
       if @wanted == most_resting { " No more can be spared." }
     </p>
   </div>
+}
+
+view Meeting() {
+  live have_met = story.crossing.act == :festival
+  live is_strolling = story.crossing.is_strolling()
+  live is_parting = story.crossing.act == :parting
+
+  <button
+    class="meeting"
+    disabled={not (@have_met or @is_strolling)}
+    on.click={if @have_met { story.part() } else { story.bring_together() }}
+  >
+    if @have_met {
+      "Part them for another year"
+    } else if @is_strolling {
+      "Let them meet"
+    } else if @is_parting {
+      "They are saying goodbye"
+    } else {
+      "They are on their way"
+    }
+  </button>
 }

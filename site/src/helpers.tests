@@ -33,3 +33,13 @@ pub fn is_dark(tab: BrowserTab, place: Point, from: Camera = Camera {}) -> Bool 
     color.a > 200 and color.r < 70
   })
 }
+
+// This looks at every frame. `becomes_true` can miss those in which only the canvas changes.
+pub fn is_drawn_within(seconds: Int, condition: fn() -> Bool) -> Bool {
+  for _ in 0..seconds * 4 {
+    if condition() { return true }
+    wait(250ms)
+  }
+
+  false
+}

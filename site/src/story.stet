@@ -5,6 +5,8 @@ pub var crossing = Crossing()
 pub var is_paused = Window.matches_media("(prefers-reduced-motion: reduce)")
 
 pub fn send_to_rest(count: Int) { @crossing.send_to_rest(count) }
+pub fn bring_together() { @crossing.bring_together() }
+pub fn part() { @crossing.part() }
 pub fn toggle_pause() { @is_paused = not @is_paused }
 
 pub fn run(seconds: F64) {

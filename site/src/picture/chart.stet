@@ -2,7 +2,7 @@
 import math { tau }
 import random
 import ../rules/crossing { Crossing }
-import ../rules/geometry { Point, level, point, up }
+import ../rules/geometry { Point, eased, level, point, up }
 import ../rules/roster { Lover }
 import ../rules/sky
 import ./camera { Lens }
@@ -34,14 +34,19 @@ const field_stars = scatter_field_stars()
 fn scatter_field_stars() -> List<Sparkle> {
   var rng = random.new(707)
   List.filled_by(150, _ => Sparkle {
-    at: level(rng.float() * tau) * (24.0 + 14.0 * rng.float()) + up * (rng.float() * 22.0 - 12.0),
+    at: level(rng.float() * tau) * (24.0 + 14.0 * rng.float()) + up * (rng.float() * 16.0 - 3.0),
     size: 0.14 + 0.3 * rng.float().powi(3),
   })
 }
 
 pub fn draw_lines(pen: Pen, lens: Lens) {
   // Only those beyond the scene are drawn, since a near one would be a blot on it.
-  fill_sparkles(pen, lens, field_stars.filter(star => star.at.dot(lens.forward) > 0.0), inks.black)
+  beyond = field_stars.map(star => Sparkle {
+    ..star,
+    size: star.size * eased(star.at.dot(lens.forward) / 5.0),
+  })
+
+  fill_sparkles(pen, lens, beyond, inks.black)
   stroke_in_space(pen, lens, rim, "{inks.black}88", 0.7)
   stroke_in_space(pen, lens, ruler, "{inks.black}99", 0.7)
   stroke_in_space(pen, lens, dipper, inks.black, 0.9)

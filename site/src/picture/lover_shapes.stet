@@ -5,14 +5,22 @@ import ../rules/roster { Lover }
 import ./facets { Frame, Mesh }
 import ./inks { Ink }
 
-// `swing` is how far the right foot is ahead of the body, which the arms answer.
-data Pose { frame: Frame, swing: F64, seconds: F64 }
+// `swing` is how far the right foot is ahead of the body, which the arms answer. The hands go to
+// `clasp` as `reach` goes to 1.
+data Pose { frame: Frame, swing: F64, clasp: Point, reach: F64, seconds: F64 }
 
 pub fn add_lover(edit mesh: Mesh, crossing: Crossing, lover: Lover) {
   walker = crossing.walker(lover)
   (left, right) = walker.soles(crossing.flock)
-  frame = Frame(crossing.place_of(lover) + up * (0.25 * walker.lift()), walker.facing, size: 1.1)
-  pose = Pose { frame, swing: (right - frame.at).dot(frame.forward), seconds: crossing.seconds }
+  frame = Frame(
+    crossing.place_of(lover) + up * (0.25 * walker.lift()),
+    walker.facing,
+    pitch: -0.13 * walker.reach,
+    size: 1.1,
+  )
+  swing = (right - frame.at).dot(frame.forward)
+  clasp = crossing.meeting_place() + up * 2.3
+  pose = Pose { frame, swing, clasp, reach: walker.reach, seconds: crossing.seconds }
   add_leg(edit mesh, frame, -1.0, left)
   add_leg(edit mesh, frame, 1.0, right)
   add_head(edit mesh, frame)
@@ -43,7 +51,8 @@ fn add_head(edit mesh: Mesh, frame: Frame) {
 fn add_arms(edit mesh: Mesh, pose: Pose, ink: Ink, cuff: F64) {
   for side in [-1.0, 1.0] {
     shoulder = pose.frame.place(0.0, 2.6, 0.33 * side)
-    hand = pose.frame.place(0.2 - pose.swing * side * 0.8, 1.7, 0.8 * side)
+    swinging = pose.frame.place(0.2 - pose.swing * side * 0.8, 1.7, 0.8 * side)
+    hand = swinging.mix(pose.clasp + pose.frame.right * (0.35 * side), pose.reach)
     wrist = shoulder.mix(hand, 0.82)
     mesh.tube(shoulder, wrist, 0.15, cuff, ink)
     mesh.tube(wrist, shoulder.mix(hand, 1.1), 0.13, 0.0, :sand)

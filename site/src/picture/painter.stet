@@ -12,6 +12,7 @@ import ./lover_shapes { add_lover }
 import ./pen { Pen, fill_patches, fill_sparkles }
 import ./river
 import ./scenery
+import ./streamers { add_streamers }
 
 pub fn paint(pen: Pen, lens: Lens, crossing: Crossing) {
   paint_ground(pen, lens, crossing.seconds)
@@ -36,5 +37,6 @@ fn cast(crossing: Crossing) -> Mesh {
   scenery.add_stars(edit mesh, crossing.seconds)
   for bird, place in crossing.flock.places { add_magpie(edit mesh, place, crossing.magpies[bird]) }
   for lover in Lover.all { add_lover(edit mesh, crossing, lover) }
+  add_streamers(edit mesh, crossing)
   mesh
 }

@@ -58,7 +58,7 @@ pub fn Crossing.new() -> Crossing {
 
 pub fn Crossing.walker(self, lover: Lover) -> read Walker { @walkers[Int(lover)] }
 pub fn Crossing.place_of(self, lover: Lover) -> Point { @walker(lover).place(@flock) }
-pub fn Crossing.steps(self) -> Int { @walkers[0].steps + @walkers[1].steps }
+pub fn Crossing.steps(self) -> Int { @walkers.sum(walker => walker.footfalls()) }
 
 pub fn Crossing.meeting_place(self) -> Point {
   @flock.last_plank(:weaver).mix(@flock.last_plank(:cowherd), 0.5)
@@ -129,9 +129,13 @@ fn Crossing.set_off_again(edit self) {
   @begin(:walking)
 }
 
+fn Crossing.have_just_parted(self) -> Bool {
+  @meetings > 0 and @act_seconds < shortest_walk_seconds
+}
+
 fn Crossing.do_bridges_touch(self) -> Bool {
   gap = @flock.last_plank(:weaver) - @flock.last_plank(:cowherd)
-  @act_seconds >= shortest_walk_seconds and gap.length() <= 1.7 and gap.y.abs() <= 0.7
+  not @have_just_parted() and gap.length() <= 1.7 and gap.y.abs() <= 0.7
 }
 
 fn Crossing.begin(edit self, act: Act) {
@@ -150,7 +154,7 @@ fn Crossing.steer(edit self, lover: Lover, tick: Tick) {
   if @act != :walking { return }
   crew = @flock.roster.crew(lover)
   other = @walker(lover.partner()).tip.at
-  if @is_strolling() or @act_seconds < shortest_walk_seconds {
+  if @is_strolling() or @have_just_parted() {
     @walkers[Int(lover)].extend_toward(sky.stroll(lover, @act_seconds), crew, tick)
   } else {
     @walkers[Int(lover)].extend_to_meet(other, crew, tick)
@@ -166,6 +170,7 @@ fn Crossing.walk(edit self, lover: Lover, tick: Tick) {
   gaze = @gaze(lover)
   edit walker = @walkers[Int(lover)]
   walker.turn_toward(gaze, tick)
+  walker.hold_out_hands(@act == :festival, tick)
   hindmost = @flock.roster.crew(lover).birds[0]
   trodden = walker.walk(edit @flock, tick) else return
   @magpies[trodden].bear_foot()
@@ -211,6 +216,7 @@ fn Crossing.festival_goal(self, bird: Bird, lover: Lover, queued: Int) -> Point 
 
 fn Crossing.pose(edit self, bird: Bird, velocity: Point, tick: Tick) {
   edit magpie = @magpies[bird]
+  magpie.leave_wake(@flock.places[bird], tick)
   match @flock.roster.duty(bird) {
     :plank(lover, place) => magpie.hold_still(@flock.along_bridge(lover, place), tick)
     :resting(perch) if distance(@flock.places[bird], sky.perch(perch)) < 0.4 =>

@@ -12,6 +12,8 @@ pub const names: [Str] = [
 ]
 
 const cruising_speed = 16.0
+const wake_length = 14
+const wake_gap_seconds = 0.06
 
 // A flight to the tip of a bridge. A lap starts from under the walker's heel, and any other flight
 // starts from wherever the bird was when it was called.
@@ -29,6 +31,9 @@ pub type Magpie {
   pub readonly effort: F64 = 0.0,
   pub readonly folded: F64 = 0.0,
   pub readonly times_trodden: Int = 0,
+  // Where it has just been, with the latest place first.
+  pub readonly wake: List<Point> = [],
+  wake_seconds: F64 = 0.0,
   // How far to one side of the bridge it flies its laps, so that the birds don't collide.
   lane: F64,
 }
@@ -64,6 +69,14 @@ pub fn Magpie.seek(edit self, at: Point, goal: Point, keenness: F64, tick: Tick)
   offset = goal - at
   wanted = offset.normalize_or_zero() * min(offset.length() * keenness, cruising_speed)
   at + @velocity.mix(wanted, catch_up(keenness * 3.0, tick)) * tick
+}
+
+pub fn Magpie.leave_wake(edit self, at: Point, tick: Tick) {
+  @wake_seconds += tick
+  if @wake_seconds < wake_gap_seconds { return }
+  @wake_seconds -= wake_gap_seconds
+  @wake.insert(0, at)
+  @wake.truncate(wake_length)
 }
 
 // Faces the way that it has just moved, and banks into the turn.

@@ -16,6 +16,8 @@ pub type Walker {
   pub readonly lover: Lover,
   pub readonly tip: Tip,
   pub readonly facing: F64,
+  // This goes from 0 to 1 as the lovers take each other's hands.
+  pub readonly reach: F64 = 0.0,
   // These two go from 0 to 1, when a foot or a bird is due to land.
   pub readonly stride: F64 = 0.0,
   pub readonly laying: F64 = 0.0,
@@ -30,6 +32,11 @@ pub fn Walker.new(lover: Lover, flock: Flock) -> Walker {
   end = flock.last_plank(lover)
   facing = bearing_of(end - start)
   Walker { lover, tip: Tip { at: end, bearing: facing }, facing, route: [start] }
+}
+
+// This counts a foot that's down, even if the walker is waiting to put their weight on it.
+pub fn Walker.footfalls(self) -> Int {
+  if @stride >= 1.0 { @steps + 1 } else { @steps }
 }
 
 // The point on the bridge that's under the walker's weight.
@@ -54,6 +61,10 @@ pub fn Walker.soles(self, flock: Flock) -> (Point, Point) {
 
 pub fn Walker.turn_toward(edit self, direction: Point, tick: Tick) {
   @facing += turn_between(@facing, bearing_of(direction)) * catch_up(5.0, tick)
+}
+
+pub fn Walker.hold_out_hands(edit self, is_reaching: Bool, tick: Tick) {
+  @reach += ((if is_reaching { 1.0 } else { 0.0 }) - @reach) * catch_up(5.0, tick)
 }
 
 pub fn Walker.extend_toward(edit self, lure: Lure, crew: Crew, tick: Tick) {

@@ -1,0 +1,47 @@
+import test_tabs { becomes_true, css, wait }
+import ./helpers { color_of, is_drawn_within, open_figure }
+import ./rules/crossing { Crossing }
+import ./rules/geometry { up }
+
+with test_tabs
+
+test "the caption does its sum, and counts the steps that are taken in spite of it" {
+  tab = open_figure()
+  expect tab.has_text(css(".calculation"), "Since 30 − 28 = 2, there are 2 too few")
+  expect tab.texts(css(".remark")) == ["The lovers will therefore remain where they are."]
+
+  // They set out after 2.5 seconds, and each takes two steps a second.
+  wait(5500ms)
+  tab.click("Pause")
+  expect tab.has_text(css(".remark"), "They have taken 12 steps")
+  wait(2s)
+  expect tab.has_text(css(".remark"), "They have taken 12 steps")
+  expect tab.count(css("del")) == 0 and tab.count(css(".correction")) == 0
+}
+
+test "when the lovers meet, the caption is corrected and both routes are hung with flags" {
+  set_time_limit(120s)
+  var model = Crossing()
+  model.bring_together()
+  model.run(20.0)
+
+  tab = open_figure()
+  tab.click("Let them meet")
+  expect tab.is_disabled("They are on their way")
+  wait(19s)
+  expect tab.texts(css("del")) == ["there are 2 too few, and the lovers cannot meet."]
+
+  // The way straight across is 30 paces long.
+  expect tab.texts(css(".correction")) == [
+    "Correction. For “2 too few” read “18 to spare”. We had assumed that a magpie can be used only once. The lovers met after 30 steps.",
+  ]
+
+  flags = model.walkers.map(walker => walker.route[3].mix(walker.route[4], 0.5) - up * 0.25)
+  expect is_drawn_within(3, () => color_of(tab, flags[0]).r > color_of(tab, flags[0]).b + 100)
+  expect is_drawn_within(3, () => color_of(tab, flags[1]).g > color_of(tab, flags[1]).r + 50)
+
+  tab.click("Part them for another year")
+  wait(6s)
+  tab.click("Let them meet")
+  expect becomes_true(25s, () => tab.has_text(css(".correction"), "done so 2 times"))
+}
