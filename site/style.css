@@ -94,6 +94,11 @@ aside h2 { padding-top: 0.3rem; border-top: 2px solid var(--black) }
 /* This keeps room for a second line, so that the controls below don't jump. */
 .apparatus .note { min-height: 2lh }
 
+.choices { display: flex; align-items: center; gap: 0.4rem; font-size: 0.95rem }
+.choices button { flex: auto }
+.choices .lead-weaver[aria-pressed="true"]:enabled { background-color: #e6ac42 }
+.choices .lead-cowherd[aria-pressed="true"]:enabled { background-color: var(--teal); color: #fffbec }
+
 .meeting:enabled { background-color: var(--black); color: var(--paper) }
 .meeting:hover:enabled { background-color: var(--teal) }
 

@@ -1,13 +1,49 @@
 // The controls in the margin.
-import ./rules/roster { most_resting }
+import ./hand
+import ./rules/roster { Lover, most_resting }
 import ./story
 
 pub view Apparatus() {
   <section class="apparatus">
     <h2>"Apparatus"</h2>
+    <Leading/>
     <Resting/>
     <Meeting/>
   </section>
+}
+
+view Leading() {
+  live are_apart = story.crossing.are_apart()
+  live led = Lover.all.filter(lover => story.crossing.lure(lover) is not none)
+
+  <div class="leading">
+    <div class="choices" role="group" aria-label="Who to lead">
+      <span>"Lead the"</span>
+      for lover in Lover.all {
+        <button
+          class="lead-{lover.name}"
+          aria-pressed={hand.chosen == lover}
+          disabled={not @are_apart}
+          on.click={hand.choose(lover)}
+        >
+          {lover.title}
+        </button>
+      }
+    </div>
+    <p class="note">
+      if not @are_apart {
+        "They need no leading now. Drag the sky to turn it."
+      } else if @led.size == 2 {
+        "They are both following you."
+      } else if @led.first() is some(lover) {
+        "The {lover.title} is following you."
+      } else if hand.chosen is some(lover) {
+        "Press anywhere in the sky to lead the {lover.title} there."
+      } else {
+        "Drag the ring at the end of a bridge to lead it. Drag the sky to turn it."
+      }
+    </p>
+  </div>
 }
 
 // A field needs its arrow keys, which would otherwise be taken to turn the sky.

@@ -17,6 +17,7 @@ fn animate(canvas: HTMLCanvasElement) {
     now = await Window.next_frame()
     seconds = (now - last_frame).clamp(0.0, longest_frame_ms) / 1000.0
     last_frame = now
+    hand.keep_hold()
     story.run(seconds)
     viewpoint.glide(start_page(pen), seconds)
     painter.paint(pen, viewpoint.lens(), story.crossing)
@@ -40,10 +41,12 @@ view Sky() {
   <canvas
     role="img"
     aria-label="The Weaver Girl and the Cowherd cross the Milky Way on two short bridges of magpies"
+    style.cursor={hand.cursor}
     on.pointerdown={hand.press(event)}
     on.pointermove={hand.move(event)}
     on.pointerup={hand.lift(event)}
     on.pointercancel={hand.cancel(event)}
+    on.pointerleave={hand.leave()}
     on.wheel.prevent={hand.roll_wheel(event)}
     on.mount={await animate(element)}
   ></canvas>

@@ -1,32 +1,117 @@
 // What the pointer and the keys do to the figure.
 import extra/gestures
-import ./picture/camera { spot }
+import ./picture/camera { Spot, spot }
+import ./picture/pointing
+import ./rules/roster { Lover }
+import ./story
 import ./viewpoint
 
 // An arrow key counts as a drag of this many pixels.
 const key_stride = 40.0
 
+// A hold on one end of a bridge. It keeps the depth at which it was taken, so that a pointer that
+// stays still means a place that stays still.
+data Grip { lover: Lover, at: Spot, depth: F64 }
+
 var pointers = gestures.Pointers()
+var grip: Grip? = none
+
+// Where the arrow keys have got to, in leading the chosen lover.
+var key_grip: Grip? = none
+
+// While a lover is chosen, a press anywhere leads them, and so do the arrow keys.
+pub var chosen: Lover? = none
+
+// This is none while no mouse is over the canvas.
+var hover: Spot? = none
+
+pub live cursor: Literal = if @pointers.count() > 0 {
+  "grabbing"
+} else if @hover is some(at) and lover_led_from(at) is not none {
+  "crosshair"
+} else {
+  "grab"
+}
+
+pub fn choose(lover: Lover) {
+  @chosen = if @chosen == lover { none } else { lover }
+  @key_grip = none
+}
+
+fn lover_led_from(at: Spot) -> Lover? {
+  if not story.crossing.are_apart() { return none }
+  if @chosen is not none { return @chosen }
+  pointing.lover_at(at, viewpoint.lens(), story.crossing)
+}
+
+fn grip_on(lover: Lover) -> Grip {
+  (lens, ring) = (viewpoint.lens(), pointing.ring(story.crossing, lover))
+  Grip { lover, at: lens.see(ring)?.at else (lens.size / 2.0), depth: lens.depth_of(ring) }
+}
+
+fn pull(held: Grip) {
+  other_end = pointing.ring(story.crossing, held.lover.partner())
+  story.lead(held.lover, pointing.lure_at(held.at, viewpoint.lens(), held.depth, other_end))
+}
+
+// This is called for each frame, since a pointer that's held still sends no events.
+pub fn keep_hold() {
+  if @grip is some(grip) { pull(grip) }
+  if @key_grip is some(held) and story.crossing.lure(held.lover) is none { @key_grip = none }
+}
 
 pub fn press(event: PointerEvent) {
-  if event.button == 0 { @pointers.press(event) }
+  if event.button != 0 { return }
+  @pointers.press(event)
+  @key_grip = none
+
+  // A second finger turns a lead into a pinch.
+  at = spot(event.x, event.y)
+  @grip = if @pointers.count() > 1 {
+    none
+  } else {
+    lover_led_from(at).map(lover => Grip { ..grip_on(lover), at })
+  }
 }
 
 pub fn move(event: PointerEvent) {
+  if not event.touch { @hover = spot(event.x, event.y) }
   motion = @pointers.move(event) else return
-  if motion.pointer_count > 1 {
+  if edit @grip is some(grip) {
+    grip.at = spot(motion.x, motion.y)
+  } else if motion.pointer_count > 1 {
     viewpoint.zoom(motion.scale, spot(motion.x, motion.y))
   } else {
     viewpoint.turn(spot(motion.dx, motion.dy))
   }
 }
 
-pub fn lift(event: PointerEvent) { @pointers.lift(event) }
-pub fn cancel(event: PointerEvent) { @pointers.cancel(event) }
+pub fn lift(event: PointerEvent) {
+  @pointers.lift(event)
+  keep_hold()
+  @grip = none
+}
+
+pub fn cancel(event: PointerEvent) {
+  @pointers.cancel(event)
+  @grip = none
+}
+
+pub fn leave() { @hover = none }
 
 pub fn roll_wheel(event: PointerEvent) {
   motion = gestures.wheel(event, always_zooms: true)
   viewpoint.zoom(motion.scale, spot(motion.x, motion.y))
 }
 
-pub fn push(across: F64, down: F64) { viewpoint.turn(spot(across, down) * key_stride) }
+pub fn push(across: F64, down: F64) {
+  drag = spot(across, down) * key_stride
+  if @chosen is some(lover) and story.crossing.are_apart() {
+    var held = @key_grip else grip_on(lover)
+    held.at = (held.at + drag).max(spot(0.0, 0.0)).min(viewpoint.lens().size)
+    pull(held)
+    @key_grip = held
+  } else {
+    viewpoint.turn(drag)
+  }
+}

@@ -19,6 +19,11 @@ pub fn spot_of(tab: BrowserTab, place: Point, from: Camera = Camera {}) -> Spot 
   from.lens(spot(box.width, box.height)).see(place)?.at else panic("it's behind the eye")
 }
 
+pub fn point_to(tab: BrowserTab, place: Point) {
+  at = spot_of(tab, place)
+  tab.point_at(canvas(), at.x, at.y)
+}
+
 pub fn color_of(tab: BrowserTab, place: Point, from: Camera = Camera {}) -> TestColor {
   at = spot_of(tab, place, from: from)
   tab.color_at(canvas(), at.x, at.y)

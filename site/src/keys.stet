@@ -6,10 +6,12 @@ import ./story
 import ./viewpoint
 
 table Shortcut | keys: Str | label: Str {
-  left         | "left"    | "Turn left"
-  right        | "right"   | "Turn right"
-  up           | "up"      | "Turn up"
-  down         | "down"    | "Turn down"
+  left         | "left"    | "Turn or lead left"
+  right        | "right"   | "Turn or lead right"
+  up           | "up"      | "Turn or lead up"
+  down         | "down"    | "Turn or lead down"
+  weaver       | "w"       | "Lead the Weaver Girl, or let her go"
+  cowherd      | "c"       | "Lead the Cowherd, or let him go"
   zoom_in      | "plus"    | "Look closer"
   zoom_out     | "-"       | "Stand back"
   reset        | "0"       | "Reset the view"
@@ -28,6 +30,8 @@ pub fn press(event: KeyEvent) {
     :right => hand.push(1.0, 0.0)
     :up => hand.push(0.0, -1.0)
     :down => hand.push(0.0, 1.0)
+    :weaver => hand.choose(:weaver)
+    :cowherd => hand.choose(:cowherd)
     :zoom_in => viewpoint.zoom_on_middle(1.25)
     :zoom_out => viewpoint.zoom_on_middle(0.8)
     :reset => viewpoint.reset()

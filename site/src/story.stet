@@ -1,9 +1,12 @@
 // The crossing that the page is showing, and what the reader can do to it.
 import ./rules/crossing { Crossing }
+import ./rules/roster { Lover }
+import ./rules/sky { Lure }
 
 pub var crossing = Crossing()
 pub var is_paused = Window.matches_media("(prefers-reduced-motion: reduce)")
 
+pub fn lead(lover: Lover, lure: Lure) { @crossing.lead(lover, lure) }
 pub fn send_to_rest(count: Int) { @crossing.send_to_rest(count) }
 pub fn bring_together() { @crossing.bring_together() }
 pub fn part() { @crossing.part() }

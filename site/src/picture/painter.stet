@@ -7,6 +7,7 @@ import ./bird_shape { add_magpie }
 import ./camera { Lens }
 import ./chart
 import ./facets { Mesh }
+import ./handles
 import ./inks
 import ./lover_shapes { add_lover }
 import ./pen { Pen, fill_patches, fill_sparkles }
@@ -18,6 +19,7 @@ pub fn paint(pen: Pen, lens: Lens, crossing: Crossing) {
   paint_ground(pen, lens, crossing.seconds)
   chart.draw_routes(pen, lens, crossing)
   fill_patches(pen, cast(crossing).back_to_front(lens))
+  handles.draw_rings(pen, lens, crossing)
 }
 
 // The ground goes under everything else, so that it never hides a bird. From below, the river is

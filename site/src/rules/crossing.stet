@@ -4,7 +4,7 @@ import ./flock { Flock, Tick, is_within, longest_tick, top_speed }
 import ./geometry { Point, bearing_of, distance }
 import ./magpie { Magpie }
 import ./roster { Bird, Lover, flock_size, most_resting }
-import ./sky
+import ./sky { Lure }
 import ./walker { Walker, stride_seconds }
 
 const printed_seconds = 2.5
@@ -12,6 +12,9 @@ const parting_seconds = 2.5
 
 // Left alone, the lovers stroll for this long before they make for each other.
 const stroll_seconds = 24.0
+
+// A lure goes on drawing a walker for this long after it's let go.
+const lure_seconds = 8.0
 
 // Lovers who have just parted need time to get clear, or they'd meet again at once.
 const shortest_walk_seconds = 3.0
@@ -26,6 +29,8 @@ pub type Act =
   | festival
   | parting  // The birds are coming back to work.
 
+data Lead { lure: Lure, until: F64 }
+
 pub type Crossing {
   pub readonly flock: Flock,
   pub readonly magpies: List<Magpie>,
@@ -36,6 +41,7 @@ pub type Crossing {
   pub readonly wanted_resting: Int = 0,
   pub readonly meetings: Int = 0,
   pub readonly steps_at_meeting: Int = 0,
+  leads: [Lead?; 2] = [none, none],
   parade: Parade? = none,
   next_shift_at: F64 = 0.0,
   strolls_until: F64 = printed_seconds + stroll_seconds,
@@ -74,7 +80,22 @@ pub fn Crossing.send_to_rest(edit self, count: Int) {
   @wanted_resting = count.clamp(0, most_resting)
 }
 
-pub fn Crossing.bring_together(edit self) { @strolls_until = 0.0 }
+// While one is being led the other strolls, so that the game isn't cut short by a chase.
+pub fn Crossing.lead(edit self, lover: Lover, lure: Lure) {
+  if not @are_apart() { return }
+  @leads[Int(lover)] = Lead { lure, until: @seconds + lure_seconds }
+  @strolls_until = max(@strolls_until, @seconds + 2.0 * lure_seconds)
+}
+
+pub fn Crossing.lure(self, lover: Lover) -> Lure? {
+  lead = try @leads[Int(lover)]
+  if @seconds < lead.until and @are_apart() { lead.lure } else { none }
+}
+
+pub fn Crossing.bring_together(edit self) {
+  @leads = [none, none]
+  @strolls_until = 0.0
+}
 
 pub fn Crossing.part(edit self) {
   if @act != :festival { return }
@@ -125,6 +146,7 @@ fn Crossing.celebrate(edit self) {
 
 fn Crossing.set_off_again(edit self) {
   for edit walker in @walkers { walker.set_off_again(@flock) }
+  @leads = [none, none]
   @strolls_until = @seconds + stroll_seconds
   @begin(:walking)
 }
@@ -154,11 +176,24 @@ fn Crossing.steer(edit self, lover: Lover, tick: Tick) {
   if @act != :walking { return }
   crew = @flock.roster.crew(lover)
   other = @walker(lover.partner()).tip.at
-  if @is_strolling() or @have_just_parted() {
-    @walkers[Int(lover)].extend_toward(sky.stroll(lover, @act_seconds), crew, tick)
-  } else {
+  lure = @lure(lover) else sky.stroll(lover, @act_seconds)
+  if @are_seeking() {
     @walkers[Int(lover)].extend_to_meet(other, crew, tick)
+  } else {
+    @walkers[Int(lover)].extend_toward(lure, crew, tick)
   }
+}
+
+fn Crossing.are_seeking(self) -> Bool {
+  not @have_just_parted()
+    and (not @is_strolling() or Lover.all.any(lover => @is_led_to_partner(lover)))
+}
+
+// Once a reader has brought one end up to the other, the birds do the fine work.
+fn Crossing.is_led_to_partner(self, lover: Lover) -> Bool {
+  lure = @lure(lover) else return false
+  other = @walker(lover.partner()).tip.at
+  distance(lure.at, other) < 3.0 and distance(@walker(lover).tip.at, other) < 10.0
 }
 
 fn Crossing.walk(edit self, lover: Lover, tick: Tick) {

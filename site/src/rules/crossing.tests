@@ -115,3 +115,26 @@ test "lovers who are parted walk new routes, and can meet again" {
   crossing.bring_together()
   expect crossing.meets_within(20.0) and crossing.meetings == 2
 }
+
+test "a walker who's being led isn't chased, so the walk can go on and on" {
+  var crossing = Crossing()
+  for _ in 0..100 {
+    crossing.lead(:weaver, Lure { at: point(-8.0, 6.0, 3.0) })
+    crossing.run(1.0)
+  }
+
+  expect crossing.act == :walking
+  expect distance(crossing.place_of(:weaver), point(-8.0, 6.0, 3.0)).is_near(2.6, 0.3)
+  expect crossing.meets_within(35.0)
+}
+
+test "leading one end to the other joins them" {
+  var crossing = Crossing()
+  lover = each(Lover.weaver, Lover.cowherd)
+  while crossing.are_apart() and crossing.seconds < 20.0 {
+    crossing.lead(lover, Lure { at: crossing.walker(lover.partner()).tip.at })
+    crossing.run(0.5)
+  }
+
+  expect crossing.act == :closing
+}

@@ -1,0 +1,62 @@
+import test_tabs { BrowserTab, css, wait }
+import ./helpers { canvas, is_dark, is_drawn_within, open_figure, point_to, spot_of }
+import ./rules/geometry { point }
+
+with test_tabs
+
+fn note(tab: BrowserTab) -> Text { tab.texts(css(".leading .note"))[0] }
+
+const nobody_led = "Drag the ring at the end of a bridge to lead it. Drag the sky to turn it."
+
+test "dragging a walker leads their bridge to the pointer, and doesn't turn the sky" {
+  tab = open_figure()
+  point_to(tab, point(15.5, 2.0, 0.0))
+  tab.pointer_down()
+  point_to(tab, point(1.0, 0.0, 13.0))
+  wait(9s)
+  expect note(tab) == "The Cowherd is following you."
+  expect tab.is_disabled("Reset view")
+
+  // The bridge circles the place, 2.6 paces out. He never strolls there by himself.
+  expect is_drawn_within(10, () => is_dark(tab, point(1.0, 0.0, 15.6)))
+  tab.pointer_up()
+  wait(9s)
+  expect note(tab) == nobody_led
+}
+
+test "a chosen lover follows a click anywhere, or the arrow keys, until they're let go" {
+  tab = open_figure()
+  tab.click("Weaver Girl")
+  expect note(tab) == "Press anywhere in the sky to lead the Weaver Girl there."
+  tab.point_at(canvas(), 300.0, 450.0)
+  tab.pointer_down()
+  tab.pointer_up()
+  expect note(tab) == "The Weaver Girl is following you."
+  tab.press("c")
+  tab.press("up")
+  expect note(tab) == "They are both following you." and tab.is_disabled("Reset view")
+  tab.click("Cowherd")
+  tab.press("up")
+  expect tab.is_enabled("Reset view")
+  tab.click("Let them meet")
+  expect note(tab) == nobody_led
+}
+
+test "a touch that's interrupted, or becomes a pinch, lets go" {
+  tab = open_figure()
+  at = spot_of(tab, point(-15.5, 2.0, 0.0))
+  tab.finger_down(canvas(), at.x, at.y)
+  tab.finger_move(canvas(), 300.0, 450.0)
+  wait(500ms)
+  expect note(tab) == "The Weaver Girl is following you."
+  is_pinch = each(false, true)
+  if is_pinch {
+    tab.finger_down(canvas(), 400.0, 450.0, finger: 2)
+    tab.finger_move(canvas(), 450.0, 450.0, finger: 2)
+  } else {
+    tab.cancel_touch()
+  }
+
+  wait(9s)
+  expect note(tab) == nobody_led and tab.is_enabled("Reset view") == is_pinch
+}

@@ -1,0 +1,33 @@
+// The marks that show what the reader can take hold of, and what they're holding.
+import browser
+import math { tau }
+import ../rules/crossing { Crossing }
+import ../rules/geometry { eased, level }
+import ../rules/roster { Lover }
+import ../rules/sky { Lure }
+import ./camera { Lens }
+import ./inks
+import ./pen { Pen, circle, fill_dots, stroke, stroke_in_space }
+import ./pointing
+
+pub fn draw_rings(pen: Pen, lens: Lens, crossing: Crossing) {
+  if crossing.act != :walking { return }
+  for lover in Lover.all {
+    if crossing.lure(lover) is some(lure) { draw_leash(pen, lens, crossing, lover, lure) }
+    seen = lens.see(pointing.ring(crossing, lover)) else continue
+    radius = ((seen.scale * 0.5).clamp(7.0, 14.0) + (crossing.seconds * 4.0).sin())
+      * eased(crossing.act_seconds)
+    circle(pen, seen.at, radius)
+    stroke(pen, inks.starlight, 6.5)
+    stroke(pen, inks.color_of(lover), 3.0)
+  }
+}
+
+// A dashed line runs from the ring to the lure, and round the circle that the bridge will follow.
+fn draw_leash(pen: Pen, lens: Lens, crossing: Crossing, lover: Lover, lure: Lure) {
+  orbit = List.filled_by(37, n => lure.at + level(F64(n) * tau / 36.0) * lure.radius)
+  pen.set_line_dash([5.0, 4.0])
+  stroke_in_space(pen, lens, [[pointing.ring(crossing, lover), lure.at], orbit], inks.red, 1.2)
+  pen.set_line_dash(List<F64>())
+  fill_dots(pen, lens, [lure.at], inks.red)
+}

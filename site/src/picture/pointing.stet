@@ -1,0 +1,62 @@
+// Works out what a spot on the canvas means in the sky.
+import ../rules/crossing { Crossing }
+import ../rules/geometry { Point, up }
+import ../rules/roster { Lover }
+import ../rules/sky { Cluster, Lure }
+import ./camera { Lens, Spot }
+
+// However small a thing is drawn, a finger can hit it from this many pixels away.
+const least_reach = 22.0
+
+// Something to point at, which is `radius` paces in size.
+data Target<T> { id: T, at: Point, radius: F64 }
+
+fn nearest<T: Copy>(targets: [Target<T>], lens: Lens, pointer: Spot) -> T? {
+  var best: T? = none, best_gap = F64.infinity()
+  for target in targets {
+    seen = lens.see(target.at) else continue
+    gap = (seen.at - pointer).length()
+    if gap < min(max(target.radius * seen.scale, least_reach), best_gap) {
+      best = target.id
+      best_gap = gap
+    }
+  }
+
+  best
+}
+
+// The ring that a walker is led by floats just ahead of their bridge.
+pub fn ring(crossing: Crossing, lover: Lover) -> Point {
+  tip = crossing.walker(lover).tip
+  tip.at + tip.forward() * 1.6
+}
+
+// A walker can be taken by their ring, or by the waist.
+pub fn lover_at(pointer: Spot, lens: Lens, crossing: Crossing) -> Lover? {
+  var targets = List<Target<Lover>>()
+  for id in Lover.all {
+    targets.push(Target { id, at: ring(crossing, id), radius: 1.5 })
+    targets.push(Target { id, at: crossing.place_of(id) + up * 2.2, radius: 1.6 })
+  }
+
+  nearest(targets, lens, pointer)
+}
+
+// A pointer has no depth, so it's given `depth`, unless it's on a cluster of stars or on the end of
+// the other bridge.
+pub fn lure_at(pointer: Spot, lens: Lens, depth: F64, other_end: Point) -> Lure {
+  var targets = List<Target<Lure>>()
+  for cluster in Cluster.all {
+    targets.push(Target { id: cluster.lure(), at: cluster.center, radius: 2.0 })
+  }
+
+  targets.push(Target { id: Lure { at: other_end }, at: other_end, radius: 1.5 })
+  if nearest(targets, lens, pointer) is some(lure) { return lure }
+  Lure { at: sky.within_bounds(above_ground(lens.place_under(pointer, depth), lens.eye)) }
+}
+
+// Nobody walks lower than the banks. A place that's lower slides toward the eye until it's level
+// with them, so that it stays under the pointer.
+fn above_ground(place: Point, eye: Point) -> Point {
+  if place.y >= 0.0 or eye.y < 1.0 { place } else { place.mix(eye, place.y / (place.y - eye.y)) }
+}

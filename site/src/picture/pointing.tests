@@ -1,0 +1,30 @@
+import ../rules/geometry { point }
+import ./camera { Camera, spot }
+
+const home = Camera {}.lens(spot(900.0, 600.0))
+const far_end = point(-14.0, 0.0, 6.0)
+
+fn spot_of(place: Point) -> Spot { home.see(place)?.at else panic("it's in front of the eye") }
+
+test "a lure is under the pointer, whether that's high or low on the page" {
+  pointer = spot(each(380.0, 500.0), each(150.0, 300.0, 440.0))
+  lure = lure_at(pointer, home, 70.0, far_end)
+  expect (spot_of(lure.at) - pointer).length() < 0.001
+  expect lure.at.y >= 0.0
+}
+
+test "pointing at a cluster means going round it" {
+  cluster = Cluster.all[each(0..3)]
+  expect lure_at(spot_of(cluster.center) + spot(15.0, -15.0), home, 70.0, far_end) == cluster.lure()
+}
+
+test "pointing at the other end means going to it, however near or far it is" {
+  expect lure_at(spot_of(far_end) + spot(20.0, 0.0), home, 80.0, far_end).at == far_end
+}
+
+test "a walker is taken by the ring or the waist, and not from the open sky" {
+  crossing = Crossing()
+  expect lover_at(spot_of(point(-6.9, 0.0, 0.0)), home, crossing) == :weaver
+  expect lover_at(spot_of(point(15.5, 2.0, 0.0)), home, crossing) == :cowherd
+  expect lover_at(spot(450.0, 500.0), home, crossing) is none
+}
