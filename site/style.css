@@ -88,13 +88,14 @@ aside { display: grid; align-content: start; gap: 1rem; overflow-y: auto; margin
 aside h2 { padding-top: 0.3rem; border-top: 2px solid var(--black) }
 
 .apparatus { display: grid; gap: 0.55rem }
-.apparatus label { gap: 0.15rem; font-size: 0.95rem; font-weight: 400 }
+.apparatus label { row-gap: 0.15rem; font-size: 0.95rem; font-weight: 400 }
 .note { margin: 0.15rem 0 0; color: var(--faint); font-size: 0.85rem; font-style: italic; line-height: 1.25 }
 
 /* This keeps room for a second line, so that the controls below don't jump. */
 .apparatus .note { min-height: 2lh }
 
 .choices { display: flex; align-items: center; gap: 0.4rem; font-size: 0.95rem }
+.choices select { flex: 1; width: 0 }
 .choices button { flex: auto }
 .choices .lead-weaver[aria-pressed="true"]:enabled { background-color: #e6ac42 }
 .choices .lead-cowherd[aria-pressed="true"]:enabled { background-color: var(--teal); color: #fffbec }
@@ -123,3 +124,20 @@ figcaption {
 }
 
 @keyframes print { from { opacity: 0 } }
+
+.commentary {
+  position: absolute;
+  inset: auto auto 0.5rem 0.5rem;
+  display: flex;
+  align-items: center;
+  gap: 0.75rem;
+  width: min(28rem, 100% - 15.5rem);
+  padding: 0.4rem 0.5rem 0.4rem 0.7rem;
+  border: 1px solid var(--black);
+  background: var(--paper);
+  font-size: 0.95rem;
+  line-height: 1.25;
+
+  p { flex: 1; margin: 0 }
+  i { display: block; color: var(--red) }
+}

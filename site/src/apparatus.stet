@@ -1,5 +1,6 @@
 // The controls in the margin.
 import ./hand
+import ./ride
 import ./rules/roster { Lover, most_resting }
 import ./story
 
@@ -8,6 +9,7 @@ pub view Apparatus() {
     <h2>"Apparatus"</h2>
     <Leading/>
     <Resting/>
+    <ride.Chooser/>
     <Meeting/>
   </section>
 }

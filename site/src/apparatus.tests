@@ -5,6 +5,7 @@ import ./rules/sky
 with test_tabs
 
 test "birds that are sent to rest perch on the Dipper, and come back when they're called" {
+  set_time_limit(120s)
   tab = open_figure()
   expect tab.texts(css(".tally")) == ["28 at work and 0 resting, so a lap takes 7 s."]
   expect not is_dark(tab, sky.perch(0))

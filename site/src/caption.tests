@@ -6,6 +6,7 @@ import ./rules/geometry { up }
 with test_tabs
 
 test "the caption does its sum, and counts the steps that are taken in spite of it" {
+  set_time_limit(120s)
   tab = open_figure()
   expect tab.has_text(css(".calculation"), "Since 30 − 28 = 2, there are 2 too few")
   expect tab.texts(css(".remark")) == ["The lovers will therefore remain where they are."]

@@ -4,6 +4,7 @@ import ./hand
 import ./keys
 import ./picture/painter
 import ./picture/pen { start_page }
+import ./ride
 import ./story
 import ./viewpoint
 
@@ -20,13 +21,14 @@ fn animate(canvas: HTMLCanvasElement) {
     hand.keep_hold()
     story.run(seconds)
     viewpoint.glide(start_page(pen), seconds)
-    painter.paint(pen, viewpoint.lens(), story.crossing)
+    painter.paint(pen, viewpoint.lens(), story.crossing, viewpoint.ridden, hand.hovered_bird)
   }
 }
 
 pub view Plate() {
   <div class="plate">
     <Sky/>
+    if viewpoint.ridden is some(bird) { <ride.Commentary bird={bird}/> }
     <div class="corner">
       <button on.click={story.toggle_pause()}>
         if story.is_paused { "Play" } else { "Pause" }

@@ -2,7 +2,7 @@
 import extra/gestures
 import ./picture/camera { Spot, spot }
 import ./picture/pointing
-import ./rules/roster { Lover }
+import ./rules/roster { Bird, Lover }
 import ./story
 import ./viewpoint
 
@@ -10,11 +10,14 @@ import ./viewpoint
 const key_stride = 40.0
 
 // A hold on one end of a bridge. It keeps the depth at which it was taken, so that a pointer that
-// stays still means a place that stays still.
-data Grip { lover: Lover, at: Spot, depth: F64 }
+// stays still means a place that stays still. It's slack while the press may yet be a click.
+data Grip { lover: Lover, at: Spot, depth: F64, is_slack: Bool = false }
 
 var pointers = gestures.Pointers()
 var grip: Grip? = none
+
+// The bird will have flown on by the end of a click, so it's noted at the start.
+var pressed_bird: Bird? = none
 
 // Where the arrow keys have got to, in leading the chosen lover.
 var key_grip: Grip? = none
@@ -25,10 +28,18 @@ pub var chosen: Lover? = none
 // This is none while no mouse is over the canvas.
 var hover: Spot? = none
 
+pub live hovered_bird: Bird? = if @hover is some(at) and @pointers.count() == 0 {
+  bird_picked_from(at)
+} else {
+  none
+}
+
 pub live cursor: Literal = if @pointers.count() > 0 {
   "grabbing"
 } else if @hover is some(at) and lover_led_from(at) is not none {
   "crosshair"
+} else if @hovered_bird is not none {
+  "pointer"
 } else {
   "grab"
 }
@@ -41,7 +52,13 @@ pub fn choose(lover: Lover) {
 fn lover_led_from(at: Spot) -> Lover? {
   if not story.crossing.are_apart() { return none }
   if @chosen is not none { return @chosen }
+  if viewpoint.ridden is not none { return none }
   pointing.lover_at(at, viewpoint.lens(), story.crossing)
+}
+
+fn bird_picked_from(at: Spot) -> Bird? {
+  if @chosen is not none and story.crossing.are_apart() { return none }
+  pointing.bird_at(at, viewpoint.lens(), story.crossing)
 }
 
 fn grip_on(lover: Lover) -> Grip {
@@ -56,7 +73,7 @@ fn pull(held: Grip) {
 
 // This is called for each frame, since a pointer that's held still sends no events.
 pub fn keep_hold() {
-  if @grip is some(grip) { pull(grip) }
+  if @grip is some(grip) and not grip.is_slack { pull(grip) }
   if @key_grip is some(held) and story.crossing.lure(held.lover) is none { @key_grip = none }
 }
 
@@ -64,13 +81,14 @@ pub fn press(event: PointerEvent) {
   if event.button != 0 { return }
   @pointers.press(event)
   @key_grip = none
+  at = spot(event.x, event.y)
+  @pressed_bird = bird_picked_from(at)
 
   // A second finger turns a lead into a pinch.
-  at = spot(event.x, event.y)
   @grip = if @pointers.count() > 1 {
     none
   } else {
-    lover_led_from(at).map(lover => Grip { ..grip_on(lover), at })
+    lover_led_from(at).map(lover => Grip { ..grip_on(lover), at, is_slack: @chosen is none })
   }
 }
 
@@ -79,6 +97,7 @@ pub fn move(event: PointerEvent) {
   motion = @pointers.move(event) else return
   if edit @grip is some(grip) {
     grip.at = spot(motion.x, motion.y)
+    grip.is_slack = false
   } else if motion.pointer_count > 1 {
     viewpoint.zoom(motion.scale, spot(motion.x, motion.y))
   } else {
@@ -87,7 +106,8 @@ pub fn move(event: PointerEvent) {
 }
 
 pub fn lift(event: PointerEvent) {
-  @pointers.lift(event)
+  is_click = @pointers.lift(event)
+  if is_click and @pressed_bird is some(bird) { viewpoint.ride(bird) }
   keep_hold()
   @grip = none
 }

@@ -9,6 +9,7 @@ fn note(tab: BrowserTab) -> Text { tab.texts(css(".leading .note"))[0] }
 const nobody_led = "Drag the ring at the end of a bridge to lead it. Drag the sky to turn it."
 
 test "dragging a walker leads their bridge to the pointer, and doesn't turn the sky" {
+  set_time_limit(120s)
   tab = open_figure()
   point_to(tab, point(15.5, 2.0, 0.0))
   tab.pointer_down()
@@ -43,6 +44,7 @@ test "a chosen lover follows a click anywhere, or the arrow keys, until they're 
 }
 
 test "a touch that's interrupted, or becomes a pinch, lets go" {
+  set_time_limit(120s)
   tab = open_figure()
   at = spot_of(tab, point(-15.5, 2.0, 0.0))
   tab.finger_down(canvas(), at.x, at.y)

@@ -12,6 +12,7 @@ table Shortcut | keys: Str | label: Str {
   down         | "down"    | "Turn or lead down"
   weaver       | "w"       | "Lead the Weaver Girl, or let her go"
   cowherd      | "c"       | "Lead the Cowherd, or let him go"
+  hop_off      | "escape"  | "Hop off a magpie"
   zoom_in      | "plus"    | "Look closer"
   zoom_out     | "-"       | "Stand back"
   reset        | "0"       | "Reset the view"
@@ -32,6 +33,7 @@ pub fn press(event: KeyEvent) {
     :down => hand.push(0.0, 1.0)
     :weaver => hand.choose(:weaver)
     :cowherd => hand.choose(:cowherd)
+    :hop_off => viewpoint.ride(none)
     :zoom_in => viewpoint.zoom_on_middle(1.25)
     :zoom_out => viewpoint.zoom_on_middle(0.8)
     :reset => viewpoint.reset()

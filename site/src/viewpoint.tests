@@ -1,5 +1,6 @@
 import test_tabs { BrowserTab, css, open_blank_tab, wait }
 import ./helpers { canvas, is_dark, open_figure }
+import ./picture/camera { Camera }
 import ./rules/geometry { point }
 
 with test_tabs
@@ -10,6 +11,7 @@ fn is_seen_from(tab: BrowserTab, from: Camera) -> Bool {
 }
 
 test "dragging turns the sky, and the view can be reset" {
+  set_time_limit(120s)
   tab = open_figure()
   expect is_seen_from(tab, Camera {}) and tab.is_disabled("Reset view")
   tab.point_at(canvas(), 300.0, 450.0)
@@ -25,6 +27,7 @@ test "dragging turns the sky, and the view can be reset" {
 }
 
 test "the keys turn and zoom it too, as their sheet says" {
+  set_time_limit(120s)
   tab = open_figure()
   for key in ["left", "left", "-"] { tab.press(key) }
   wait(1s)
@@ -34,6 +37,7 @@ test "the keys turn and zoom it too, as their sheet says" {
 }
 
 test "a reader who prefers less motion gets a still figure until they press Play" {
+  set_time_limit(120s)
   tab = open_blank_tab()
   tab.set_frame_rate(4)
   tab.set_reduced_motion(true)

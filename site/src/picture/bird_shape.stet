@@ -2,14 +2,16 @@
 import ../rules/geometry { Point }
 import ../rules/magpie { Magpie }
 import ./facets { Frame, Mesh }
+import ./inks { Ink }
 
-// A bird's place is the middle of its back, since that's where a foot comes down.
-pub fn add_magpie(edit mesh: Mesh, at: Point, magpie: Magpie) {
+// A bird's place is the middle of its back, since that's where a foot comes down. `sheen` is
+// the ink for its wings and tail.
+pub fn add_magpie(edit mesh: Mesh, at: Point, magpie: Magpie, sheen: Ink) {
   frame = Frame(at, magpie.bearing, pitch: magpie.pitch, roll: magpie.roll, size: 0.8)
   for side in [-1.0, 1.0] {
     add_flank(edit mesh, frame, side)
-    add_tail(edit mesh, frame, side, magpie)
-    add_wing(edit mesh, frame, side, magpie)
+    add_tail(edit mesh, frame, side, magpie, sheen)
+    add_wing(edit mesh, frame, side, magpie, sheen)
   }
 }
 
@@ -30,13 +32,13 @@ fn add_flank(edit mesh: Mesh, frame: Frame, side: F64) {
 }
 
 // A plank lowers its tail, to make room for the bird behind.
-fn add_tail(edit mesh: Mesh, frame: Frame, side: F64, magpie: Magpie) {
+fn add_tail(edit mesh: Mesh, frame: Frame, side: F64, magpie: Magpie, sheen: Ink) {
   droop = 0.5 * (1.0 - max(magpie.effort, magpie.folded))
   edge = frame.place(-1.25, -0.28 - droop * 0.8, 0.2 * side)
-  mesh.triangle(frame.place(-0.35, -0.12), edge, frame.place(-1.6, -0.16 - droop), :teal)
+  mesh.triangle(frame.place(-0.35, -0.12), edge, frame.place(-1.6, -0.16 - droop), sheen)
 }
 
-fn add_wing(edit mesh: Mesh, frame: Frame, side: F64, magpie: Magpie) {
+fn add_wing(edit mesh: Mesh, frame: Frame, side: F64, magpie: Magpie, sheen: Ink) {
   // The outer half of the wing follows the inner half a little late.
   sweep = 0.1 + 0.75 * magpie.effort
   arm = wing_bone(frame, side, 0.1 + sweep * magpie.wingbeat.sin(), magpie.folded)
@@ -50,7 +52,7 @@ fn add_wing(edit mesh: Mesh, frame: Frame, side: F64, magpie: Magpie) {
   tip = wrist + hand * 0.78 - chord * 0.25
   feather = trailing + hand * 0.5 + chord * 0.05
   mesh.triangle(shoulder, wrist, hip, :black)
-  mesh.triangle(hip, wrist, trailing, :teal)
+  mesh.triangle(hip, wrist, trailing, sheen)
   mesh.triangle(wrist, feather, trailing, :white)
   mesh.triangle(wrist, tip, feather, :black)
 }

@@ -3,11 +3,12 @@ import browser
 import math { tau }
 import ../rules/crossing { Crossing }
 import ../rules/geometry { eased, level }
-import ../rules/roster { Lover }
+import ../rules/magpie { names }
+import ../rules/roster { Bird, Lover }
 import ../rules/sky { Lure }
-import ./camera { Lens }
+import ./camera { Lens, spot }
 import ./inks
-import ./pen { Pen, circle, fill_dots, stroke, stroke_in_space }
+import ./pen { Pen, circle, fill_dots, stroke, stroke_in_space, write }
 import ./pointing
 
 pub fn draw_rings(pen: Pen, lens: Lens, crossing: Crossing) {
@@ -30,4 +31,13 @@ fn draw_leash(pen: Pen, lens: Lens, crossing: Crossing, lover: Lover, lure: Lure
   stroke_in_space(pen, lens, [[pointing.ring(crossing, lover), lure.at], orbit], inks.red, 1.2)
   pen.set_line_dash(List<F64>())
   fill_dots(pen, lens, [lure.at], inks.red)
+}
+
+// Rings a magpie in red, and gives its name.
+pub fn single_out(pen: Pen, lens: Lens, crossing: Crossing, bird: Bird) {
+  seen = lens.see(crossing.flock.places[bird]) else return
+  radius = max(1.3 * seen.scale, 14.0)
+  circle(pen, seen.at, radius)
+  stroke(pen, inks.red, 1.2)
+  write(pen, "{bird + 1}. {names[bird]}", seen.at + spot(0.0, radius + 12.0), 15.0, inks.red)
 }

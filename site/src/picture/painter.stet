@@ -2,7 +2,7 @@
 import browser
 import ../rules/crossing { Crossing }
 import ../rules/geometry { eased }
-import ../rules/roster { Lover }
+import ../rules/roster { Bird, Lover }
 import ./bird_shape { add_magpie }
 import ./camera { Lens }
 import ./chart
@@ -15,11 +15,16 @@ import ./river
 import ./scenery
 import ./streamers { add_streamers }
 
-pub fn paint(pen: Pen, lens: Lens, crossing: Crossing) {
+pub fn paint(pen: Pen, lens: Lens, crossing: Crossing, ridden: Bird?, hovered: Bird?) {
   paint_ground(pen, lens, crossing.seconds)
   chart.draw_routes(pen, lens, crossing)
-  fill_patches(pen, cast(crossing).back_to_front(lens))
-  handles.draw_rings(pen, lens, crossing)
+  fill_patches(pen, cast(crossing, ridden).back_to_front(lens))
+  match ridden {
+    some(bird) => handles.single_out(pen, lens, crossing, bird)
+    none => handles.draw_rings(pen, lens, crossing)
+  }
+
+  if hovered is some(bird) and hovered != ridden { handles.single_out(pen, lens, crossing, bird) }
 }
 
 // The ground goes under everything else, so that it never hides a bird. From below, the river is
@@ -34,10 +39,13 @@ fn paint_ground(pen: Pen, lens: Lens, seconds: F64) {
 }
 
 // Every magpie is drawn in every frame, whatever its job.
-fn cast(crossing: Crossing) -> Mesh {
+fn cast(crossing: Crossing, ridden: Bird?) -> Mesh {
   var mesh = scenery.belongings
   scenery.add_stars(edit mesh, crossing.seconds)
-  for bird, place in crossing.flock.places { add_magpie(edit mesh, place, crossing.magpies[bird]) }
+  for bird, place in crossing.flock.places {
+    add_magpie(edit mesh, place, crossing.magpies[bird], if ridden == bird { :red } else { :teal })
+  }
+
   for lover in Lover.all { add_lover(edit mesh, crossing, lover) }
   add_streamers(edit mesh, crossing)
   mesh

@@ -9,6 +9,9 @@ import ./river { Sparkle }
 
 pub type Pen = CanvasRenderingContext2D
 
+const typefaces =
+  `"Iowan Old Style", "Palatino Linotype", Palatino, Georgia, "Liberation Serif", serif`
+
 // Gives the canvas one pixel for each of the screen's, wipes it, and returns its size in CSS
 // pixels.
 pub fn start_page(pen: Pen) -> Spot {
@@ -95,4 +98,20 @@ pub fn fill_sparkles(pen: Pen, lens: Lens, sparkles: [Sparkle], color: Str) {
     pen.quadratic_curve_to(x, y, x - reach, y)
     pen.fill()
   }
+}
+
+// The words are edged with bare paper, so that they can be read over the river.
+pub fn write(pen: Pen, words: Str, center: Spot, size: F64, color: Str, tilt: F64 = 0.0) {
+  pen.save()
+  pen.translate(center.x, center.y)
+  pen.rotate(tilt)
+  pen.font = "italic {size}px {typefaces}"
+  pen.text_align = :center
+  pen.text_baseline = :middle
+  pen.stroke_style = inks.paper
+  pen.line_width = 4
+  pen.stroke_text(words, 0, 0)
+  pen.fill_style = color
+  pen.fill_text(words, 0, 0)
+  pen.restore()
 }

@@ -1,7 +1,7 @@
 // Works out what a spot on the canvas means in the sky.
 import ../rules/crossing { Crossing }
 import ../rules/geometry { Point, up }
-import ../rules/roster { Lover }
+import ../rules/roster { Bird, Lover, flock_size }
 import ../rules/sky { Cluster, Lure }
 import ./camera { Lens, Spot }
 
@@ -37,6 +37,15 @@ pub fn lover_at(pointer: Spot, lens: Lens, crossing: Crossing) -> Lover? {
   for id in Lover.all {
     targets.push(Target { id, at: ring(crossing, id), radius: 1.5 })
     targets.push(Target { id, at: crossing.place_of(id) + up * 2.2, radius: 1.6 })
+  }
+
+  nearest(targets, lens, pointer)
+}
+
+pub fn bird_at(pointer: Spot, lens: Lens, crossing: Crossing) -> Bird? {
+  var targets = List<Target<Bird>>()
+  for id in 0..flock_size {
+    targets.push(Target { id, at: crossing.flock.places[id], radius: 0.9 })
   }
 
   nearest(targets, lens, pointer)

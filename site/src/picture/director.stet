@@ -1,0 +1,105 @@
+// Moves the camera: where the reader puts it, after a magpie, or in to see the lovers meet.
+import math { pi }
+import ../rules/crossing { Crossing }
+import ../rules/geometry { bearing_of, catch_up, eased, turn_between, up }
+import ../rules/roster { Bird }
+import ./camera { Camera, Lens, Spot, spot }
+
+// The `seat` is a camera whose bearing is measured from `heading`. That follows the bird's own
+// bearing slowly, so that the rider isn't flung about.
+data Ride { bird: Bird, heading: F64, seat: Camera }
+
+pub type Director {
+  size: Spot = spot(900.0, 600.0),
+  // This is none until the reader has turned or zoomed the sky.
+  chosen: Camera? = none,
+  ride: Ride? = none,
+  // The camera glides toward the view that's wanted, so that no change is a cut.
+  shown: Camera? = none,
+  // This goes from 0 to 1 after a large change of view, which needs a gentler glide.
+  settled: F64 = 1.0,
+  // This goes from 0 to 1 and back, as the camera leans in to see the lovers meet.
+  interest: F64 = 0.0,
+}
+
+pub fn Director.new() -> Director { Director {} }
+pub fn Director.lens(self) -> Lens { (@shown else Camera.fitting(@size)).lens(@size) }
+pub fn Director.ridden(self) -> Bird? { @ride?.bird }
+pub fn Director.has_moved(self) -> Bool { @chosen is not none or @ride is not none }
+
+pub fn Director.turn(edit self, drag: Spot, crossing: Crossing) {
+  if edit @ride is some(ride) {
+    ride.seat = ride.seat.turned(drag)
+  } else {
+    @chosen = @wanted(crossing).turned(drag)
+  }
+}
+
+pub fn Director.zoom(edit self, factor: F64, about: Spot, crossing: Crossing) {
+  if edit @ride is some(ride) {
+    ride.seat.zoom = ride.seat.zoomed(factor, about, @size).zoom
+  } else {
+    @chosen = @wanted(crossing).zoomed(factor, about, @size)
+  }
+}
+
+pub fn Director.ride_with(edit self, choice: Bird?, crossing: Crossing) {
+  @settled = 0.0
+  heading = @wanted(crossing).bearing
+  @ride = choice.map(bird => {
+    // The rider sits on whichever side of the bird they were already watching from.
+    bearing = (1.05).copysign(turn_between(crossing.magpies[bird].bearing, heading))
+    seat = Camera { focus: crossing.flock.places[bird], bearing, pitch: 0.25, zoom: 2.7 }
+    Ride { bird, heading: heading - bearing, seat }
+  })
+}
+
+pub fn Director.reset(edit self) {
+  @chosen = none
+  @ride = none
+  @settled = 0.5
+}
+
+pub fn Director.glide(edit self, size: Spot, seconds: F64, crossing: Crossing) {
+  @size = size
+  @settled = min(@settled + seconds / 1.5, 1.0)
+  is_meeting =
+    crossing.act == :closing or (crossing.act == :festival and crossing.act_seconds < 1.5)
+  @interest = (@interest + (if is_meeting { seconds } else { -seconds }) / 2.5).clamp(0.0, 1.0)
+
+  var shown = @shown else @wanted(crossing)
+  if edit @ride is some(ride) {
+    // The camera is carried along before it's eased, so that even a fast bird can't outrun it.
+    place = crossing.flock.places[ride.bird]
+    shown.focus = shown.focus + (place - ride.seat.focus)
+    ride.seat.focus = place
+    ride.heading += turn_between(ride.heading, crossing.magpies[ride.bird].bearing)
+      * catch_up(0.9, seconds)
+  }
+
+  shown.approach(@wanted(crossing), catch_up(1.5 + 10.5 * eased(@settled), seconds))
+  @shown = shown
+}
+
+fn Director.wanted(self, crossing: Crossing) -> Camera {
+  if @ride is some(Ride { heading, seat, .. }) {
+    // It looks a little above the bird, to take in the bridge and the walker.
+    return Camera {
+      ..seat,
+      focus: seat.focus + up * (3.5 / seat.zoom),
+      bearing: heading + seat.bearing,
+    }
+  }
+
+  if @chosen is some(chosen) { return chosen }
+  var wide = Camera.fitting(@size)
+  wide.approach(close_up(crossing, wide), eased(@interest))
+  wide
+}
+
+// This goes round to whichever side is nearer, to see both lovers in profile.
+fn close_up(crossing: Crossing, wide: Camera) -> Camera {
+  between = bearing_of(crossing.flock.last_plank(:cowherd) - crossing.flock.last_plank(:weaver))
+  bearing = between + (pi / 2.0).copysign(turn_between(between, wide.bearing))
+  Camera { focus: crossing.meeting_place() + up * 1.5, bearing, pitch: 0.3, zoom: 1.8 * wide.zoom }
+}

@@ -1,0 +1,49 @@
+import test_tabs { BrowserTab, css, wait }
+import ./helpers { canvas, is_dark, open_figure, point_to }
+import ./rules/geometry { point }
+
+with test_tabs
+
+fn commentary(tab: BrowserTab) -> List<Text> { tab.texts(css(".commentary p")) }
+
+test "clicking a magpie follows it through a whole lap" {
+  set_time_limit(120s)
+  tab = open_figure()
+  point_to(tab, point(-11.5, 0.0, 0.0))
+  tab.pointer_down()
+  tab.pointer_up()
+  expect commentary(tab) == ["Fig. 7a. No. 4, Room, trodden on 0 times. Being counted."]
+  expect tab.value("Ride along with") == "3"
+
+  var doings = List<Text>()
+  for _ in 0..46 {
+    wait(250ms)
+    (word, _) = tab.texts(css(".commentary i"))[0].cut(' ')
+    if doings.last() != word { doings.push(word) }
+  }
+
+  expect doings.join(" ") == "Being Bracing Bearing Racing Coming Being Bracing Bearing"
+  expect commentary(tab) == ["Fig. 7a. No. 4, Room, trodden on 2 times. Bearing the Weaver Girl."]
+}
+
+test "a magpie can be picked by name, and hopping off brings back the view" {
+  set_time_limit(120s)
+  tab = open_figure()
+  ox = point(19.1, 1.4, 2.0)
+  tab.type("Ride along with", "18. Hairy Head")
+  wait(6s)
+  expect tab.has_text(css(".commentary"), "No. 18, Hairy Head, trodden on 1 time.")
+  expect not is_dark(tab, ox)
+  if each(false, true) { tab.click("Hop off") } else { tab.press("escape") }
+  wait(3s)
+  expect commentary(tab).is_empty() and tab.value("Ride along with") == "" and is_dark(tab, ox)
+}
+
+test "a drag that starts on a magpie turns the sky, and doesn't pick it" {
+  tab = open_figure()
+  point_to(tab, point(-11.5, 0.0, 0.0))
+  tab.pointer_down()
+  tab.point_at(canvas(), 400.0, 400.0)
+  tab.pointer_up()
+  expect commentary(tab).is_empty() and tab.is_enabled("Reset view")
+}
