@@ -16,5 +16,6 @@ test "the figure opens on a teal river between ochre banks, and a bridge with a 
     for x in [1.7, 5.7, 12.7] { expect is_dark(tab, point(x * side, 0.0, 0.0)) }
   }
 
-  expect not is_dark(tab, point(0.0, 0.0, 0.0))
+  // The gap is empty, but for the dot in its middle where a leader line ends.
+  expect not is_dark(tab, point(-0.4, 0.0, 0.0)) and is_dark(tab, point(0.0, 0.0, 0.0))
 }

@@ -2,6 +2,7 @@
 import browser
 import ./hand
 import ./keys
+import ./picture/labels { Labels }
 import ./picture/painter
 import ./picture/pen { start_page }
 import ./ride
@@ -13,6 +14,7 @@ const longest_frame_ms = 250.0
 
 fn animate(canvas: HTMLCanvasElement) {
   pen = canvas.get_context("2d") else return
+  var labels = Labels()
   var last_frame = await Window.next_frame()
   loop {
     now = await Window.next_frame()
@@ -21,7 +23,9 @@ fn animate(canvas: HTMLCanvasElement) {
     hand.keep_hold()
     story.run(seconds)
     viewpoint.glide(start_page(pen), seconds)
-    painter.paint(pen, viewpoint.lens(), story.crossing, viewpoint.ridden, hand.hovered_bird)
+    lens = viewpoint.lens()
+    labels.keep_up(lens, story.crossing, seconds)
+    painter.paint(pen, lens, story.crossing, labels, viewpoint.ridden, hand.hovered_bird)
   }
 }
 

@@ -7,7 +7,7 @@ pub type Spot = Vec2<F64>
 
 pub fn spot(x: F64, y: F64) -> Spot { Vec2 { x, y } }
 
-const middle = point(0.0, 1.2, 0.0)
+const middle = point(0.0, 2.2, 0.0)
 
 // Anything nearer to the eye than this isn't drawn.
 const nearest = 0.8

@@ -52,9 +52,11 @@ pub fn draw_lines(pen: Pen, lens: Lens) {
   stroke_in_space(pen, lens, dipper, inks.black, 0.9)
 }
 
-// Each footfall leaves a dot.
+// Each footfall leaves a dot, and a thread joins them.
 pub fn draw_routes(pen: Pen, lens: Lens, crossing: Crossing) {
   for lover in Lover.all {
-    fill_dots(pen, lens, crossing.walker(lover).route, inks.color_of(lover))
+    route = crossing.walker(lover).route
+    stroke_in_space(pen, lens, [route], inks.color_of(lover), 0.9)
+    fill_dots(pen, lens, route, inks.color_of(lover))
   }
 }

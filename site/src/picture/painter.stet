@@ -9,15 +9,25 @@ import ./chart
 import ./facets { Mesh }
 import ./handles
 import ./inks
+import ./labels { Labels }
+import ./lettering { draw_labels }
 import ./lover_shapes { add_lover }
 import ./pen { Pen, fill_patches, fill_sparkles }
 import ./river
 import ./scenery
 import ./streamers { add_streamers }
 
-pub fn paint(pen: Pen, lens: Lens, crossing: Crossing, ridden: Bird?, hovered: Bird?) {
+pub fn paint(
+  pen: Pen,
+  lens: Lens,
+  crossing: Crossing,
+  labels: Labels,
+  ridden: Bird?,
+  hovered: Bird?,
+) {
   paint_ground(pen, lens, crossing.seconds)
   chart.draw_routes(pen, lens, crossing)
+  draw_labels(pen, lens, labels, crossing.meetings > 0)
   fill_patches(pen, cast(crossing, ridden).back_to_front(lens))
   match ridden {
     some(bird) => handles.single_out(pen, lens, crossing, bird)

@@ -1,0 +1,53 @@
+import ./camera { Camera }
+
+const front = Camera {}.lens(spot(920.0, 640.0))
+
+fn miss(labels: Labels, lens: Lens, place: Point) -> F64 {
+  at = lens.see(place)?.at else panic("it's behind the eye")
+  (labels.all[Int(Subject.weaver)].end.at - at).length()
+}
+
+test "a leader line is left behind when the sky turns, and then catches up" {
+  var labels = Labels()
+  her_head = point(-15.5, 4.6, 0.0)
+  labels.keep_up(front, Crossing(), 0.016)
+  expect miss(labels, front, her_head) < 0.1
+
+  turned = Camera { bearing: -0.4 }.lens(front.size)
+  labels.keep_up(turned, Crossing(), 0.05)
+  expect miss(labels, turned, her_head) > 100.0
+  for _ in 0..16 { labels.keep_up(turned, Crossing(), 0.25) }
+  expect miss(labels, turned, her_head) < 0.5
+}
+
+test "from any side, the labels settle inside the figure and clear of each other" {
+  size = each(front.size, spot(350.0, 440.0))
+  lens = Camera { bearing: F64(each(0..6)), pitch: each(-1.0, 0.0, 1.5) }.lens(size)
+  var labels = Labels()
+  labels.keep_up(lens, Crossing(), 5.0)
+  shown = labels.all.filter(label => label.is_shown and label.footing is none)
+  expect shown.size >= 6
+  for n, label in shown {
+    extent = label.subject.extent(lens)
+    expect is_inside(label.center.at - size / 2.0, size / 2.0 - extent)
+    for other in shown[..n] {
+      expect not is_inside(
+        label.center.at - other.center.at,
+        (extent + other.subject.extent(lens)) * 0.99,
+      )
+    }
+  }
+}
+
+test "a label tips under a walker who's led across it" {
+  var labels = Labels(), crossing = Crossing(), steepest = 0.0
+  for _ in 0..200 {
+    crossing.lead(:weaver, sky.Lure { at: Subject.shortfall.home })
+    crossing.run(0.1)
+    labels.keep_up(front, crossing, 0.1)
+    steepest = max(steepest, labels.all[Int(Subject.shortfall)].tilt.abs())
+    expect labels.all[Int(Subject.river)].tilt == 0.0
+  }
+
+  expect steepest > 0.15
+}

@@ -1,0 +1,42 @@
+// Draws the labels and their leader lines.
+import browser
+import ./camera { Lens, spot }
+import ./inks
+import ./labels { Label, Labels, type_size }
+import ./pen { Pen, circle, stroke, write }
+
+pub fn draw_labels(pen: Pen, lens: Lens, labels: Labels, is_corrected: Bool) {
+  shown = labels.all.filter(label => label.is_shown)
+  for label in shown { draw_leader(pen, lens, label) }
+  for label in shown {
+    write(pen, label.subject.words, label.center.at, type_size(lens), inks.black, tilt: label.tilt)
+    if is_corrected and label.subject == :shortfall { strike_out(pen, lens, label) }
+  }
+}
+
+// The line underlines the words, and leaves from whichever end is nearer to its subject.
+fn draw_leader(pen: Pen, lens: Lens, label: Label) {
+  extent = label.subject.extent(lens)
+  near = extent.x.copysign(label.elbow.at.x - label.center.at.x)
+  pen.begin_path()
+  for across in [-near, near] {
+    corner =
+      label.center.at + spot(across, extent.y).rotate(spot(label.tilt.cos(), label.tilt.sin()))
+    pen.line_to(corner.x, corner.y)
+  }
+
+  // The elbow hangs between the label's middle and its subject, so it's shifted to suit that end.
+  pen.line_to(label.elbow.at.x + 0.4 * near, label.elbow.at.y + 0.4 * extent.y)
+  pen.line_to(label.end.at.x, label.end.at.y)
+  stroke(pen, inks.black, 0.7)
+  circle(pen, label.end.at, 1.2)
+  stroke(pen, inks.black, 1.8)
+}
+
+fn strike_out(pen: Pen, lens: Lens, label: Label) {
+  (at, reach) = (label.center.at, label.subject.extent(lens).x)
+  pen.begin_path()
+  pen.move_to(at.x - reach, at.y + 3.0)
+  pen.line_to(at.x + reach, at.y - 3.0)
+  stroke(pen, inks.red, 2.0)
+}
