@@ -141,3 +141,13 @@ figcaption {
   p { flex: 1; margin: 0 }
   i { display: block; color: var(--red) }
 }
+
+.questions {
+  h2 { display: flex; justify-content: space-between }
+  h2 span { color: var(--faint); font-weight: 400; letter-spacing: 0.06em }
+  ol { margin: 0.4rem 0 0; padding-left: 1.7rem; font-size: 0.9rem; line-height: 1.22 }
+  li { margin: 0 0 0.45rem }
+  li::marker { content: "7." counter(list-item) "  "; color: var(--teal); font-weight: 700 }
+}
+
+.answer { display: block; color: var(--red); font-style: italic; animation: print 900ms }

@@ -3,6 +3,7 @@ import ./apparatus { Apparatus }
 import ./caption { Caption }
 import ./figure
 import ./keys
+import ./questions { Questions }
 
 view Page() {
   <main class="leaf light" on.keydown={keys.press(event)}>
@@ -17,6 +18,7 @@ view Page() {
     </figure>
     <aside>
       <Apparatus/>
+      <Questions/>
     </aside>
   </main>
 }

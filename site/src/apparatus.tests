@@ -12,12 +12,13 @@ test "birds that are sent to rest perch on the Dipper, and come back when they'r
   tab.type("Send magpies off to rest", "6")
   wait(8s)
   expect tab.texts(css(".tally")) == ["22 at work and 6 resting, so a lap takes 5.5 s."]
-  expect is_dark(tab, sky.perch(0))
+  expect is_dark(tab, sky.perch(0)) and tab.is_visible("0 of 7 answered")
 
   tab.press_in("Send magpies off to rest", "end")
   wait(8s)
   expect tab.texts(css(".tally"))
     == ["10 at work and 18 resting, so a lap takes 2.5 s. No more can be spared."]
+  expect tab.texts(css(".answer")) == ["10, if they hurry."] and tab.is_visible("1 of 7 answered")
   tab.type("Send magpies off to rest", "0")
   wait(4s)
   expect tab.texts(css(".tally")) == ["28 at work and 0 resting, so a lap takes 7 s."]

@@ -5,6 +5,7 @@ import ./keys
 import ./picture/labels { Labels }
 import ./picture/painter
 import ./picture/pen { start_page }
+import ./questions
 import ./ride
 import ./story
 import ./viewpoint
@@ -25,7 +26,14 @@ fn animate(canvas: HTMLCanvasElement) {
     viewpoint.glide(start_page(pen), seconds)
     lens = viewpoint.lens()
     labels.keep_up(lens, story.crossing, seconds)
-    painter.paint(pen, lens, story.crossing, labels, viewpoint.ridden, hand.hovered_bird)
+    questions.mark(labels.walked_on_by(lens, story.crossing))
+    attention = painter.Attention {
+      ridden: viewpoint.ridden,
+      hovered: hand.hovered_bird,
+      has_led: questions.has_led,
+    }
+
+    painter.paint(pen, lens, story.crossing, labels, attention)
   }
 }
 

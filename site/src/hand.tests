@@ -18,6 +18,8 @@ test "dragging a walker leads their bridge to the pointer, and doesn't turn the 
   expect note(tab) == "The Cowherd is following you."
   expect tab.is_disabled("Reset view")
 
+  expect tab.texts(css(".answer")).has("No. It only gets elsewhere.")
+
   // The bridge circles the place, 2.6 paces out. He never strolls there by himself.
   expect is_drawn_within(10, () => is_dark(tab, point(1.0, 0.0, 15.6)))
   tab.pointer_up()

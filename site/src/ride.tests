@@ -24,6 +24,7 @@ test "clicking a magpie follows it through a whole lap" {
 
   expect doings.join(" ") == "Being Bracing Bearing Racing Coming Being Bracing Bearing"
   expect commentary(tab) == ["Fig. 7a. No. 4, Room, trodden on 2 times. Bearing the Weaver Girl."]
+  expect tab.texts(css(".answer")) == ["Steady, with regular openings at the front."]
 }
 
 test "a magpie can be picked by name, and hopping off brings back the view" {

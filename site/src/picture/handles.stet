@@ -11,7 +11,7 @@ import ./inks
 import ./pen { Pen, circle, fill_dots, stroke, stroke_in_space, write }
 import ./pointing
 
-pub fn draw_rings(pen: Pen, lens: Lens, crossing: Crossing) {
+pub fn draw_rings(pen: Pen, lens: Lens, crossing: Crossing, needs_hint: Bool) {
   if crossing.act != :walking { return }
   for lover in Lover.all {
     if crossing.lure(lover) is some(lure) { draw_leash(pen, lens, crossing, lover, lure) }
@@ -21,6 +21,9 @@ pub fn draw_rings(pen: Pen, lens: Lens, crossing: Crossing) {
     circle(pen, seen.at, radius)
     stroke(pen, inks.starlight, 6.5)
     stroke(pen, inks.color_of(lover), 3.0)
+    if needs_hint {
+      write(pen, "drag me", seen.at - spot(0.0, 24.0), 14.0, inks.red)
+    }
   }
 }
 

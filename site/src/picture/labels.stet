@@ -96,6 +96,16 @@ pub fn Labels.keep_up(edit self, lens: Lens, crossing: Crossing, seconds: F64) {
   }
 }
 
+pub fn Labels.walked_on_by(self, lens: Lens, crossing: Crossing) -> List<Lover> {
+  Lover.all.filter(lover => {
+    foot = lens.see(crossing.place_of(lover))?.at else return false
+    @all.any(
+      label => label.is_shown
+        and footing(foot - label.center.at, label.subject.extent(lens)) is not none
+    )
+  })
+}
+
 fn Label.new(subject: Subject, lens: Lens, crossing: Crossing) -> Label {
   hook = subject.hook(lens)
   end = lens.see(subject.place(crossing))?.at else hook

@@ -40,14 +40,19 @@ test "from any side, the labels settle inside the figure and clear of each other
 }
 
 test "a label tips under a walker who's led across it" {
-  var labels = Labels(), crossing = Crossing(), steepest = 0.0
+  var labels = Labels(), crossing = Crossing(), steepest = 0.0, was_noticed = false
   for _ in 0..200 {
     crossing.lead(:weaver, sky.Lure { at: Subject.shortfall.home })
     crossing.run(0.1)
     labels.keep_up(front, crossing, 0.1)
+    if labels.all[Int(Subject.shortfall)].tilt.abs() > 0.1
+        and labels.walked_on_by(front, crossing).has(:weaver) {
+      was_noticed = true
+    }
+
     steepest = max(steepest, labels.all[Int(Subject.shortfall)].tilt.abs())
     expect labels.all[Int(Subject.river)].tilt == 0.0
   }
 
-  expect steepest > 0.15
+  expect steepest > 0.15 and was_noticed
 }

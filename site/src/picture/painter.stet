@@ -17,21 +17,18 @@ import ./river
 import ./scenery
 import ./streamers { add_streamers }
 
-pub fn paint(
-  pen: Pen,
-  lens: Lens,
-  crossing: Crossing,
-  labels: Labels,
-  ridden: Bird?,
-  hovered: Bird?,
-) {
+// What the reader is attending to. Until they've led someone, the rings say what they're for.
+pub data Attention { ridden: Bird?, hovered: Bird?, has_led: Bool }
+
+pub fn paint(pen: Pen, lens: Lens, crossing: Crossing, labels: Labels, attention: Attention) {
+  Attention { ridden, hovered, has_led } = attention
   paint_ground(pen, lens, crossing.seconds)
   chart.draw_routes(pen, lens, crossing)
   draw_labels(pen, lens, labels, crossing.meetings > 0)
   fill_patches(pen, cast(crossing, ridden).back_to_front(lens))
   match ridden {
     some(bird) => handles.single_out(pen, lens, crossing, bird)
-    none => handles.draw_rings(pen, lens, crossing)
+    none => handles.draw_rings(pen, lens, crossing, not has_led)
   }
 
   if hovered is some(bird) and hovered != ridden { handles.single_out(pen, lens, crossing, bird) }
