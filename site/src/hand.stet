@@ -2,6 +2,7 @@
 import extra/gestures
 import ./picture/camera { Spot, spot }
 import ./picture/pointing
+import ./rules/geometry { Point }
 import ./rules/roster { Bird, Lover }
 import ./story
 import ./viewpoint
@@ -9,9 +10,10 @@ import ./viewpoint
 // An arrow key counts as a drag of this many pixels.
 const key_stride = 40.0
 
-// A hold on one end of a bridge. It keeps the depth at which it was taken, so that a pointer that
-// stays still means a place that stays still. It's slack while the press may yet be a click.
-data Grip { lover: Lover, at: Spot, depth: F64, is_slack: Bool = false }
+// A hold on one end of a bridge. The `anchor` is where that was when it was taken, so that a
+// pointer that stays still means a place that stays still. It's slack while the press may yet be a
+// click.
+data Grip { lover: Lover, at: Spot, anchor: Point, is_slack: Bool = false }
 
 var pointers = gestures.Pointers()
 var grip: Grip? = none
@@ -63,12 +65,12 @@ fn bird_picked_from(at: Spot) -> Bird? {
 
 fn grip_on(lover: Lover) -> Grip {
   (lens, ring) = (viewpoint.lens(), pointing.ring(story.crossing, lover))
-  Grip { lover, at: lens.see(ring)?.at else (lens.size / 2.0), depth: lens.depth_of(ring) }
+  Grip { lover, at: lens.see(ring)?.at else (lens.size / 2.0), anchor: ring }
 }
 
 fn pull(held: Grip) {
   other_end = pointing.ring(story.crossing, held.lover.partner())
-  story.lead(held.lover, pointing.lure_at(held.at, viewpoint.lens(), held.depth, other_end))
+  story.lead(held.lover, pointing.lure_at(held.at, viewpoint.lens(), held.anchor, other_end))
 }
 
 // This is called for each frame, since a pointer that's held still sends no events.

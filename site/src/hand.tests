@@ -64,3 +64,14 @@ test "a touch that's interrupted, or becomes a pinch, lets go" {
   wait(9s)
   expect note(tab) == nobody_led and tab.is_enabled("Reset view") == is_pinch
 }
+
+test "holding a ring high above its walker builds a staircase, as the question says" {
+  set_time_limit(120s)
+  tab = open_figure()
+  wait(2s)
+  point_to(tab, point(-6.9, 0.0, 0.0))
+  tab.pointer_down()
+  point_to(tab, point(-14.0, 9.0, 0.0))
+  wait(14s)
+  expect tab.texts(css(".answer")).has("A staircase, less most of the stairs.")
+}

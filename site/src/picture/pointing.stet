@@ -1,6 +1,6 @@
 // Works out what a spot on the canvas means in the sky.
 import ../rules/crossing { Crossing }
-import ../rules/geometry { Point, up }
+import ../rules/geometry { Point, point, up }
 import ../rules/roster { Bird, Lover, flock_size }
 import ../rules/sky { Cluster, Lure }
 import ./camera { Lens, Spot }
@@ -51,9 +51,9 @@ pub fn bird_at(pointer: Spot, lens: Lens, crossing: Crossing) -> Bird? {
   nearest(targets, lens, pointer)
 }
 
-// A pointer has no depth, so it's given `depth`, unless it's on a cluster of stars or on the end of
-// the other bridge.
-pub fn lure_at(pointer: Spot, lens: Lens, depth: F64, other_end: Point) -> Lure {
+// A pointer has no depth, so it's taken to be as far off as `anchor`, unless it's on a cluster of
+// stars or on the end of the other bridge.
+pub fn lure_at(pointer: Spot, lens: Lens, anchor: Point, other_end: Point) -> Lure {
   var targets = List<Target<Lure>>()
   for cluster in Cluster.all {
     targets.push(Target { id: cluster.lure(), at: cluster.center, radius: 2.0 })
@@ -61,11 +61,20 @@ pub fn lure_at(pointer: Spot, lens: Lens, depth: F64, other_end: Point) -> Lure 
 
   targets.push(Target { id: Lure { at: other_end }, at: other_end, radius: 1.5 })
   if nearest(targets, lens, pointer) is some(lure) { return lure }
-  Lure { at: sky.within_bounds(above_ground(lens.place_under(pointer, depth), lens.eye)) }
+  ray = lens.place_under(pointer, 1.0) - lens.eye
+  Lure { at: sky.within_bounds(at_walking_height(on_wall(ray, lens, anchor), ray)) }
 }
 
-// Nobody walks lower than the banks. A place that's lower slides toward the eye until it's level
-// with them, so that it stays under the pointer.
-fn above_ground(place: Point, eye: Point) -> Point {
-  if place.y >= 0.0 or eye.y < 1.0 { place } else { place.mix(eye, place.y / (place.y - eye.y)) }
+// The pointer slides on a wall through `anchor`. The wall is upright, so that what's above a walker
+// on the page is overhead in the sky. It tips over to face an eye that's looking steeply.
+fn on_wall(ray: Point, lens: Lens, anchor: Point) -> Point {
+  normal = point(lens.forward.x, lens.forward.y.powi(5), lens.forward.z)
+  lens.eye + ray * (max((anchor - lens.eye).dot(normal), 1.0) / max(ray.dot(normal), 0.1))
+}
+
+// A place that's too high or low slides along the ray, so that it stays under the pointer. A ray
+// that's nearly level would take it too far.
+fn at_walking_height(place: Point, ray: Point) -> Point {
+  if ray.y.abs() < 0.15 { return place }
+  place + ray * ((place.y.clamp(0.0, sky.ceiling) - place.y) / ray.y)
 }

@@ -1,4 +1,4 @@
-import ../rules/geometry { point }
+import ../rules/geometry { distance, origin, point }
 import ./camera { Camera, spot }
 
 const home = Camera {}.lens(spot(900.0, 600.0))
@@ -8,18 +8,24 @@ fn spot_of(place: Point) -> Spot { home.see(place)?.at else panic("it's in front
 
 test "a lure is under the pointer, whether that's high or low on the page" {
   pointer = spot(each(380.0, 500.0), each(150.0, 300.0, 440.0))
-  lure = lure_at(pointer, home, 70.0, far_end)
+  lure = lure_at(pointer, home, origin, far_end)
   expect (spot_of(lure.at) - pointer).length() < 0.001
   expect lure.at.y >= 0.0
 }
 
+test "pointing above a place means overhead, so that the way there is a spiral" {
+  overhead = point(0.0, 9.0, 0.0)
+  expect distance(lure_at(spot_of(overhead), home, origin, far_end).at, overhead) < 0.3
+}
+
 test "pointing at a cluster means going round it" {
   cluster = Cluster.all[each(0..3)]
-  expect lure_at(spot_of(cluster.center) + spot(15.0, -15.0), home, 70.0, far_end) == cluster.lure()
+  expect lure_at(spot_of(cluster.center) + spot(15.0, -15.0), home, origin, far_end)
+    == cluster.lure()
 }
 
 test "pointing at the other end means going to it, however near or far it is" {
-  expect lure_at(spot_of(far_end) + spot(20.0, 0.0), home, 80.0, far_end).at == far_end
+  expect lure_at(spot_of(far_end) + spot(20.0, 0.0), home, origin, far_end).at == far_end
 }
 
 test "a walker is taken by the ring or the waist, and not from the open sky" {

@@ -8,7 +8,7 @@ pub const river_paces = 30
 // The figure is a round chart of this radius, and the walkers keep well inside it.
 pub const chart_radius = 20.5
 const roaming_radius = 16.0
-const ceiling = 10.0
+pub const ceiling = 10.0
 
 pub fn bank(lover: Lover) -> Point {
   reach = F64(river_paces) / 2.0 + 0.5
