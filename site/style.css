@@ -116,6 +116,7 @@ figcaption {
   del { color: inherit; text-decoration: line-through 2px var(--red) }
 }
 
+.sum { white-space: nowrap }
 .remark { color: var(--faint); font-style: italic; font-variant-numeric: tabular-nums }
 .correction { color: var(--red) }
 
@@ -151,3 +152,19 @@ figcaption {
 }
 
 .answer { display: block; color: var(--red); font-style: italic; animation: print 900ms }
+
+/* On a narrow screen the margin goes under the figure, and the page scrolls. */
+@media (max-width: 56rem) {
+  .leaf { grid-template: none / minmax(0, 1fr); height: auto; min-height: 100dvh; padding: 0.75rem 0.9rem 2rem }
+  .leaf > header { grid-template-columns: 1fr; gap: 0; text-align: center }
+  .leaf > header p:last-child { display: none }
+  figure { grid-template-rows: min(120vw, 68dvh) auto }
+  aside { overflow: visible }
+}
+
+@media (max-width: 40rem) {
+  figcaption { grid-template-columns: 1fr; font-size: 0.95rem }
+  figcaption > div { min-height: 3lh }
+  button, select { min-height: 2.4rem }
+  .commentary { inset: 0.5rem 0.5rem auto; width: auto; font-size: 0.85rem }
+}

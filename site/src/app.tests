@@ -19,3 +19,17 @@ test "the figure opens on a teal river between ochre banks, and a bridge with a 
   // The gap is empty, but for the dot in its middle where a leader line ends.
   expect not is_dark(tab, point(-0.4, 0.0, 0.0)) and is_dark(tab, point(0.0, 0.0, 0.0))
 }
+
+test "the page fits a phone, and the commentary stays clear of the figure's buttons" {
+  tab = open_figure()
+  tab.resize(each(340, 660, 900), 740)
+  tab.type("Ride along with", "13. Encampment")
+  expect not tab.overflows_horizontally(css("html"))
+  expect tab.bounding_box(canvas()).height > 380.0
+  expect not tab.bounding_box(css(".commentary")).overlaps(tab.bounding_box(css(".corner")))
+}
+
+test "pressing things at random breaks nothing" {
+  set_time_limit(4m)
+  open_figure().run_random_steps(30)
+}

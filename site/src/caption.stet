@@ -12,7 +12,7 @@ pub view Caption() {
     <p class="calculation">
       <b>"Figure 7. "</b>
       "The Milky Way is {river_paces} paces wide, and one magpie spans one pace. There are {flock_size} magpies. "
-      "Since {river_paces} − {flock_size} = {shortfall}, "
+      "Since " <span class="sum">"{river_paces} − {flock_size} = {shortfall}"</span> ", "
       if @meetings == 0 { <Conclusion/> } else { <del><Conclusion/></del> }
     </p>
     <div>

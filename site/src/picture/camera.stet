@@ -17,7 +17,7 @@ pub data Camera { focus: Point = middle, bearing: F64 = -1.47, pitch: F64 = 0.46
 
 // A tall canvas is given a view from behind one bank, so that the crossing runs up the page.
 pub fn Camera.fitting(size: Spot) -> Camera {
-  if size.x > size.y { Camera {} } else { Camera { bearing: -0.6, pitch: 0.8, zoom: 1.25 } }
+  if size.x > size.y { Camera {} } else { Camera { bearing: -0.6, pitch: 0.6, zoom: 1.25 } }
 }
 
 // The sky turns as if its near side had been dragged by this many pixels.

@@ -66,6 +66,11 @@ pub fn Subject.extent(self, lens: Lens) -> Spot {
   spot(F64(@words.size) * 0.22, 0.7) * type_size(lens)
 }
 
+// A small figure would be buried under all ten labels.
+fn Subject.has_room(self, lens: Lens) -> Bool {
+  lens.size.x > 500.0 or self is not :sisters | :shuttle | :beehive
+}
+
 fn Subject.hook(self, lens: Lens) -> Spot {
   margin = @extent(lens) + spot(8.0, 8.0)
   at = lens.see(@home)?.at else lens.size
@@ -89,7 +94,9 @@ pub fn Labels.keep_up(edit self, lens: Lens, crossing: Crossing, seconds: F64) {
     target = lens.see(label.subject.place(crossing))?.at
     extent = label.subject.extent(lens)
     hook = clear_of(taken, label.subject.hook(lens), extent, lens)
-    label.is_shown = target is some(at) and at == at.max(spot(0.0, 0.0)).min(lens.size)
+    label.is_shown = label.subject.has_room(lens)
+      and target is some(at)
+      and at == at.max(spot(0.0, 0.0)).min(lens.size)
     if label.is_shown { taken.push((hook, extent)) }
     label.footing = feet.filter_map(foot => footing(foot - hook, extent)).first()
     label.swing(hook, target else hook, seconds)

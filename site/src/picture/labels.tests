@@ -26,7 +26,8 @@ test "from any side, the labels settle inside the figure and clear of each other
   var labels = Labels()
   labels.keep_up(lens, Crossing(), 5.0)
   shown = labels.all.filter(label => label.is_shown and label.footing is none)
-  expect shown.size >= 6
+  expect labels.all.count(label => label.is_shown) >= 6
+  expect labels.all[Int(Subject.sisters)].is_shown == (size.x > 500.0)
   for n, label in shown {
     extent = label.subject.extent(lens)
     expect is_inside(label.center.at - size / 2.0, size / 2.0 - extent)
