@@ -10,6 +10,7 @@
   --ochre: #a86a14;
   --red: #b5361c;
   --faint: #5f5743;
+  --border: #c9b98e;
   --radius: 2px;
   --font-sans: "Iowan Old Style", "Palatino Linotype", Palatino, Georgia, "Liberation Serif", serif;
   --font-heading: var(--font-sans);

@@ -57,6 +57,7 @@ view Resting() {
   live wanted: Int = story.crossing.wanted_resting
   live at_work = story.crossing.flock.roster.at_work()
   live resting = story.crossing.flock.roster.resting.size
+  live are_apart = story.crossing.are_apart()
   live lap_seconds = story.crossing.lap_seconds()
 
   <div>
@@ -72,7 +73,8 @@ view Resting() {
       />
     </label>
     <p class="note tally">
-      "{@at_work} at work and {@resting} resting, so a lap takes {@lap_seconds} s."
+      "{@at_work} at work and {@resting} resting"
+      if @are_apart { ", so a lap takes {@lap_seconds} s." } else { "." }
       if @wanted == most_resting { " No more can be spared." }
     </p>
   </div>

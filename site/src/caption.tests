@@ -27,10 +27,14 @@ test "when the lovers meet, the caption is corrected and both routes are hung wi
   model.run(20.0)
 
   tab = open_figure()
+  tab.type("Send magpies off to rest", "4")
+  tab.click("Pause")
   tab.click("Let them meet")
   expect tab.is_disabled("They are on their way")
   wait(19s)
   expect tab.texts(css("del")) == ["there are 2 too few, and the lovers cannot meet."]
+  expect tab.texts(css(".tally")) == ["28 at work and 0 resting."]
+  expect tab.value("Send magpies off to rest") == "0"
 
   // The way straight across is 30 paces long.
   expect tab.texts(css(".correction")) == [

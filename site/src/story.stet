@@ -8,9 +8,18 @@ pub var is_paused = Window.matches_media("(prefers-reduced-motion: reduce)")
 
 pub fn lead(lover: Lover, lure: Lure) { @crossing.lead(lover, lure) }
 pub fn send_to_rest(count: Int) { @crossing.send_to_rest(count) }
-pub fn bring_together() { @crossing.bring_together() }
-pub fn part() { @crossing.part() }
 pub fn toggle_pause() { @is_paused = not @is_paused }
+
+// These two would seem to do nothing in a figure that stayed paused.
+pub fn bring_together() {
+  @crossing.bring_together()
+  @is_paused = false
+}
+
+pub fn part() {
+  @crossing.part()
+  @is_paused = false
+}
 
 pub fn run(seconds: F64) {
   if not @is_paused { @crossing.run(seconds) }

@@ -21,7 +21,7 @@ pub fn draw_rings(pen: Pen, lens: Lens, crossing: Crossing, needs_hint: Bool) {
     circle(pen, seen.at, radius)
     stroke(pen, inks.starlight, 6.5)
     stroke(pen, inks.color_of(lover), 3.0)
-    if needs_hint {
+    if needs_hint and 1.0 < crossing.act_seconds < 14.0 {
       write(pen, "drag me", seen.at - spot(0.0, 24.0), 14.0, inks.red)
     }
   }

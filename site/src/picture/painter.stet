@@ -25,7 +25,7 @@ pub fn paint(pen: Pen, lens: Lens, crossing: Crossing, labels: Labels, attention
   paint_ground(pen, lens, crossing.seconds)
   chart.draw_routes(pen, lens, crossing)
   draw_labels(pen, lens, labels, crossing.meetings > 0)
-  fill_patches(pen, cast(crossing, ridden).back_to_front(lens))
+  fill_patches(pen, cast(lens, crossing, ridden).back_to_front(lens))
   match ridden {
     some(bird) => handles.single_out(pen, lens, crossing, bird)
     none => handles.draw_rings(pen, lens, crossing, not has_led)
@@ -39,15 +39,19 @@ pub fn paint(pen: Pen, lens: Lens, crossing: Crossing, labels: Labels, attention
 fn paint_ground(pen: Pen, lens: Lens, seconds: F64) {
   pen.global_alpha = 0.5 + 0.5 * eased((lens.eye.y - river.surface) / 2.0)
   fill_patches(pen, river.mosaic.flattened(lens))
-  pen.global_alpha = 1
   fill_sparkles(pen, lens, river.sparkles(seconds), inks.starlight)
+  pen.global_alpha = 1
   chart.draw_lines(pen, lens)
+  if is_under_banks(lens) { fill_patches(pen, scenery.belongings.back_to_front(lens)) }
   fill_patches(pen, scenery.banks.back_to_front(lens))
 }
 
+// From underneath, the loom and the ox are behind their banks, and not among the cast.
+fn is_under_banks(lens: Lens) -> Bool { lens.eye.y < 0.0 }
+
 // Every magpie is drawn in every frame, whatever its job.
-fn cast(crossing: Crossing, ridden: Bird?) -> Mesh {
-  var mesh = scenery.belongings
+fn cast(lens: Lens, crossing: Crossing, ridden: Bird?) -> Mesh {
+  var mesh = if is_under_banks(lens) { Mesh {} } else { scenery.belongings }
   scenery.add_stars(edit mesh, crossing.seconds)
   for bird, place in crossing.flock.places {
     add_magpie(edit mesh, place, crossing.magpies[bird], if ridden == bird { :red } else { :teal })
