@@ -14,6 +14,9 @@
   --radius: 2px;
   --font-sans: "Iowan Old Style", "Palatino Linotype", Palatino, Georgia, "Liberation Serif", serif;
   --font-heading: var(--font-sans);
+
+  /* The type grows with a large window, as the figure does. */
+  font-size: clamp(100%, min(1.05vw, 1.85vh), 150%);
 }
 
 /* The paper has browned toward its edges, and is a little foxed. */

@@ -1,6 +1,8 @@
-import test_tabs { css }
-import ./helpers { canvas, color_of, is_dark, open_figure }
-import ./rules/geometry { point }
+import test_tabs { css, wait }
+import ./helpers { canvas, color_of, is_dark, open_figure, spot_of }
+import ./picture/pointing
+import ./rules/crossing { Crossing }
+import ./rules/geometry { distance, point, up }
 
 with test_tabs
 
@@ -18,6 +20,42 @@ test "the figure opens on a teal river between ochre banks, and a bridge with a 
 
   // The gap is empty, but for the dot in its middle where a leader line ends.
   expect not is_dark(tab, point(-0.4, 0.0, 0.0)) and is_dark(tab, point(0.0, 0.0, 0.0))
+}
+
+test "in mid-crossing, all the magpies and both lovers are drawn where the rules have them" {
+  set_time_limit(120s)
+  tab = open_figure()
+  wait(5500ms)
+  tab.click("Pause")
+
+  var model = Crossing()
+  for _ in 0..24 { model.run(0.25) }
+
+  // Both lovers have both feet down at this moment, and a shoe covers the middle of a bird.
+  uncovered = model.flock.places.filter(place => model.walkers.all(walker => {
+    (left, right) = walker.soles(model.flock)
+    min(distance(place, left), distance(place, right)) > 0.01
+  }))
+
+  expect uncovered.size == 24
+  her_ring = spot_of(tab, pointing.ring(model, :weaver))
+  for place in uncovered {
+    is_behind_ring = (spot_of(tab, place) - her_ring).length() < 14.0
+    expect is_behind_ring or is_dark(tab, place)
+  }
+
+  robe = color_of(tab, model.place_of(:weaver) + up * 1.4)
+  expect robe.r > robe.b + 90
+  expect is_dark(tab, model.place_of(:cowherd) + up * 2.6)
+}
+
+test "a tab that's been hidden carries on from where it was" {
+  tab = open_figure()
+  tab.hide()
+  wait(10m)
+  tab.show()
+  wait(500ms)
+  expect tab.texts(css(".remark")) == ["The lovers will therefore remain where they are."]
 }
 
 test "the page fits a phone, and the commentary stays clear of the figure's buttons" {

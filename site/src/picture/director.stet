@@ -64,7 +64,7 @@ pub fn Director.glide(edit self, size: Spot, seconds: F64, crossing: Crossing) {
   @size = size
   @settled = min(@settled + seconds / 1.5, 1.0)
   is_meeting =
-    crossing.act == :closing or (crossing.act == :festival and crossing.act_seconds < 1.5)
+    crossing.act == :closing or (crossing.act == :festival and crossing.act_seconds < 0.5)
   @interest = (@interest + (if is_meeting { seconds } else { -seconds }) / 2.5).clamp(0.0, 1.0)
 
   var shown = @shown else @wanted(crossing)
@@ -101,5 +101,5 @@ fn Director.wanted(self, crossing: Crossing) -> Camera {
 fn close_up(crossing: Crossing, wide: Camera) -> Camera {
   between = bearing_of(crossing.flock.last_plank(:cowherd) - crossing.flock.last_plank(:weaver))
   bearing = between + (pi / 2.0).copysign(turn_between(between, wide.bearing))
-  Camera { focus: crossing.meeting_place() + up * 1.5, bearing, pitch: 0.3, zoom: 1.8 * wide.zoom }
+  Camera { focus: crossing.meeting_place() + up * 1.5, bearing, pitch: 0.3, zoom: 1.6 * wide.zoom }
 }

@@ -22,7 +22,10 @@ pub fn draw_rings(pen: Pen, lens: Lens, crossing: Crossing, needs_hint: Bool) {
     stroke(pen, inks.starlight, 6.5)
     stroke(pen, inks.color_of(lover), 3.0)
     if needs_hint and 1.0 < crossing.act_seconds < 14.0 {
-      write(pen, "drag me", seen.at - spot(0.0, 24.0), 14.0, inks.red)
+      // The words go ahead of the ring, where there are no birds to cover.
+      tip = lens.see(crossing.walker(lover).tip.at) else continue
+      ahead = (seen.at - tip.at).normalize_or_zero().times(spot(44.0, 26.0))
+      write(pen, "drag me", seen.at + ahead, 14.0, inks.red)
     }
   }
 }

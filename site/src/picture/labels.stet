@@ -13,9 +13,9 @@ pub table Subject | words: Str                | home: Point {
   plank           | "c. magpie, in use"       | point(-13.5, -1.5, 13.0)
   racer           | "d. magpie, in a hurry"   | point(9.5, -1.0, 16.0)
   shortfall       | "e. the shortfall"        | point(2.0, 4.5, 0.0)
-  river           | "the Milky Way"           | point(-2.0, -2.5, 19.0)
+  river           | "the Milky Way"           | point(-2.5, -2.5, 19.0)
   sisters         | Cluster.sisters.title     | point(-12.0, 9.0, -7.0)
-  shuttle         | Cluster.shuttle.title     | point(10.5, 0.0, 11.5)
+  shuttle         | Cluster.shuttle.title     | point(9.0, 0.0, 12.0)
   beehive         | Cluster.beehive.title     | point(13.5, 10.0, -7.0)
   dipper          | "the Dipper (staff only)" | point(3.8, 10.0, -16.0)
 }
@@ -31,9 +31,9 @@ fn Subject.place(self, crossing: Crossing) -> Point {
       flock.places[crew.birds[crew.birds.size - 1 - crew.flying() / 2]]
     }
     :shortfall => origin
-    :river => point(2.0, -5.0, 7.0)
+    :river => point(-5.0, -5.0, 8.0)
     :sisters => Cluster.sisters.center + up * 2.0
-    :shuttle => Cluster.shuttle.center - up
+    :shuttle => Cluster.shuttle.center + point(2.0, 0.0, 0.0)
     :beehive => Cluster.beehive.center + up * 2.0
     :dipper => sky.dipper[2] + up * 0.7
   }

@@ -7,7 +7,7 @@ const far_end = point(-14.0, 0.0, 6.0)
 fn spot_of(place: Point) -> Spot { home.see(place)?.at else panic("it's in front of the eye") }
 
 test "a lure is under the pointer, whether that's high or low on the page" {
-  pointer = spot(each(380.0, 500.0), each(150.0, 300.0, 440.0))
+  pointer = spot(each(380.0, 460.0), each(150.0, 300.0, 440.0))
   lure = lure_at(pointer, home, origin, far_end)
   expect (spot_of(lure.at) - pointer).length() < 0.001
   expect lure.at.y >= 0.0

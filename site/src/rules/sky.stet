@@ -17,7 +17,7 @@ pub fn bank(lover: Lover) -> Point {
 
 pub table Cluster | title: Str        | center: Point {
   sisters         | "the Six Sisters" | point(-8.0, 4.5, -6.5)
-  shuttle         | "the Shuttle"     | point(7.0, 2.0, 8.0)
+  shuttle         | "the Shuttle"     | point(3.0, 1.0, 11.5)
   beehive         | "the Beehive"     | point(10.0, 5.5, -7.5)
 }
 
