@@ -26,6 +26,13 @@ test "dragging turns the sky, and the view can be reset" {
   expect is_seen_from(tab, Camera {}) and tab.is_disabled("Reset view")
 }
 
+test "the wheel zooms, as far out as it's allowed" {
+  tab = open_figure()
+  for _ in 0..6 { tab.scroll_by(canvas(), 0.0, 400.0) }
+  wait(1s)
+  expect is_seen_from(tab, Camera { zoom: 0.7 }) and not is_seen_from(tab, Camera {})
+}
+
 test "the keys turn and zoom it too, as their sheet says" {
   set_time_limit(120s)
   tab = open_figure()

@@ -94,8 +94,8 @@ pub fn Flock.fly(edit self, marks: [Point], tick: Tick) {
     is_within(top_speed * tick, old @places[bird], @places[bird])
   }
 
-  claim every bird: Bird {
-    if @roster.is_plank(bird) { @places[bird] == old @places[bird] }
+  claim every crew in @roster.crews {
+    every bird in crew.birds[..crew.landed] { @places[bird] == (old @places)[bird] }
   }
 
   @places = List.filled_by(flock_size, bird => {
