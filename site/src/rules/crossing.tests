@@ -138,3 +138,20 @@ test "leading one end to the other joins them" {
 
   expect crossing.act == :closing
 }
+
+test "a long walk remembers its last 1,500 footfalls, and can still end in a festival" {
+  set_time_limit(120s)
+  var crossing = Crossing(), footfalls = List<Point>()
+  while footfalls.size < 1600 {
+    crossing.lead(:weaver, Lure { at: point(-8.0, 6.0, 3.0) })
+    crossing.advance(0.02)
+    if crossing.walker(:weaver).steps > footfalls.size {
+      footfalls.push(crossing.flock.feet[0].planted)
+    }
+  }
+
+  expect crossing.walker(:weaver).route == footfalls[100..]
+  expect crossing.walker(:cowherd).route.size == 1500
+  crossing.bring_together()
+  expect crossing.meets_within(20.0)
+}

@@ -26,6 +26,7 @@ pub type Walker {
   pub readonly steps: Int = 0,
   pub readonly route: List<Point>,
 }
+  claim 1 <= @route.size <= 1500
 
 pub fn Walker.new(lover: Lover, flock: Flock) -> Walker {
   start = sky.bank(lover)
@@ -115,6 +116,12 @@ pub fn Walker.walk(edit self, edit flock: Flock, tick: Tick) -> Bird? {
   claim identical(flock.places, old flock.places)
   claim @steps == old @steps + (if result is none { 0 } else { 1 })
   claim if result is some(bird) { flock.feet[Int(@lover)].planted == flock.places[bird] }
+
+  // The route gains each footfall, and loses only what's older than the last 1,500.
+  claim if result is none { identical(@route, old @route) }
+  claim if result is some(bird) {
+    identical(@route, (old @route)[max(old @route.size - 1499, 0)..] + [flock.places[bird]])
+  }
 
   if @stride < 1.0 { @stride += tick / stride_seconds }
   next = flock.next_bird(@lover)
