@@ -11,7 +11,7 @@ data Pose { frame: Frame, swing: F64, clasp: Point, reach: F64, seconds: F64 }
 
 pub fn add_lover(edit mesh: Mesh, crossing: Crossing, lover: Lover) {
   walker = crossing.walker(lover)
-  (left, right) = walker.soles(crossing.flock)
+  (left, right) = crossing.soles(lover)
   frame = Frame(
     crossing.place_of(lover) + up * (0.25 * walker.lift()),
     walker.facing,

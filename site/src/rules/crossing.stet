@@ -46,6 +46,13 @@ pub type Crossing {
   next_shift_at: F64 = 0.0,
   strolls_until: F64 = printed_seconds + stroll_seconds,
 }
+  claim @magpies.size == 28
+  // Each walker walks on their own bridge, and is on it from the first step that they count.
+  claim every side in 0..2 {
+    Int(@walkers[side].lover) == side
+      and @walkers[side].steps >= 0
+      and (@walkers[side].steps > 0) == @flock.feet[side].has_left_bank
+  }
 
 // The figure starts with the birds laid end to end from both banks, and a gap in the middle.
 pub fn Crossing.new() -> Crossing {
@@ -65,6 +72,24 @@ pub fn Crossing.new() -> Crossing {
 pub fn Crossing.walker(self, lover: Lover) -> read Walker { @walkers[Int(lover)] }
 pub fn Crossing.place_of(self, lover: Lover) -> Point { @walker(lover).place(@flock) }
 pub fn Crossing.steps(self) -> Int { @walkers.sum(walker => walker.footfalls()) }
+
+// Where a lover's left foot and right foot are to be drawn.
+pub fn Crossing.soles(self, lover: Lover) -> (Point, Point) {
+  // Nobody walks on air. A lover who has set out always has a foot on a bird, and has both on birds
+  // whenever a stride is ending, or they're waiting to take another.
+  spec walker = @walkers[Int(lover)]
+  spec is_left_borne = is_on_bridge(@flock, lover, result.0)
+  spec is_right_borne = is_on_bridge(@flock, lover, result.1)
+  claim if walker.steps > 0 { is_left_borne or is_right_borne }
+  claim if walker.steps > 0 and walker.stride >= 0.85 { is_left_borne and is_right_borne }
+
+  @walker(lover).soles(@flock)
+}
+
+spec fn is_on_bridge(flock: Flock, lover: Lover, sole: Point) -> Bool {
+  crew = flock.roster.crews[Int(lover)]
+  any plank in 0..crew.landed { flock.places[crew.birds[plank]] == sole }
+}
 
 pub fn Crossing.meeting_place(self) -> Point {
   @flock.last_plank(:weaver).mix(@flock.last_plank(:cowherd), 0.5)

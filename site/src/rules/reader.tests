@@ -21,7 +21,7 @@ fn is_on_bird(crossing: Crossing, sole: Point) -> Bool {
 
 fn check_walker(crossing: Crossing, lover: Lover) {
   walker = crossing.walker(lover)
-  (left, right) = walker.soles(crossing.flock)
+  (left, right) = crossing.soles(lover)
   feet_on_birds = [left, right].count(sole => is_on_bird(crossing, sole))
   if walker.steps > 0 {
     expect feet_on_birds >= (if walker.stride >= 0.85 { 2 } else { 1 })
@@ -32,13 +32,30 @@ fn check_walker(crossing: Crossing, lover: Lover) {
   expect 0.75 < distance(crossing.flock.feet[Int(lover)].planted, next) < 1.1
 }
 
+// A foot goes from bird to bird in an arc, so it neither jumps nor comes down between them.
+fn check_swing(before: Crossing, crossing: Crossing, lover: Lover) {
+  (left, right) = crossing.soles(lover)
+  (old_left, old_right) = before.soles(lover)
+  expect max(distance(left, old_left), distance(right, old_right)) < 0.2
+
+  if not 0.1 < crossing.walker(lover).stride < 0.75 { return }
+  feet = crossing.flock.feet[Int(lover)]
+  next = crossing.flock.places[crossing.flock.next_bird(lover)]
+  swinging = if left == feet.planted { right } else { left }
+  share = (swinging - feet.behind).xz().length() / (next - feet.behind).xz().length()
+  expect 0.0 < share < 1.0
+  expect 0.04 < swinging.y - feet.behind.mix(next, share).y < 0.5
+}
+
 fn watch(edit crossing: Crossing, tenths: Int) {
   var waits = [0, 0]
   for _ in 0..tenths * 5 {
+    before = copy crossing
     crossing.advance(0.02)
     expect crossing.flock.places.all(place => place.length() < 34.0)
     for side, lover in Lover.all {
       check_walker(crossing, lover)
+      check_swing(before, crossing, lover)
 
       // Nobody is left standing for over a second, waiting for a bird.
       is_waiting = crossing.act == :walking and crossing.walker(lover).stride >= 1.0

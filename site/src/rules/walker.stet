@@ -9,6 +9,9 @@ import ./tip { Tip }
 
 pub const stride_seconds = 0.5
 
+// One foot is in the air for this much of a stride, and both are down for the rest.
+const touchdown = 0.85
+
 // The oldest footfalls are forgotten, so that a walk can go on for ever.
 pub const longest_route = 1500
 
@@ -47,16 +50,34 @@ pub fn Walker.place(self, flock: Flock) -> Point {
   feet.planted.mix(feet.behind.mix(ahead, min(@stride, 1.0)), 0.5)
 }
 
-// The foot is in the air for most of a stride, and both are down for the rest.
-fn Walker.swing(self) -> F64 { eased(@stride / 0.85) }
+fn Walker.swing(self) -> F64 { eased(@stride / touchdown) }
 
 // How high the swinging foot is raised.
 pub fn Walker.lift(self) -> F64 { 0.4 * (pi * @swing()).sin() }
 
 // Where the left foot and the right foot are.
 pub fn Walker.soles(self, flock: Flock) -> (Point, Point) {
+  // The feet take turns. From the first step on, the one that's standing is on a bird, and the
+  // other is on the next bird for the last 15% of its stride.
+  spec standing = if @steps % 2 == 0 { result.0 } else { result.1 }
+  spec stepping = if @steps % 2 == 0 { result.1 } else { result.0 }
+  spec planks = flock.roster.crews[Int(@lover)].birds
+  spec has_left_bank = flock.feet[Int(@lover)].has_left_bank
+  claim if has_left_bank { standing == flock.places[planks[0]] }
+  claim if @stride >= 0.85 {
+    stepping == flock.places[planks[if has_left_bank { 1 } else { 0 }]]
+  }
+
   feet = flock.feet[Int(@lover)]
-  swinging = feet.behind.mix(flock.places[flock.next_bird(@lover)], @swing()) + up * @lift()
+  landing = flock.places[flock.next_bird(@lover)]
+
+  // Rounding would leave the end of the arc a hair off the bird.
+  swinging = if @stride >= touchdown {
+    landing
+  } else {
+    feet.behind.mix(landing, @swing()) + up * @lift()
+  }
+
   if @steps % 2 == 0 { (feet.planted, swinging) } else { (swinging, feet.planted) }
 }
 
