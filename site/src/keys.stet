@@ -22,10 +22,14 @@ table Shortcut | keys: Str | label: Str {
 const commands: List<Command<Shortcut>> =
   Shortcut.all.map(id => Command { id, label: id.label, keys: id.keys })
 
+// Most keyboards need Shift for a plus, and the listener takes that for a different shortcut.
+const heard: List<Command<Shortcut>> =
+  commands + [Command { id: Shortcut.zoom_in, label: Shortcut.zoom_in.label, keys: "shift+plus" }]
+
 var listener = shortcuts.Listener()
 
 pub fn press(event: KeyEvent) {
-  shortcut = @listener.press(event, commands) else return
+  shortcut = @listener.press(event, heard) else return
   match shortcut {
     :left => hand.push(-1.0, 0.0)
     :right => hand.push(1.0, 0.0)

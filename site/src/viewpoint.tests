@@ -39,6 +39,12 @@ test "the keys turn and zoom it too, as their sheet says" {
   for key in ["left", "left", "-"] { tab.press(key) }
   wait(1s)
   expect is_seen_from(tab, Camera { bearing: -1.95, zoom: 0.8 })
+  for key in ["+", "right", "down", "down", "up"] { tab.press(key) }
+  wait(1s)
+  expect is_seen_from(tab, Camera { bearing: -1.71, pitch: 0.7 })
+  tab.press("0")
+  tab.press("p")
+  expect tab.is_disabled("Reset view") and tab.is_visible("Play")
   tab.click("Keys")
   expect tab.has_text(css("dialog"), "Stand back")
 }
