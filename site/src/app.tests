@@ -1,5 +1,6 @@
 import test_tabs { css, wait }
 import ./helpers { canvas, color_of, is_dark, open_figure, spot_of }
+import ./picture/camera { Camera }
 import ./picture/pointing
 import ./rules/crossing { Crossing }
 import ./rules/geometry { distance, point, up }
@@ -47,6 +48,29 @@ test "in mid-crossing, all the magpies and both lovers are drawn where the rules
   robe = color_of(tab, model.place_of(:weaver) + up * 1.4)
   expect robe.r > robe.b + 90
   expect is_dark(tab, model.place_of(:cowherd) + up * 2.6)
+}
+
+test "seen closely, the Cowherd's shoes are on the two birds that are bearing him" {
+  set_time_limit(120s)
+  tab = open_figure()
+  wait(5500ms)
+  tab.click("Pause")
+  for _ in 0..3 { tab.press("+") }
+  wait(1s)
+
+  var model = Crossing()
+  for _ in 0..24 { model.run(0.25) }
+  close = Camera { zoom: 1.953 }
+  for bird in model.flock.roster.crew(:cowherd).birds[..2] {
+    back = model.flock.places[bird]
+    expect is_dark(tab, back - up * 0.15, from: close)
+
+    // His shin covers the heel, so this looks at the toe, which is a few pixels deep.
+    expect [0.05, 0.1].any(height => {
+      toe = color_of(tab, back + point(-0.15, height, 0.0), from: close)
+      toe.r > toe.g and toe.r > toe.b + 70
+    })
+  }
 }
 
 test "a tab that's been hidden carries on from where it was" {
