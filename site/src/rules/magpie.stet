@@ -1,6 +1,6 @@
 // How one magpie chooses its way through the air, and how it holds itself.
 import ./flock { Tick }
-import ./geometry { Point, bearing_of, bezier, catch_up, level, origin, turn_between, up }
+import ./geometry { Point, bearing_of, bezier, catch_up, level, origin, point, turn_between, up }
 import ./walker { Walker }
 
 // They're named for the twenty-eight lunar mansions.
@@ -59,8 +59,22 @@ pub fn Magpie.race(edit self, at: Point, walker: Walker, heel: Point, queued: In
     return bezier(flight.from, flight.from - up * 3.0, tip.at - up * 4.0, tip.at, flight.progress)
   }
 
-  below = level(tip.bearing).cross(up) * @lane - up * 5.0
-  bezier(flight.from, heel + below, tip.at + tip.forward() * 1.2 + below, tip.at, flight.progress)
+  aside = level(tip.bearing).cross(up) * @lane
+  on_lap([flight.from, heel, tip.at + tip.forward() * 1.2, tip.at], aside, flight.progress)
+}
+
+// A lap goes from the first place on its `course` to the last, swooping under the other two.
+fn on_lap(course: [Point; 4], aside: Point, progress: F64) -> Point {
+  // In any lane it stays below the highest of them, and at halfway it's over three paces below.
+  spec top = max(max(course[0].y, course[1].y), max(course[2].y, course[3].y))
+  claim if 0.0 <= progress <= 1.0 and course.all(place => -100.0 <= place.y <= 100.0) {
+    result.y <= top - 14.0 * progress * (1.0 - progress) + 1e-9
+  }
+
+  below = point(aside.x, -5.0, aside.z)
+  (a, b, c, d) = (course[0], course[1] + below, course[2] + below, course[3])
+  proof bezier_sags(a.y, b.y, c.y, d.y, top, progress)
+  bezier(a, b, c, d, progress)
 }
 
 // Where to be next, to get to `goal` in its own time. A keener bird follows a moving goal closer.
@@ -110,4 +124,25 @@ fn Magpie.work_wings(edit self, velocity: Point, effort: F64, folded: F64, tick:
   @effort += (effort - @effort) * catch_up(9.0, tick)
   @folded += (folded - @folded) * catch_up(7.0, tick)
   @wingbeat += (5.0 + 8.0 * @effort + min(velocity.length(), 12.0) * 1.4) * tick
+}
+
+// A curve's height is a weighted average of four, so it's pulled down by the two in the middle.
+proof fn bezier_sags(a: F64, b: F64, c: F64, d: F64, top: F64, t: F64) {
+  spec s = 1.0 - t
+  spec low = top - 4.9
+  spec are_ends_under = -200.0 <= a <= top and -200.0 <= d <= top
+  spec is_middle_low = -200.0 <= b <= low and -200.0 <= c <= low
+  spec applies = 0.0 <= t <= 1.0 and -100.0 <= top <= 100.0 and are_ends_under and is_middle_low
+  claim if applies {
+    a * (s * s * s) + b * (3.0 * s * s * t) + c * (3.0 * s * t * t) + d * (t * t * t)
+      <= top - 14.0 * t * s + 1e-9
+  }
+
+  if not applies { return }
+  prove a * (s * s * s) <= top * (s * s * s) + 1e-11
+  prove b * (3.0 * s * s * t) <= low * (3.0 * s * s * t) + 1e-11
+  prove c * (3.0 * s * t * t) <= low * (3.0 * s * t * t) + 1e-11
+  prove d * (t * t * t) <= top * (t * t * t) + 1e-11
+  prove top * (s * s * s) + low * (3.0 * s * s * t) + low * (3.0 * s * t * t) + top * (t * t * t)
+    <= top - 14.7 * t * s + 1e-10
 }

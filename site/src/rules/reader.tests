@@ -1,7 +1,7 @@
 // A reader who does anything at any time, and what must be true throughout.
 import ./crossing { Crossing }
 import ./geometry { Point, distance, point }
-import ./roster { Lover }
+import ./roster { Bird, Lover, flock_size }
 import ./sky { Lure }
 
 type Paces = Int where -20 <= it <= 20
@@ -47,59 +47,105 @@ fn check_swing(before: Crossing, crossing: Crossing, lover: Lover) {
   expect 0.04 < swinging.y - feet.behind.mix(next, share).y < 0.5
 }
 
-fn watch(edit crossing: Crossing, tenths: Int) {
-  var waits = [0, 0]
+// A crossing, and what has to be remembered from one tick to the next to judge it.
+data Reading {
+  crossing: Crossing = Crossing(),
+  // How many ticks each walker has been standing for.
+  waits: [Int; 2] = [0, 0],
+  // For each bird that's on a lap, the furthest that it has yet been below the whole of its bridge.
+  dips: List<F64?> = List.filled(flock_size, none),
+  laps_flown: List<Int> = List.filled(flock_size, 0),
+}
+
+// A lap that's cut short by a rest or a meeting doesn't count.
+fn Reading.check_lap(edit self, before: Crossing, bird: Bird) {
+  dip = @dips[bird].take()
+  if @crossing.act != :walking { return }
+  flock = @crossing.flock
+  at = flock.places[bird]
+  match flock.roster.duty(bird) {
+    :flying(lover, _) if dip is not none or before.flock.roster.is_plank(bird) => {
+      crew = flock.roster.crew(lover)
+      depths = crew.birds[..crew.landed].map(plank => flock.places[plank].y - at.y)
+
+      // On the way downhill, a lap starts one stair above the walker.
+      expect depths.any(depth => depth > -0.5)
+      from_walker = at - @crossing.place_of(lover)
+      expect from_walker.xz().length() > 0.8 or from_walker.y < 0.5
+      @dips[bird] = max(dip else 0.0, depths.min() else panic("a bridge has planks"))
+    }
+    :plank(_, _) if dip is some(depth) => {
+      expect depth > 2.0
+      @laps_flown[bird] += 1
+    }
+    else => return
+  }
+}
+
+fn Reading.watch(edit self, tenths: Int) {
   for _ in 0..tenths * 5 {
-    before = copy crossing
-    crossing.advance(0.02)
-    expect crossing.flock.places.all(place => place.length() < 34.0)
+    before = copy @crossing
+    @crossing.advance(0.02)
+    expect @crossing.flock.places.all(place => place.length() < 34.0)
+    for bird in 0..flock_size { @check_lap(before, bird) }
     for side, lover in Lover.all {
-      check_walker(crossing, lover)
-      check_swing(before, crossing, lover)
+      check_walker(@crossing, lover)
+      check_swing(before, @crossing, lover)
 
       // Nobody is left standing for over a second, waiting for a bird.
-      is_waiting = crossing.act == :walking and crossing.walker(lover).stride >= 1.0
-      waits[side] = if is_waiting { waits[side] + 1 } else { 0 }
-      expect waits[side] <= 50
+      is_waiting = @crossing.act == :walking and @crossing.walker(lover).stride >= 1.0
+      @waits[side] = if is_waiting { @waits[side] + 1 } else { 0 }
+      expect @waits[side] <= 50
     }
   }
 }
 
-fn meet(edit crossing: Crossing) {
+fn Reading.meet(edit self) {
   for _ in 0..15 {
-    if crossing.act == :festival { break }
-    crossing.bring_together()
-    watch(edit crossing, 20)
+    if @crossing.act == :festival { break }
+    @crossing.bring_together()
+    @watch(20)
   }
 
-  expect crossing.act == :festival
-  expect 0.9 < distance(crossing.place_of(:weaver), crossing.place_of(:cowherd)) < 2.8
+  expect @crossing.act == :festival
+  expect 0.9 < distance(@crossing.place_of(:weaver), @crossing.place_of(:cowherd)) < 2.8
 }
 
-fn act_on(edit crossing: Crossing, whim: Whim) {
+fn Reading.act_on(edit self, whim: Whim) {
   match whim {
     :lead(lover, x, y, z) =>
-      crossing.lead(lover, Lure { at: sky.within_bounds(point(F64(x), F64(y), F64(z))) })
-    :rest(count) => crossing.send_to_rest(count)
-    :bring_together => crossing.bring_together()
-    :part => crossing.part()
+      @crossing.lead(lover, Lure { at: sky.within_bounds(point(F64(x), F64(y), F64(z))) })
+    :rest(count) => @crossing.send_to_rest(count)
+    :bring_together => @crossing.bring_together()
+    :part => @crossing.part()
     :meet_and_part(tenths) => {
-      meet(edit crossing)
-      watch(edit crossing, tenths)
-      crossing.part()
+      @meet()
+      @watch(tenths)
+      @crossing.part()
     }
   }
 }
 
-test "whatever the reader does, the lovers walk on birds and can still meet" (
+test "whatever the reader does, the lovers walk on birds that lap beneath, and can still meet" (
   whims: [(Whim, Tenths); 6],
 ) {
   set_time_limit(5m)
-  var crossing = Crossing()
+  var reading = Reading {}
   for (whim, tenths) in whims {
-    act_on(edit crossing, whim)
-    watch(edit crossing, tenths)
+    reading.act_on(whim)
+    reading.watch(tenths)
   }
 
-  meet(edit crossing)
+  reading.meet()
+}
+
+test "every magpie's laps pass under the bridge, up a spiral and down again" {
+  var reading = Reading {}
+  for height in [10, 10, 10, 0, 0, 0] {
+    reading.act_on(:lead(:weaver, -9, height, 0))
+    reading.act_on(:lead(:cowherd, 9, height, 0))
+    reading.watch(60)
+  }
+
+  expect reading.laps_flown.all(laps => laps >= 4)
 }
