@@ -16,8 +16,11 @@ const stroll_seconds = 24.0
 // A lure goes on drawing a walker for this long after it's let go.
 const lure_seconds = 8.0
 
-// Lovers who have just parted need time to get clear, or they'd meet again at once.
-const shortest_walk_seconds = 3.0
+// Lovers who have just parted, or come too close, need time to get clear before they can meet.
+const clearing_seconds = 3.0
+
+// To take each other's hands, they have to stand at least this many paces apart.
+const elbow_room = 1.0
 
 // Birds leave work or come back to it one at a time, at least this many seconds apart.
 const shift_gap = 0.15
@@ -44,6 +47,7 @@ pub type Crossing {
   leads: [Lead?; 2] = [none, none],
   parade: Parade? = none,
   next_shift_at: F64 = 0.0,
+  clear_at: F64 = 0.0,
   strolls_until: F64 = printed_seconds + stroll_seconds,
 }
   claim @magpies.size == 28
@@ -173,16 +177,22 @@ fn Crossing.set_off_again(edit self) {
   for edit walker in @walkers { walker.set_off_again(@flock) }
   @leads = [none, none]
   @strolls_until = @seconds + stroll_seconds
+  @clear_at = @seconds + clearing_seconds
   @begin(:walking)
 }
 
-fn Crossing.have_just_parted(self) -> Bool {
-  @meetings > 0 and @act_seconds < shortest_walk_seconds
-}
+fn Crossing.are_getting_clear(self) -> Bool { @seconds < @clear_at }
 
 fn Crossing.do_bridges_touch(self) -> Bool {
   gap = @flock.last_plank(:weaver) - @flock.last_plank(:cowherd)
-  not @have_just_parted() and gap.length() <= 1.7 and gap.y.abs() <= 0.7
+  not @are_getting_clear() and gap.length() <= 1.7 and gap.y.abs() <= 0.7
+}
+
+// If one bridge has come down on top of the other, stopping would leave the lovers standing in the
+// same place. So they go round again.
+fn Crossing.join_bridges(edit self) {
+  room = (@flock.last_stance(:weaver) - @flock.last_stance(:cowherd)).xz().length()
+  if room >= elbow_room { @begin(:closing) } else { @clear_at = @seconds + clearing_seconds }
 }
 
 fn Crossing.begin(edit self, act: Act) {
@@ -210,7 +220,7 @@ fn Crossing.steer(edit self, lover: Lover, tick: Tick) {
 }
 
 fn Crossing.are_seeking(self) -> Bool {
-  not @have_just_parted()
+  not @are_getting_clear()
     and (not @is_strolling() or Lover.all.any(lover => @is_led_to_partner(lover)))
 }
 
@@ -224,7 +234,7 @@ fn Crossing.is_led_to_partner(self, lover: Lover) -> Bool {
 fn Crossing.walk(edit self, lover: Lover, tick: Tick) {
   if @act == :walking {
     @walkers[Int(lover)].lay_plank(edit @flock)
-    if @do_bridges_touch() { @begin(:closing) }
+    if @do_bridges_touch() { @join_bridges() }
   }
 
   gaze = @gaze(lover)

@@ -61,6 +61,12 @@ pub fn Flock.last_plank(self, lover: Lover) -> Point {
   @places[crew.birds[crew.landed - 1]]
 }
 
+// Where a walker would stand, with a foot on each of their bridge's last two planks.
+pub fn Flock.last_stance(self, lover: Lover) -> Point {
+  crew = @roster.crew(lover)
+  @places[crew.birds[crew.landed - 2]].mix(@last_plank(lover), 0.5)
+}
+
 // The way that a bridge runs at one of its planks.
 pub fn Flock.along_bridge(self, lover: Lover, place: Int) -> Point {
   birds = @roster.crew(lover).birds

@@ -108,7 +108,8 @@ fn Reading.meet(edit self) {
   }
 
   expect @crossing.act == :festival
-  expect 0.9 < distance(@crossing.place_of(:weaver), @crossing.place_of(:cowherd)) < 2.8
+  between = @crossing.place_of(:weaver) - @crossing.place_of(:cowherd)
+  expect between.xz().length() > 0.99 and between.length() < 2.8
 }
 
 fn Reading.act_on(edit self, whim: Whim) {
@@ -148,4 +149,13 @@ test "every magpie's laps pass under the bridge, up a spiral and down again" {
   }
 
   expect reading.laps_flown.all(laps => laps >= 4)
+}
+
+test "lovers whose bridges close one above the other don't end up standing in the same place" {
+  var reading = Reading {}
+  reading.act_on(:bring_together)
+  reading.watch(48)
+  reading.act_on(:lead(:weaver, 0, 0, -4))
+  reading.watch(25)
+  reading.meet()
 }
