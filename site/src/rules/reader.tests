@@ -70,8 +70,11 @@ fn Reading.check_lap(edit self, before: Crossing, bird: Bird) {
 
       // On the way downhill, a lap starts one stair above the walker.
       expect depths.any(depth => depth > -0.5)
+
+      // It passes below the walker, unless it's rising to an end that has spiraled over them.
       from_walker = at - @crossing.place_of(lover)
-      expect from_walker.xz().length() > 0.8 or from_walker.y < 0.5
+      is_rising_to_end = (dip else 0.0) > 2.0 and at.y <= @crossing.walker(lover).tip.at.y
+      expect from_walker.xz().length() > 0.8 or from_walker.y < 0.5 or is_rising_to_end
       @dips[bird] = max(dip else 0.0, depths.min() else panic("a bridge has planks"))
     }
     :plank(_, _) if dip is some(depth) => {
@@ -157,5 +160,15 @@ test "lovers whose bridges close one above the other don't end up standing in th
   reading.watch(48)
   reading.act_on(:lead(:weaver, 0, 0, -4))
   reading.watch(25)
+  reading.meet()
+}
+
+test "laps stay under a bridge that winds back over its own walker" {
+  var reading = Reading {}
+  for (height, tenths) in [(0, 77), (0, 78), (0, 78), (0, 78), (6, 78), (10, 78)] {
+    reading.act_on(:lead(:cowherd, 0, height, 0))
+    reading.watch(tenths)
+  }
+
   reading.meet()
 }
