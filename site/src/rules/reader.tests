@@ -172,3 +172,15 @@ test "laps stay under a bridge that winds back over its own walker" {
 
   reading.meet()
 }
+
+test "lovers who wind round each other to get level don't drift off the chart" {
+  var reading = Reading {}
+  reading.watch(1)
+  for (x, y, z) in [(0, 0, 0), (0, 0, 0), (0, 0, 0), (0, 4, 0), (4, 7, 1), (6, 10, 8)] {
+    reading.act_on(:lead(:weaver, x, y, z))
+    reading.watch(40)
+  }
+
+  reading.meet()
+  expect reading.crossing.meeting_place().xz().length() < sky.chart_radius
+}

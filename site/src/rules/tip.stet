@@ -33,7 +33,8 @@ pub fn Tip.meet(edit self, other: Point, paces: F64) {
   offset = other - @at
   range = offset.x.hypot(offset.z)
   if offset.y.abs() > 0.4 + 0.6 * range {
-    @follow(Lure { at: other, radius: 4.0 }, paces)
+    // Two that only followed each other could drift off the chart together.
+    @follow(Lure { at: sky.within_bounds(other), radius: 4.0 }, paces)
   } else {
     turn = turn_between(@bearing, bearing_of(offset))
     @glide(turn, offset + up * offset.y, sharpest_turn + 2.0 / max(range, 1.5), paces)
