@@ -12,6 +12,9 @@ const middle = point(0.0, 2.2, 0.0)
 // Anything nearer to the eye than this isn't drawn.
 const nearest = 0.8
 
+// A magpie's wings and tail reach this many paces from its place.
+const bird_radius = 1.5
+
 // The camera looks at `focus` along `bearing`, and downward by `pitch`.
 pub data Camera { focus: Point = middle, bearing: F64 = -1.47, pitch: F64 = 0.46, zoom: F64 = 1.0 }
 
@@ -84,4 +87,75 @@ pub fn Lens.depth_of(self, place: Point) -> F64 { max((place - @eye).dot(@forwar
 pub fn Lens.place_under(self, at: Spot, depth: F64) -> Point {
   offset = (at - @size / 2.0) * (depth / @focal)
   @eye + @forward * depth + @right * offset.x - @upward * offset.y
+}
+
+// Shrinks the picture, if it has to, until there's room in it for a magpie at each of these places.
+pub fn Lens.taking_in(self, places: [Point]) -> Lens {
+  claim identical(result, Lens { ..self, focal: result.focal })
+  claim every place in places {
+    if is_before(result, place) { is_in_frame(result, place) }
+  }
+
+  var focal = @focal
+  for n, place in places {
+    invariant every earlier in places[..n] { not (focal > @longest_focal(earlier)) }
+
+    longest = @longest_focal(place)
+    if longest < focal { focal = longest }
+  }
+
+  lens = Lens { ..self, focal }
+  prove every place in places {
+    if is_before(lens, place) { is_in_frame(lens, place) }
+  } by {
+    fits(lens, place)
+  }
+
+  lens
+}
+
+fn Lens.longest_focal(self, place: Point) -> F64 {
+  offset = place - @eye
+  depth = @depth_of(place)
+  min(
+    @size.x / 2.0 * depth / (offset.dot(@right).abs() + bird_radius),
+    @size.y / 2.0 * depth / (offset.dot(@upward).abs() + bird_radius),
+  )
+}
+
+// The place is in front of the eye, and no number is absurd. A lens is made from sines, which the
+// prover can't follow, so this much is only tested.
+pub spec fn is_before(lens: Lens, place: Point) -> Bool {
+  offset = place - lens.eye
+  1.0 <= offset.dot(lens.forward) <= 1e3
+    and offset.dot(lens.right).abs() <= 1e3
+    and offset.dot(lens.upward).abs() <= 1e3
+    and 1.0 <= lens.size.x <= 1e5
+    and 1.0 <= lens.size.y <= 1e5
+    and 0.0 <= lens.focal <= 1e9
+}
+
+pub spec fn is_in_frame(lens: Lens, place: Point) -> Bool {
+  lens.see(place) is some(seen) and 0.0 < seen.at.x < lens.size.x and 0.0 < seen.at.y < lens.size.y
+}
+
+proof fn fits(lens: Lens, place: Point) {
+  require not (lens.focal > lens.longest_focal(place))
+  claim if is_before(lens, place) { is_in_frame(lens, place) }
+
+  if not is_before(lens, place) { return }
+  offset = place - lens.eye
+  fits_across(lens.size.x, offset.dot(lens.right), offset.dot(lens.forward), lens.focal)
+  fits_across(lens.size.y, offset.dot(lens.upward), offset.dot(lens.forward), lens.focal)
+}
+
+proof fn fits_across(width: F64, aside: F64, depth: F64, focal: F64) {
+  require 1.0 <= width <= 1e5, aside.abs() <= 1e3, 1.0 <= depth <= 1e3, 0.0 <= focal <= 1e9
+
+  spec longest = width / 2.0 * depth / (aside.abs() + bird_radius)
+  claim longest > 0.0
+  claim if focal <= longest {
+    0.0 < width / 2.0 + aside * (focal / depth) < width
+      and 0.0 < width / 2.0 - aside * (focal / depth) < width
+  }
 }

@@ -1,9 +1,9 @@
 // Moves the camera: where the reader puts it, after a magpie, or in to see the lovers meet.
 import math { pi }
 import ../rules/crossing { Crossing }
-import ../rules/geometry { bearing_of, catch_up, eased, turn_between, up }
+import ../rules/geometry { Point, bearing_of, catch_up, eased, turn_between, up }
 import ../rules/roster { Bird }
-import ./camera { Camera, Lens, Spot, spot }
+import ./camera { Camera, Lens, Spot, is_before, is_in_frame, spot }
 
 // The `seat` is a camera whose bearing is measured from `heading`. That follows the bird's own
 // bearing slowly, so that the rider isn't flung about.
@@ -20,16 +20,25 @@ pub type Director {
   settled: F64 = 1.0,
   // This goes from 0 to 1 and back, as the camera leans in to see the lovers meet.
   interest: F64 = 0.0,
+  // A reader who turns the sky meanwhile chooses only the angle, so the camera still pulls back.
+  was_turned_leaning: Bool = false,
+  // This is under 1 while the picture is shrunk, to keep a magpie from leaving it.
+  framing: F64 = 1.0,
+  framed: Lens? = none,
 }
 
 pub fn Director.new() -> Director { Director {} }
-pub fn Director.lens(self) -> Lens { (@shown else Camera.fitting(@size)).lens(@size) }
+pub fn Director.lens(self) -> Lens { @framed else Camera.fitting(@size).lens(@size) }
 pub fn Director.ridden(self) -> Bird? { @ride?.bird }
 pub fn Director.has_moved(self) -> Bool { @chosen is not none or @ride is not none }
 
 pub fn Director.turn(edit self, drag: Spot, crossing: Crossing) {
   if edit @ride is some(ride) {
     ride.seat = ride.seat.turned(drag)
+  } else if @was_turned_leaning or (@chosen is none and @interest > 0.0) {
+    Camera { bearing, pitch, .. } = @wanted(crossing).turned(drag)
+    @chosen = Camera { ..Camera.fitting(@size), bearing, pitch }
+    @was_turned_leaning = true
   } else {
     @chosen = @wanted(crossing).turned(drag)
   }
@@ -40,6 +49,7 @@ pub fn Director.zoom(edit self, factor: F64, about: Spot, crossing: Crossing) {
     ride.seat.zoom = ride.seat.zoomed(factor, about, @size).zoom
   } else {
     @chosen = @wanted(crossing).zoomed(factor, about, @size)
+    @was_turned_leaning = false
   }
 }
 
@@ -61,11 +71,21 @@ pub fn Director.reset(edit self) {
 }
 
 pub fn Director.glide(edit self, size: Spot, seconds: F64, crossing: Crossing) {
+  // No magpie is out of the frame, unless the view is closer than the one that the page opens with.
+  claim if @shown is some(view_now) and view_now.zoom <= Camera.fitting(size).zoom {
+    every place in crossing.flock.places {
+      if is_before(@lens(), place) { is_in_frame(@lens(), place) }
+    }
+  }
+
+  claim @shown is not none and identical(@lens().size, size)
+
   @size = size
   @settled = min(@settled + seconds / 1.5, 1.0)
   is_meeting =
     crossing.act == :closing or (crossing.act == :festival and crossing.act_seconds < 0.5)
   @interest = (@interest + (if is_meeting { seconds } else { -seconds }) / 2.5).clamp(0.0, 1.0)
+  if @interest == 0.0 { @was_turned_leaning = false }
 
   var shown = @shown else @wanted(crossing)
   if edit @ride is some(ride) {
@@ -79,6 +99,31 @@ pub fn Director.glide(edit self, size: Spot, seconds: F64, crossing: Crossing) {
 
   shown.approach(@wanted(crossing), catch_up(1.5 + 10.5 * eased(@settled), seconds))
   @shown = shown
+  @frame_flock(shown, seconds, crossing)
+}
+
+// The picture shrinks ahead of a bird that's making for its edge, and grows again slowly, so that
+// it doesn't pulse with each lap. A close view is left as it is.
+fn Director.frame_flock(edit self, shown: Camera, seconds: F64, crossing: Crossing) {
+  full = shown.lens(@size)
+  opening_zoom = Camera.fitting(@size).zoom
+  closeness = eased((shown.zoom / opening_zoom - 1.0) / 0.25)
+  places = crossing.flock.places
+  soon = List.filled_by(places.size, bird => places[bird] + crossing.magpies[bird].velocity * 0.3)
+  goal = allowed_framing(full, soon, closeness)
+  rate = if goal < @framing { 3.0 } else { 0.3 + 10.0 * closeness }
+  @framing += (goal - @framing) * catch_up(rate, seconds)
+
+  // Easing can fall behind a quick bird, or a quick turn of the sky.
+  @framing = min(@framing, allowed_framing(full, places, closeness))
+  lens = Lens { ..full, focal: full.focal * @framing }
+  @framed = if shown.zoom <= opening_zoom { lens.taking_in(places) } else { lens }
+}
+
+// This goes from what would take in all the places up to 1, as `closeness` goes from 0 to 1.
+fn allowed_framing(full: Lens, places: [Point], closeness: F64) -> F64 {
+  needed = full.taking_in(places).focal / full.focal
+  needed + (1.0 - needed) * closeness
 }
 
 fn Director.wanted(self, crossing: Crossing) -> Camera {
@@ -91,10 +136,11 @@ fn Director.wanted(self, crossing: Crossing) -> Camera {
     }
   }
 
-  if @chosen is some(chosen) { return chosen }
+  if @chosen is some(chosen) and not @was_turned_leaning { return chosen }
   var wide = Camera.fitting(@size)
   wide.approach(close_up(crossing, wide), eased(@interest))
-  wide
+  Camera { bearing, pitch, .. } = @chosen else return wide
+  Camera { ..wide, bearing, pitch }
 }
 
 // This goes round to whichever side is nearer, to see both lovers in profile.

@@ -1,3 +1,10 @@
+import ../rules/geometry { point }
+import ../rules/roster { Lover }
+import ../rules/sky { Lure }
+import ./bird_shape { add_magpie }
+import ./facets { Mesh }
+import ./pointing
+
 test "a ridden magpie stays in the middle of the picture at work, at rest and at the festival" {
   var crossing = Crossing(), director = Director()
   bird: Bird = each(0, 13, 20)
@@ -26,5 +33,144 @@ test "until the lovers meet, the view that the page opens with takes in every ma
     }
 
     crossing.run(0.1)
+  }
+}
+
+table Screen | size: Spot {
+  phone      | spot(355.0, 465.0)
+  square     | spot(630.0, 640.0)
+  laptop     | spot(920.0, 640.0)
+  letterbox  | spot(1000.0, 470.0)
+}
+
+const frame_seconds = 0.05
+
+// The figure as the page runs it, a frame at a time.
+data Showing { size: Spot, crossing: Crossing = Crossing(), director: Director = Director() }
+
+fn Showing.next_frame(edit self) {
+  @crossing.run(frame_seconds)
+  @director.glide(@size, frame_seconds, @crossing)
+}
+
+fn Showing.new(screen: Screen) -> Showing {
+  var showing = Showing { size: screen.size }
+  showing.next_frame()
+  showing
+}
+
+// How many pixels a pace takes up, in the middle of the sky.
+fn Showing.scale(self) -> F64 {
+  @director.lens().see(up * 2.2)?.scale else panic("it's behind the eye")
+}
+
+// Every feather is in the frame, except while the camera leans in to see the lovers meet.
+fn Showing.check_flock(self) {
+  if @crossing.act == :closing { return }
+  if @crossing.act == :festival and @crossing.act_seconds < 3.0 { return }
+  var mesh = Mesh {}
+  for bird, place in @crossing.flock.places {
+    add_magpie(edit mesh, place, @crossing.magpies[bird], :teal)
+  }
+
+  patches = mesh.flattened(@director.lens())
+  expect patches.size == mesh.facets.size
+  expect patches.all(
+    patch => [patch.a, patch.b, patch.c].all(at => 0.0 < at.x < @size.x and 0.0 < at.y < @size.y)
+  )
+
+  // That isn't done by shrinking the picture to a dot.
+  expect @scale() > 4.0
+}
+
+fn Showing.watch(edit self, frames: Int) {
+  for _ in 0..frames {
+    @next_frame()
+    @check_flock()
+  }
+}
+
+// The pointer is held at these shares of the figure's width and height.
+fn Showing.lead(edit self, lover: Lover, shares: Spot, frames: Int) {
+  anchor = pointing.ring(@crossing, lover)
+  for _ in 0..frames {
+    other_end = pointing.ring(@crossing, lover.partner())
+    lure = pointing.lure_at(@size.times(shares), @director.lens(), anchor, other_end)
+    @crossing.lead(lover, lure)
+    @watch(1)
+  }
+}
+
+test "no magpie leaves the frame when a lover is led to its edge, or in the festival after that" {
+  set_time_limit(120s)
+  var showing = Showing(each(Screen.phone, Screen.letterbox))
+  edge = each(spot(0.05, 0.5), spot(0.95, 0.5), spot(0.5, 0.05), spot(0.5, 0.95))
+  showing.lead(:weaver, edge, 600)
+  showing.crossing.bring_together()
+  showing.watch(700)
+  expect showing.crossing.act == :festival and showing.crossing.act_seconds > 15.0
+}
+
+test "the picture shrinks smoothly for a walker at its edge, and grows back when she returns" {
+  var showing = Showing(:phone), scales = List<F64>()
+  opening = showing.scale()
+  for (x, z) in [(-11.0, -11.5), (-8.0, 3.0)] {
+    for _ in 0..600 {
+      showing.crossing.lead(:weaver, Lure { at: point(x, 0.0, z) })
+      showing.crossing.lead(:cowherd, Lure { at: point(8.0, 0.0, -3.0) })
+      showing.next_frame()
+      scales.push(showing.scale() / opening)
+    }
+  }
+
+  expect 0.7 < scales[599] < 0.95 and scales[1199].is_near(1.0, 0.001)
+  for n in 1..scales.size { expect scales[n].is_near(scales[n - 1], 0.01) }
+}
+
+test "a reader who zooms in gets as close as they asked, and the flock is back when they reset" {
+  var showing = Showing(:phone)
+  showing.lead(:weaver, spot(0.05, 0.5), 400)
+  showing.director.zoom(2.0, showing.size / 2.0, showing.crossing)
+  for _ in 0..30 { showing.next_frame() }
+  expect showing.scale().is_near(2.0 * Showing(:phone).scale(), 0.01)
+  showing.director.reset()
+  for _ in 0..10 { showing.next_frame() }
+  showing.watch(40)
+}
+
+test "the camera leans in to see the lovers meet, and pulls back even if the sky is turned then" {
+  var showing = Showing(:phone)
+  opening = showing.scale()
+  showing.crossing.bring_together()
+  while showing.crossing.act != :festival { showing.watch(1) }
+  bearing = bearing_of(showing.director.lens().forward)
+  showing.director.turn(spot(100.0, 0.0), showing.crossing)
+  showing.watch(8)
+  expect showing.scale() > 1.5 * opening
+  showing.watch(200)
+  expect turn_between(bearing, bearing_of(showing.director.lens().forward)).is_near(0.6, 0.01)
+}
+
+type Percent = Int where 0 <= it <= 100
+type Pixels = Int where -400 <= it <= 400
+type Frames = Int where 0 <= it <= 200
+type Gesture = lead(Lover, Percent, Percent) | turn(Pixels, Pixels) | stand_back | rest | meet
+
+test "no magpie leaves the frame however the reader leads, and turns the sky" (
+  screen: Screen,
+  gestures: [(Gesture, Frames); 5],
+) {
+  set_time_limit(5m)
+  var showing = Showing(screen)
+  for (gesture, frames) in gestures {
+    match gesture {
+      :lead(lover, x, y) => showing.lead(lover, spot(F64(x), F64(y)) / 100.0, frames)
+      :turn(x, y) => showing.director.turn(spot(F64(x), F64(y)), showing.crossing)
+      :stand_back => showing.director.zoom(0.8, spot(0.0, 0.0), showing.crossing)
+      :rest => showing.crossing.send_to_rest(18)
+      :meet => showing.crossing.bring_together()
+    }
+
+    showing.watch(frames)
   }
 }
