@@ -4,6 +4,13 @@ import ./caption { Caption }
 import ./figure
 import ./keys
 import ./questions { Questions }
+import ./rules/crossing
+import ./rules/flock
+import ./story
+
+// The flock flies only when the story's time is run on.
+claim never uses flock.Flock.fly except [crossing.Crossing.run]
+claim never uses crossing.Crossing.run except [story.run]
 
 view Page() {
   <main class="leaf light" on.keydown={keys.press(event)}>

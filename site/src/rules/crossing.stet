@@ -1,9 +1,9 @@
 // The whole story, a tick at a time.
 import ./festival { Parade }
-import ./flock { Flock, Tick, is_within, longest_tick, top_speed }
+import ./flock { Flock, Tick, is_within, longest_tick }
 import ./geometry { Point, bearing_of, distance }
 import ./magpie { Magpie }
-import ./roster { Bird, Lover, flock_size, most_resting }
+import ./roster { Bird, Lover, flock_size, have_same_planks, most_resting }
 import ./sky { Lure }
 import ./walker { Walker, stride_seconds }
 
@@ -106,11 +106,15 @@ pub fn Crossing.is_strolling(self) -> Bool { @are_apart() and @seconds < @stroll
 pub fn Crossing.lap_seconds(self) -> F64 { F64(@flock.roster.at_work()) / 2.0 * stride_seconds }
 
 pub fn Crossing.send_to_rest(edit self, count: Int) {
+  claim identical(@flock, old @flock)
+
   @wanted_resting = count.clamp(0, most_resting)
 }
 
 // While one is being led the other strolls, so that the game isn't cut short by a chase.
 pub fn Crossing.lead(edit self, lover: Lover, lure: Lure) {
+  claim identical(@flock, old @flock)
+
   if not @are_apart() { return }
   @leads[Int(lover)] = Lead { lure, until: @seconds + lure_seconds }
   @strolls_until = max(@strolls_until, @seconds + 2.0 * lure_seconds)
@@ -122,11 +126,15 @@ pub fn Crossing.lure(self, lover: Lover) -> Lure? {
 }
 
 pub fn Crossing.bring_together(edit self) {
+  claim identical(@flock, old @flock)
+
   @leads = [none, none]
   @strolls_until = 0.0
 }
 
 pub fn Crossing.part(edit self) {
+  claim identical(@flock, old @flock)
+
   if @act != :festival { return }
   @parade = none
   @begin(:parting)
@@ -139,9 +147,12 @@ pub fn Crossing.run(edit self, seconds: F64) {
 
 pub fn Crossing.advance(edit self, tick: Tick) {
   // No magpie ever skips a part of its journey.
-  claim every bird in 0..flock_size {
-    is_within(top_speed * tick, old @flock.places[bird], @flock.places[bird])
+  claim every bird in 0..28 {
+    is_within(30.0 * tick, old @flock.places[bird], @flock.places[bird])
   }
+
+  // A bird that's in a bridge holds still.
+  claim have_planks_held(old @flock, @flock)
 
   @seconds += tick
   @act_seconds += tick
@@ -153,6 +164,12 @@ pub fn Crossing.advance(edit self, tick: Tick) {
   }
 
   @move_story_on()
+}
+
+spec fn have_planks_held(before: Flock, after: Flock) -> Bool {
+  every crew in before.roster.crews {
+    every bird in crew.birds[..crew.landed] { after.places[bird] == before.places[bird] }
+  }
 }
 
 fn Crossing.move_story_on(edit self) {
@@ -201,6 +218,9 @@ fn Crossing.begin(edit self, act: Act) {
 }
 
 fn Crossing.change_shifts(edit self) {
+  claim identical(@flock.places, old @flock.places)
+  claim have_same_planks(old @flock.roster, @flock.roster)
+
   resting = @flock.roster.resting.size
   if resting == @wanted_resting or @seconds < @next_shift_at { return }
   has_changed = if resting < @wanted_resting { @flock.rest_one() } else { @flock.recall_one() }
@@ -253,6 +273,11 @@ fn Crossing.gaze(self, lover: Lover) -> Point {
 }
 
 fn Crossing.fly(edit self, tick: Tick) {
+  claim have_planks_held(old @flock, @flock)
+  claim every bird in 0..28 {
+    is_within(30.0 * tick, old @flock.places[bird], @flock.places[bird])
+  }
+
   before = copy @flock.places
   var marks = List<Point>()
   for bird in 0..flock_size { marks.push(@choose_mark(bird, tick)) }

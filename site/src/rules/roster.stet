@@ -32,17 +32,21 @@ pub fn Crew.flying(self) -> Int { @birds.size - @landed }
 
 pub type Roster { pub readonly crews: [Crew; 2], pub readonly resting: List<Bird> }
   // Each walker always has enough birds at work, and two of them are in place for the feet.
-  claim every crew in @crews {
-    crew.birds.size >= smallest_crew and 2 <= crew.landed <= crew.birds.size
-  }
+  claim every crew in @crews { crew.birds.size >= 5 and 2 <= crew.landed <= crew.birds.size }
   // Every magpie has exactly one job.
   claim every bird in 0..flock_size {
     times_in(@crews[0].birds, bird) + times_in(@crews[1].birds, bird) + times_in(@resting, bird)
       == 1
   }
-  claim @crews[0].birds.size + @crews[1].birds.size + @resting.size == flock_size
+  claim @crews[0].birds.size + @crews[1].birds.size + @resting.size == 28
 
 spec fn times_in(birds: [Bird], bird: Int) -> Int { birds.count(other => other == bird) }
+
+pub spec fn have_same_planks(before: Roster, after: Roster) -> Bool {
+  every side, crew in before.crews {
+    after.crews[side].birds[..after.crews[side].landed] == crew.birds[..crew.landed]
+  }
+}
 
 pub fn Roster.new() -> Roster {
   hers = Crew { birds: [0, 1, 2, 3, 4, 5, 6, 7, 8, 9, 10, 11, 12, 13], landed: 7 }
@@ -63,6 +67,14 @@ pub fn Roster.is_plank(self, bird: Bird) -> Bool {
 }
 
 pub fn Roster.duty(self, bird: Bird) -> Duty {
+  claim match result {
+    :plank(lover, place) =>
+      0 <= place < @crews[Int(lover)].landed and @crews[Int(lover)].birds[place] == bird
+    :flying(lover, place) =>
+      place >= 0 and @crews[Int(lover)].birds.get(@crews[Int(lover)].landed + place) == bird
+    :resting(perch) => @resting.get(perch) == bird
+  }
+
   for lover in Lover.all {
     crew = @crew(lover)
     place = crew.birds.find(bird) else continue
@@ -97,6 +109,11 @@ pub fn Roster.release(edit self, lover: Lover) {
 // Sends off the last bird of the larger crew, unless that would leave fewer than two in the air.
 pub fn Roster.rest_one(edit self) -> Bool {
   claim if result { @resting.size == old @resting.size + 1 } else { identical(self, old self) }
+  claim if old @crews.all(crew => crew.birds.size - crew.landed > 2) {
+    result == (old @resting.size < 18)
+  }
+
+  claim have_same_planks(old self, self)
 
   edit crew = @crews[if @crews[0].birds.size >= @crews[1].birds.size { 0 } else { 1 }]
   if crew.birds.size <= smallest_crew or crew.flying() <= 2 { return false }
