@@ -1,15 +1,56 @@
+import ../rules/geometry { Point, distance, point, up }
+import ../rules/sky { Lure }
 import ./camera { Camera, spot }
+import ./facets { Facet }
 
-test "every magpie is in the cast of every frame, from the first act to the last" {
+// The facets of a bird's back fan out from its place.
+fn back_at(facets: [Facet], place: Point) -> List<Facet> {
+  facets.filter(facet => facet.a == place and facet.ink == :black)
+}
+
+fn area(facet: Facet) -> F64 { (facet.b - facet.a).cross(facet.c - facet.a).length() / 2.0 }
+
+test "every magpie and both lovers are in the cast at full size, from the first act to the last" {
   var crossing = Crossing()
   lens = Camera { pitch: each(0.5, -0.5) }.lens(spot(900.0, 600.0))
   crossing.send_to_rest(12)
   for second in 0..50 {
     if second == 44 { crossing.part() }
     facets = cast(lens, crossing, 3).facets
-    for place in crossing.flock.places { expect facets.any(facet => facet.a == place) }
+    for place in crossing.flock.places { expect back_at(facets, place).sum(area) > 0.25 }
+    for lover in Lover.all {
+      face = crossing.place_of(lover) + up * 3.4
+      expect facets.any(facet => facet.ink == :sand and distance(facet.a, face) < 0.6)
+    }
+
     crossing.run(1.0)
   }
 
   expect crossing.meetings == 1 and crossing.act == :walking
+}
+
+test "a bird that's underfoot lies with its back up, even on the steepest climb" {
+  var crossing = Crossing()
+  lens = Camera {}.lens(spot(900.0, 600.0))
+  crossing.send_to_rest(each(0, 18))
+  for _ in 0..100 {
+    crossing.lead(:weaver, Lure { at: point(-8.0, 10.0, 0.0) })
+    crossing.run(0.15)
+    place = crossing.flock.places[crossing.flock.roster.crew(:weaver).birds[0]]
+    back = back_at(cast(lens, crossing, none).facets, place)
+    expect back.size == 6 and back.all(facet => (facet.c.y - place.y).abs() < 0.25)
+  }
+}
+
+test "at the festival, each bird trails a ribbon unless it's bearing a lover" {
+  var crossing = Crossing()
+  crossing.bring_together()
+  crossing.run(20.0)
+  facets = cast(Camera {}.lens(spot(900.0, 600.0)), crossing, none).facets
+  for bird, place in crossing.flock.places {
+    behind = crossing.magpies[bird].wake[0]
+    has_ribbon =
+      facets.any(facet => facet.a == place and distance(facet.b.mix(facet.c, 0.5), behind) < 0.001)
+    expect has_ribbon != crossing.flock.roster.is_plank(bird)
+  }
 }
