@@ -48,3 +48,10 @@ test "a drag that starts on a magpie turns the sky, and doesn't pick it" {
   tab.pointer_up()
   expect commentary(tab).is_empty() and tab.is_enabled("Reset view")
 }
+
+test "all 28 magpies are on the list" {
+  tab = open_figure()
+  expect tab.count(css("select option")) == 29
+  tab.type("Ride along with", "28. Chariot")
+  expect commentary(tab) == ["Fig. 7a. No. 28, Chariot, trodden on 0 times. Being counted."]
+}

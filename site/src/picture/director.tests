@@ -174,3 +174,42 @@ test "no magpie leaves the frame however the reader leads, and turns the sky" (
     showing.watch(frames)
   }
 }
+
+test "a magpie that's picked at any moment stays in the middle, however its rider looks about" (
+  screen: Screen,
+  rides: [(Bird, Frames, Pixels, Pixels, Percent); 4],
+) {
+  set_time_limit(120s)
+  var showing = Showing(screen)
+  showing.crossing.send_to_rest(12)
+  for (bird, frames, across, down, closeness) in rides {
+    showing.director.ride_with(bird, showing.crossing)
+    showing.director.turn(spot(F64(across), F64(down)), showing.crossing)
+    showing.director.zoom(0.25 + F64(closeness) / 50.0, spot(0.0, 0.0), showing.crossing)
+
+    // The camera has two seconds to glide there.
+    for _ in 0..40 { showing.next_frame() }
+    for _ in 0..frames * 2 {
+      showing.next_frame()
+      seen = showing.director.lens().see(showing.crossing.flock.places[bird])
+      expect seen?.at is some(at) and (at - showing.size / 2.0).length() < 0.15 * showing.size.y
+    }
+  }
+}
+
+test "the camera glides to a magpie without a cut, and its rider can turn it" {
+  var showing = Showing(:laptop)
+  showing.watch(200)
+  bank = point(-15.5, 0.0, 0.0)
+  before = showing.director.lens().see(bank) else panic("it's behind the eye")
+  showing.director.ride_with(20, showing.crossing)
+  showing.director.glide(showing.size, 0.016, showing.crossing)
+  expect showing.director.lens().see(bank)?.at is some(at) and (at - before.at).length() < 20.0
+
+  // The story is paused, so that the bird doesn't turn the camera too.
+  for _ in 0..100 { showing.director.glide(showing.size, 0.1, showing.crossing) }
+  bearing = bearing_of(showing.director.lens().forward)
+  showing.director.turn(spot(100.0, 0.0), showing.crossing)
+  showing.director.glide(showing.size, 1.0, showing.crossing)
+  expect turn_between(bearing, bearing_of(showing.director.lens().forward)).is_near(0.6, 0.01)
+}
