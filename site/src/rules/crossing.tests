@@ -80,26 +80,41 @@ test "left alone, the lovers stroll and then meet, and that wakes the resting bi
   expect crossing.meetings == 1 and crossing.steps() == crossing.steps_at_meeting
 }
 
+// How many birds pass near every footfall of both routes, in this many tenths of a second.
+fn Crossing.count_flying_both_routes(edit self, tenths: Int) -> Int {
+  // The birds leap over the part that's next to the lovers.
+  routes = (@walker(:weaver).route + @walker(:cowherd).route).filter(
+    place => distance(place, @meeting_place()) > 6.0
+  )
+  var unvisited = List.filled(flock_size, routes)
+  for _ in 0..tenths {
+    @run(0.1)
+    for bird, at in @flock.places { unvisited[bird].retain(place => distance(place, at) > 3.0) }
+  }
+
+  unvisited.count(places => places.is_empty())
+}
+
 test "the flock bursts out, and then each free bird flies the whole of both routes" {
   var crossing = Crossing()
   expect crossing.meets_within(45.0)
   crossing.run(1.3)
   center = crossing.meeting_place()
   expect crossing.flock.places.count(place => distance(place, center) > 8.0) == 24
+  expect crossing.count_flying_both_routes(400) == 24
+}
 
-  // The birds leap over the part that's next to the lovers.
-  routes = (crossing.walker(:weaver).route + crossing.walker(:cowherd).route).filter(
-    place => distance(place, center) > 6.0
-  )
-  var unvisited = List.filled(flock_size, routes)
-  for _ in 0..400 {
-    crossing.run(0.1)
-    for bird, at in crossing.flock.places {
-      unvisited[bird].retain(place => distance(place, at) > 3.0)
+test "they fly the whole of a long route that the reader chose, too" {
+  var crossing = Crossing()
+  for (x, y, z) in [(-8.0, 10.0, 10.0), (-10.0, 0.0, -10.0), (0.0, 10.0, -14.0), (-5.0, 5.0, 0.0)] {
+    for _ in 0..25 {
+      crossing.lead(:weaver, Lure { at: point(x, y, z) })
+      crossing.run(1.0)
     }
   }
 
-  expect unvisited.count(places => places.is_empty()) == 24
+  expect crossing.meets_within(45.0) and crossing.walker(:weaver).route.size > 200
+  expect crossing.count_flying_both_routes(1100) == 24
 }
 
 test "lovers who are parted walk new routes, and can meet again" {

@@ -52,6 +52,8 @@ data Reading {
   crossing: Crossing = Crossing(),
   // How many ticks each walker has been standing for.
   waits: [Int; 2] = [0, 0],
+  // When the number of birds that should be resting last changed.
+  rest_changed_at: F64 = 0.0,
   // For each bird that's on a lap, the furthest that it has yet been below the whole of its bridge.
   dips: List<F64?> = List.filled(flock_size, none),
   laps_flown: List<Int> = List.filled(flock_size, 0),
@@ -85,11 +87,23 @@ fn Reading.check_lap(edit self, before: Crossing, bird: Bird) {
   }
 }
 
+// Birds go to rest or come back within ten seconds, once the figure has come to life.
+fn Reading.check_rest(edit self, before: Crossing) {
+  if @crossing.act == :printed or @crossing.wanted_resting != before.wanted_resting {
+    @rest_changed_at = @crossing.seconds
+  }
+
+  if @crossing.seconds > @rest_changed_at + 10.0 {
+    expect @crossing.flock.roster.resting.size == @crossing.wanted_resting
+  }
+}
+
 fn Reading.watch(edit self, tenths: Int) {
   for _ in 0..tenths * 5 {
     before = copy @crossing
     @crossing.advance(0.02)
     expect @crossing.flock.places.all(place => place.length() < 34.0)
+    @check_rest(before)
     for bird in 0..flock_size { @check_lap(before, bird) }
     for side, lover in Lover.all {
       check_walker(@crossing, lover)
@@ -119,7 +133,10 @@ fn Reading.act_on(edit self, whim: Whim) {
   match whim {
     :lead(lover, x, y, z) =>
       @crossing.lead(lover, Lure { at: sky.within_bounds(point(F64(x), F64(y), F64(z))) })
-    :rest(count) => @crossing.send_to_rest(count)
+    :rest(count) => {
+      @crossing.send_to_rest(count)
+      @rest_changed_at = @crossing.seconds
+    }
     :bring_together => @crossing.bring_together()
     :part => @crossing.part()
     :meet_and_part(tenths) => {
@@ -183,4 +200,15 @@ test "lovers who wind round each other to get level don't drift off the chart" {
 
   reading.meet()
   expect reading.crossing.meeting_place().xz().length() < sky.chart_radius
+}
+
+test "birds that are sent off during the festival go, and ten can carry the next crossing" {
+  var reading = Reading {}
+  reading.meet()
+  reading.act_on(:rest(18))
+  reading.watch(50)
+  reading.act_on(:part)
+  reading.watch(150)
+  expect reading.crossing.flock.roster.at_work() == 10 and reading.crossing.act == :walking
+  reading.meet()
 }
