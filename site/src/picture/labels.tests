@@ -2,9 +2,9 @@ import ./camera { Camera }
 
 const front = Camera {}.lens(spot(920.0, 640.0))
 
-fn miss(labels: Labels, lens: Lens, place: Point) -> F64 {
+fn miss(labels: Labels, lens: Lens, place: Point, subject: Subject = :weaver) -> F64 {
   at = lens.see(place)?.at else panic("it's behind the eye")
-  (labels.all[Int(Subject.weaver)].end.at - at).length()
+  (labels.all[Int(subject)].end.at - at).length()
 }
 
 test "a leader line is left behind when the sky turns, and then catches up" {
@@ -56,4 +56,19 @@ test "a label tips under a walker who's led across it" {
   }
 
   expect steepest > 0.15 and was_noticed
+}
+
+test "the leader lines find the lovers, a plank and a flying bird, wherever those have got to" {
+  var crossing = Crossing(), labels = Labels()
+  labels.keep_up(front, crossing, 0.016)
+  crossing.send_to_rest(each(0, 18))
+  crossing.run(12.0)
+  labels.keep_up(front, crossing, 5.0)
+  expect miss(labels, front, crossing.place_of(:weaver) + up * 4.6) < 0.5
+  expect miss(labels, front, crossing.place_of(:cowherd) + up * 4.6, subject: :cowherd) < 0.5
+  for (subject, is_plank) in [(Subject.plank, true), (Subject.racer, false)] {
+    bird =
+      crossing.flock.places.find_where(place => miss(labels, front, place, subject: subject) < 0.5)
+    expect bird is some(found) and crossing.flock.roster.is_plank(found) == is_plank
+  }
 }
