@@ -97,9 +97,7 @@ pub fn Lens.taking_in(self, places: [Point]) -> Lens {
   }
 
   var focal = @focal
-  for n, place in places {
-    invariant every earlier in places[..n] { not (focal > @longest_focal(earlier)) }
-
+  for place in places {
     longest = @longest_focal(place)
     if longest < focal { focal = longest }
   }

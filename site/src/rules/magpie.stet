@@ -139,10 +139,14 @@ proof fn bezier_sags(a: F64, b: F64, c: F64, d: F64, top: F64, t: F64) {
   }
 
   if not applies { return }
+
+  // Each height is replaced by its limit.
   prove a * (s * s * s) <= top * (s * s * s) + 1e-11
   prove b * (3.0 * s * s * t) <= low * (3.0 * s * s * t) + 1e-11
   prove c * (3.0 * s * t * t) <= low * (3.0 * s * t * t) + 1e-11
   prove d * (t * t * t) <= top * (t * t * t) + 1e-11
+
+  // The weights add up to 1, and the middle two to 3 * t * s.
   prove top * (s * s * s) + low * (3.0 * s * s * t) + low * (3.0 * s * t * t) + top * (t * t * t)
     <= top - 14.7 * t * s + 1e-10
 }
