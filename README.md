@@ -11,11 +11,11 @@ It's a web page that draws on a 2D canvas, written in Stet. Stet's pages are exp
 
 ## How to use it
 
-- **Turn the sky** by dragging it, and zoom with the wheel or a pinch.
+- **Turn the sky** by dragging it, and zoom with the wheel or a pinch. Unless you've zoomed in, the picture shrinks for as long as a magpie would otherwise be out of it.
 - **Lead a lover** by dragging them, or the ring at the end of their bridge. Hold it overhead for a spiral, on a star cluster to go round that, or on the other ring to meet. Or choose a lover in the margin, and then press anywhere or use the arrow keys.
 - **Send birds to rest** with the slider. They perch on the Dipper, and the others whirl faster.
 - **Ride a magpie** by clicking it, or picking its name.
-- **Let them meet,** or leave them alone and they will. That wakes the resting birds. You can then part them for another crossing.
+- **Let them meet,** or leave them alone and they will. If one bridge comes down on top of the other, they go round again. Meeting wakes the resting birds. You can then part them for another crossing.
 - **The questions** are answered by doing what they say.
 
 Keys lists the shortcuts. If your device asks for less motion, the figure starts paused. Nothing is saved.
@@ -23,18 +23,26 @@ Keys lists the shortcuts. If your device asks for less motion, the figure starts
 ## The rules that it keeps
 
 **Every footfall lands on a bird.**
-- Proved: from the first step off the bank, a walker's planted foot is exactly where a bird of their bridge is, and the birds of a bridge hold still. A step is refused only when the foot that it would lift has no bird to go to.
-- Only tested: that the swinging foot comes down on that bird too, that the next bird is about a pace away, and that nobody waits over a second for one while walking.
+- Proved: from the first step off the bank, a lover always has one foot exactly on a bird of their own bridge. The other is exactly on the next bird for the last 15% of each stride, and for as long as they wait after it. The birds of a bridge hold still. The flock refuses a step only when the foot that it would lift has no bird to go to.
+- The proof stops at the places of the feet that the picture is given, `Crossing.soles`.
+- Only tested: that a shoe is drawn there, on the back of a bird that's the right way up; that a foot goes from bird to bird in an arc, without jumping; that the next bird is about a pace away; and that the lovers keep walking, and never wait over a second for a bird.
 
 **Each magpie makes its whole journey visibly, and you can ride along with it.**
-- Proved: there are always 28 birds, each with a place and exactly one job. As time passes, none moves faster than 30 paces a second along any axis, so none skips a part of its way.
-- Only tested: that every bird is drawn, that a lap passes under the bridge, and that a ridden bird stays near the middle of the picture. A bird can still pass behind something, or out of the frame in a close view.
+- Proved: there are always 28 birds, each with a place and exactly one job. In no tick does one move faster than 30 paces a second along any axis, and the orders to lead, rest, meet and part move none by themselves. That the page cuts its frames into ticks, and keeps to one crossing, is only tested.
+- Proved: in any lane, the curve of a lap sags below the highest of the four places that it's drawn from, by over three paces at halfway. That those places are on the bridge is only tested, as is what follows: every finished lap goes over two paces under the whole bridge.
+- Proved: unless the view is closer than the opening one, the middle of every bird that's in front of the camera is inside the frame. The proof takes the camera's numbers to be of ordinary size. It's only tested that they are, that no bird is behind the camera, that wings and tails fit too, and that the picture stays large enough to see.
+- Only tested: that the birds do fly, that each is drawn at full size, that each can be picked, and that a ridden bird stays near the middle of the picture.
+- A bird can still pass behind something, including the figure's buttons. It can leave the frame only in a close view: when you've zoomed in, while you ride, or for the few seconds in which the camera leans in to see the lovers meet.
 
 **The flock always keeps enough birds at work to carry both walkers.**
-- Proved: each walker always has at least five birds at work, of which at least two are in the bridge.
-- Only tested: that five can keep up with a walker, that birds do go to rest when they're sent, and that the rest then fly faster.
+- Proved: each walker always has at least five birds at work, of which at least two are in the bridge. No bird is taken out of a bridge to rest. While each crew has over two birds in the air, the roster lets one go whenever it's asked, until 18 are resting.
+- Only tested: that five can keep up with a walker, that birds go off duty or come back on within ten seconds of being told to, and that those left at work then fly faster.
 
-Everything else is only tested, including that the lovers can meet whatever the reader has done, that the flock then flies both routes, and the caption, the labels, the questions and the controls. A route remembers its last 1,500 footfalls, which is about twelve minutes of walking.
+**A route remembers its last 1,500 footfalls,** which is about twelve minutes of walking.
+- Proved: a route never has more. Each step adds its footfall, and drops nothing but the oldest one of a full route.
+- Only tested: that parting starts new routes, and that the festival flies the whole of both.
+
+Everything else is only tested, including that the lovers can meet whatever the reader has done, that they then stand about one to three paces apart, and the caption, the labels, the questions and the controls. Indexes and `require` lines that the compiler can't prove are checked at run time, and nothing proves that the page never panics.
 
 ## The code
 
