@@ -35,9 +35,8 @@ pub fn Director.has_moved(self) -> Bool { @chosen is not none or @ride is not no
 pub fn Director.turn(edit self, drag: Spot, crossing: Crossing) {
   if edit @ride is some(ride) {
     ride.seat = ride.seat.turned(drag)
-  } else if @was_turned_leaning or (@chosen is none and @interest > 0.0) {
-    Camera { bearing, pitch, .. } = @wanted(crossing).turned(drag)
-    @chosen = Camera { ..Camera.fitting(@size), bearing, pitch }
+  } else if @is_leaning() {
+    @chosen = @pulled_back(crossing).turned(drag)
     @was_turned_leaning = true
   } else {
     @chosen = @wanted(crossing).turned(drag)
@@ -48,9 +47,21 @@ pub fn Director.zoom(edit self, factor: F64, about: Spot, crossing: Crossing) {
   if edit @ride is some(ride) {
     ride.seat.zoom = ride.seat.zoomed(factor, about, @size).zoom
   } else {
-    @chosen = @wanted(crossing).zoomed(factor, about, @size)
+    from = if factor < 1.0 and @is_leaning() { @pulled_back(crossing) } else { @wanted(crossing) }
+    @chosen = from.zoomed(factor, about, @size)
     @was_turned_leaning = false
   }
+}
+
+// Whether the view is close for the lovers' sake, and not by the reader's choice.
+fn Director.is_leaning(self) -> Bool {
+  @interest > 0.0 and (@chosen is none or @was_turned_leaning)
+}
+
+// The same angle, from as far off as the opening view.
+fn Director.pulled_back(self, crossing: Crossing) -> Camera {
+  Camera { bearing, pitch, .. } = @wanted(crossing)
+  Camera { ..Camera.fitting(@size), bearing, pitch }
 }
 
 pub fn Director.ride_with(edit self, choice: Bird?, crossing: Crossing) {
@@ -80,7 +91,7 @@ pub fn Director.glide(edit self, size: Spot, seconds: F64, crossing: Crossing) {
 
   claim @shown is not none and identical(@lens().size, size)
 
-  @size = size
+  @resize(size)
   @settled = min(@settled + seconds / 1.5, 1.0)
   is_meeting =
     crossing.act == :closing or (crossing.act == :festival and crossing.act_seconds < 0.5)
@@ -100,6 +111,13 @@ pub fn Director.glide(edit self, size: Spot, seconds: F64, crossing: Crossing) {
   shown.approach(@wanted(crossing), catch_up(1.5 + 10.5 * eased(@settled), seconds))
   @shown = shown
   @frame_flock(shown, seconds, crossing)
+}
+
+// A tall figure opens closer than a wide one, and the reader's zoom is kept in proportion to that.
+fn Director.resize(edit self, size: Spot) {
+  (before, after) = (Camera.fitting(@size).zoom, Camera.fitting(size).zoom)
+  if before != after and edit @chosen is some(chosen) { chosen.zoom = chosen.zoom / before * after }
+  @size = size
 }
 
 // The picture shrinks ahead of a bird that's making for its edge, and grows again slowly, so that

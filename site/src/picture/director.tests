@@ -151,6 +151,24 @@ test "the camera leans in to see the lovers meet, and pulls back even if the sky
   expect turn_between(bearing, bearing_of(showing.director.lens().forward)).is_near(0.6, 0.01)
 }
 
+test "zooming out while the lovers meet ends the close view" {
+  var showing = Showing(:phone)
+  showing.crossing.bring_together()
+  showing.watch(164)
+  showing.director.zoom(0.8, spot(0.0, 0.0), showing.crossing)
+  showing.watch(106)
+}
+
+test "a sky that's been turned doesn't become a close view when a phone is laid on its side" {
+  var showing = Showing(:phone)
+  showing.crossing.send_to_rest(18)
+  showing.director.turn(spot(0.0, 200.0), showing.crossing)
+  showing.watch(200)
+  showing.size = spot(700.0, 260.0)
+  for _ in 0..10 { showing.next_frame() }
+  showing.watch(200)
+}
+
 type Percent = Int where 0 <= it <= 100
 type Pixels = Int where -400 <= it <= 400
 type Frames = Int where 0 <= it <= 200
