@@ -151,6 +151,20 @@ test "the camera leans in to see the lovers meet, and pulls back even if the sky
   expect turn_between(bearing, bearing_of(showing.director.lens().forward)).is_near(0.6, 0.01)
 }
 
+test "birds that wake for the meeting are seen all the way from the Dipper" {
+  var showing = Showing(:phone)
+  showing.crossing.send_to_rest(18)
+  while showing.crossing.seconds < 45.0 {
+    showing.next_frame()
+    for place in showing.crossing.flock.places {
+      at = showing.director.lens().see(place)?.at else panic("it's behind the eye")
+      expect 0.0 < at.x < showing.size.x and 0.0 < at.y < showing.size.y
+    }
+  }
+
+  expect showing.crossing.act == :festival and showing.crossing.flock.roster.at_work() == 28
+}
+
 test "zooming out while the lovers meet ends the close view" {
   var showing = Showing(:phone)
   showing.crossing.bring_together()
