@@ -24,6 +24,9 @@ pub type Director {
   was_turned_leaning: Bool = false,
   // This is under 1 while the picture is shrunk, to keep a magpie from leaving it.
   framing: F64 = 1.0,
+  // Magpies may leave the picture only while this is over 0. A close view that the reader asks for
+  // raises it as far as 1, and it runs down afterward, to give the camera time to pull back.
+  leeway: F64 = 0.0,
   framed: Lens? = none,
 }
 
@@ -51,6 +54,16 @@ pub fn Director.zoom(edit self, factor: F64, about: Spot, crossing: Crossing) {
     @chosen = from.zoomed(factor, about, @size)
     @was_turned_leaning = false
   }
+}
+
+// The view that the reader has asked for, apart from a ride.
+fn Director.asked(self) -> Camera { @chosen else Camera.fitting(@size) }
+fn Director.asked_zoom(self) -> F64 { @ride?.seat.zoom else @asked().zoom }
+
+// This goes from 0 at the opening view's zoom to 1 at a quarter closer.
+fn Director.closeness(self, zoom: F64) -> F64 {
+  opening = Camera.fitting(@size).zoom
+  if zoom <= opening { 0.0 } else { eased((zoom / opening - 1.0) / 0.25) }
 }
 
 // Whether the view is close for the lovers' sake, and not by the reader's choice.
@@ -82,8 +95,13 @@ pub fn Director.reset(edit self) {
 }
 
 pub fn Director.glide(edit self, size: Spot, seconds: F64, crossing: Crossing) {
-  // No magpie is out of the frame, unless the view is closer than the one that the page opens with.
-  claim if @shown is some(view_now) and view_now.zoom <= Camera.fitting(size).zoom {
+  // Only the reader can give the magpies leeway, and a full one is gone in two seconds.
+  claim if @asked_zoom() <= Camera.fitting(size).zoom {
+    identical(@leeway, max(old @leeway - seconds / 2.0, 0.0))
+  }
+
+  // No magpie is out of the frame without it, or in a view that's no closer than the opening one.
+  claim if @leeway == 0.0 or (@shown is some(now) and now.zoom <= Camera.fitting(size).zoom) {
     every place in crossing.flock.places {
       if is_before(@lens(), place) { is_in_frame(@lens(), place) }
     }
@@ -93,6 +111,7 @@ pub fn Director.glide(edit self, size: Spot, seconds: F64, crossing: Crossing) {
 
   @resize(size)
   @settled = min(@settled + seconds / 1.5, 1.0)
+  @leeway = max(@leeway - seconds / 2.0, @closeness(@asked_zoom()))
   is_meeting =
     crossing.act == :closing or (crossing.act == :festival and crossing.act_seconds < 0.5)
   @interest = (@interest + (if is_meeting { seconds } else { -seconds }) / 2.5).clamp(0.0, 1.0)
@@ -124,8 +143,7 @@ fn Director.resize(edit self, size: Spot) {
 // it doesn't pulse with each lap. A close view is left as it is.
 fn Director.frame_flock(edit self, shown: Camera, seconds: F64, crossing: Crossing) {
   full = shown.lens(@size)
-  opening_zoom = Camera.fitting(@size).zoom
-  closeness = eased((shown.zoom / opening_zoom - 1.0) / 0.25)
+  closeness = @closeness(shown.zoom)
   places = crossing.flock.places
   soon = List.filled_by(places.size, bird => places[bird] + crossing.magpies[bird].velocity * 0.3)
   goal = allowed_framing(full, soon, closeness)
@@ -135,7 +153,7 @@ fn Director.frame_flock(edit self, shown: Camera, seconds: F64, crossing: Crossi
   // Easing can fall behind a quick bird, or a quick turn of the sky.
   @framing = min(@framing, allowed_framing(full, places, closeness))
   lens = Lens { ..full, focal: full.focal * @framing }
-  @framed = if shown.zoom <= opening_zoom { lens.taking_in(places) } else { lens }
+  @framed = if closeness == 0.0 { lens.taking_in(places) } else { lens }
 }
 
 // This goes from what would take in all the places up to 1, as `closeness` goes from 0 to 1.

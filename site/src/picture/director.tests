@@ -64,10 +64,8 @@ fn Showing.scale(self) -> F64 {
   @director.lens().see(up * 2.2)?.scale else panic("it's behind the eye")
 }
 
-// Every feather is in the frame, except while the camera leans in to see the lovers meet.
+// Every feather is in the frame.
 fn Showing.check_flock(self) {
-  if @crossing.act == :closing { return }
-  if @crossing.act == :festival and @crossing.act_seconds < 3.0 { return }
   var mesh = Mesh {}
   for bird, place in @crossing.flock.places {
     add_magpie(edit mesh, place, @crossing.magpies[bird], :teal)
