@@ -1,7 +1,7 @@
 // Moves the camera: where the reader puts it, after a magpie, or in to see the lovers meet.
 import math { pi }
 import ../rules/crossing { Crossing }
-import ../rules/geometry { Point, bearing_of, catch_up, eased, turn_between, up }
+import ../rules/geometry { Point, bearing_of, catch_up, distance, eased, turn_between, up }
 import ../rules/roster { Bird }
 import ./camera { Camera, Lens, Spot, is_before, is_in_frame, spot }
 
@@ -112,9 +112,8 @@ pub fn Director.glide(edit self, size: Spot, seconds: F64, crossing: Crossing) {
   @resize(size)
   @settled = min(@settled + seconds / 1.5, 1.0)
   @leeway = max(@leeway - seconds / 2.0, @closeness(@asked_zoom()))
-  is_meeting =
-    crossing.act == :closing or (crossing.act == :festival and crossing.act_seconds < 0.5)
-  @interest = (@interest + (if is_meeting { seconds } else { -seconds }) / 2.5).clamp(0.0, 1.0)
+  leaning_seconds = if calls_for_close_up(crossing) { seconds } else { -seconds }
+  @interest = (@interest + leaning_seconds / 2.5).clamp(0.0, 1.0)
   if @interest == 0.0 { @was_turned_leaning = false }
 
   var shown = @shown else @wanted(crossing)
@@ -140,10 +139,10 @@ fn Director.resize(edit self, size: Spot) {
 }
 
 // The picture shrinks ahead of a bird that's making for its edge, and grows again slowly, so that
-// it doesn't pulse with each lap. A close view is left as it is.
+// it doesn't pulse with each lap. The reader's own close view is left as it is.
 fn Director.frame_flock(edit self, shown: Camera, seconds: F64, crossing: Crossing) {
   full = shown.lens(@size)
-  closeness = @closeness(shown.zoom)
+  closeness = min(@closeness(shown.zoom), @leeway)
   places = crossing.flock.places
   soon = List.filled_by(places.size, bird => places[bird] + crossing.magpies[bird].velocity * 0.3)
   goal = allowed_framing(full, soon, closeness)
@@ -153,7 +152,8 @@ fn Director.frame_flock(edit self, shown: Camera, seconds: F64, crossing: Crossi
   // Easing can fall behind a quick bird, or a quick turn of the sky.
   @framing = min(@framing, allowed_framing(full, places, closeness))
   lens = Lens { ..full, focal: full.focal * @framing }
-  @framed = if closeness == 0.0 { lens.taking_in(places) } else { lens }
+  is_wide = shown.zoom <= Camera.fitting(@size).zoom
+  @framed = if is_wide or @leeway == 0.0 { lens.taking_in(places) } else { lens }
 }
 
 // This goes from what would take in all the places up to 1, as `closeness` goes from 0 to 1.
@@ -177,6 +177,12 @@ fn Director.wanted(self, crossing: Crossing) -> Camera {
   wide.approach(close_up(crossing, wide), eased(@interest))
   Camera { bearing, pitch, .. } = @chosen else return wide
   Camera { ..wide, bearing, pitch }
+}
+
+// A close-up has no room for a bird that's far from the lovers, such as one on the Dipper.
+fn calls_for_close_up(crossing: Crossing) -> Bool {
+  (crossing.act == :closing or (crossing.act == :festival and crossing.act_seconds < 0.5))
+    and crossing.flock.places.all(place => distance(place, crossing.meeting_place()) < 14.0)
 }
 
 // This goes round to whichever side is nearer, to see both lovers in profile.

@@ -140,7 +140,10 @@ test "the camera leans in to see the lovers meet, and pulls back even if the sky
   var showing = Showing(:phone)
   opening = showing.scale()
   showing.crossing.bring_together()
-  while showing.crossing.act != :festival { showing.watch(1) }
+
+  // This is just before the flock bursts out, which the picture has to make room for.
+  showing.watch(195)
+  expect showing.crossing.act == :closing
   bearing = bearing_of(showing.director.lens().forward)
   showing.director.turn(spot(100.0, 0.0), showing.crossing)
   showing.watch(8)
