@@ -33,6 +33,18 @@ test "the wheel zooms, as far out as it's allowed" {
   expect is_seen_from(tab, Camera { zoom: 0.7 }) and not is_seen_from(tab, Camera {})
 }
 
+test "a sideways scroll while the lovers meet doesn't leave the reader in the close-up" {
+  set_time_limit(120s)
+  tab = open_figure()
+  tab.click("Let them meet")
+  wait(9500ms)
+  tab.scroll_by(canvas(), 30.0, 0.0)
+  wait(20s)
+
+  // It keeps the close-up's angle, which is square on to the lovers.
+  expect is_seen_from(tab, Camera { bearing: -1.57, pitch: 0.3 })
+}
+
 test "the keys turn and zoom it too, as their sheet says" {
   set_time_limit(120s)
   tab = open_figure()
