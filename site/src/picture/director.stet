@@ -36,6 +36,9 @@ pub fn Director.ridden(self) -> Bird? { @ride?.bird }
 pub fn Director.has_moved(self) -> Bool { @chosen is not none or @ride is not none }
 
 pub fn Director.turn(edit self, drag: Spot, crossing: Crossing) {
+  // Turning is never taken as asking for a closer view.
+  claim identical(@asked_zoom(), old @asked_zoom())
+
   if edit @ride is some(ride) {
     ride.seat = ride.seat.turned(drag)
   } else if @is_leaning() {
@@ -47,6 +50,9 @@ pub fn Director.turn(edit self, drag: Spot, crossing: Crossing) {
 }
 
 pub fn Director.zoom(edit self, factor: F64, about: Spot, crossing: Crossing) {
+  // The reader is taken to have asked for this much and no more, wherever the camera had got to.
+  claim identical(@asked_zoom(), (old @asked_zoom() * factor).clamp(0.7, 6.0))
+
   if edit @ride is some(ride) {
     ride.seat.zoom = ride.seat.zoomed(factor, about, @size).zoom
   } else {

@@ -208,6 +208,41 @@ test "no magpie leaves the frame however the reader leads, and turns the sky" (
   }
 }
 
+type Look = pinch(Percent, Percent, Percent) | turn(Pixels, Pixels) | ride(Bird) | resize(Screen)
+
+test "a reader who ends up no closer than they began sees the whole flock, whatever came between" (
+  screen: Screen,
+  looks: [(Look, Percent); 4],
+) {
+  set_time_limit(120s)
+  var showing = Showing(screen), zoomed_by = 1.0
+
+  // This starts as the camera is leaning in.
+  showing.crossing.bring_together()
+  for _ in 0..160 { showing.next_frame() }
+  for (look, frames) in looks {
+    match look {
+      :pinch(wider, x, y) => {
+        factor = 1.0 + F64(wider) / 250.0
+        about = showing.size.times(spot(F64(x), F64(y))) / 100.0
+        showing.director.zoom(factor, about, showing.crossing)
+        zoomed_by *= factor
+      }
+      :turn(x, y) => showing.director.turn(spot(F64(x), F64(y)), showing.crossing)
+      :ride(bird) => showing.director.ride_with(bird, showing.crossing)
+      :resize(other) => showing.size = other.size
+    }
+
+    for _ in 0..=frames / 2 { showing.next_frame() }
+    if look is :ride(_) { showing.director.ride_with(none, showing.crossing) }
+  }
+
+  for _ in 0..100 { showing.next_frame() }
+  showing.director.zoom(1.0 / zoomed_by, showing.size / 2.0, showing.crossing)
+  for _ in 0..40 { showing.next_frame() }
+  showing.watch(100)
+}
+
 test "a magpie that's picked at any moment stays in the middle, however its rider looks about" (
   screen: Screen,
   rides: [(Bird, Frames, Pixels, Pixels, Percent); 4],
