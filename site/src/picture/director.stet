@@ -20,8 +20,8 @@ pub type Director {
   settled: F64 = 1.0,
   // This goes from 0 to 1 and back, as the camera leans in to see the lovers meet.
   interest: F64 = 0.0,
-  // A reader who turns the sky meanwhile chooses only the angle, so the camera still pulls back.
-  was_turned_leaning: Bool = false,
+  // If the reader turns or zooms in meanwhile, it leans in from there, and still pulls back.
+  was_moved_leaning: Bool = false,
   // This is under 1 while the picture is shrunk, to keep a magpie from leaving it.
   framing: F64 = 1.0,
   // Magpies may leave the picture only while this is over 0. A close view that the reader asks for
@@ -41,11 +41,10 @@ pub fn Director.turn(edit self, drag: Spot, crossing: Crossing) {
 
   if edit @ride is some(ride) {
     ride.seat = ride.seat.turned(drag)
-  } else if @is_leaning() {
-    @chosen = @pulled_back(crossing).turned(drag)
-    @was_turned_leaning = true
   } else {
-    @chosen = @wanted(crossing).turned(drag)
+    Camera { bearing, pitch, .. } = @wanted(crossing)
+    @was_moved_leaning = @is_leaning()
+    @chosen = Camera { ..@asked(), bearing, pitch }.turned(drag)
   }
 }
 
@@ -56,9 +55,9 @@ pub fn Director.zoom(edit self, factor: F64, about: Spot, crossing: Crossing) {
   if edit @ride is some(ride) {
     ride.seat.zoom = ride.seat.zoomed(factor, about, @size).zoom
   } else {
-    from = if factor < 1.0 and @is_leaning() { @pulled_back(crossing) } else { @wanted(crossing) }
+    from = Camera { ..@wanted(crossing), zoom: @asked().zoom }
+    @was_moved_leaning = @is_leaning() and factor >= 1.0
     @chosen = from.zoomed(factor, about, @size)
-    @was_turned_leaning = false
   }
 }
 
@@ -73,15 +72,7 @@ fn Director.closeness(self, zoom: F64) -> F64 {
 }
 
 // Whether the view is close for the lovers' sake, and not by the reader's choice.
-fn Director.is_leaning(self) -> Bool {
-  @interest > 0.0 and (@chosen is none or @was_turned_leaning)
-}
-
-// The same angle, from as far off as the opening view.
-fn Director.pulled_back(self, crossing: Crossing) -> Camera {
-  Camera { bearing, pitch, .. } = @wanted(crossing)
-  Camera { ..Camera.fitting(@size), bearing, pitch }
-}
+fn Director.is_leaning(self) -> Bool { @interest > 0.0 and (@chosen is none or @was_moved_leaning) }
 
 pub fn Director.ride_with(edit self, choice: Bird?, crossing: Crossing) {
   @settled = 0.0
@@ -120,7 +111,7 @@ pub fn Director.glide(edit self, size: Spot, seconds: F64, crossing: Crossing) {
   @leeway = max(@leeway - seconds / 2.0, @closeness(@asked_zoom()))
   leaning_seconds = if calls_for_close_up(crossing) { seconds } else { -seconds }
   @interest = (@interest + leaning_seconds / 2.5).clamp(0.0, 1.0)
-  if @interest == 0.0 { @was_turned_leaning = false }
+  if @interest == 0.0 { @was_moved_leaning = false }
 
   var shown = @shown else @wanted(crossing)
   if edit @ride is some(ride) {
@@ -178,8 +169,8 @@ fn Director.wanted(self, crossing: Crossing) -> Camera {
     }
   }
 
-  if @chosen is some(chosen) and not @was_turned_leaning { return chosen }
-  var wide = Camera.fitting(@size)
+  if @chosen is some(chosen) and not @was_moved_leaning { return chosen }
+  var wide = @asked()
   wide.approach(close_up(crossing, wide), eased(@interest))
   Camera { bearing, pitch, .. } = @chosen else return wide
   Camera { ..wide, bearing, pitch }
