@@ -1,4 +1,4 @@
-import test_tabs { BrowserTab, css, wait }
+import test_tabs { BoundingBox, BrowserTab, css, wait }
 import ./helpers { canvas, is_dark, open_figure, point_to }
 import ./rules/geometry { point }
 
@@ -38,6 +38,24 @@ test "a magpie can be picked by name, and hopping off brings back the view" {
   if each(false, true) { tab.click("Hop off") } else { tab.press("escape") }
   wait(3s)
   expect commentary(tab).is_empty() and tab.value("Ride along with") == "" and is_dark(tab, ox)
+}
+
+test "on a phone that's on its side, the commentary doesn't cover the bird that's being ridden" {
+  tab = open_figure()
+  tab.resize(667, 320)
+  tab.type("Ride along with", "13. Encampment")
+
+  // director.tests shows that the bird is this near to the middle.
+  sky = tab.bounding_box(canvas())
+  reach = 0.15 * sky.height
+  middle = BoundingBox {
+    x: sky.x + sky.width / 2.0 - reach,
+    y: sky.y + sky.height / 2.0 - reach,
+    width: 2.0 * reach,
+    height: 2.0 * reach,
+  }
+
+  expect not tab.bounding_box(css(".commentary")).overlaps(middle)
 }
 
 test "a drag that starts on a magpie turns the sky, and doesn't pick it" {
