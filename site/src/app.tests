@@ -91,6 +91,22 @@ test "the page fits a phone, and the commentary stays clear of the figure's butt
   expect not tab.bounding_box(css(".commentary")).overlaps(tab.bounding_box(css(".corner")))
 }
 
+test "nothing on the page lies over the sky, on any screen, with or without a ride" {
+  set_time_limit(120s)
+  tab = open_figure()
+  tab.click("Pause")
+  tab.type("Ride along with", each("no magpie", "13. Encampment"))
+  for width in [320, 568, 667, 844, 900, 1280, 1920] {
+    for height in [320, 640, 1080] {
+      tab.resize(width, height)
+      sky = tab.bounding_box(canvas())
+      others = tab.bounding_boxes(css("main :not(canvas, :has(canvas), option)"))
+      expect others.size > 30 and others.filter(box => box.overlaps(sky)) == []
+      expect sky.width > 0.55 * F64(width) and sky.height > 0.35 * F64(height)
+    }
+  }
+}
+
 test "pressing things at random breaks nothing" {
   set_time_limit(4m)
   open_figure().run_random_steps(30)
