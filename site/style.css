@@ -57,15 +57,28 @@ figure {
 }
 
 .plate {
-  position: relative;
+  display: grid;
+  grid-template: minmax(0, 1fr) auto / minmax(0, 1fr);
   border: 1px solid var(--black);
   outline: 2px solid var(--black);
   outline-offset: 2px;
 }
 
+.sky { position: relative }
 canvas { position: absolute; inset: 0; width: 100%; height: 100%; touch-action: none }
 
-.corner { position: absolute; inset: auto 0.5rem 0.5rem auto; display: flex; gap: 0.35rem }
+/* This keeps room for the commentary's two lines, so that the sky doesn't jump. */
+.foot {
+  display: flex;
+  flex-wrap: wrap;
+  align-items: center;
+  gap: 0.25rem 0.35rem;
+  min-height: 2.8rem;
+  padding: 0.25rem 0.5rem;
+  border-top: 1px solid var(--black);
+}
+
+.corner { display: flex; gap: 0.35rem; margin-left: auto }
 
 button, select {
   min-height: 1.9rem;
@@ -131,17 +144,12 @@ figcaption {
 @keyframes print { from { opacity: 0 } }
 
 .commentary {
-  position: absolute;
-  inset: auto auto 0.5rem 0.5rem;
+  flex: 1 1 28rem;
   display: flex;
   align-items: center;
   gap: 0.75rem;
-  width: min(28rem, 100% - 15.5rem);
-  padding: 0.4rem 0.5rem 0.4rem 0.7rem;
-  border: 1px solid var(--black);
-  background: var(--paper);
-  font-size: 0.95rem;
-  line-height: 1.25;
+  font-size: 0.9rem;
+  line-height: 1.2;
 
   p { flex: 1; margin: 0 }
   i { display: block; color: var(--red) }
@@ -162,7 +170,7 @@ figcaption {
   .leaf { grid-template: none / minmax(0, 1fr); height: auto; min-height: 100dvh; padding: 0.75rem 0.9rem 2rem }
   .leaf > header { grid-template-columns: 1fr; gap: 0; text-align: center }
   .leaf > header p:last-child { display: none }
-  figure { grid-template-rows: min(120vw, 68dvh) auto }
+  .sky { height: min(120vw, 68dvh) }
   aside { overflow: visible }
 }
 
@@ -170,5 +178,5 @@ figcaption {
   figcaption { grid-template-columns: 1fr; font-size: 0.95rem }
   figcaption > div { min-height: 3lh }
   button, select { min-height: 2.4rem }
-  .commentary { inset: 0.5rem 0.5rem auto; width: auto; font-size: 0.85rem }
+  .commentary { min-height: 3lh; font-size: 0.85rem }
 }

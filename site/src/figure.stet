@@ -39,15 +39,22 @@ fn animate(canvas: HTMLCanvasElement) {
 
 pub view Plate() {
   <div class="plate">
-    <Sky/>
-    if viewpoint.ridden is some(bird) { <ride.Commentary bird={bird}/> }
-    <div class="corner">
-      <button on.click={story.toggle_pause()}>
-        if story.is_paused { "Play" } else { "Pause" }
-      </button>
-      <button disabled={not viewpoint.has_moved} on.click={viewpoint.reset()}>"Reset view"</button>
-      <keys.KeysButton/>
+    <div class="sky"><Sky/></div>
+    // These go under the sky, since they'd hide birds if they were on it.
+    <div class="foot">
+      if viewpoint.ridden is some(bird) { <ride.Commentary bird={bird}/> }
+      <Buttons/>
     </div>
+  </div>
+}
+
+view Buttons() {
+  <div class="corner">
+    <button on.click={story.toggle_pause()}>
+      if story.is_paused { "Play" } else { "Pause" }
+    </button>
+    <button disabled={not viewpoint.has_moved} on.click={viewpoint.reset()}>"Reset view"</button>
+    <keys.KeysButton/>
   </div>
 }
 

@@ -74,9 +74,7 @@ fn Subject.has_room(self, lens: Lens) -> Bool {
 fn Subject.hook(self, lens: Lens) -> Spot {
   margin = @extent(lens) + spot(8.0, 8.0)
   at = lens.see(@home)?.at else lens.size
-
-  // The foot of the figure is kept clear for its buttons.
-  at.min(lens.size - margin - spot(0.0, 44.0)).max(margin)
+  at.min(lens.size - margin).max(margin)
 }
 
 pub type Labels { pub readonly all: List<Label> = [] }
