@@ -1,0 +1,31 @@
+import test_tabs { BrowserTab, css, wait }
+import ./helpers { open_figure, spot_of }
+import ./picture/pointing
+import ./rules/crossing { Crossing }
+import ./rules/geometry { Point }
+import ./rules/sky { Cluster }
+
+with test_tabs
+
+// Takes the Weaver Girl's ring from where it's printed to as near this place as the arrows go.
+fn steer_to(tab: BrowserTab, place: Point) {
+  presses = (spot_of(tab, place) - spot_of(tab, pointing.ring(Crossing(), :weaver))) / 40.0
+  tab.press("w")
+  for (count, back, on) in [(presses.x, "left", "right"), (presses.y, "up", "down")] {
+    for _ in 0..count.abs().round().to_int_clamped() {
+      tab.press(if count < 0.0 { back } else { on })
+    }
+  }
+}
+
+test "the arrow keys hold a ring on a cluster for a full turn, and until it's let go" {
+  set_time_limit(4m)
+  tab = open_figure()
+  steer_to(tab, Cluster.sisters.center)
+  wait(20s)
+  expect tab.texts(css(".answer")).has("Yes.")
+    and tab.is_visible("The Weaver Girl is following you.")
+  if each(false, true) { tab.press("w") } else { tab.press_in("Let them meet", "enter") }
+  wait(9s)
+  expect not tab.is_visible("The Weaver Girl is following you.")
+}
