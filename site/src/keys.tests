@@ -1,9 +1,11 @@
-import test_tabs { BrowserTab, css, wait }
+import test_tabs { BrowserTab, becomes_true, css, wait }
 import ./helpers { open_figure, spot_of }
+import ./picture/labels { Subject }
 import ./picture/pointing
 import ./rules/crossing { Crossing }
-import ./rules/geometry { Point }
+import ./rules/geometry { Point, point }
 import ./rules/sky { Cluster }
+import ./rules/workbook { Question }
 
 with test_tabs
 
@@ -28,4 +30,22 @@ test "the arrow keys hold a ring on a cluster for a full turn, and until it's le
   if each(false, true) { tab.press("w") } else { tab.press_in("Let them meet", "enter") }
   wait(9s)
   expect not tab.is_visible("The Weaver Girl is following you.")
+}
+
+test "every question can be answered with the keyboard alone, by doing what it says" {
+  set_time_limit(4m)
+  tab = open_figure()
+  question = Question.all[each(0..Question.all.size)]
+  match question {
+    :lead => steer_to(tab, point(-6.0, 0.0, 10.0))
+    :spiral => steer_to(tab, point(-14.0, 9.0, 0.0))
+    :cluster => steer_to(tab, Cluster.sisters.center)
+    :label => steer_to(tab, Subject.shortfall.home)
+    :rest => tab.press_in("Send magpies off to rest", "end")
+    :ride => tab.press_in("Ride along with", "down")
+    :meet => tab.press_in("Let them meet", "enter")
+  }
+
+  answer = css(".questions li:nth-child({Int(question) + 1}) .answer")
+  expect tab.count(answer) == 0 and becomes_true(25s, () => tab.count(answer) == 1)
 }
