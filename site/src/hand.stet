@@ -76,7 +76,13 @@ fn pull(held: Grip) {
 // This is called for each frame, since a pointer that's held still sends no events.
 pub fn keep_hold() {
   if @grip is some(grip) and not grip.is_slack { pull(grip) }
-  if @key_grip is some(held) and story.crossing.lure(held.lover) is none { @key_grip = none }
+
+  // The keys hold on too, until the lover is let go or the story takes the lure away.
+  held = @key_grip else return
+  match story.crossing.lure(held.lover) {
+    some(lure) => story.lead(held.lover, lure)
+    none => @key_grip = none
+  }
 }
 
 pub fn press(event: PointerEvent) {
