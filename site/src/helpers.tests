@@ -39,6 +39,11 @@ pub fn is_dark(tab: BrowserTab, place: Point, from: Camera = Camera {}) -> Bool 
   })
 }
 
+pub fn is_red(tab: BrowserTab, at: Spot) -> Bool {
+  color = tab.color_at(canvas(), at.x, at.y)
+  color.a > 200 and color.r > color.g + 90
+}
+
 // This looks at every frame. `becomes_true` can miss those in which only the canvas changes.
 pub fn is_drawn_within(seconds: Int, condition: fn() -> Bool) -> Bool {
   for _ in 0..seconds * 4 {

@@ -1,5 +1,6 @@
 import test_tabs { BrowserTab, becomes_true, css, wait }
-import ./helpers { open_figure, spot_of }
+import ./helpers { is_red, open_figure, spot_of }
+import ./picture/camera { spot }
 import ./picture/labels { Subject }
 import ./picture/pointing
 import ./rules/crossing { Crossing }
@@ -30,6 +31,13 @@ test "the arrow keys hold a ring on a cluster for a full turn, and until it's le
   if each(false, true) { tab.press("w") } else { tab.press_in("Let them meet", "enter") }
   wait(9s)
   expect not tab.is_visible("The Weaver Girl is following you.")
+}
+
+test "a figure that's paused before anyone has set out shows where the arrow keys are pointing" {
+  tab = open_figure()
+  for key in ["p", "w", "down", "down"] { tab.press(key) }
+  wait(500ms)
+  expect is_red(tab, spot_of(tab, pointing.ring(Crossing(), :weaver)) + spot(0.0, 80.0))
 }
 
 test "every question can be answered with the keyboard alone, by doing what it says" {
