@@ -1,5 +1,8 @@
-import test_tabs { BrowserTab, css, wait }
-import ./helpers { canvas, is_dark, is_drawn_within, open_figure, point_to, spot_of }
+import test_tabs { BrowserTab, TestColor, css, wait }
+import ./helpers { canvas, is_dark, is_drawn_within, is_red, open_figure, point_to, spot_of }
+import ./picture/camera { spot }
+import ./picture/pointing
+import ./rules/crossing { Crossing }
 import ./rules/geometry { point }
 
 with test_tabs
@@ -43,6 +46,37 @@ test "a chosen lover follows a click anywhere, or the arrow keys, until they're 
   expect tab.is_enabled("Reset view")
   tab.click("Let them meet")
   expect note(tab) == nobody_led
+}
+
+test "on foot or on a magpie, before and after they set out, leading is as it's described" {
+  set_time_limit(4m)
+  tab = open_figure()
+  (seconds, is_riding) = (each(0, 4), each(true, false))
+  wait(1s * seconds)
+  tab.click("Pause")
+  if is_riding {
+    tab.type("Ride along with", "7. Basket")
+    wait(2s)
+  }
+
+  // The margin speaks of a ring only if there's one to see. His is teal, and about 10 pixels out.
+  var model = Crossing()
+  model.run(F64(seconds) + 0.5)
+  ring = spot_of(tab, pointing.ring(model, :cowherd))
+  has_ring = [9.0, 10.0, 11.0].any(radius => {
+    tab.color_at(canvas(), ring.x - radius, ring.y) == TestColor { r: 23, g: 102, b: 106, a: 255 }
+  })
+
+  expect note(tab).contains("ring") == has_ring
+
+  // The place that a lover is being led to is always marked.
+  at = spot(440.0, 330.0)
+  expect not is_red(tab, at)
+  tab.click("Weaver Girl")
+  tab.point_at(canvas(), at.x, at.y)
+  tab.pointer_down()
+  tab.pointer_up()
+  expect is_drawn_within(1, () => is_red(tab, at))
 }
 
 test "a touch that's interrupted, or becomes a pinch, lets go" {
