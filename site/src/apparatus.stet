@@ -3,6 +3,7 @@ import ./hand
 import ./ride
 import ./rules/roster { Lover, most_resting }
 import ./story
+import ./viewpoint
 
 pub view Apparatus() {
   <section class="apparatus">
@@ -17,6 +18,8 @@ pub view Apparatus() {
 view Leading() {
   live are_apart = story.crossing.are_apart()
   live led = Lover.all.filter(lover => story.crossing.lure(lover) is not none)
+  live has_rings =
+    viewpoint.ridden is none and not (story.is_paused and story.crossing.act == :printed)
 
   <div class="leading">
     <div class="choices" role="group" aria-label="Who to lead">
@@ -41,8 +44,10 @@ view Leading() {
         "The {lover.title} is following you."
       } else if hand.chosen is some(lover) {
         "Press anywhere in the sky to lead the {lover.title} there."
-      } else {
+      } else if @has_rings {
         "Drag the ring at the end of a bridge to lead it. Drag the sky to turn it."
+      } else {
+        "Choose a lover to lead them. Drag the sky to turn it."
       }
     </p>
   </div>

@@ -5,7 +5,6 @@ import ../rules/crossing { Crossing }
 import ../rules/geometry { eased, level }
 import ../rules/magpie { names }
 import ../rules/roster { Bird, Lover }
-import ../rules/sky { Lure }
 import ./camera { Lens, spot }
 import ./inks
 import ./pen { Pen, circle, fill_dots, stroke, stroke_in_space, write }
@@ -14,7 +13,6 @@ import ./pointing
 pub fn draw_rings(pen: Pen, lens: Lens, crossing: Crossing, needs_hint: Bool) {
   if crossing.act != :walking { return }
   for lover in Lover.all {
-    if crossing.lure(lover) is some(lure) { draw_leash(pen, lens, crossing, lover, lure) }
     seen = lens.see(pointing.ring(crossing, lover)) else continue
     radius = ((seen.scale * 0.5).clamp(7.0, 14.0) + (crossing.seconds * 4.0).sin())
       * eased(crossing.act_seconds)
@@ -31,7 +29,8 @@ pub fn draw_rings(pen: Pen, lens: Lens, crossing: Crossing, needs_hint: Bool) {
 }
 
 // A dashed line runs from the ring to the lure, and round the circle that the bridge will follow.
-fn draw_leash(pen: Pen, lens: Lens, crossing: Crossing, lover: Lover, lure: Lure) {
+pub fn draw_leash(pen: Pen, lens: Lens, crossing: Crossing, lover: Lover) {
+  lure = crossing.lure(lover) else return
   orbit = List.filled_by(37, n => lure.at + level(F64(n) * tau / 36.0) * lure.radius)
   pen.set_line_dash([5.0, 4.0])
   stroke_in_space(pen, lens, [[pointing.ring(crossing, lover), lure.at], orbit], inks.red, 1.2)

@@ -26,6 +26,7 @@ pub fn paint(pen: Pen, lens: Lens, crossing: Crossing, labels: Labels, attention
   chart.draw_routes(pen, lens, crossing)
   draw_labels(pen, lens, labels, crossing.meetings > 0)
   fill_patches(pen, cast(lens, crossing, ridden).back_to_front(lens))
+  for lover in Lover.all { handles.draw_leash(pen, lens, crossing, lover) }
   match ridden {
     some(bird) => handles.single_out(pen, lens, crossing, bird)
     none => handles.draw_rings(pen, lens, crossing, not has_led)
