@@ -61,6 +61,14 @@ test "the keys turn and zoom it too, as their sheet says" {
   expect tab.has_text(css("dialog"), "Stand back")
 }
 
+test "the keys can look closely at the ox, which is at the edge of the figure" {
+  tab = open_figure()
+  for _ in 0..4 { tab.press("shift+right") }
+  wait(1s)
+  expect is_seen_from(tab, Camera { focus: point(13.2, 2.2, 1.3), zoom: 2.44 })
+  expect not is_seen_from(tab, Camera {})
+}
+
 test "a reader who prefers less motion gets a still figure until they press Play" {
   set_time_limit(120s)
   tab = open_blank_tab()
