@@ -1,6 +1,6 @@
 import test_tabs { BrowserTab, css, open_blank_tab, wait }
 import ./helpers { canvas, is_dark, open_figure }
-import ./picture/camera { Camera }
+import ./picture/camera { Camera, spot }
 import ./rules/geometry { point }
 
 with test_tabs
@@ -67,6 +67,26 @@ test "the keys can look closely at the ox, which is at the edge of the figure" {
   wait(1s)
   expect is_seen_from(tab, Camera { focus: point(13.2, 2.2, 1.3), zoom: 2.44 })
   expect not is_seen_from(tab, Camera {})
+}
+
+test "the keys can zoom in toward any side or corner, as the wheel can" {
+  set_time_limit(120s)
+  tab = open_figure()
+  tab.press("p")
+  box = tab.bounding_box(canvas())
+  size = spot(box.width, box.height)
+  var camera = Camera {}
+  across = each(("left", spot(0.0, 0.5)), ("right", spot(1.0, 0.5)))
+  down = each(("up", spot(0.5, 0.0)), ("down", spot(0.5, 1.0)))
+  for (key, shares) in [across, down] {
+    tab.press("shift+{key}")
+    wait(1s)
+    camera = camera.zoomed(1.25, size.times(shares), size)
+
+    // The gap in the printed bridge shows where the camera has gone.
+    is_bird = [-1.7, -0.4, 1.7].map(x => is_dark(tab, point(x, 0.0, 0.0), from: camera))
+    expect is_bird == [true, false, true]
+  }
 }
 
 test "a reader who prefers less motion gets a still figure until they press Play" {
