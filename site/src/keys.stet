@@ -5,18 +5,22 @@ import ./hand
 import ./story
 import ./viewpoint
 
-table Shortcut | keys: Str | label: Str {
-  left         | "left"    | "Turn or lead left"
-  right        | "right"   | "Turn or lead right"
-  up           | "up"      | "Turn or lead up"
-  down         | "down"    | "Turn or lead down"
-  weaver       | "w"       | "Lead the Weaver Girl, or let her go"
-  cowherd      | "c"       | "Lead the Cowherd, or let him go"
-  hop_off      | "escape"  | "Hop off a magpie"
-  zoom_in      | "plus"    | "Look closer"
-  zoom_out     | "-"       | "Stand back"
-  reset        | "0"       | "Reset the view"
-  pause        | "p"       | "Pause or play"
+table Shortcut | keys: Str     | label: Str {
+  left         | "left"        | "Turn or lead left"
+  right        | "right"       | "Turn or lead right"
+  up           | "up"          | "Turn or lead up"
+  down         | "down"        | "Turn or lead down"
+  weaver       | "w"           | "Lead the Weaver Girl, or let her go"
+  cowherd      | "c"           | "Lead the Cowherd, or let him go"
+  hop_off      | "escape"      | "Hop off a magpie"
+  zoom_in      | "plus"        | "Look closer"
+  zoom_left    | "shift+left"  | "Look closer at the left"
+  zoom_right   | "shift+right" | "Look closer at the right"
+  zoom_up      | "shift+up"    | "Look closer at the top"
+  zoom_down    | "shift+down"  | "Look closer at the bottom"
+  zoom_out     | "-"           | "Stand back"
+  reset        | "0"           | "Reset the view"
+  pause        | "p"           | "Pause or play"
 }
 
 const commands: List<Command<Shortcut>> =
@@ -38,8 +42,12 @@ pub fn press(event: KeyEvent) {
     :weaver => hand.choose(:weaver)
     :cowherd => hand.choose(:cowherd)
     :hop_off => viewpoint.ride(none)
-    :zoom_in => viewpoint.zoom_on_middle(1.25)
-    :zoom_out => viewpoint.zoom_on_middle(0.8)
+    :zoom_in => viewpoint.zoom_toward(1.25, 0.5, 0.5)
+    :zoom_left => viewpoint.zoom_toward(1.25, 0.0, 0.5)
+    :zoom_right => viewpoint.zoom_toward(1.25, 1.0, 0.5)
+    :zoom_up => viewpoint.zoom_toward(1.25, 0.5, 0.0)
+    :zoom_down => viewpoint.zoom_toward(1.25, 0.5, 1.0)
+    :zoom_out => viewpoint.zoom_toward(0.8, 0.5, 0.5)
     :reset => viewpoint.reset()
     :pause => story.toggle_pause()
   }
