@@ -80,6 +80,17 @@ test "left alone, the lovers stroll and then meet, and that wakes the resting bi
   expect crossing.meetings == 1 and crossing.steps() == crossing.steps_at_meeting
 }
 
+test "the birds that the lovers end on have been trodden on, like the rest" {
+  var crossing = Crossing()
+  crossing.bring_together()
+  expect crossing.meets_within(20.0) and crossing.steps() == 30
+
+  // Each lover's fifteenth step is on the first of their fourteen birds.
+  for bird, magpie in crossing.magpies {
+    expect magpie.times_trodden == (if bird is 0 | 14 { 2 } else { 1 })
+  }
+}
+
 // How many birds pass near every footfall of both routes, in this many tenths of a second.
 fn Crossing.count_flying_both_routes(edit self, tenths: Int) -> Int {
   // The birds leap over the part that's next to the lovers.
