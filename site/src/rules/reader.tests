@@ -47,6 +47,18 @@ fn check_swing(before: Crossing, crossing: Crossing, lover: Lover) {
   expect 0.04 < swinging.y - feet.behind.mix(next, share).y < 0.5
 }
 
+// Each step that the caption counts is counted at once by one bird, which has a foot on it.
+fn check_treading(before: Crossing, crossing: Crossing) {
+  expect crossing.magpies.sum(magpie => magpie.times_trodden) == crossing.steps()
+  for bird, place in crossing.flock.places {
+    if crossing.magpies[bird].times_trodden == before.magpies[bird].times_trodden { continue }
+    expect Lover.all.any(lover => {
+      (left, right) = crossing.soles(lover)
+      left == place or right == place
+    })
+  }
+}
+
 // A crossing, and what has to be remembered from one tick to the next to judge it.
 data Reading {
   crossing: Crossing = Crossing(),
@@ -104,6 +116,7 @@ fn Reading.watch(edit self, tenths: Int) {
     @crossing.advance(0.02)
     expect @crossing.flock.places.all(place => place.length() < 34.0)
     @check_rest(before)
+    check_treading(before, @crossing)
     for bird in 0..flock_size { @check_lap(before, bird) }
     for side, lover in Lover.all {
       check_walker(@crossing, lover)
