@@ -262,9 +262,10 @@ fn Crossing.walk(edit self, lover: Lover, tick: Tick) {
   walker.turn_toward(gaze, tick)
   walker.hold_out_hands(@act == :festival, tick)
   hindmost = @flock.roster.crew(lover).birds[0]
-  trodden = walker.walk(edit @flock, tick) else return
-  @magpies[trodden].bear_foot()
-  if hindmost != trodden { @magpies[hindmost].drop_away(@flock.places[hindmost]) }
+  (next, footfalls) = (@flock.next_bird(lover), walker.footfalls())
+  has_moved_on = walker.walk(edit @flock, tick) is not none
+  if walker.footfalls() > footfalls { @magpies[next].bear_foot() }
+  if has_moved_on and hindmost != next { @magpies[hindmost].drop_away(@flock.places[hindmost]) }
 }
 
 fn Crossing.gaze(self, lover: Lover) -> Point {
