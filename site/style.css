@@ -67,6 +67,11 @@ figure {
 .sky { position: relative }
 canvas { position: absolute; inset: 0; width: 100%; height: 100%; touch-action: none }
 
+/* A high-contrast theme takes the page's paper away, and black birds need it. */
+@media (forced-colors: active) {
+  .sky { forced-color-adjust: none; background: var(--paper) }
+}
+
 /* This keeps room for the commentary's two lines, so that the sky doesn't jump. */
 .foot {
   display: flex;
