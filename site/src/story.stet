@@ -6,17 +6,36 @@ import ./rules/sky { Lure }
 pub var crossing = Crossing()
 pub var is_paused = Window.matches_media("(prefers-reduced-motion: reduce)")
 
-pub fn lead(lover: Lover, lure: Lure) { @crossing.lead(lover, lure) }
-pub fn send_to_rest(count: Int) { @crossing.send_to_rest(count) }
-pub fn toggle_pause() { @is_paused = not @is_paused }
+// Only this file can change the crossing, and none of the reader's orders moves a bird by itself.
+pub fn lead(lover: Lover, lure: Lure) {
+  claim identical(@crossing.flock, old @crossing.flock)
+
+  @crossing.lead(lover, lure)
+}
+
+pub fn send_to_rest(count: Int) {
+  claim identical(@crossing.flock, old @crossing.flock)
+
+  @crossing.send_to_rest(count)
+}
+
+pub fn toggle_pause() {
+  claim identical(@crossing.flock, old @crossing.flock)
+
+  @is_paused = not @is_paused
+}
 
 // These two would seem to do nothing in a figure that stayed paused.
 pub fn bring_together() {
+  claim identical(@crossing.flock, old @crossing.flock)
+
   @crossing.bring_together()
   @is_paused = false
 }
 
 pub fn part() {
+  claim identical(@crossing.flock, old @crossing.flock)
+
   @crossing.part()
   @is_paused = false
 }

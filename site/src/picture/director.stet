@@ -93,6 +93,7 @@ pub fn Director.reset(edit self) {
 
 pub fn Director.glide(edit self, size: Spot, seconds: F64, crossing: Crossing) {
   // Only the reader can give the magpies leeway, and a full one is gone in two seconds.
+  claim if identical(size, old @size) { identical(@asked_zoom(), old @asked_zoom()) }
   claim if @asked_zoom() <= Camera.fitting(size).zoom {
     identical(@leeway, max(old @leeway - seconds / 2.0, 0.0))
   }
