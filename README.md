@@ -9,13 +9,19 @@ It's a web page that draws on a 2D canvas, written in Stet. Stet's pages are exp
     stet prove          # proves the claims
     stet release        # writes the site to site/dist
 
+## Questions for the owner
+
+- **May a magpie pass behind something?** Today it can go behind a lover, a star, the loom, the ox or another bird, and can leave a view that the reader has zoomed in or is riding in. Birds could instead be painted over everything, which would spoil the depth.
+- **Should lovers who bump into each other meet?** They meet only when the ends of their bridges do, so a reader can lead one through the other. The bridges could steer round each other instead.
+- **What should pointing at the very top of the picture mean?** Nobody climbs over ten paces, so a pointer above that leads away toward the far rim, and gives a ramp more than a spiral. It could mean straight up, but then the lure wouldn't be under the pointer.
+
 ## How to use it
 
-- **Turn the sky** by dragging it, and zoom with the wheel or a pinch. Unless you've zoomed in, the picture shrinks for as long as a magpie would otherwise be out of it.
-- **Lead a lover** by dragging them, or the ring at the end of their bridge. Hold it overhead for a spiral, on a star cluster to go round that, or on the other ring to meet. Or choose a lover in the margin, and then press anywhere or use the arrow keys.
+- **Turn the sky** by dragging it, and zoom with the wheel or a pinch. Shift and an arrow zooms toward that side. Unless you've zoomed in, the picture shrinks for as long as a magpie would otherwise be out of it.
+- **Lead a lover** by dragging them, or the ring at the end of their bridge. Hold it overhead for a spiral, on a star cluster to go round that, or on the other ring to meet. Or choose a lover in the margin, and then press anywhere or use the arrow keys, which hold on until you let the lover go.
 - **Send birds to rest** with the slider. They perch on the Dipper, and the others whirl faster.
 - **Ride a magpie** by clicking it, or picking its name.
-- **Let them meet,** or leave them alone and they will. If one bridge comes down on top of the other, they go round again. Meeting wakes the resting birds. You can then part them for another crossing.
+- **Let them meet,** or leave them alone and they will. If one bridge comes down on top of the other, they go round again. The camera leans in to watch, unless you've moved it or a bird is far off. Meeting wakes the resting birds. You can then part them for another crossing.
 - **The questions** are answered by doing what they say.
 
 Keys lists the shortcuts. If your device asks for less motion, the figure starts paused. Nothing is saved.
@@ -28,11 +34,11 @@ Keys lists the shortcuts. If your device asks for less motion, the figure starts
 - Only tested: that a shoe is drawn there, on the back of a bird that's the right way up; that a foot goes from bird to bird in an arc, without jumping; that the next bird is about a pace away; and that the lovers keep walking, and never wait over a second for a bird.
 
 **Each magpie makes its whole journey visibly, and you can ride along with it.**
-- Proved: there are always 28 birds, each with a place and exactly one job. In no tick does one move faster than 30 paces a second along any axis, and the orders to lead, rest, meet and part move none by themselves. That the page cuts its frames into ticks, and keeps to one crossing, is only tested.
+- Proved: there are always 28 birds, each with a place and exactly one job. In no tick does one move faster than 30 paces a second along any axis, and the page's orders to lead, rest, pause, meet and part move none by themselves. That a frame does nothing to the crossing but run it on by ticks is only tested.
 - Proved: in any lane, the curve of a lap sags below the highest of the four places that it's drawn from, by over three paces at halfway. That those places are on the bridge is only tested, as is what follows: every finished lap goes over two paces under the whole bridge.
-- Proved: unless the view is closer than the opening one, the middle of every bird that's in front of the camera is inside the frame. The proof takes the camera's numbers to be of ordinary size. It's only tested that they are, that no bird is behind the camera, that wings and tails fit too, and that the picture stays large enough to see.
-- Only tested: that the birds do fly, that each is drawn at full size, that each can be picked, and that a ridden bird stays near the middle of the picture.
-- A bird can still pass behind something, including the figure's buttons. It can leave the frame only in a close view: when you've zoomed in, while you ride, or for the few seconds in which the camera leans in to see the lovers meet.
+- Proved: unless you've asked for a closer view than the opening one, or the camera is still pulling back from one, the middle of every bird that's in front of the camera is inside the frame. That includes the meeting's close-up. The proof takes the camera's numbers to be of ordinary size. It's only tested that they are, that no bird is behind the camera, that wings and tails fit too, and that the picture stays large enough to see.
+- Proved: a zoom multiplies the closeness that you've asked for by just its own factor, within the limits of 0.7 and 6, and neither turning nor waiting changes it. Only tested: that resizing the window doesn't make a view close, and that pulling back is over in two seconds.
+- Only tested: that the birds do fly, that each is drawn at full size, that each can be picked, that a ridden bird stays near the middle of the picture, and that no button or text of the page lies over the sky.
 
 **The flock always keeps enough birds at work to carry both walkers.**
 - Proved: each walker always has at least five birds at work, of which at least two are in the bridge. No bird is taken out of a bridge to rest. While each crew has over two birds in the air, the roster lets one go whenever it's asked, until 18 are resting.
@@ -42,7 +48,7 @@ Keys lists the shortcuts. If your device asks for less motion, the figure starts
 - Proved: a route never has more. Each step adds its footfall, and drops nothing but the oldest one of a full route.
 - Only tested: that parting starts new routes, and that the festival flies the whole of both.
 
-Everything else is only tested, including that the lovers can meet whatever the reader has done, that they then stand about one to three paces apart, and the caption, the labels, the questions and the controls. Indexes and `require` lines that the compiler can't prove are checked at run time, and nothing proves that the page never panics.
+Everything else is only tested, including that the lovers can meet whatever the reader has done, that they then stand about one to three paces apart, and the caption, the labels, the questions and the controls. High-contrast themes were only checked by eye. Indexes and `require` lines that the compiler can't prove are checked at run time, and nothing proves that the page never panics.
 
 ## The code
 
