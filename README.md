@@ -9,16 +9,10 @@ It's a web page that draws on a 2D canvas, written in Stet. Stet's pages are exp
     stet prove          # proves the claims
     stet release        # writes the site to site/dist
 
-## Questions for the owner
-
-- **May a magpie pass behind something?** Today it can go behind a lover, a star, the loom, the ox or another bird, and can leave a view that the reader has zoomed in or is riding in. Birds could instead be painted over everything, which would spoil the depth.
-- **Should lovers who bump into each other meet?** They meet only when the ends of their bridges do, so a reader can lead one through the other. The bridges could steer round each other instead.
-- **What should pointing at the very top of the picture mean?** Nobody climbs over ten paces, so a pointer above that leads away toward the far rim, and gives a ramp more than a spiral. It could mean straight up, but then the lure wouldn't be under the pointer.
-
 ## How to use it
 
 - **Turn the sky** by dragging it, and zoom with the wheel or a pinch. Shift and an arrow zooms toward that side. Unless you've zoomed in, the picture shrinks for as long as a magpie would otherwise be out of it.
-- **Lead a lover** by dragging them, or the ring at the end of their bridge. Hold it overhead for a spiral, on a star cluster to go round that, or on the other ring to meet. Or choose a lover in the margin, and then press anywhere or use the arrow keys, which hold on until you let the lover go.
+- **Lead a lover** by dragging them, or the ring at the end of their bridge. Hold it overhead for a spiral, on a star cluster to go round that, or on the other ring to meet. Or choose a lover in the margin, and then press anywhere or use the arrow keys, which hold on until you let the lover go. Nobody climbs over ten paces, so pointing at the very top of the picture leads away toward the far rim.
 - **Send birds to rest** with the slider. They perch on the Dipper, and the others whirl faster.
 - **Ride a magpie** by clicking it, or picking its name.
 - **Let them meet,** or leave them alone and they will. If one bridge comes down on top of the other, they go round again. The camera leans in to watch, unless you've moved it or a bird is far off. Meeting wakes the resting birds. You can then part them for another crossing.
@@ -33,7 +27,7 @@ Keys lists the shortcuts. If your device asks for less motion, the figure starts
 - The proof stops at the places of the feet that the picture is given, `Crossing.soles`.
 - Only tested: that a shoe is drawn there, on the back of a bird that's the right way up; that a foot goes from bird to bird in an arc, without jumping; that the next bird is about a pace away; and that the lovers keep walking, and never wait over a second for a bird.
 
-**Each magpie makes its whole journey visibly, and you can ride along with it.**
+**Each magpie makes its whole journey visibly, and you can ride along with it.** It may pass behind things, and may leave a view that you've zoomed in or are riding in.
 - Proved: there are always 28 birds, each with a place and exactly one job. In no tick does one move faster than 30 paces a second along any axis, and the page's orders to lead, rest, pause, meet and part move none by themselves. That a frame does nothing to the crossing but run it on by ticks is only tested.
 - Proved: in any lane, the curve of a lap sags below the highest of the four places that it's drawn from, by over three paces at halfway. That those places are on the bridge is only tested, as is what follows: every finished lap goes over two paces under the whole bridge.
 - Proved: unless you've asked for a closer view than the opening one, or the camera is still pulling back from one, the middle of every bird that's in front of the camera is inside the frame. That includes the meeting's close-up. The proof takes the camera's numbers to be of ordinary size. It's only tested that they are, that no bird is behind the camera, that wings and tails fit too, and that the picture stays large enough to see.
