@@ -28,7 +28,8 @@ Keys lists the shortcuts. If your device asks for less motion, the figure starts
 - Only tested: that a shoe is drawn there, on the back of a bird that's the right way up; that a foot goes from bird to bird in an arc, without jumping; that the next bird is about a pace away; and that the lovers keep walking, and never wait over a second for a bird.
 
 **Each magpie makes its whole journey visibly, and you can ride along with it.** It may pass behind things, and may leave a view that you've zoomed in or are riding in.
-- Proved: there are always 28 birds, each with a place and exactly one job. In no tick does one move faster than 30 paces a second along any axis, and the page's orders to lead, rest, pause, meet and part move none by themselves. That a frame does nothing to the crossing but run it on by ticks is only tested.
+- Proved: there are always 28 birds, each with a place and exactly one job. In no tick does one move faster than 30 paces a second along any axis, and the page's orders to lead, rest, pause, meet and part move none by themselves.
+- Proved: `story.run`, which each frame calls, does nothing to the crossing but run it on by the frame's time, or leave it as it is while paused. In a frame of up to a second, that moves no bird over 0.61 paces along any axis for each 50th of a second or part of one. Only tested: that the rest of a frame doesn't start the story again.
 - Proved: in any lane, the curve of a lap sags below the highest of the four places that it's drawn from, by over three paces at halfway. That those places are on the bridge is only tested, as is what follows: every finished lap goes over two paces under the whole bridge.
 - Proved: unless you've asked for a closer view than the opening one, or the camera is still pulling back from one, the middle of every bird that's in front of the camera is inside the frame. That includes the meeting's close-up. The proof takes the camera's numbers to be of ordinary size. It's only tested that they are, that no bird is behind the camera, that wings and tails fit too, and that the picture stays large enough to see.
 - Proved: a zoom multiplies the closeness that you've asked for by just its own factor, within the limits of 0.7 and 6, and neither turning nor waiting changes it. Only tested: that resizing the window doesn't make a view close, and that pulling back is over in two seconds.

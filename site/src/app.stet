@@ -11,6 +11,7 @@ import ./story
 // The flock flies only when the story's time is run on.
 claim never uses flock.Flock.fly except [crossing.Crossing.run]
 claim never uses crossing.Crossing.run except [story.run]
+claim never uses story.run except [figure.animate]
 
 view Page() {
   <main class="leaf light" on.keydown={keys.press(event)}>

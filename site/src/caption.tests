@@ -50,3 +50,17 @@ test "when the lovers meet, the caption is corrected and both routes are hung wi
   tab.click("Let them meet")
   expect becomes_true(25s, () => tab.has_text(css(".correction"), "done so 2 times"))
 }
+
+test "the correction stays for as long as the festival is watched" {
+  set_time_limit(120s)
+  tab = open_figure()
+  wait(3500ms)
+  tab.click("Let them meet")
+  expect becomes_true(25s, () => tab.count(css(".correction")) == 1)
+  correction = tab.texts(css(".correction"))
+  for _ in 0..40 {
+    wait(1s)
+    expect tab.texts(css(".correction")) == correction
+    expect tab.is_enabled("Part them for another year")
+  }
+}

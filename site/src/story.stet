@@ -41,5 +41,17 @@ pub fn part() {
 }
 
 pub fn run(seconds: F64) {
+  // A frame runs the crossing on by its own time, and does nothing else to it.
+  claim identical(
+    @crossing,
+    if old @is_paused { old @crossing } else { run_on(old @crossing, seconds) },
+  )
+
   if not @is_paused { @crossing.run(seconds) }
+}
+
+spec fn run_on(before: Crossing, seconds: F64) -> Crossing {
+  var after = before
+  after.run(seconds)
+  after
 }

@@ -141,8 +141,47 @@ pub fn Crossing.part(edit self) {
 }
 
 pub fn Crossing.run(edit self, seconds: F64) {
+  // In a frame of up to a second, no bird gets further than 0.61 paces for each 50th of a second.
+  spec fiftieths = (seconds / 0.02).ceil().to_int_clamped()
+  claim if 0 <= fiftieths <= 50 { are_within(0.61 * F64(fiftieths), old @flock, @flock) }
+
+  spec start = @flock
   ticks = (seconds / longest_tick).ceil()
-  for _ in 0..ticks.to_int_clamped() { @advance(min(seconds / ticks, longest_tick)) }
+  for done in 0..ticks.to_int_clamped() {
+    invariant if done <= 50 { are_within(0.61 * F64(done), start, @flock) }
+
+    spec before = @flock
+    tick: Tick = min(seconds / ticks, longest_tick)
+    @advance(tick)
+    proof hops_add_up(done, tick, start, before, @flock)
+  }
+}
+
+spec fn are_within(reach: F64, before: Flock, after: Flock) -> Bool {
+  every bird in 0..28 { is_within(reach, before.places[bird], after.places[bird]) }
+}
+
+proof fn hops_add_up(done: Int, tick: Tick, start: Flock, before: Flock, after: Flock) {
+  spec applies = 0 <= done < 50
+    and are_within(0.61 * F64(done), start, before)
+    and are_within(30.0 * tick, before, after)
+  claim if applies { are_within(0.61 * F64(done + 1), start, after) }
+
+  if not applies { return }
+  prove every bird in 0..28 {
+    is_within(0.61 * F64(done + 1), start.places[bird], after.places[bird])
+  } by {
+    hop_adds_up(done, tick, start.places[bird].x, before.places[bird].x, after.places[bird].x)
+    hop_adds_up(done, tick, start.places[bird].y, before.places[bird].y, after.places[bird].y)
+    hop_adds_up(done, tick, start.places[bird].z, before.places[bird].z, after.places[bird].z)
+  }
+}
+
+proof fn hop_adds_up(done: Int, tick: Tick, start: F64, before: F64, after: F64) {
+  require 0 <= done < 50, -100.0 <= start <= 100.0, -100.0 <= before <= 100.0
+  require start - 0.61 * F64(done) <= before <= start + 0.61 * F64(done)
+  require before - 30.0 * tick <= after <= before + 30.0 * tick
+  claim start - 0.61 * F64(done + 1) <= after <= start + 0.61 * F64(done + 1)
 }
 
 pub fn Crossing.advance(edit self, tick: Tick) {

@@ -181,3 +181,15 @@ test "a long walk remembers its last 1,500 footfalls, and can still end in a fes
   crossing.bring_together()
   expect crossing.meets_within(20.0)
 }
+
+test "no bird jumps in a festival that's watched for 40 seconds" {
+  var crossing = after(4.0)
+  crossing.bring_together()
+  expect crossing.meets_within(25.0)
+  for _ in 0..40 * 60 {
+    before = copy crossing.flock.places
+    crossing.run(1.0 / 60.0)
+    for bird, place in crossing.flock.places { expect distance(place, before[bird]) < 0.5 }
+    expect crossing.act == :festival and crossing.meetings == 1
+  }
+}
