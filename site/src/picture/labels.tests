@@ -72,3 +72,13 @@ test "the leader lines find the lovers, a plank and a flying bird, wherever thos
     expect bird is some(found) and crossing.flock.roster.is_plank(found) == is_plank
   }
 }
+
+test "paused at 20 seconds, the shortfall's line settles halfway between the bridges' last birds" {
+  var crossing = Crossing(), labels = Labels()
+  labels.keep_up(front, crossing, 0.016)
+  expect miss(labels, front, point(0.0, 0.0, 0.0), subject: :shortfall) < 0.1
+  crossing.run(20.0)
+  labels.keep_up(front, crossing, 5.0)
+  halfway = (crossing.flock.last_plank(:weaver) + crossing.flock.last_plank(:cowherd)) / 2.0
+  expect miss(labels, front, halfway, subject: :shortfall) < 0.5
+}
