@@ -1,5 +1,7 @@
-import test_tabs { becomes_true, css, wait }
-import ./helpers { color_of, is_drawn_within, open_figure }
+import test_tabs { BrowserTab, becomes_true, css, wait }
+import ./helpers { canvas, color_of, is_drawn_within, is_red, open_figure, spot_of }
+import ./picture/camera { spot }
+import ./picture/labels { Subject }
 import ./rules/crossing { Crossing }
 import ./rules/geometry { up }
 
@@ -63,4 +65,37 @@ test "the correction stays for as long as the festival is watched" {
     expect tab.texts(css(".correction")) == correction
     expect tab.is_enabled("Part them for another year")
   }
+}
+
+data Marks { is_struck_out: Bool, has_line: Bool }
+
+// This looks through the last letters of "e. the shortfall", and at where its line underlines them.
+fn marks_on_shortfall(tab: BrowserTab) -> Marks {
+  at = spot_of(tab, Subject.shortfall.home) + spot(40.0, 0.0)
+  greens = List.filled_by(6, down => Int(tab.color_at(canvas(), at.x, at.y + F64(8 + down)).g))
+  Marks {
+    is_struck_out: [-4.0, -3.0, -2.0, -1.0, 0.0].any(down => is_red(tab, at + spot(0.0, down))),
+    has_line: greens.any(green => green < 140),
+  }
+}
+
+test "the shortfall is struck out, and has no line, for just as long as the bridges are joined" {
+  set_time_limit(120s)
+  (plain, struck) =
+    (Marks { is_struck_out: false, has_line: true }, Marks { is_struck_out: true, has_line: false })
+  tab = open_figure()
+  expect marks_on_shortfall(tab) == plain
+
+  // A view that the reader has moved stays put for the meeting.
+  for key in ["left", "right"] { tab.press(key) }
+  tab.click("Let them meet")
+  wait(7s)
+  expect tab.count(css(".correction")) == 0 and marks_on_shortfall(tab) == struck
+  wait(20s)
+  expect is_drawn_within(3, () => marks_on_shortfall(tab) == struck)
+  tab.click("Part them for another year")
+  wait(2s)
+  expect marks_on_shortfall(tab) == struck
+  wait(1s)
+  expect marks_on_shortfall(tab) == plain
 }

@@ -82,3 +82,23 @@ test "paused at 20 seconds, the shortfall's line settles halfway between the bri
   halfway = (crossing.flock.last_plank(:weaver) + crossing.flock.last_plank(:cowherd)) / 2.0
   expect miss(labels, front, halfway, subject: :shortfall) < 0.5
 }
+
+type Paces = Int where -12 <= it <= 12
+type Resting = Int where 0 <= it <= 18
+
+test "the shortfall's line finds the gap, wherever the bridges are led and however long they are" (
+  leads: [(Lover, Paces, Paces, Paces, Resting); 3],
+) {
+  var crossing = Crossing(), labels = Labels()
+  for (lover, x, y, z, resting) in leads {
+    crossing.lead(lover, sky.Lure { at: sky.within_bounds(point(F64(x), F64(y), F64(z))) })
+    crossing.send_to_rest(resting)
+    crossing.run(4.0)
+    labels.keep_up(front, crossing, 5.0)
+    ends =
+      crossing.flock.roster.crews.map(crew => crossing.flock.places[crew.birds[crew.landed - 1]])
+    if crossing.are_apart() {
+      expect miss(labels, front, (ends[0] + ends[1]) / 2.0, subject: :shortfall) < 0.5
+    }
+  }
+}
