@@ -16,6 +16,7 @@ It's a web page that draws on a 2D canvas, written in Stet. Stet's pages are exp
 - **Send birds to rest** with the slider. They perch on the Dipper, and the others whirl faster.
 - **Ride a magpie** by clicking it, or picking its name.
 - **Let them meet,** or leave them alone and they will. If one bridge comes down on top of the other, they go round again. The camera leans in to watch, unless you've moved it or a bird is far off. Meeting wakes the resting birds. You can then part them for another crossing.
+- **The shortfall's label** points halfway between the last birds of the two bridges. From when they join until the lovers set off again, it's struck out and has no line.
 - **The questions** are answered by doing what they say.
 
 Keys lists the shortcuts. If your device asks for less motion, the figure starts paused. Nothing is saved.

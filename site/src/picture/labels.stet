@@ -1,7 +1,7 @@
 // The labels were set for a figure that would keep still. They hang on springs, as do their leader
 // lines, and so are always a little late.
 import ../rules/crossing { Crossing }
-import ../rules/geometry { Point, origin, point, up }
+import ../rules/geometry { Point, point, up }
 import ../rules/roster { Lover }
 import ../rules/sky { Cluster }
 import ./camera { Lens, Spot, spot }
@@ -30,7 +30,7 @@ fn Subject.place(self, crossing: Crossing) -> Point {
       crew = flock.roster.crew(:cowherd)
       flock.places[crew.birds[crew.birds.size - 1 - crew.flying() / 2]]
     }
-    :shortfall => origin
+    :shortfall => crossing.meeting_place()
     :river => point(-5.0, -5.0, 8.0)
     :sisters => Cluster.sisters.center + up * 2.0
     :shuttle => Cluster.shuttle.center + point(2.0, 0.0, 0.0)
@@ -57,6 +57,8 @@ pub data Label {
   footing: F64? = none,
   tilt: F64 = 0.0,
   is_shown: Bool = true,
+  // A label for something that no longer exists is struck out, and has no line.
+  is_struck_out: Bool = false,
 }
 
 pub fn type_size(lens: Lens) -> F64 { (lens.size.x / 60.0).clamp(11.5, 18.0) }
@@ -96,6 +98,7 @@ pub fn Labels.keep_up(edit self, lens: Lens, crossing: Crossing, seconds: F64) {
       and target is some(at)
       and at == at.max(spot(0.0, 0.0)).min(lens.size)
     if label.is_shown { taken.push((hook, extent)) }
+    label.is_struck_out = label.subject == :shortfall and not crossing.are_apart()
     label.footing = feet.filter_map(foot => footing(foot - hook, extent)).first()
     label.swing(hook, target else hook, seconds)
   }

@@ -5,12 +5,15 @@ import ./inks
 import ./labels { Label, Labels, type_size }
 import ./pen { Pen, circle, stroke, write }
 
-pub fn draw_labels(pen: Pen, lens: Lens, labels: Labels, is_corrected: Bool) {
+pub fn draw_labels(pen: Pen, lens: Lens, labels: Labels) {
   shown = labels.all.filter(label => label.is_shown)
-  for label in shown { draw_leader(pen, lens, label) }
+  for label in shown {
+    if not label.is_struck_out { draw_leader(pen, lens, label) }
+  }
+
   for label in shown {
     write(pen, label.subject.words, label.center.at, type_size(lens), inks.black, tilt: label.tilt)
-    if is_corrected and label.subject == :shortfall { strike_out(pen, lens, label) }
+    if label.is_struck_out { strike_out(pen, lens, label) }
   }
 }
 
@@ -34,9 +37,10 @@ fn draw_leader(pen: Pen, lens: Lens, label: Label) {
 }
 
 fn strike_out(pen: Pen, lens: Lens, label: Label) {
-  (at, reach) = (label.center.at, label.subject.extent(lens).x)
+  at = label.center.at
+  reach = spot(label.subject.extent(lens).x, -3.0).rotate(spot(label.tilt.cos(), label.tilt.sin()))
   pen.begin_path()
-  pen.move_to(at.x - reach, at.y + 3.0)
-  pen.line_to(at.x + reach, at.y - 3.0)
+  pen.move_to(at.x - reach.x, at.y - reach.y)
+  pen.line_to(at.x + reach.x, at.y + reach.y)
   stroke(pen, inks.red, 2.0)
 }

@@ -24,7 +24,7 @@ pub fn paint(pen: Pen, lens: Lens, crossing: Crossing, labels: Labels, attention
   Attention { ridden, hovered, has_led } = attention
   paint_ground(pen, lens, crossing.seconds)
   chart.draw_routes(pen, lens, crossing)
-  draw_labels(pen, lens, labels, crossing.meetings > 0)
+  draw_labels(pen, lens, labels)
   fill_patches(pen, cast(lens, crossing, ridden).back_to_front(lens))
   for lover in Lover.all { handles.draw_leash(pen, lens, crossing, lover) }
   match ridden {
