@@ -281,3 +281,52 @@ test "the camera glides to a magpie without a cut, and its rider can turn it" {
   showing.director.glide(showing.size, 1.0, showing.crossing)
   expect turn_between(bearing, bearing_of(showing.director.lens().forward)).is_near(0.6, 0.01)
 }
+
+// How many degrees the level line between the lovers is from running straight across the picture.
+fn Showing.slant(self) -> F64 {
+  between = (@crossing.place_of(:weaver) - @crossing.place_of(:cowherd)).xz()
+  across = @director.lens().right.xz()
+  between.cross(across).abs().atan2(between.dot(across).abs()) * 180.0 / pi
+}
+
+// At 60 frames a second, the camera makes no cut, and no magpie is out of the picture.
+fn Showing.glide_for(edit self, frames: Int) {
+  for _ in 0..frames {
+    (forward, scale) = (@director.lens().forward, @scale())
+    @crossing.run(1.0 / 60.0)
+    @director.glide(@size, 1.0 / 60.0, @crossing)
+    lens = @director.lens()
+    expect (lens.forward - forward).length() < 0.04 and (@scale() / scale).is_near(1.0, 0.05)
+    expect @crossing.flock.places.all(
+      place => lens.see(place)?.at is some(at) and 0.0 < at.x < @size.x and 0.0 < at.y < @size.y
+    )
+  }
+}
+
+fn fresh_figure(size: Spot, resting: Int) -> Showing {
+  var showing = Showing { size }
+  showing.director.glide(size, 0.0, showing.crossing)
+  showing.crossing.send_to_rest(resting)
+  showing
+}
+
+// Lets the lovers meet, and returns the least slant in the two seconds after that.
+fn Showing.slant_at_meeting(edit self) -> F64 {
+  @crossing.bring_together()
+  while @crossing.act != :festival { @glide_for(1) }
+  var least = @slant()
+  for _ in 0..120 {
+    @glide_for(1)
+    least = min(least, @slant())
+  }
+
+  least
+}
+
+test "the lovers meet side by side while magpies are resting" {
+  (resting, seconds, size) =
+    each((18, 9, spot(922.0, 599.0)), (1, 8, spot(922.0, 599.0)), (18, 6, spot(359.0, 468.0)))
+  var showing = fresh_figure(size, resting)
+  showing.glide_for(seconds * 60)
+  expect showing.slant_at_meeting() < 30.0
+}
