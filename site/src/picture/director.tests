@@ -330,3 +330,40 @@ test "the lovers meet side by side while magpies are resting" {
   showing.glide_for(seconds * 60)
   expect showing.slant_at_meeting() < 30.0
 }
+
+type Paces = Int where -16 <= it <= 16
+type Resting = Int where 0 <= it <= 18
+
+test "wherever the lovers meet and however many birds rest, the camera glides to their side and back" (
+  screen: Screen,
+  resting: Resting,
+  leads: [(Lover, Paces, Paces, Paces, Frames); 3],
+) {
+  set_time_limit(120s)
+  var showing = fresh_figure(screen.size, resting)
+  eye = showing.director.lens().eye
+  for (lover, x, y, z, frames) in leads {
+    showing.crossing.lead(lover, Lure { at: sky.within_bounds(point(F64(x), F64(y), F64(z))) })
+    for _ in 0..120 + 2 * frames {
+      if showing.crossing.are_apart() { showing.glide_for(1) }
+    }
+  }
+
+  expect showing.slant_at_meeting() < 30.0
+  showing.glide_for(240)
+  expect distance(showing.director.lens().eye, eye) < 0.01
+}
+
+test "a reader who has turned the sky keeps their view through the meeting" {
+  var showing = fresh_figure(spot(922.0, 599.0), each(0, 1, 18))
+  showing.director.turn(spot(20.0, 0.0), showing.crossing)
+  showing.glide_for(9 * 60)
+  eye = showing.director.lens().eye
+  showing.crossing.bring_together()
+  for _ in 0..30 {
+    showing.glide_for(30)
+    expect distance(showing.director.lens().eye, eye) < 0.01
+  }
+
+  expect showing.crossing.act == :festival
+}
