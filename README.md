@@ -15,7 +15,7 @@ It's a web page that draws on a 2D canvas, written in Stet. Stet's pages are exp
 - **Lead a lover** by dragging them, or the ring at the end of their bridge. Hold it overhead for a spiral, on a star cluster to go round that, or on the other ring to meet. Or choose a lover in the margin, and then press anywhere or use the arrow keys, which hold on until you let the lover go. Nobody climbs over ten paces, so pointing at the very top of the picture leads away toward the far rim.
 - **Send birds to rest** with the slider. They perch on the Dipper, and the others whirl faster.
 - **Ride a magpie** by clicking it, or picking its name.
-- **Let them meet,** or leave them alone and they will. If one bridge comes down on top of the other, they go round again. The camera leans in to watch, unless you've moved it or a bird is far off. Meeting wakes the resting birds. You can then part them for another crossing.
+- **Let them meet,** or leave them alone and they will. If one bridge comes down on top of the other, they go round again. Unless you've moved the view or are riding, the camera glides round to show them side by side, and back. It comes closer too, if no bird is far off. Meeting wakes the resting birds. You can then part them for another crossing.
 - **The shortfall's label** points halfway between the last birds of the two bridges. From when they join until the lovers set off again, it's struck out and has no line.
 - **The questions** are answered by doing what they say.
 

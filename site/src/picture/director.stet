@@ -18,8 +18,10 @@ pub type Director {
   shown: Camera? = none,
   // This goes from 0 to 1 after a large change of view, which needs a gentler glide.
   settled: F64 = 1.0,
-  // This goes from 0 to 1 and back, as the camera leans in to see the lovers meet.
+  // This goes from 0 to 1 and back, as the camera goes round to see the lovers meet.
   interest: F64 = 0.0,
+  // So does this, as it comes closer, unless a bird is too far off for that.
+  nearness: F64 = 0.0,
   // If the reader turns or zooms in meanwhile, it leans in from there, and still pulls back.
   was_moved_leaning: Bool = false,
   // This is under 1 while the picture is shrunk, to keep a magpie from leaving it.
@@ -110,8 +112,10 @@ pub fn Director.glide(edit self, size: Spot, seconds: F64, crossing: Crossing) {
   @resize(size)
   @settled = min(@settled + seconds / 1.5, 1.0)
   @leeway = max(@leeway - seconds / 2.0, @closeness(@asked_zoom()))
-  leaning_seconds = if calls_for_close_up(crossing) { seconds } else { -seconds }
-  @interest = (@interest + leaning_seconds / 2.5).clamp(0.0, 1.0)
+  @nearness = lean(@nearness, calls_for_close_up(crossing), seconds)
+
+  // Short bridges are soon walked, so the camera may still be on its way round when they meet.
+  @interest = lean(@interest, are_meeting(crossing, 1.5), seconds)
   if @interest == 0.0 { @was_moved_leaning = false }
 
   var shown = @shown else @wanted(crossing)
@@ -172,20 +176,32 @@ fn Director.wanted(self, crossing: Crossing) -> Camera {
 
   if @chosen is some(chosen) and not @was_moved_leaning { return chosen }
   var wide = @asked()
-  wide.approach(close_up(crossing, wide), eased(@interest))
+  close = close_up(crossing, wide)
+  wide.approach(Camera { ..wide, bearing: close.bearing, pitch: close.pitch }, eased(@interest))
+  wide.approach(Camera { ..wide, focus: close.focus, zoom: close.zoom }, eased(@nearness))
   Camera { bearing, pitch, .. } = @chosen else return wide
   Camera { ..wide, bearing, pitch }
 }
 
+// Leaning in takes two and a half seconds, and so does pulling back.
+fn lean(amount: F64, is_inward: Bool, seconds: F64) -> F64 {
+  (amount + (if is_inward { seconds } else { -seconds }) / 2.5).clamp(0.0, 1.0)
+}
+
+fn are_meeting(crossing: Crossing, lingering_seconds: F64) -> Bool {
+  crossing.act == :closing
+    or (crossing.act == :festival and crossing.act_seconds < lingering_seconds)
+}
+
 // A close-up has no room for a bird that's far from the lovers, such as one on the Dipper.
 fn calls_for_close_up(crossing: Crossing) -> Bool {
-  (crossing.act == :closing or (crossing.act == :festival and crossing.act_seconds < 0.5))
+  are_meeting(crossing, 0.5)
     and crossing.flock.places.all(place => distance(place, crossing.meeting_place()) < 14.0)
 }
 
 // This goes round to whichever side is nearer, to see both lovers in profile.
 fn close_up(crossing: Crossing, wide: Camera) -> Camera {
-  between = bearing_of(crossing.flock.last_plank(:cowherd) - crossing.flock.last_plank(:weaver))
+  between = bearing_of(crossing.flock.last_stance(:cowherd) - crossing.flock.last_stance(:weaver))
   bearing = between + (pi / 2.0).copysign(turn_between(between, wide.bearing))
   Camera { focus: crossing.meeting_place() + up * 1.5, bearing, pitch: 0.3, zoom: 1.6 * wide.zoom }
 }
