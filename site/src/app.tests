@@ -1,9 +1,10 @@
 import test_tabs { css, wait }
 import ./helpers { canvas, color_of, is_dark, open_figure, spot_of }
-import ./picture/camera { Camera }
+import ./picture/camera { Camera, spot }
+import ./picture/director { Director }
 import ./picture/pointing
 import ./rules/crossing { Crossing }
-import ./rules/geometry { distance, point, up }
+import ./rules/geometry { distance, level, point, up }
 
 with test_tabs
 
@@ -69,6 +70,31 @@ test "seen closely, the Cowherd's shoes are on the two birds that are bearing hi
     expect [0.05, 0.1].any(height => {
       toe = color_of(tab, back + point(-0.15, height, 0.0), from: close)
       toe.r > toe.g and toe.r > toe.b + 70
+    })
+  }
+}
+
+test "the birds that the Cowherd is about to walk on are a light walkway, on a laptop and a phone" {
+  set_time_limit(120s)
+  tab = open_figure()
+  tab.resize(each(1280, 390), 800)
+  seconds = each(8, 20)
+  wait(1s * seconds - 500ms)
+
+  var model = Crossing(), director = Director()
+  box = tab.bounding_box(canvas())
+  for _ in 0..seconds * 4 {
+    model.run(0.25)
+    director.glide(spot(box.width, box.height), 0.25, model)
+  }
+
+  // He may be hiding one of a bird's wings.
+  for bird in model.flock.roster.crew(:cowherd).birds[2..6] {
+    aside = level(model.magpies[bird].bearing).cross(up)
+    expect [-0.7, -0.5, 0.5, 0.7].any(paces => {
+      at = director.lens().see(model.flock.places[bird] + aside * paces)?.at else return false
+      wing = tab.color_at(canvas(), at.x, at.y)
+      wing.r > 180 and wing.r > wing.b + 100
     })
   }
 }
