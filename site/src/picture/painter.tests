@@ -54,3 +54,42 @@ test "at the festival, each bird trails a ribbon unless it's bearing a lover" {
     expect has_ribbon != crossing.flock.roster.is_plank(bird)
   }
 }
+
+type Paces = Int where -12 <= it <= 12
+type Resting = Int where 0 <= it <= 18
+
+test "wherever a bridge goes, its planks are broad ochre boards, and no other bird has any ochre" (
+  leads: [(Lover, Paces, Paces, Paces, Resting); 4],
+) {
+  var crossing = Crossing()
+  for (lover, x, y, z, resting) in leads {
+    crossing.lead(lover, Lure { at: sky.within_bounds(point(F64(x), F64(y), F64(z))) })
+    crossing.send_to_rest(resting)
+    crossing.run(4.0)
+
+    // A bird has a fifth of a second to change its look.
+    before = copy crossing.flock.roster
+    crossing.run(0.2)
+    for bird, place in crossing.flock.places {
+      is_plank = crossing.flock.roster.is_plank(bird)
+      if is_plank != before.is_plank(bird) { continue }
+      var mesh = Mesh {}
+      add_magpie(edit mesh, place, crossing.magpies[bird], :teal)
+      ochre = mesh.facets.filter(facet => facet.ink == :ochre).sum(area)
+      expect if is_plank { ochre > 0.9 } else { ochre == 0.0 }
+    }
+  }
+}
+
+test "seen end on, the racers pass on both sides of the walkway, and not behind it" {
+  var crossing = Crossing()
+
+  // Both bridges then run along the x axis, and are two and a half paces wide.
+  crossing.bring_together()
+  crossing.run(each(6.0, 6.3, 6.6))
+  lapping = crossing.flock.roster.crews.flat_map(
+    crew => crew.birds[crew.birds.size - 5..crew.birds.size - 2]
+  )
+  asides = lapping.map(bird => crossing.flock.places[bird].z)
+  expect asides.all(z => z.abs() > 1.25) and asides.any(z => z < 0.0) and asides.any(z => z > 0.0)
+}
