@@ -36,6 +36,9 @@ Keys lists the shortcuts. If your device asks for less motion, the figure starts
 - Proved: a zoom multiplies the closeness that you've asked for by just its own factor, within the limits of 0.7 and 6, and neither turning nor waiting changes it. Only tested: that resizing the window doesn't make a view close, and that pulling back is over in two seconds.
 - Only tested: that the birds do fly, that each is drawn at full size, that each can be picked, that a ridden bird stays near the middle of the picture, and that no button or text of the page lies over the sky.
 
+**A bridge reads as a walkway.** A bird that has landed holds its wings flat and shows them ochre, with a pale edge. The racers are dark, flap, trail speed lines, and swing out to either side as they pass below.
+- Only tested: those inks, lines and lanes. How well they read was judged by eye.
+
 **The flock always keeps enough birds at work to carry both walkers.**
 - Proved: each walker always has at least five birds at work, of which at least two are in the bridge. No bird is taken out of a bridge to rest. While each crew has over two birds in the air, the roster lets one go whenever it's asked, until 18 are resting.
 - Only tested: that five can keep up with a walker, that birds go off duty or come back on within ten seconds of being told to, and that those left at work then fly faster.

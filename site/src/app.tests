@@ -69,7 +69,7 @@ test "seen closely, the Cowherd's shoes are on the two birds that are bearing hi
     // His shin covers the heel, so this looks at the toe, which is a few pixels deep.
     expect [0.05, 0.1].any(height => {
       toe = color_of(tab, back + point(-0.15, height, 0.0), from: close)
-      toe.r > toe.g and toe.r > toe.b + 70
+      toe.g > toe.b and toe.g > toe.r + 70
     })
   }
 }
@@ -88,8 +88,8 @@ test "the birds that the Cowherd is about to walk on are a light walkway, on a l
     director.glide(spot(box.width, box.height), 0.25, model)
   }
 
-  // He may be hiding one of a bird's wings.
-  for bird in model.flock.roster.crew(:cowherd).birds[2..6] {
+  // When he's walking away he hides the nearest of them, and may hide a wing of the others.
+  for bird in model.flock.roster.crew(:cowherd).birds[3..6] {
     aside = level(model.magpies[bird].bearing).cross(up)
     expect [-0.7, -0.5, 0.5, 0.7].any(paces => {
       at = director.lens().see(model.flock.places[bird] + aside * paces)?.at else return false

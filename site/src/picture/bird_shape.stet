@@ -38,22 +38,32 @@ fn add_tail(edit mesh: Mesh, frame: Frame, side: F64, magpie: Magpie, sheen: Ink
   mesh.triangle(frame.place(-0.35, -0.12), edge, frame.place(-1.6, -0.16 - droop), sheen)
 }
 
+// A plank holds its wings still and fans them out, so that each is an ochre board of the walkway.
 fn add_wing(edit mesh: Mesh, frame: Frame, side: F64, magpie: Magpie, sheen: Ink) {
+  flatness = magpie.flatness
+
   // The outer half of the wing follows the inner half a little late.
-  sweep = 0.1 + 0.75 * magpie.effort
-  arm = wing_bone(frame, side, 0.1 + sweep * magpie.wingbeat.sin(), magpie.folded)
+  sweep = 0.1 * (1.0 - flatness) + 0.75 * magpie.effort
+  arm = wing_bone(
+    frame,
+    side,
+    0.1 * (1.0 - flatness) + sweep * magpie.wingbeat.sin(),
+    magpie.folded,
+  )
   hand = wing_bone(frame, side, 1.3 * sweep * (magpie.wingbeat - 0.9).sin(), magpie.folded)
   chord = frame.forward * (1.0 - 0.6 * magpie.folded)
 
-  shoulder = frame.place(0.3, -0.05, 0.14 * side)
-  hip = frame.place(-0.25, -0.09, 0.12 * side)
-  wrist = shoulder + arm * 0.6 + chord * 0.12
-  trailing = hip + arm * 0.6 - chord * 0.1
-  tip = wrist + hand * 0.78 - chord * 0.25
-  feather = trailing + hand * 0.5 + chord * 0.05
-  mesh.triangle(shoulder, wrist, hip, :black)
-  mesh.triangle(hip, wrist, trailing, sheen)
-  mesh.triangle(wrist, feather, trailing, :white)
+  shoulder =
+    frame.place(0.3 + 0.1 * flatness, -0.05 - 0.12 * flatness, (0.14 + 0.08 * flatness) * side)
+  hip = frame.place(-0.25 - 0.2 * flatness, -0.09 - 0.12 * flatness, 0.12 * side)
+  inner = 0.6 + 0.4 * flatness
+  wrist = shoulder + arm * inner + chord * 0.12
+  trailing = hip + arm * inner - chord * 0.1
+  tip = wrist + hand * (1.38 - inner) - chord * 0.25
+  feather = trailing + hand * (0.5 - 0.2 * flatness) + chord * 0.05
+  mesh.triangle(shoulder, wrist, hip, if magpie.is_flat() { :ochre } else { :black })
+  mesh.triangle(hip, wrist, trailing, if magpie.is_flat() { :ochre } else { sheen })
+  mesh.triangle(wrist, feather, trailing, if magpie.is_flat() { sheen } else { :white })
   mesh.triangle(wrist, tip, feather, :black)
 }
 

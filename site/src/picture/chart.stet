@@ -2,7 +2,7 @@
 import math { tau }
 import random
 import ../rules/crossing { Crossing }
-import ../rules/geometry { Point, eased, level, point, up }
+import ../rules/geometry { Point, distance, eased, level, point, up }
 import ../rules/roster { Lover }
 import ../rules/sky
 import ./camera { Lens }
@@ -59,4 +59,26 @@ pub fn draw_routes(pen: Pen, lens: Lens, crossing: Crossing) {
     stroke_in_space(pen, lens, [route], inks.color_of(lover), 0.9)
     fill_dots(pen, lens, route, inks.color_of(lover))
   }
+}
+
+pub fn draw_speed_lines(pen: Pen, lens: Lens, crossing: Crossing) {
+  stroke_in_space(pen, lens, speed_lines(crossing), "{inks.black}aa", 0.7)
+}
+
+// A bird that's racing to the end of a bridge trails a short line from each wing.
+pub fn speed_lines(crossing: Crossing) -> List<List<Point>> {
+  var lines = List<List<Point>>()
+  if crossing.act != :walking { return lines }
+  for bird, place in crossing.flock.places {
+    if crossing.flock.roster.duty(bird) is not :flying(_, _) { continue }
+    magpie = crossing.magpies[bird]
+    wake =
+      magpie.wake[..magpie.wake.find_where(at => distance(at, place) > 2.4) else magpie.wake.size]
+    for side in [-0.4, 0.4] {
+      aside = level(magpie.bearing).cross(up) * side
+      lines.push([place + aside] + wake.map(at => at + aside))
+    }
+  }
+
+  lines
 }

@@ -39,7 +39,7 @@ fn add_leg(edit mesh: Mesh, frame: Frame, side: F64, sole: Point) {
   knee = hip.mix(ankle, 0.5) + frame.forward * (0.6 * slack.sqrt())
   mesh.tube(hip, knee, 0.2, 0.19, :black)
   mesh.tube(knee, ankle, 0.19, 0.09, :black)
-  mesh.tube(ankle - frame.forward * 0.14, ankle + frame.forward * 0.4 - up * 0.1, 0.16, 0.0, :ochre)
+  mesh.tube(ankle - frame.forward * 0.14, ankle + frame.forward * 0.4 - up * 0.1, 0.16, 0.0, :teal)
 }
 
 fn add_head(edit mesh: Mesh, frame: Frame) {

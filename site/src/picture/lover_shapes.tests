@@ -1,13 +1,13 @@
 import ../rules/geometry { distance, level, point }
 import ../rules/sky { Lure }
 
-// The corners of the ochre facets that lie wholly within a shoe's length of a place, measured from
+// The corners of the teal facets that lie wholly within a shoe's length of a place, measured from
 // that place. Nothing else that a lover wears is both so small and so low.
 fn shoe_at(mesh: Mesh, place: Point) -> List<Point> {
   var shoe = List<Point>()
   for facet in mesh.facets {
     corners = [facet.a - place, facet.b - place, facet.c - place]
-    if facet.ink == :ochre and corners.all(corner => corner.length() < 0.5) { shoe.extend(corners) }
+    if facet.ink == :teal and corners.all(corner => corner.length() < 0.5) { shoe.extend(corners) }
   }
 
   shoe

@@ -12,7 +12,7 @@ import ./inks
 import ./labels { Labels }
 import ./lettering { draw_labels }
 import ./lover_shapes { add_lover }
-import ./pen { Pen, fill_patches, fill_sparkles }
+import ./pen { Pen, edge_patches, fill_patches, fill_sparkles }
 import ./river
 import ./scenery
 import ./streamers { add_streamers }
@@ -24,6 +24,8 @@ pub fn paint(pen: Pen, lens: Lens, crossing: Crossing, labels: Labels, attention
   Attention { ridden, hovered, has_led } = attention
   paint_ground(pen, lens, crossing.seconds)
   chart.draw_routes(pen, lens, crossing)
+  chart.draw_speed_lines(pen, lens, crossing)
+  edge_patches(pen, boards(crossing).flattened(lens))
   draw_labels(pen, lens, labels)
   fill_patches(pen, cast(lens, crossing, ridden).back_to_front(lens))
   for lover in Lover.all { handles.draw_leash(pen, lens, crossing, lover) }
@@ -49,6 +51,19 @@ fn paint_ground(pen: Pen, lens: Lens, seconds: F64) {
 
 // From underneath, the loom and the ox are behind their banks, and not among the cast.
 fn is_under_banks(lens: Lens) -> Bool { lens.eye.y < 0.0 }
+
+// The walkways need an edge, to stand out from the banks, which are ochre too.
+fn boards(crossing: Crossing) -> Mesh {
+  var mesh = Mesh {}
+  for bird, magpie in crossing.magpies {
+    if magpie.is_flat() {
+      add_magpie(edit mesh, crossing.flock.places[bird], magpie, :teal)
+    }
+  }
+
+  mesh.facets.retain(facet => facet.ink == :ochre)
+  mesh
+}
 
 // Every magpie is drawn in every frame, whatever its job.
 fn cast(lens: Lens, crossing: Crossing, ridden: Bird?) -> Mesh {

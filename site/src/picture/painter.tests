@@ -93,3 +93,18 @@ test "seen end on, the racers pass on both sides of the walkway, and not behind 
   asides = lapping.map(bird => crossing.flock.places[bird].z)
   expect asides.all(z => z.abs() > 1.25) and asides.any(z => z < 0.0) and asides.any(z => z > 0.0)
 }
+
+test "each racer trails two speed lines, and no other bird does" {
+  var crossing = Crossing()
+  crossing.send_to_rest(each(0, 18))
+  expect chart.speed_lines(crossing).is_empty()
+  crossing.run(each(8.4, 20.4))
+  lines = chart.speed_lines(crossing)
+  racers = crossing.flock.roster.crews.flat_map(crew => crew.birds[crew.landed..])
+  expect lines.size == 2 * racers.size
+  for bird in racers {
+    expect lines.count(
+      line => line.size > 1 and distance(line[0], crossing.flock.places[bird]) < 0.5
+    ) >= 2
+  }
+}

@@ -47,6 +47,16 @@ pub fn fill_patches(pen: Pen, patches: [Patch]) {
   }
 }
 
+// What's left showing, once the patches are filled, is a pale edge round them all.
+pub fn edge_patches(pen: Pen, patches: [Patch]) {
+  for patch in patches {
+    pen.begin_path()
+    for corner in [patch.a, patch.b, patch.c] { pen.line_to(corner.x, corner.y) }
+    pen.close_path()
+    stroke(pen, inks.starlight, 7.0)
+  }
+}
+
 // A line breaks off where it passes behind the eye.
 pub fn stroke_in_space(pen: Pen, lens: Lens, lines: [List<Point>], color: Str, width: F64) {
   pen.begin_path()

@@ -12,6 +12,11 @@ pub const names: [Str] = [
 ]
 
 const cruising_speed = 16.0
+
+// Laps swing out to the two sides by turns, so that the birds don't collide, and can be told from
+// the bridge even when that's seen end on.
+const lanes = [-2.8, 2.8, -3.8, 3.8]
+
 const wake_length = 14
 const wake_gap_seconds = 0.06
 
@@ -30,18 +35,21 @@ pub type Magpie {
   // These go from 0 to 1, as the bird starts to flap, or folds its wings to perch.
   pub readonly effort: F64 = 0.0,
   pub readonly folded: F64 = 0.0,
+  // So does this, as it spreads itself out to be walked on.
+  pub readonly flatness: F64 = 0.0,
   pub readonly times_trodden: Int = 0,
   // Where it has just been, with the latest place first.
   pub readonly wake: List<Point> = [],
   wake_seconds: F64 = 0.0,
-  // How far to one side of the bridge it flies its laps, so that the birds don't collide.
+  // How far to one side of the bridge it flies its laps.
   lane: F64,
 }
 
 pub fn Magpie.new(number: Int, bearing: F64) -> Magpie {
-  Magpie { bearing, wingbeat: F64(number) * 2.4, lane: F64(number % 3 - 1) * 1.1 }
+  Magpie { bearing, wingbeat: F64(number) * 2.4, lane: lanes[number % lanes.size] }
 }
 
+pub fn Magpie.is_flat(self) -> Bool { @flatness > 0.5 }
 pub fn Magpie.bear_foot(edit self) { @times_trodden += 1 }
 pub fn Magpie.drop_away(edit self, from: Point) { @flight = Flight { from, is_lap: true } }
 
@@ -108,7 +116,7 @@ pub fn Magpie.hold_still(edit self, along: Point, tick: Tick) {
 }
 
 pub fn Magpie.perch(edit self, velocity: Point, tick: Tick) {
-  @lean(turn_between(@bearing, 0.9 + @lane * 0.4), 0.65, tick)
+  @lean(turn_between(@bearing, 0.9 + @lane * 0.12), 0.65, tick)
   @work_wings(velocity, 0.0, 1.0, tick)
 }
 
@@ -123,6 +131,7 @@ fn Magpie.work_wings(edit self, velocity: Point, effort: F64, folded: F64, tick:
   @velocity = velocity
   @effort += (effort - @effort) * catch_up(9.0, tick)
   @folded += (folded - @folded) * catch_up(7.0, tick)
+  @flatness += (1.0 - max(effort, folded) - @flatness) * catch_up(9.0, tick)
   @wingbeat += (5.0 + 8.0 * @effort + min(velocity.length(), 12.0) * 1.4) * tick
 }
 
