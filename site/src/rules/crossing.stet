@@ -57,6 +57,12 @@ pub type Crossing {
       and @walkers[side].steps >= 0
       and (@walkers[side].steps > 0) == @flock.feet[side].has_left_bank
   }
+  // The lovers never pass through each other.
+  claim keep_their_distance(@walkers[0].place(@flock), @walkers[1].place(@flock))
+
+spec fn keep_their_distance(hers: Point, his: Point) -> Bool {
+  if (hers - his).y.abs() < 4.0 { (hers - his).xz().length() >= 0.8 }
+}
 
 // The figure starts with the birds laid end to end from both banks, and a gap in the middle.
 pub fn Crossing.new() -> Crossing {

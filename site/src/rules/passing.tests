@@ -48,3 +48,16 @@ test "lovers who stood close keep their distance as they part" {
   watch_until(edit crossing, 62.0)
   expect crossing.meetings == 1 and crossing.steps() >= crossing.steps_at_meeting + 28
 }
+
+test "lovers who were never led lose no time to going round each other" {
+  (resting, deadlines) =
+    each((0, [10.04, 11.04, 17.54, 22.54, 31.04]), (18, [10.04, 10.54, 14.54, 20.54, 28.54]))
+  for n, pressed_at in [0.0, 4.0, 9.0, 15.0, 22.0] {
+    var crossing = Crossing()
+    crossing.send_to_rest(resting)
+    watch_until(edit crossing, pressed_at)
+    crossing.bring_together()
+    watch_until(edit crossing, deadlines[n])
+    expect crossing.act == :festival
+  }
+}

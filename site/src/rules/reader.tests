@@ -115,6 +115,8 @@ fn Reading.watch(edit self, tenths: Int) {
     before = copy @crossing
     @crossing.advance(0.02)
     expect @crossing.flock.places.all(place => place.length() < 34.0)
+    between = @crossing.place_of(:weaver) - @crossing.place_of(:cowherd)
+    if between.y.abs() < 4.0 { expect between.xz().length() >= 0.8 }
     @check_rest(before)
     check_treading(before, @crossing)
     for bird in 0..flock_size { @check_lap(before, bird) }
@@ -122,8 +124,12 @@ fn Reading.watch(edit self, tenths: Int) {
       check_walker(@crossing, lover)
       check_swing(before, @crossing, lover)
 
-      // Nobody is left standing for over a second, waiting for a bird.
-      is_waiting = @crossing.act == :walking and @crossing.walker(lover).stride >= 1.0
+      // Nobody is left standing on the way for over a second, whether for a bird or for the other.
+      walker = @crossing.walker(lover)
+      is_on_the_way = @crossing.act == :walking
+        or (@crossing.act == :closing and not walker.is_at_end(@crossing.flock))
+      is_waiting =
+        is_on_the_way and (walker.stride >= 1.0 or walker.stride == before.walker(lover).stride)
       @waits[side] = if is_waiting { @waits[side] + 1 } else { 0 }
       expect @waits[side] <= 50
     }
@@ -131,10 +137,13 @@ fn Reading.watch(edit self, tenths: Int) {
 }
 
 fn Reading.meet(edit self) {
-  for _ in 0..15 {
+  // The button can't be pressed during a parting. One press is enough for them to meet in 25
+  // seconds.
+  while @crossing.act == :parting { @watch(1) }
+  @crossing.bring_together()
+  for _ in 0..25 {
     if @crossing.act == :festival { break }
-    @crossing.bring_together()
-    @watch(20)
+    @watch(10)
   }
 
   expect @crossing.act == :festival
@@ -168,6 +177,28 @@ test "whatever the reader does, the lovers walk on birds that lap beneath, and c
   for (whim, tenths) in whims {
     reading.act_on(whim)
     reading.watch(tenths)
+  }
+
+  reading.meet()
+}
+
+type Nearby = Int where -4 <= it <= 4
+type Moments = Int where 1 <= it <= 30
+
+test "lovers who are led about in one small part of the sky keep their distance, and can meet" (
+  resting: Count,
+  tugs: [(Lover, Nearby, Nearby, Nearby, Moments); 12],
+) {
+  set_time_limit(5m)
+  var reading = Reading {}
+  reading.act_on(:rest(resting))
+  reading.act_on(:lead(:weaver, -4, 3, 0))
+  reading.act_on(:lead(:cowherd, 4, 6, 0))
+  reading.watch(50)
+  for (lover, x, y, z, tenths) in tugs {
+    reading.act_on(:lead(lover, x, 4 + y, z))
+    reading.watch(tenths)
+    reading.act_on(:part)
   }
 
   reading.meet()
