@@ -23,6 +23,13 @@ Keys lists the shortcuts. If your device asks for less motion, the figure starts
 
 ## The rules that it keeps
 
+**The lovers never pass through each other, and can always be brought to meet.** Where they would collide, the bridges swerve, so that they go round each other or meet properly.
+- Proved: whenever their places, `Crossing.place_of`, differ by under four paces in height, they're at least 0.8 paces apart on the level. That holds because it's checked on every tick, and a lover who would come closer stands still. Sleeves and baskets can still brush.
+- Only tested: that the swerving keeps their way clear, so that nobody stands for over a second, and they don't block each other for good; that they meet within 25 seconds of "Let them meet"; that lovers who were never led lose no time by it; and that leading one ring to the other makes them meet.
+
+**The meeting is seen from the side,** unless you've moved the view or are riding.
+- Only tested: that within two seconds of meeting, the level line between the lovers is within 30 degrees of straight across the picture, however many birds rest, and that the camera goes there and back with no cut.
+
 **Every footfall lands on a bird.**
 - Proved: from the first step off the bank, a lover always has one foot exactly on a bird of their own bridge. The other is exactly on the next bird for the last 15% of each stride, and for as long as they wait after it. The birds of a bridge hold still. The flock refuses a step only when the foot that it would lift has no bird to go to.
 - The proof stops at the places of the feet that the picture is given, `Crossing.soles`.
@@ -47,13 +54,13 @@ Keys lists the shortcuts. If your device asks for less motion, the figure starts
 - Proved: a route never has more. Each step adds its footfall, and drops nothing but the oldest one of a full route.
 - Only tested: that parting starts new routes, and that the festival flies the whole of both.
 
-Everything else is only tested, including that the lovers can meet whatever the reader has done, that they then stand about one to three paces apart, and the caption, the labels, the questions and the controls. High-contrast themes were only checked by eye. Indexes and `require` lines that the compiler can't prove are checked at run time, and nothing proves that the page never panics.
+Everything else is only tested, including that lovers who have met stand about one to three paces apart, and the caption, the labels, the questions and the controls. High-contrast themes were only checked by eye. Indexes and `require` lines that the compiler can't prove are checked at run time, and nothing proves that the page never panics.
 
 ## The code
 
 It's all in site/src.
 
-- rules/ has no vars or views. roster.stet and flock.stet are the proved core: only they can change a bird's job or move it. The choreography in the other files can only ask them to. crossing.stet runs the story.
+- rules/ has no vars or views. roster.stet and flock.stet are the proved core: only they can change a bird's job or move it. The choreography in the other files can only ask them to. crossing.stet runs the story, and forecast.stet looks ahead for collisions.
 - picture/ turns a crossing into shaded triangles, and has the camera, the labels and the pointer's geometry.
 - The files at the top have the page's state and views, starting from app.stet.
 

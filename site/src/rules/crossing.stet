@@ -1,6 +1,7 @@
 // The whole story, a tick at a time.
 import ./festival { Parade }
 import ./flock { Flock, Tick, is_within, longest_tick }
+import ./forecast { End, Forecast, Wishes, are_clear, clearing_seconds, contact }
 import ./geometry { Point, bearing_of, distance }
 import ./magpie { Magpie }
 import ./roster { Bird, Lover, flock_size, have_same_planks, most_resting }
@@ -15,12 +16,6 @@ const stroll_seconds = 24.0
 
 // A lure goes on drawing a walker for this long after it's let go.
 const lure_seconds = 8.0
-
-// Lovers who have just parted, or come too close, need time to get clear before they can meet.
-const clearing_seconds = 3.0
-
-// To take each other's hands, they have to stand at least this many paces apart.
-const elbow_room = 1.0
 
 // Birds leave work or come back to it one at a time, at least this many seconds apart.
 const shift_gap = 0.15
@@ -203,7 +198,7 @@ pub fn Crossing.advance(edit self, tick: Tick) {
   @act_seconds += tick
   if @act != :printed and tick > 0.0 {
     @change_shifts()
-    for lover in Lover.all { @steer(lover, tick) }
+    @steer(tick)
     @fly(tick)
     for lover in Lover.all { @walk(lover, tick) }
   }
@@ -213,7 +208,7 @@ pub fn Crossing.advance(edit self, tick: Tick) {
 
 spec fn have_planks_held(before: Flock, after: Flock) -> Bool {
   every crew in before.roster.crews {
-    every bird in crew.birds[..crew.landed] { after.places[bird] == before.places[bird] }
+    every bird in crew.birds[..crew.landed] { identical(after.places[bird], before.places[bird]) }
   }
 }
 
@@ -245,16 +240,19 @@ fn Crossing.set_off_again(edit self) {
 
 fn Crossing.are_getting_clear(self) -> Bool { @seconds < @clear_at }
 
-fn Crossing.do_bridges_touch(self) -> Bool {
-  gap = @flock.last_plank(:weaver) - @flock.last_plank(:cowherd)
-  not @are_getting_clear() and gap.length() <= 1.7 and gap.y.abs() <= 0.7
+fn Crossing.end_of_bridge(self, lover: Lover) -> End {
+  End { plank: @flock.last_plank(lover), stance: @flock.last_stance(lover) }
 }
 
-// If one bridge has come down on top of the other, stopping would leave the lovers standing in the
-// same place. So they go round again.
+// If the lovers would have no room to stand, or would bump on their way there, they go round again.
 fn Crossing.join_bridges(edit self) {
-  room = (@flock.last_stance(:weaver) - @flock.last_stance(:cowherd)).xz().length()
-  if room >= elbow_room { @begin(:closing) } else { @clear_at = @seconds + clearing_seconds }
+  touch = contact(@end_of_bridge(:weaver), @end_of_bridge(:cowherd))
+  if touch == :apart or @are_getting_clear() { return }
+  if touch == :joined and Forecast(@walkers, @flock, @wishes()).is_safe_to_join() {
+    @begin(:closing)
+  } else {
+    @clear_at = @seconds + clearing_seconds
+  }
 }
 
 fn Crossing.begin(edit self, act: Act) {
@@ -272,21 +270,28 @@ fn Crossing.change_shifts(edit self) {
   if has_changed { @next_shift_at = @seconds + shift_gap }
 }
 
-fn Crossing.steer(edit self, lover: Lover, tick: Tick) {
+fn Crossing.steer(edit self, tick: Tick) {
   if @act != :walking { return }
-  crew = @flock.roster.crew(lover)
-  other = @walker(lover.partner()).tip.at
-  lure = @lure(lover) else sky.stroll(lover, @act_seconds)
-  if @are_seeking() {
-    @walkers[Int(lover)].extend_to_meet(other, crew, tick)
-  } else {
-    @walkers[Int(lover)].extend_toward(lure, crew, tick)
+  wishes = @wishes()
+  dodge = Forecast(@walkers, @flock, wishes).dodge()
+  for side, crew in @flock.roster.crews {
+    other = @walkers[1 - side].tip.at
+    edit walker = @walkers[side]
+    if dodge.turns is some(turns) { walker.restart_tip(@flock, walker.tip.bearing + turns[side]) }
+    walker.extend(wishes.aim(side), dodge.swerves[side], other, crew, tick)
   }
 }
 
-fn Crossing.are_seeking(self) -> Bool {
-  not @are_getting_clear()
-    and (not @is_strolling() or Lover.all.any(lover => @is_led_to_partner(lover)))
+fn Crossing.wishes(self) -> Wishes {
+  Wishes {
+    lures: [@lure_or_stroll(:weaver), @lure_or_stroll(:cowherd)],
+    are_seeking: not @is_strolling() or Lover.all.any(lover => @is_led_to_partner(lover)),
+    clear_in: @clear_at - @seconds,
+  }
+}
+
+fn Crossing.lure_or_stroll(self, lover: Lover) -> Lure {
+  @lure(lover) else sky.stroll(lover, @act_seconds)
 }
 
 // Once a reader has brought one end up to the other, the birds do the fine work.
@@ -299,17 +304,25 @@ fn Crossing.is_led_to_partner(self, lover: Lover) -> Bool {
 fn Crossing.walk(edit self, lover: Lover, tick: Tick) {
   if @act == :walking {
     @walkers[Int(lover)].lay_plank(edit @flock)
-    if @do_bridges_touch() { @join_bridges() }
+    @join_bridges()
   }
 
-  gaze = @gaze(lover)
+  (gaze, partner) = (@gaze(lover), @place_of(lover.partner()))
   edit walker = @walkers[Int(lover)]
   walker.turn_toward(gaze, tick)
   walker.hold_out_hands(@act == :festival, tick)
+
+  // The bridges are laid so that the way is clear. If it ever isn't, the lover stands and waits.
+  ahead = walker.place_after(@flock, tick)
+  (hers, his) = if lover == :weaver { (ahead, partner) } else { (partner, ahead) }
+  if not are_clear(hers, his) { return }
+
   hindmost = @flock.roster.crew(lover).birds[0]
   (next, footfalls) = (@flock.next_bird(lover), walker.footfalls())
   has_moved_on = walker.walk(edit @flock, tick) is not none
-  if walker.footfalls() > footfalls { @magpies[next].bear_foot() }
+  prove identical(@walkers[0].place(@flock), hers)
+  prove identical(@walkers[1].place(@flock), his)
+  if @walker(lover).footfalls() > footfalls { @magpies[next].bear_foot() }
   if has_moved_on and hindmost != next { @magpies[hindmost].drop_away(@flock.places[hindmost]) }
 }
 

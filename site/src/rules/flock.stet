@@ -101,7 +101,7 @@ pub fn Flock.fly(edit self, marks: [Point], tick: Tick) {
   }
 
   claim every crew in @roster.crews {
-    every bird in crew.birds[..crew.landed] { @places[bird] == (old @places)[bird] }
+    every bird in crew.birds[..crew.landed] { identical(@places[bird], (old @places)[bird]) }
   }
 
   @places = List.filled_by(flock_size, bird => {

@@ -1,6 +1,7 @@
 // Crossings in which the lovers' ways run into each other, at 60 frames a second.
+import random
 import ./crossing { Crossing }
-import ./geometry { point }
+import ./geometry { Point, point }
 import ./roster { Lover }
 import ./sky { Lure }
 
@@ -60,4 +61,44 @@ test "lovers who were never led lose no time to going round each other" {
     watch_until(edit crossing, deadlines[n])
     expect crossing.act == :festival
   }
+}
+
+fn scatter(edit rng: random.Rng, across: F64, high: F64) -> List<Point> {
+  List.filled_by(
+    2,
+    _ => point(
+      rng.float() * 2.0 * across - across,
+      5.0 + (rng.float() * 2.0 * high - high),
+      rng.float() * 2.0 * across - across,
+    ),
+  )
+}
+
+fn some_resting(edit rng: random.Rng) -> Int { [0, 18, rng.below(19)][rng.below(3)] }
+
+// A join that's been counted on can fall through when it's too late for a swerve, as with seed
+// 1897.
+test "a reader who dithers just as the bridges are about to join doesn't get the lovers stuck" {
+  var rng = random.new(each(1897, 2171, 2902, 4260)), crossing = Crossing(), lets_meet = false
+  crossing.send_to_rest(some_resting(edit rng))
+  var lures = scatter(edit rng, 2.0, 2.0)
+  patience = 2 + rng.below(12)
+  for _ in 0..500 {
+    are_close = (crossing.walkers[0].tip.at - crossing.walkers[1].tip.at).length() < 3.0
+    if rng.below(if are_close { patience } else { 40 }) == 0 {
+      lets_meet = rng.below(3) == 0
+      lures = scatter(edit rng, 6.0, 5.0)
+      if rng.below(4) == 0 { crossing.send_to_rest(some_resting(edit rng)) }
+    }
+
+    for side, lover in Lover.all { crossing.lead(lover, Lure { at: lures[side] }) }
+    if lets_meet { crossing.bring_together() }
+    watch_until(edit crossing, crossing.seconds + 0.1)
+    crossing.part()
+  }
+
+  while crossing.act == :parting { watch_until(edit crossing, crossing.seconds + 0.01) }
+  crossing.bring_together()
+  watch_until(edit crossing, crossing.seconds + 25.0)
+  expect crossing.act == :festival
 }

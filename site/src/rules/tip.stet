@@ -8,13 +8,29 @@ const sharpest_turn = 0.55
 const sharpest_bend = 0.2
 const steepest_slope = 0.42
 
+// To get out of the other's way, a bridge turns by this much for each pace.
+const swerving_turn = 1.2
+
+pub type Aim = follow(Lure) | meet
+pub type Swerve = as_aimed | left | right
+
 pub data Tip { at: Point, bearing: F64, slope: F64 = 0.0 }
 
 pub fn Tip.forward(self) -> Point { level(@bearing) * @slope.cos() + up * @slope.sin() }
 
+// A swerve takes the place of the aim, and levels out.
+pub fn Tip.steer(edit self, aim: Aim, swerve: Swerve, other: Point, paces: F64) {
+  match (swerve, aim) {
+    (:as_aimed, :follow(lure)) => @follow(lure, paces)
+    (:as_aimed, :meet) => @meet(other, paces)
+    (:left, _) => @glide(-pi, level(@bearing), swerving_turn, paces)
+    (:right, _) => @glide(pi, level(@bearing), swerving_turn, paces)
+  }
+}
+
 // Heads for the lure's circle, and then follows it. A lure that's too high to reach on the way is
 // reached while circling, which makes a spiral.
-pub fn Tip.follow(edit self, lure: Lure, paces: F64) {
+fn Tip.follow(edit self, lure: Lure, paces: F64) {
   offset = lure.at - @at
   range = offset.x.hypot(offset.z)
   direct = turn_between(@bearing, bearing_of(offset))
@@ -29,7 +45,7 @@ pub fn Tip.follow(edit self, lure: Lure, paces: F64) {
 
 // Heads for the other bridge's tip. If that's too far above or below, the two wind round each other
 // until they're level. They turn more sharply as they close, or they could circle for ever.
-pub fn Tip.meet(edit self, other: Point, paces: F64) {
+fn Tip.meet(edit self, other: Point, paces: F64) {
   offset = other - @at
   range = offset.x.hypot(offset.z)
   if offset.y.abs() > 0.4 + 0.6 * range {

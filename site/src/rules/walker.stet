@@ -4,8 +4,8 @@ import math { pi }
 import ./flock { Flock, Tick }
 import ./geometry { Point, bearing_of, catch_up, distance, eased, turn_between, up }
 import ./roster { Bird, Crew, Lover, smallest_crew }
-import ./sky { Lure }
-import ./tip { Tip }
+import ./sky
+import ./tip { Aim, Swerve, Tip }
 
 pub const stride_seconds = 0.5
 
@@ -44,10 +44,29 @@ pub fn Walker.footfalls(self) -> Int {
 }
 
 // The point on the bridge that's under the walker's weight.
-pub fn Walker.place(self, flock: Flock) -> Point {
+pub fn Walker.place(self, flock: Flock) -> Point { @place_at(flock, @stride) }
+
+// Where that would be after another tick of walking.
+pub fn Walker.place_after(self, flock: Flock, tick: Tick) -> Point {
+  stride = @stride_after(tick)
+  if stride < 1.0 { return @place_at(flock, stride) }
+  var after = copy flock
+  has_stepped = after.step(@lover)
+  @place_at(after, if has_stepped { stride - 1.0 } else { stride })
+}
+
+fn Walker.stride_after(self, tick: Tick) -> F64 {
+  if @stride < 1.0 { @stride + tick / stride_seconds } else { @stride }
+}
+
+fn Walker.place_at(self, flock: Flock, stride: F64) -> Point {
   feet = flock.feet[Int(@lover)]
-  ahead = flock.places[flock.next_bird(@lover)]
-  feet.planted.mix(feet.behind.mix(ahead, min(@stride, 1.0)), 0.5)
+  stance(feet.behind, feet.planted, flock.places[flock.next_bird(@lover)], stride)
+}
+
+// The weight is between the planted foot and the other, which is swinging from `behind` to `ahead`.
+pub fn stance(behind: Point, planted: Point, ahead: Point, stride: F64) -> Point {
+  planted.mix(behind.mix(ahead, min(stride, 1.0)), 0.5)
 }
 
 fn Walker.swing(self) -> F64 { eased(@stride / touchdown) }
@@ -89,14 +108,16 @@ pub fn Walker.hold_out_hands(edit self, is_reaching: Bool, tick: Tick) {
   @reach += ((if is_reaching { 1.0 } else { 0.0 }) - @reach) * catch_up(5.0, tick)
 }
 
-pub fn Walker.extend_toward(edit self, lure: Lure, crew: Crew, tick: Tick) {
+// `other` is the tip of the other bridge.
+pub fn Walker.extend(edit self, aim: Aim, swerve: Swerve, other: Point, crew: Crew, tick: Tick) {
   @keep_time(crew, tick)
-  @tip.follow(lure, @advance)
+  @tip.steer(aim, swerve, other, @advance)
 }
 
-pub fn Walker.extend_to_meet(edit self, other: Point, crew: Crew, tick: Tick) {
-  @keep_time(crew, tick)
-  @tip.meet(other, @advance)
+// Takes the tip back to the last plank, to set out along this bearing.
+pub fn Walker.restart_tip(edit self, flock: Flock, bearing: F64) {
+  @tip = Tip { at: flock.last_plank(@lover), bearing }
+  @laying = 0.0
 }
 
 // Whether the walker has a foot on each of the bridge's last two birds.
@@ -106,18 +127,21 @@ pub fn Walker.is_at_end(self, flock: Flock) -> Bool {
 
 // Starts a new route, off to one side, so that two who are face to face go opposite ways.
 pub fn Walker.set_off_again(edit self, flock: Flock) {
-  @tip = Tip { at: flock.last_plank(@lover), bearing: @facing + pi / 2.0 }
-  @laying = 0.0
+  @restart_tip(flock, @facing + pi / 2.0)
   @route = [flock.feet[Int(@lover)].planted]
 }
 
 // The tip hurries when too many birds are in the air, and dawdles when there are too few. That
 // makes the bridge about half as long as its crew, whatever size that is.
+pub fn haste(in_air: F64, crew_size: Int) -> F64 {
+  usual = 2.0 + F64(crew_size - smallest_crew) * 0.55
+  (in_air / usual).clamp(0.4, 1.5)
+}
+
 fn Walker.keep_time(edit self, crew: Crew, tick: Tick) {
   in_air = F64(crew.flying()) - @laying + @stride
-  usual = 2.0 + F64(crew.birds.size - smallest_crew) * 0.55
   is_waiting = @laying >= 1.0 or crew.flying() == 0
-  @advance = if is_waiting { 0.0 } else { (in_air / usual).clamp(0.4, 1.5) * tick / stride_seconds }
+  @advance = if is_waiting { 0.0 } else { haste(in_air, crew.birds.size) * tick / stride_seconds }
   @laying += @advance
 }
 
@@ -138,13 +162,19 @@ pub fn Walker.walk(edit self, edit flock: Flock, tick: Tick) -> Bird? {
   claim @steps == old @steps + (if result is none { 0 } else { 1 })
   claim if result is some(bird) { flock.feet[Int(@lover)].planted == flock.places[bird] }
 
+  // The walker gets to just the place that was foreseen, and the other isn't moved.
+  spec other = (old @lover).partner()
+  claim identical(@place(flock), (old self).place_after(old flock, tick))
+  claim identical(flock.feet[Int(other)], (old flock).feet[Int(other)])
+  claim flock.next_bird(other) == (old flock).next_bird(other)
+
   // The route gains each footfall, and loses only what's older than the last 1,500.
   claim if result is none { identical(@route, old @route) }
   claim if result is some(bird) {
     identical(@route, (old @route)[max(old @route.size - 1499, 0)..] + [flock.places[bird]])
   }
 
-  if @stride < 1.0 { @stride += tick / stride_seconds }
+  @stride = @stride_after(tick)
   next = flock.next_bird(@lover)
   if @stride < 1.0 or not flock.step(@lover) { return none }
   @stride -= 1.0
