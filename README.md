@@ -23,7 +23,7 @@ Keys lists the shortcuts. If your device asks for less motion, the figure starts
 
 ## The rules that it keeps
 
-**The lovers never pass through each other, and can always be brought to meet.** Where they would collide, the bridges swerve, so that they go round each other or meet properly.
+**The lovers never pass through each other, and can always be brought to meet.** Where they would collide, or only just miss, the bridges swerve, so that they go round each other or meet properly.
 - Proved: whenever their places, `Crossing.place_of`, differ by under four paces in height, they're at least 0.8 paces apart on the level. That holds because it's checked on every tick, and a lover who would come closer stands still. Sleeves and baskets can still brush.
 - Only tested: that the swerving keeps their way clear, so that nobody stands for over a second, and they don't block each other for good; that they meet within 25 seconds of "Let them meet"; that lovers who were never led lose no time by it; and that leading one ring to the other makes them meet.
 

@@ -118,7 +118,7 @@ pub fn Forecast.is_safe_to_join(self) -> Bool {
   Forecast { ..self, are_joined: true }.crowding(Dodge {}) < slight_crowding
 }
 
-// This is no dodge at all, unless the lovers would collide without one.
+// This is no dodge at all, unless the lovers might collide without one.
 pub fn Forecast.dodge(self) -> Dodge {
   if distance(@courses[0].tip.at, @courses[1].tip.at) > safe_range { return Dodge {} }
   (swerve, crowding) = @best_swerves(none)
