@@ -18,8 +18,13 @@ It's a web page that draws on a 2D canvas, written in Stet. Stet's pages are exp
 - **Let them meet,** or leave them alone and they will. If one bridge comes down on top of the other, they go round again. Unless you've moved the view or are riding, the camera glides round to show them side by side, and back. It comes closer too, if no bird is far off. Meeting wakes the resting birds. You can then part them for another crossing.
 - **The shortfall's label** points halfway between the last birds of the two bridges. From when they join until the lovers set off again, it's struck out and has no line.
 - **The questions** are answered by doing what they say.
+- **The almanac** enters a crossing when the lovers meet, if you led either of them since they last set off. It has room for twelve. If it's full, or the browser won't save, the margin says so, and removing an entry during that festival enters this one.
+- **Show** draws an entry's routes dashed in the sky, until it's pressed again. One entry shows at a time.
+- **Walk it again** shows the entry, and has the lovers retrace it. It lets go of a lover that you'd chosen, so that dragging and the arrow keys turn the sky. Leading, "Let them meet" or removing the entry ends it. Retracing isn't leading, so by itself it earns no entry and answers none of questions 7.1 to 7.4.
 
-Keys lists the shortcuts. If your device asks for less motion, the figure starts paused. Nothing is saved.
+Keys lists the shortcuts. If your device asks for less motion, the figure starts paused. On a narrow screen the caption goes above the figure, so that the sky and the controls are in view together.
+
+Only the almanac is saved, in the browser, and every tab shares it. If what's saved can't be read, the page says so, and the next entry starts a new almanac at Year 1. The old text is first copied to the key "almanac.unread".
 
 ## The rules that it keeps
 
@@ -27,7 +32,13 @@ Keys lists the shortcuts. If your device asks for less motion, the figure starts
 - Proved: whenever their places, `Crossing.place_of`, differ by under four paces in height, they're at least 0.8 paces apart on the level. That holds because it's checked on every tick, and a lover who would come closer stands still. Sleeves and baskets can still brush.
 - Only tested: that the swerving keeps their way clear, so that nobody stands for over a second, and they don't block each other for good; that they meet within 25 seconds of "Let them meet"; that lovers who were never led lose no time by it; and that leading one ring to the other makes them meet.
 
-**The meeting is seen from the side,** unless you've moved the view or are riding.
+**An entry never changes, and goes only when you remove it.** Years count entries from 1, and no number is used twice. An entry keeps as much of each route as the route remembered, to a hundredth of a pace.
+
+**A retracing follows the old routes, and keeps every rule of walking.** Leaving out five at each end, the lovers step within a pace of every kept footfall, in order, except where they swerve to avoid each other. They meet only once both have finished, within five paces of the old place. That takes at most a minute, plus half a second for each footfall of the longer route.
+
+**A label that has settled is clear of the clusters and the Dipper's stars,** unless you've zoomed in or are riding.
+
+**The meeting is seen from the side,** unless you've moved the view or are riding. The untouched meeting is seen against river or paper.
 - Only tested: that within two seconds of meeting, the level line between the lovers is within 30 degrees of straight across the picture, however many birds rest, and that the camera goes there and back with no cut.
 
 **Every footfall lands on a bird.**
