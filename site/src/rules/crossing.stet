@@ -39,6 +39,9 @@ pub type Crossing {
   pub readonly wanted_resting: Int = 0,
   pub readonly meetings: Int = 0,
   pub readonly steps_at_meeting: Int = 0,
+  // Whether the reader has led either lover since they last set off.
+  pub readonly was_led: Bool = false,
+  steps_at_setting_off: Int = 0,
   leads: [Lead?; 2] = [none, none],
   parade: Parade? = none,
   next_shift_at: F64 = 0.0,
@@ -77,6 +80,7 @@ pub fn Crossing.new() -> Crossing {
 pub fn Crossing.walker(self, lover: Lover) -> read Walker { @walkers[Int(lover)] }
 pub fn Crossing.place_of(self, lover: Lover) -> Point { @walker(lover).place(@flock) }
 pub fn Crossing.steps(self) -> Int { @walkers.sum(walker => walker.footfalls()) }
+pub fn Crossing.steps_since_setting_off(self) -> Int { @steps() - @steps_at_setting_off }
 
 // Where a lover's left foot and right foot are to be drawn.
 pub fn Crossing.soles(self, lover: Lover) -> (Point, Point) {
@@ -117,6 +121,7 @@ pub fn Crossing.lead(edit self, lover: Lover, lure: Lure) {
   claim identical(@flock, old @flock)
 
   if not @are_apart() { return }
+  @was_led = true
   @leads[Int(lover)] = Lead { lure, until: @seconds + lure_seconds }
   @strolls_until = max(@strolls_until, @seconds + 2.0 * lure_seconds)
 }
@@ -233,6 +238,8 @@ fn Crossing.celebrate(edit self) {
 fn Crossing.set_off_again(edit self) {
   for edit walker in @walkers { walker.set_off_again(@flock) }
   @leads = [none, none]
+  @was_led = false
+  @steps_at_setting_off = @steps()
   @strolls_until = @seconds + stroll_seconds
   @clear_at = @seconds + clearing_seconds
   @begin(:walking)

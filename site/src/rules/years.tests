@@ -1,0 +1,47 @@
+// Crossings for the almanac's tests to enter and retrace, at 60 frames a second.
+import ./crossing { Crossing }
+import ./geometry { point }
+import ./roster { Lover }
+import ./sky { Lure }
+
+pub fn run_until(edit crossing: Crossing, seconds: F64) {
+  while crossing.seconds < seconds - 0.001 { crossing.run(1.0 / 60.0) }
+}
+
+pub fn lead_at(edit crossing: Crossing, seconds: F64, lover: Lover, x: F64, y: F64, z: F64) {
+  run_until(edit crossing, seconds)
+  crossing.lead(lover, Lure { at: point(x, y, z) })
+}
+
+// Presses "Let them meet" at this time, and runs on until they do.
+pub fn meet_from(edit crossing: Crossing, seconds: F64) {
+  run_until(edit crossing, seconds)
+  crossing.bring_together()
+  while crossing.act != :festival { crossing.run(1.0 / 60.0) }
+}
+
+// She climbs a spiral to ten paces.
+pub fn spiral() -> Crossing {
+  var crossing = Crossing()
+  for seconds in [4.0, 10.0, 16.0] { lead_at(edit crossing, seconds, :weaver, -6.0, 10.0, 3.0) }
+  meet_from(edit crossing, 24.0)
+  crossing
+}
+
+// The routes start side by side in mid-air.
+pub fn after_spiral() -> Crossing {
+  var crossing = spiral()
+  run_until(edit crossing, 45.0)
+  crossing.part()
+  lead_at(edit crossing, 50.0, :cowherd, 8.0, 2.0, 8.0)
+  meet_from(edit crossing, 58.0)
+  crossing
+}
+
+// She circles until the routes have forgotten their beginnings.
+pub fn longest() -> Crossing {
+  var crossing = Crossing()
+  for seconds in 4..800 by 6 { lead_at(edit crossing, F64(seconds), :weaver, -6.0, 10.0, 3.0) }
+  meet_from(edit crossing, 800.0)
+  crossing
+}
