@@ -107,14 +107,24 @@ dialog { border: 3px double var(--black); background: var(--paper); color: var(-
 dialog dl { margin-block: 1rem }
 
 aside { display: grid; align-content: start; gap: 1rem; overflow-y: auto; margin: -3px; padding: 0 3px }
-aside h2 { padding-top: 0.3rem; border-top: 2px solid var(--black) }
+aside h2 { display: flex; justify-content: space-between; padding-top: 0.3rem; border-top: 2px solid var(--black) }
+aside h2 span { color: var(--faint); font-weight: 400; letter-spacing: 0.06em }
+
+.back-matter { display: grid; align-content: start; gap: 0.6rem }
+
+/* If there's room, the controls stay put while a long almanac is scrolled. */
+@media (width > 56rem) and (height >= 42rem) {
+  aside { grid-template-rows: auto minmax(0, 1fr) }
+  .back-matter { overflow-y: auto; margin-inline: -3px; padding: 0 3px 3px }
+}
 
 .apparatus { display: grid; gap: 0.55rem }
 .apparatus label { row-gap: 0.15rem; font-size: 0.95rem; font-weight: 400 }
 .note { margin: 0.15rem 0 0; color: var(--faint); font-size: 0.85rem; font-style: italic; line-height: 1.25 }
+.notice { margin: 0.3rem 0 0; color: var(--red); font-size: 0.85rem; line-height: 1.25 }
 
 /* This keeps room for a second line, so that the controls below don't jump. */
-.apparatus .note { min-height: 2lh }
+.leading .note, .tally { min-height: 2lh }
 
 .choices { display: flex; align-items: center; gap: 0.4rem; font-size: 0.95rem }
 .choices select { flex: 1; width: 0 }
@@ -122,6 +132,7 @@ aside h2 { padding-top: 0.3rem; border-top: 2px solid var(--black) }
 .choices .lead-weaver[aria-pressed="true"]:enabled { background-color: #e6ac42 }
 .choices .lead-cowherd[aria-pressed="true"]:enabled { background-color: var(--teal); color: #fffbec }
 
+.meeting { width: 100% }
 .meeting:enabled { background-color: var(--black); color: var(--paper) }
 .meeting:hover:enabled { background-color: var(--teal) }
 
@@ -161,14 +172,28 @@ figcaption {
 }
 
 .questions {
-  h2 { display: flex; justify-content: space-between }
-  h2 span { color: var(--faint); font-weight: 400; letter-spacing: 0.06em }
   ol { margin: 0.4rem 0 0; padding-left: 1.7rem; font-size: 0.9rem; line-height: 1.22 }
   li { margin: 0 0 0.45rem }
   li::marker { content: "7." counter(list-item) "  "; color: var(--teal); font-weight: 700 }
 }
 
 .answer { display: block; color: var(--red); font-style: italic; animation: print 900ms }
+
+.almanac {
+  ul { margin: 0; padding: 0; list-style: none }
+  li { display: grid; grid-template-columns: 6.6rem 1fr; align-content: start; gap: 0.2rem 0.5rem; margin: 0; padding-block: 0.45rem }
+  li + li { border-top: 1px solid var(--border) }
+  li p { margin: 0; font-size: 0.95rem; line-height: 1.2 }
+  b { font-variant: small-caps; letter-spacing: 0.03em }
+
+  svg { grid-row: span 2; width: 100%; border: 1px solid var(--black); background: var(--paper); forced-color-adjust: none }
+  polyline { fill: none; stroke-width: 1.7; stroke-linejoin: round; stroke-linecap: round }
+  circle { fill: var(--red) }
+  .river { fill: #d2dbbf }
+  .bank { fill: #dfbd7c }
+  .route-weaver { stroke: var(--ochre) }
+  .route-cowherd { stroke: var(--teal) }
+}
 
 /* On a narrow screen the margin goes under the figure, and the page scrolls. */
 @media (max-width: 56rem) {

@@ -1,6 +1,7 @@
 // A page of a textbook, whose figure has got away from it.
 import ./apparatus { Apparatus }
 import ./caption { Caption }
+import ./entries { Entries }
 import ./figure
 import ./keys
 import ./questions { Questions }
@@ -26,7 +27,10 @@ view Page() {
     </figure>
     <aside>
       <Apparatus/>
-      <Questions/>
+      <div class="back-matter">
+        <Questions/>
+        <Entries/>
+      </div>
     </aside>
   </main>
 }

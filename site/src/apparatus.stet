@@ -1,4 +1,5 @@
 // The controls in the margin.
+import ./entries { Receipt }
 import ./hand
 import ./ride
 import ./rules/roster { Lover, most_resting }
@@ -11,7 +12,7 @@ pub view Apparatus() {
     <Leading/>
     <Resting/>
     <ride.Chooser/>
-    <Meeting/>
+    <div><Meeting/><Receipt/></div>
   </section>
 }
 

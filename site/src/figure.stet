@@ -7,6 +7,7 @@ import ./picture/painter
 import ./picture/pen { start_page }
 import ./questions
 import ./ride
+import ./shelf
 import ./story
 import ./viewpoint
 
@@ -23,6 +24,7 @@ fn animate(canvas: HTMLCanvasElement) {
     last_frame = now
     hand.keep_hold()
     story.run(seconds)
+    shelf.keep_up()
     viewpoint.glide(start_page(pen), seconds)
     lens = viewpoint.lens()
     labels.keep_up(lens, story.crossing, seconds)

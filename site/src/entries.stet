@@ -1,0 +1,77 @@
+// The almanac, as it's printed in the margin.
+import ./picture/camera { Spot }
+import ./picture/vignette { Vignette, vignette_size }
+import ./rules/almanac { Entry, Record, most_entries }
+import ./rules/roster { Lover }
+import ./shelf
+
+pub view Entries() {
+  live count = shelf.almanac.entries.size
+
+  <section class="almanac">
+    <h2>"Almanac" <span>"{@count} of {most_entries} entered"</span></h2>
+    <div role="status">
+      if shelf.is_unreadable {
+        <p class="notice">
+          "The saved almanac couldn't be read. The next entry will start a new one."
+        </p>
+      }
+    </div>
+    if @count == 0 {
+      <p class="note">
+        "No crossings are recorded. Lead either lover, and theirs will be entered when they meet."
+      </p>
+    } else {
+      <ul>
+        for entry in shelf.almanac.entries { <Row entry={entry}/> }
+      </ul>
+    }
+  </section>
+}
+
+view Row(entry: Entry) {
+  <li>
+    <Plate record={entry.record}/>
+    <p id="year-{entry.year}">
+      <b>"Year {entry.year}:"</b>
+      " {entry.record.steps.with_noun("step", "steps")}"
+    </p>
+  </li>
+}
+
+view Plate(record: Record) {
+  live vignette = Vignette(record)
+
+  <svg viewBox="0 0 {vignette_size.x} {vignette_size.y}" role="img" aria-label="The two routes">
+    <polygon class="river" points={as_points(@vignette.river)}/>
+    for n, at in @vignette.banks key n {
+      <ellipse class="bank" cx={at.x} cy={at.y} rx="5" ry="3"/>
+    }
+    for lover in Lover.all {
+      <polyline class="route-{lover.name}" points={as_points(@vignette.routes[Int(lover)])}/>
+    }
+    <circle cx={@vignette.meeting.x} cy={@vignette.meeting.y} r="2.2"/>
+  </svg>
+}
+
+fn as_points(spots: [Spot]) -> Text {
+  spots.map(at => "{at.x.to_fixed(1)},{at.y.to_fixed(1)}").join(" ")
+}
+
+// This goes with the controls, where it's in view when the lovers meet.
+pub view Receipt() {
+  <div class="receipt" role="status">
+    match shelf.fate {
+      some(:entered(year)) if shelf.almanac.entry(year) is not none => <p class="note">
+        "Entered in the almanac as Year {year}."
+      </p>
+      some(:no_room) => <p class="notice">
+        "The almanac is full, so this crossing wasn't entered."
+      </p>
+      some(:not_saved) => <p class="notice">
+        "This crossing's entry couldn't be saved. The browser's storage is full or shut."
+      </p>
+      else => {}
+    }
+  </div>
+}

@@ -1,0 +1,158 @@
+import json
+import test_tabs { BrowserTab, becomes_true, css, open_blank_tab, wait }
+import ./helpers { open_figure }
+import ./rules/almanac { Almanac }
+import ./rules/years
+
+with test_tabs
+
+const how_to_earn =
+  "No crossings are recorded. Lead either lover, and theirs will be entered when they meet."
+
+fn listed(tab: BrowserTab) -> List<Text> { tab.texts(css(".almanac li > p")) }
+fn receipt(tab: BrowserTab) -> Text { tab.texts(css(".receipt p")).join(" ") }
+
+fn open_with(saved: Str) -> BrowserTab {
+  tab = open_blank_tab()
+  tab.set_frame_rate(4)
+  tab.store(:local, "almanac", saved)
+  tab.visit("/")
+  wait(500ms)
+  tab
+}
+
+// The ticket's first two years, by turns.
+fn almanac_of(count: Int) -> Text {
+  records = [Record(years.spiral()), Record(years.after_spiral())]
+  var almanac = Almanac()
+  for n in 0..count { expect almanac.enter(records[n % 2]) }
+  json.encode(almanac)
+}
+
+fn lead(tab: BrowserTab) {
+  for key in ["w", "up", "w"] { tab.press(key) }
+}
+
+fn await_festival(tab: BrowserTab, time: Duration) {
+  expect becomes_true(time, () => tab.is_visible("Part them for another year"))
+}
+
+// In a fresh figure, they then go straight across, which takes 30 steps.
+fn lead_and_meet(tab: BrowserTab) {
+  lead(tab)
+  tab.click("Let them meet")
+  await_festival(tab, 25s)
+}
+
+fn part(tab: BrowserTab) {
+  tab.click("Part them for another year")
+  wait(3s)
+}
+
+test "a crossing that nobody led isn't entered, and the empty almanac says how to earn an entry" {
+  set_time_limit(120s)
+  tab = open_figure()
+  await_festival(tab, 35s)
+  expect tab.is_visible(how_to_earn) and tab.is_visible("0 of 12 entered")
+  expect receipt(tab) == "" and tab.stored(:local, "almanac") is none
+}
+
+test "led crossings are entered newest first, with their own steps, and outlast a reload" {
+  set_time_limit(120s)
+  tab = open_figure()
+  lead_and_meet(tab)
+  expect listed(tab) == ["Year 1: 30 steps"] and not tab.is_visible(how_to_earn)
+  expect receipt(tab) == "Entered in the almanac as Year 1."
+  part(tab)
+  expect receipt(tab) == ""
+  lead_and_meet(tab)
+  total = tab.texts(css(".correction"))[0].cut_text("times in ").1?.cut(' ').0.to_int() else 0
+  entries = ["Year 2: {total - 30} steps", "Year 1: 30 steps"]
+  expect total > 30 and listed(tab) == entries
+
+  saved = tab.stored(:local, "almanac")
+  tab.reload()
+  expect listed(tab) == entries and tab.stored(:local, "almanac") == saved
+  expect tab.count(css(".correction")) == 0 and tab.is_visible("0 of 7 answered")
+}
+
+test "each plate draws both of its own routes, inside its frame" {
+  tab = open_with(almanac_of(2))
+  expect listed(tab) == ["Year 2: 75 steps", "Year 1: 124 steps"]
+  for lover in Lover.all {
+    points = tab.attribute(css("li:last-child .route-{lover.name}"), "points") else ""
+    spots =
+      points.split(' ').list().map(pair => pair.split(',').list().map(n => n.to_float() else -1.0))
+    expect spots.size == 62 and spots.all(at => 0.0 < at[0] < 120.0 and 0.0 < at[1] < 80.0)
+
+    // She sets out from the left, and he from the right.
+    expect if lover == :weaver { spots[0][0] < 20.0 } else { spots[0][0] > 100.0 }
+    expect tab.attribute(css("li:first-child .route-{lover.name}"), "points") != points
+  }
+}
+
+test "twelve of the longest entries outlast a reload" {
+  set_time_limit(4m)
+  record = Record(years.longest())
+  var almanac = Almanac()
+  for _ in 0..12 { expect almanac.enter(record) }
+  tab = open_with(json.encode(almanac))
+  tab.reload()
+  expect listed(tab) == List.filled_by(12, n => "Year {12 - n}: 3,225 steps")
+}
+
+test "two tabs share one almanac, and neither figure is disturbed by the other's entry" {
+  set_time_limit(120s)
+  (first, second) = (open_figure(), open_figure())
+  second.click("Pause")
+  lead_and_meet(first)
+  expect listed(second) == ["Year 1: 30 steps"] and receipt(second) == ""
+  expect second.is_visible("Play") and second.count(css(".correction")) == 0
+  lead_and_meet(second)
+  for tab in [first, second] {
+    expect listed(tab) == ["Year 2: 30 steps", "Year 1: 30 steps"]
+  }
+
+  expect first.is_visible("Part them for another year")
+  expect receipt(first) == "Entered in the almanac as Year 1."
+}
+
+test "tabs whose lovers meet in the same frame get a year each" {
+  set_time_limit(120s)
+  tabs = [open_figure(), open_figure(), open_figure()]
+  for tab in tabs {
+    tab.reload()
+    lead(tab)
+    tab.click("Let them meet")
+  }
+
+  wait(12s)
+  expect tabs.map(receipt).sorted() == [1, 2, 3].map(n => "Entered in the almanac as Year {n}.")
+  expect tabs.all(tab => listed(tab).size == 3)
+}
+
+test "an entry that the browser won't save isn't listed, and takes no year from another tab" {
+  set_time_limit(120s)
+  tab = open_with(almanac_of(1))
+  tab.set_storage_full(true)
+  lead_and_meet(tab)
+  expect receipt(tab).starts_with("This crossing's entry couldn't be saved.")
+  expect listed(tab) == ["Year 1: 124 steps"]
+
+  tab.set_storage_full(false)
+  tab.store(:local, "almanac", almanac_of(2))
+  part(tab)
+  lead_and_meet(tab)
+  expect receipt(tab) == "Entered in the almanac as Year 3."
+    and listed(tab)[1] == "Year 2: 75 steps"
+}
+
+test "with nonsense saved, the page says so, the lovers set out, and the nonsense is kept aside" {
+  set_time_limit(120s)
+  nonsense = each("magpies!", "", "\{}", `{"entries":[{"year":1}],"last_year":1}`)
+  tab = open_with(nonsense)
+  expect tab.has_text(css(".almanac .notice"), "couldn't be read")
+  lead_and_meet(tab)
+  expect listed(tab) == ["Year 1: 30 steps"] and tab.count(css(".notice")) == 0
+  expect tab.stored(:local, "almanac.unread") == nonsense
+}

@@ -1,0 +1,28 @@
+// An entry's small plate. Every one is drawn from the figure's opening view, so that they can be
+// compared.
+import ../rules/almanac { Record }
+import ../rules/geometry { Point, point }
+import ../rules/roster { Lover }
+import ../rules/sky
+import ./camera { Camera, Lens, Spot, spot }
+
+pub const vignette_size = spot(120.0, 80.0)
+
+// The `river` is an outline, and the others are hers and then his.
+pub data Vignette { river: List<Spot>, banks: List<Spot>, routes: List<List<Spot>>, meeting: Spot }
+
+pub fn Vignette.new(record: Record) -> Vignette {
+  routes = Lover.all.map(lover => record.route(lover))
+  lens = Camera { zoom: 1.2 }.lens(vignette_size).taking_in(routes[0] + routes[1])
+  shores = [(-12.0, -60.0), (12.0, -60.0), (12.0, 30.0), (-12.0, 30.0)]
+  Vignette {
+    river: flattened(shores.map(((x, z)) => point(x, 0.0, z)), lens),
+    banks: flattened(Lover.all.map(sky.bank), lens),
+    routes: routes.map(route => flattened(route, lens)),
+    meeting: lens.see(record.meeting_place())?.at else (vignette_size / 2.0),
+  }
+}
+
+fn flattened(places: [Point], lens: Lens) -> List<Spot> {
+  places.filter_map(place => lens.see(place)?.at)
+}
