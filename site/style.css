@@ -184,7 +184,9 @@ figcaption {
   li { display: grid; grid-template-columns: 6.6rem 1fr; align-content: start; gap: 0.2rem 0.5rem; margin: 0; padding-block: 0.45rem }
   li + li { border-top: 1px solid var(--border) }
   li p { margin: 0; font-size: 0.95rem; line-height: 1.2 }
+  li .notice { grid-column: 1 / -1 }
   b { font-variant: small-caps; letter-spacing: 0.03em }
+  .choices { flex-wrap: wrap; gap: 0.25rem }
 
   svg { grid-row: span 2; width: 100%; border: 1px solid var(--black); background: var(--paper); forced-color-adjust: none }
   polyline { fill: none; stroke-width: 1.7; stroke-linejoin: round; stroke-linecap: round }

@@ -1,4 +1,5 @@
 // The almanac, as it's printed in the margin.
+import widgets/dialog
 import ./picture/camera { Spot }
 import ./picture/vignette { Vignette, vignette_size }
 import ./rules/almanac { Entry, Record, most_entries }
@@ -8,7 +9,7 @@ import ./shelf
 pub view Entries() {
   live count = shelf.almanac.entries.size
 
-  <section class="almanac">
+  <section class="almanac" tabindex="-1">
     <h2>"Almanac" <span>"{@count} of {most_entries} entered"</span></h2>
     <div role="status">
       if shelf.is_unreadable {
@@ -30,13 +31,33 @@ pub view Entries() {
 }
 
 view Row(entry: Entry) {
+  var is_stuck = false
+
   <li>
     <Plate record={entry.record}/>
     <p id="year-{entry.year}">
       <b>"Year {entry.year}:"</b>
       " {entry.record.steps.with_noun("step", "steps")}"
     </p>
+    <div class="choices" role="group" aria-labelledby="year-{entry.year}">
+      <button on.click={@is_stuck = not await ask_to_remove(entry.year)}>"Remove"</button>
+    </div>
+    if @is_stuck {
+      <div class="notice" role="alert">"The browser wouldn't save that, so this entry stays."</div>
+    }
   </li>
+}
+
+// Returns false if the reader agreed, and the browser didn't.
+fn ask_to_remove(year: Int) -> Bool {
+  has_agreed = await dialog.confirm(
+    "Remove Year {year}?",
+    detail: "Its routes will be lost, and its number won't be used again.",
+    accept: "Remove it",
+    decline: "Keep it",
+    is_destructive: true,
+  )
+  not has_agreed or shelf.remove(year)
 }
 
 view Plate(record: Record) {
@@ -66,7 +87,7 @@ pub view Receipt() {
         "Entered in the almanac as Year {year}."
       </p>
       some(:no_room) => <p class="notice">
-        "The almanac is full, so this crossing wasn't entered."
+        "The almanac is full, so this crossing wasn't entered. Remove an entry before they part, and it will be."
       </p>
       some(:not_saved) => <p class="notice">
         "This crossing's entry couldn't be saved. The browser's storage is full or shut."

@@ -156,3 +156,62 @@ test "with nonsense saved, the page says so, the lovers set out, and the nonsens
   expect listed(tab) == ["Year 1: 30 steps"] and tab.count(css(".notice")) == 0
   expect tab.stored(:local, "almanac.unread") == nonsense
 }
+
+fn press_on(tab: BrowserTab, year: Int, button: Str) {
+  tab.press_in(css("[aria-labelledby=year-{year}] button", text: button), "enter")
+}
+
+fn remove(tab: BrowserTab, year: Int) {
+  press_on(tab, year, "Remove")
+  tab.click("Remove it")
+}
+
+test "a full almanac enters a crossing once an entry is removed, and no number is used twice" {
+  set_time_limit(120s)
+  twelve = almanac_of(12)
+  tab = open_with(twelve)
+  before = listed(tab)
+  lead_and_meet(tab)
+  expect receipt(tab).starts_with("The almanac is full, so this crossing wasn't entered.")
+  press_on(tab, 12, "Remove")
+  expect tab.is_visible("Remove Year 12?")
+  if each(false, true) { tab.click("Keep it") } else { tab.press("escape") }
+  wait(1s)
+  expect listed(tab) == before and tab.stored(:local, "almanac") == twelve
+
+  remove(tab, 12)
+  expect listed(tab) == ["Year 13: 30 steps"] + before[1..]
+  expect receipt(tab) == "Entered in the almanac as Year 13."
+  for year in [13] + List.filled_by(11, n => n + 1) { remove(tab, year) }
+  wait(1s)
+  expect tab.is_visible(how_to_earn) and receipt(tab) == ""
+  tab.reload()
+  lead_and_meet(tab)
+  expect listed(tab) == ["Year 14: 30 steps"]
+}
+
+test "room that's made in another tab is used, but not once the festival is over" {
+  set_time_limit(120s)
+  (tab, other) = (open_with(almanac_of(12)), open_figure())
+  other.click("Pause")
+  lead_and_meet(tab)
+  has_parted = each(false, true)
+  if has_parted { tab.click("Part them for another year") }
+  remove(other, 3)
+  wait(1s)
+  expect listed(tab) == listed(other) and not listed(tab).has("Year 3: 124 steps")
+  expect listed(tab)[0] == if has_parted { "Year 12: 75 steps" } else { "Year 13: 30 steps" }
+}
+
+test "a removal that the browser won't save is refused, and one that it will makes room" {
+  set_time_limit(120s)
+  tab = open_with(almanac_of(2))
+  tab.set_storage_full(true)
+  lead_and_meet(tab)
+  remove(tab, 1)
+  expect tab.is_visible("The browser wouldn't save that, so this entry stays.")
+  expect listed(tab) == ["Year 2: 75 steps", "Year 1: 124 steps"]
+  tab.set_storage_full(false)
+  remove(tab, 1)
+  expect listed(tab) == ["Year 3: 30 steps", "Year 2: 75 steps"]
+}

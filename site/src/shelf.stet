@@ -44,17 +44,38 @@ fn change(make_change: fn(edit Almanac)) -> Bool {
   }
 }
 
-// This is called for each frame.
+// This is called for each frame. Another tab may make room during the festival.
 pub fn keep_up() {
   if story.crossing.act != :festival or not story.crossing.was_led {
     @fate = none
-  } else if @fate is none {
-    enter()
+  } else if @fate is none or (@fate == :no_room and @almanac.has_room()) {
+    _ = enter_after(_ => {})
   }
 }
 
-fn enter() {
+// Returns false if the browser wouldn't save.
+fn enter_after(make_room: fn(edit Almanac)) -> Bool {
   var has_room = false
-  is_saved = change((edit almanac) => has_room = almanac.enter(Record(story.crossing)))
-  @fate = if not is_saved { :not_saved } else if has_room { :entered(@almanac.last_year) } else { :no_room }
+  is_saved = change((edit almanac) => {
+    make_room(edit almanac)
+    has_room = almanac.enter(Record(story.crossing))
+  })
+
+  @fate = if not is_saved {
+    :not_saved
+  } else if has_room {
+    :entered(@almanac.last_year)
+  } else {
+    :no_room
+  }
+
+  is_saved
+}
+
+// Returns false if the browser wouldn't save. A crossing that's waiting is entered in the same save,
+// so that no other tab takes its place.
+pub fn remove(year: Int) -> Bool {
+  is_waiting = @fate is some(:no_room | :not_saved) and story.crossing.act == :festival
+  (is_waiting and enter_after((edit almanac) => almanac.remove(year)))
+    or change((edit almanac) => almanac.remove(year))
 }
