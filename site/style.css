@@ -187,6 +187,7 @@ figcaption {
   li .notice { grid-column: 1 / -1 }
   b { font-variant: small-caps; letter-spacing: 0.03em }
   .choices { flex-wrap: wrap; gap: 0.25rem }
+  [aria-pressed="true"]:enabled { background-color: var(--black); color: var(--paper) }
 
   svg { grid-row: span 2; width: 100%; border: 1px solid var(--black); background: var(--paper); forced-color-adjust: none }
   polyline { fill: none; stroke-width: 1.7; stroke-linejoin: round; stroke-linecap: round }

@@ -2,6 +2,7 @@
 import widgets/dialog
 import ./picture/camera { Spot }
 import ./picture/vignette { Vignette, vignette_size }
+import ./recall
 import ./rules/almanac { Entry, Record, most_entries }
 import ./rules/roster { Lover }
 import ./shelf
@@ -40,6 +41,12 @@ view Row(entry: Entry) {
       " {entry.record.steps.with_noun("step", "steps")}"
     </p>
     <div class="choices" role="group" aria-labelledby="year-{entry.year}">
+      <button
+        aria-pressed={recall.shown_year == entry.year}
+        on.click={recall.toggle_shown(entry.year)}
+      >
+        "Show"
+      </button>
       <button on.click={@is_stuck = not await ask_to_remove(entry.year)}>"Remove"</button>
     </div>
     if @is_stuck {

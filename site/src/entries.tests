@@ -1,7 +1,8 @@
 import json
 import test_tabs { BrowserTab, becomes_true, css, open_blank_tab, wait }
-import ./helpers { open_figure }
+import ./helpers { color_of, open_figure }
 import ./rules/almanac { Almanac }
+import ./rules/geometry { Point }
 import ./rules/years
 
 with test_tabs
@@ -214,4 +215,37 @@ test "a removal that the browser won't save is refused, and one that it will mak
   tab.set_storage_full(false)
   remove(tab, 1)
   expect listed(tab) == ["Year 3: 30 steps", "Year 2: 75 steps"]
+}
+
+// The share of the way along the middle of a route that's drawn in its lover's own ink.
+fn inked_share(tab: BrowserTab, route: [Point], lover: Lover) -> F64 {
+  ink = if lover == :weaver { [168, 106, 20] } else { [23, 102, 106] }
+  inked = List.filled_by(40, n => {
+    color = color_of(tab, route[20 + n / 4].mix(route[21 + n / 4], F64(n % 4) / 4.0))
+    max((color.r - ink[0]).abs(), max((color.g - ink[1]).abs(), (color.b - ink[2]).abs())) < 25
+  })
+
+  F64(inked.count(is_inked => is_inked)) / 40.0
+}
+
+fn is_dashed(tab: BrowserTab, record: Record) -> Bool {
+  wait(500ms)
+  shares = Lover.all.map(lover => inked_share(tab, record.route(lover), lover))
+  expect shares.all(share => share < 0.15) or shares.all(share => 0.25 < share < 0.8)
+  shares[0] > 0.25
+}
+
+test "Show draws one entry's routes dashed, until it's pressed again or the entry is removed" {
+  set_time_limit(120s)
+  (first, second) = (Record(years.spiral()), Record(years.after_spiral()))
+  tab = open_with(almanac_of(2))
+  tab.click("Pause")
+  expect not is_dashed(tab, first)
+  press_on(tab, 1, "Show")
+  expect is_dashed(tab, first) and not is_dashed(tab, second)
+  press_on(tab, 2, "Show")
+  expect is_dashed(tab, second) and not is_dashed(tab, first)
+  expect tab.texts(css("li:has([aria-pressed=true]) > p")) == ["Year 2: 75 steps"]
+  if each(false, true) { press_on(tab, 2, "Show") } else { remove(tab, 2) }
+  expect not is_dashed(tab, second) and tab.count(css("[aria-pressed=true]")) == 0
 }

@@ -6,6 +6,7 @@ import ./picture/labels { Labels }
 import ./picture/painter
 import ./picture/pen { start_page }
 import ./questions
+import ./recall
 import ./ride
 import ./shelf
 import ./story
@@ -35,7 +36,7 @@ fn animate(canvas: HTMLCanvasElement) {
       has_led: questions.has_led,
     }
 
-    painter.paint(pen, lens, story.crossing, labels, attention)
+    painter.paint(pen, lens, story.crossing, labels, attention, recall.shown_routes)
   }
 }
 

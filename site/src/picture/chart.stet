@@ -1,4 +1,5 @@
 // The thin lines that make the scene a diagram.
+import browser
 import math { tau }
 import random
 import ../rules/crossing { Crossing }
@@ -7,7 +8,7 @@ import ../rules/roster { Lover }
 import ../rules/sky
 import ./camera { Lens }
 import ./inks
-import ./pen { Pen, fill_dots, fill_sparkles, stroke_in_space }
+import ./pen { Pen, fill_dots, fill_sparkles, stroke, stroke_in_space }
 import ./river { Sparkle }
 
 // The rim is graduated in quarters of a lunar mansion.
@@ -59,6 +60,17 @@ pub fn draw_routes(pen: Pen, lens: Lens, crossing: Crossing) {
     stroke_in_space(pen, lens, [route], inks.color_of(lover), 0.9)
     fill_dots(pen, lens, route, inks.color_of(lover))
   }
+}
+
+// An entry's routes, hers and then his, are dashed. A pale edge lifts them off the river.
+pub fn draw_old_routes(pen: Pen, lens: Lens, routes: [List<Point>]) {
+  pen.set_line_dash([7.0, 5.0])
+  for side, route in routes {
+    stroke_in_space(pen, lens, [route], inks.starlight, 4.4)
+    stroke(pen, inks.color_of(Lover.all[side]), 2.2)
+  }
+
+  pen.set_line_dash(List<F64>())
 }
 
 pub fn draw_speed_lines(pen: Pen, lens: Lens, crossing: Crossing) {

@@ -1,7 +1,7 @@
 // Paints one frame of the figure, from the paper upward.
 import browser
 import ../rules/crossing { Crossing }
-import ../rules/geometry { eased }
+import ../rules/geometry { Point, eased }
 import ../rules/roster { Bird, Lover }
 import ./bird_shape { add_magpie }
 import ./camera { Lens }
@@ -20,9 +20,10 @@ import ./streamers { add_streamers }
 // What the reader is attending to. Until they've led someone, the rings say what they're for.
 pub data Attention { ridden: Bird?, hovered: Bird?, has_led: Bool }
 
-pub fn paint(pen: Pen, lens: Lens, crossing: Crossing, labels: Labels, attention: Attention) {
+pub fn paint(pen: Pen, lens: Lens, crossing: Crossing, labels: Labels, attention: Attention, old_routes: [List<Point>]) {
   Attention { ridden, hovered, has_led } = attention
   paint_ground(pen, lens, crossing.seconds)
+  chart.draw_old_routes(pen, lens, old_routes)
   chart.draw_routes(pen, lens, crossing)
   chart.draw_speed_lines(pen, lens, crossing)
   edge_patches(pen, boards(crossing).flattened(lens))
