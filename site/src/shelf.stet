@@ -72,8 +72,8 @@ fn enter_after(make_room: fn(edit Almanac)) -> Bool {
   is_saved
 }
 
-// Returns false if the browser wouldn't save. A crossing that's waiting is entered in the same save,
-// so that no other tab takes its place.
+// Returns false if the browser wouldn't save. A crossing that's waiting is entered in the same
+// save, so that no other tab takes its place.
 pub fn remove(year: Int) -> Bool {
   is_waiting = @fate is some(:no_room | :not_saved) and story.crossing.act == :festival
   (is_waiting and enter_after((edit almanac) => almanac.remove(year)))

@@ -20,7 +20,14 @@ import ./streamers { add_streamers }
 // What the reader is attending to. Until they've led someone, the rings say what they're for.
 pub data Attention { ridden: Bird?, hovered: Bird?, has_led: Bool }
 
-pub fn paint(pen: Pen, lens: Lens, crossing: Crossing, labels: Labels, attention: Attention, old_routes: [List<Point>]) {
+pub fn paint(
+  pen: Pen,
+  lens: Lens,
+  crossing: Crossing,
+  labels: Labels,
+  attention: Attention,
+  old_routes: [List<Point>],
+) {
   Attention { ridden, hovered, has_led } = attention
   paint_ground(pen, lens, crossing.seconds)
   chart.draw_old_routes(pen, lens, old_routes)

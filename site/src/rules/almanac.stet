@@ -2,6 +2,7 @@
 import json { Json }
 import ./crossing { Crossing }
 import ./geometry { Point, point }
+import ./retracing { Retracing }
 import ./roster { Lover }
 import ./walker { longest_route }
 
@@ -39,6 +40,10 @@ pub fn Record.route(self, lover: Lover) -> List<Point> {
 pub fn Record.meeting_place(self) -> Point { place_of(@met_at) }
 
 pub data Entry { key year: Int, record: Record }
+
+pub fn Entry.retracing(self) -> Retracing {
+  Retracing(@year, @record.route(:weaver), @record.route(:cowherd), @record.meeting_place())
+}
 
 // `last_year` remembers the numbers of entries that have been removed.
 pub type Almanac { pub readonly entries: List<Entry>, pub readonly last_year: Size }

@@ -1,9 +1,10 @@
 // The whole story, a tick at a time.
 import ./festival { Parade }
 import ./flock { Flock, Tick, is_within, longest_tick }
-import ./forecast { End, Forecast, Wishes, are_clear, clearing_seconds, contact }
+import ./forecast { End, Forecast, Wishes, are_clear, clearing_seconds }
 import ./geometry { Point, bearing_of, distance }
 import ./magpie { Magpie }
+import ./retracing { Retracing }
 import ./roster { Bird, Lover, flock_size, have_same_planks, most_resting }
 import ./sky { Lure }
 import ./walker { Walker, stride_seconds }
@@ -43,6 +44,7 @@ pub type Crossing {
   pub readonly was_led: Bool = false,
   steps_at_setting_off: Int = 0,
   leads: [Lead?; 2] = [none, none],
+  retracing: Retracing? = none,
   parade: Parade? = none,
   next_shift_at: F64 = 0.0,
   clear_at: F64 = 0.0,
@@ -122,6 +124,7 @@ pub fn Crossing.lead(edit self, lover: Lover, lure: Lure) {
 
   if not @are_apart() { return }
   @was_led = true
+  @retracing = none
   @leads[Int(lover)] = Lead { lure, until: @seconds + lure_seconds }
   @strolls_until = max(@strolls_until, @seconds + 2.0 * lure_seconds)
 }
@@ -135,7 +138,26 @@ pub fn Crossing.bring_together(edit self) {
   claim identical(@flock, old @flock)
 
   @leads = [none, none]
+  @retracing = none
   @strolls_until = 0.0
+}
+
+pub fn Crossing.can_retrace(self) -> Bool { @act is not :closing | :parting }
+pub fn Crossing.retraced_year(self) -> Int? { @retracing?.year }
+
+pub fn Crossing.retrace(edit self, take retracing: Retracing) {
+  claim identical(@flock, old @flock)
+
+  if not @can_retrace() { return }
+  @part()
+  @leads = [none, none]
+  @retracing = retracing
+}
+
+pub fn Crossing.stop_retracing(edit self) {
+  claim identical(@flock, old @flock)
+
+  @retracing = none
 }
 
 pub fn Crossing.part(edit self) {
@@ -231,6 +253,7 @@ fn Crossing.celebrate(edit self) {
   @meetings += 1
   @steps_at_meeting = @steps()
   @wanted_resting = 0
+  @retracing = none
   @parade = Parade(@walker(:weaver).route, @walker(:cowherd).route)
   @begin(:festival)
 }
@@ -253,7 +276,7 @@ fn Crossing.end_of_bridge(self, lover: Lover) -> End {
 
 // If the lovers would have no room to stand, or would bump on their way there, they go round again.
 fn Crossing.join_bridges(edit self) {
-  touch = contact(@end_of_bridge(:weaver), @end_of_bridge(:cowherd))
+  touch = @wishes().contact(@end_of_bridge(:weaver), @end_of_bridge(:cowherd))
   if touch == :apart or @are_getting_clear() { return }
   if touch == :joined and Forecast(@walkers, @flock, @wishes()).is_safe_to_join() {
     @begin(:closing)
@@ -286,6 +309,7 @@ fn Crossing.steer(edit self, tick: Tick) {
     edit walker = @walkers[side]
     if dodge.turns is some(turns) { walker.restart_tip(@flock, walker.tip.bearing + turns[side]) }
     walker.extend(wishes.aim(side), dodge.swerves[side], other, crew, tick)
+    if edit @retracing is some(retracing) { retracing.keep_up(side, walker.tip.at, walker.advance) }
   }
 }
 
@@ -294,6 +318,7 @@ fn Crossing.wishes(self) -> Wishes {
     lures: [@lure_or_stroll(:weaver), @lure_or_stroll(:cowherd)],
     are_seeking: not @is_strolling() or Lover.all.any(lover => @is_led_to_partner(lover)),
     clear_in: @clear_at - @seconds,
+    retracing: @retracing,
   }
 }
 

@@ -2,6 +2,7 @@
 // collision has to be seen coming while the bridges are still being laid.
 import ./flock { Flock }
 import ./geometry { Point, distance }
+import ./retracing { Retracing }
 import ./sky { Lure }
 import ./tip { Aim, Swerve, Tip }
 import ./walker { Walker, haste, stance, stride_seconds }
@@ -45,7 +46,7 @@ pub data End { plank: Point, stance: Point }
 
 // If one bridge has come down on top of the other, stopping would leave the lovers standing in the
 // same place. A join counts only if it has `doubt` paces to spare.
-pub fn contact(hers: End, his: End, doubt: F64 = 0.0) -> Contact {
+fn contact(hers: End, his: End, doubt: F64) -> Contact {
   gap = hers.plank - his.plank
   slack = min(1.7 - gap.length(), 0.7 - gap.y.abs())
   if slack < -doubt { return :apart }
@@ -96,10 +97,23 @@ fn Course.walk(edit self, strides: F64) {
 }
 
 // The bridges can't join for another `clear_in` seconds, and follow their `lures` until then even
-// if the lovers are seeking each other.
-pub data Wishes { lures: [Lure; 2], are_seeking: Bool, clear_in: F64 }
+// if the lovers are seeking each other. A `retracing` takes the place of both lures and seeking.
+pub data Wishes { lures: [Lure; 2], are_seeking: Bool, clear_in: F64, retracing: Retracing? }
+
+// Lovers who are retracing pass each other by until both have finished, and then go round again if
+// they've strayed from where they met before.
+pub fn Wishes.contact(self, hers: End, his: End, doubt: F64 = 0.0) -> Contact {
+  touch = contact(hers, his, doubt)
+  retracing = @retracing else return touch
+  if touch == :apart or not retracing.is_finished() { return :apart }
+  if retracing.is_near_old_meeting(hers.plank.mix(his.plank, 0.5)) { touch } else { :overlapping }
+}
 
 pub fn Wishes.aim(self, side: Int) -> Aim {
+  if @retracing is some(retracing) {
+    return if retracing.is_finished() and @clear_in <= 0.0 { :meet } else { retracing.aim(side) }
+  }
+
   if @are_seeking and @clear_in <= 0.0 { :meet } else { :follow(@lures[side]) }
 }
 
@@ -177,8 +191,12 @@ fn Forecast.look_further(edit self, swerves: [Swerve; 2], paces: Int) {
   for side in 0..2 {
     if needs_planks and not @are_joined {
       @courses[side].extend(@wishes.aim(side), swerves[side], @courses[1 - side].tip.at, strides)
+      if edit @wishes.retracing is some(retracing) {
+        retracing.keep_up(side, @courses[side].tip.at, strides)
+      }
+
       if @wishes.clear_in <= rough_seconds {
-        touch = contact(@courses[0].end(), @courses[1].end(), doubt: roughness)
+        touch = @wishes.contact(@courses[0].end(), @courses[1].end(), doubt: roughness)
         @are_joined = touch == :joined and @wishes.clear_in <= -rough_seconds
         if touch == :overlapping { @wishes.clear_in = clearing_seconds }
       }

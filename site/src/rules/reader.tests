@@ -1,4 +1,5 @@
 // A reader who does anything at any time, and what must be true throughout.
+import ./almanac { Entry, Record }
 import ./crossing { Crossing }
 import ./geometry { Point, distance, point }
 import ./roster { Bird, Lover, flock_size }
@@ -177,6 +178,28 @@ test "whatever the reader does, the lovers walk on birds that lap beneath, and c
   for (whim, tenths) in whims {
     reading.act_on(whim)
     reading.watch(tenths)
+  }
+
+  reading.meet()
+}
+
+test "whatever the reader does, a retracing keeps every rule of walking" (
+  before: [(Whim, Tenths); 4],
+  during: [(Whim, Tenths); 2],
+) {
+  set_time_limit(5m)
+  var reading = Reading {}
+  for (whim, tenths) in before {
+    reading.act_on(whim)
+    reading.watch(tenths)
+  }
+
+  reading.meet()
+  retracing = Entry { year: 1, record: Record(reading.crossing) }.retracing()
+  for (whim, tenths) in during {
+    reading.crossing.retrace(retracing)
+    reading.watch(4 * tenths)
+    reading.act_on(whim)
   }
 
   reading.meet()

@@ -1,5 +1,7 @@
+import ./almanac { Entry, Record }
 import ./geometry { point }
 import ./sky { Lure }
+import ./years
 
 fn answers(workbook: Workbook) -> List<Question> {
   Question.all.filter(question => workbook.answered.has(question))
@@ -19,6 +21,18 @@ fn after_leading(lure: Lure, seconds: Int, on_labels: [Lover] = []) -> List<Ques
 test "a reader who only watches gets no credit for where the lovers stroll" {
   var crossing = Crossing(), workbook = Workbook()
   for _ in 0..180 {
+    crossing.run(0.25)
+    workbook.watch(crossing, none, Lover.all)
+  }
+
+  expect answers(workbook) == [:meet]
+}
+
+test "retracing a spiral isn't leading, even just after a lure was given" {
+  var crossing = Crossing(), workbook = Workbook()
+  crossing.lead(:weaver, Cluster.sisters.lure())
+  crossing.retrace(Entry { year: 1, record: Record(years.spiral()) }.retracing())
+  for _ in 0..240 {
     crossing.run(0.25)
     workbook.watch(crossing, none, Lover.all)
   }

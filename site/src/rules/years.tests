@@ -41,7 +41,22 @@ pub fn after_spiral() -> Crossing {
 // She circles until the routes have forgotten their beginnings.
 pub fn longest() -> Crossing {
   var crossing = Crossing()
-  for seconds in 4..800 by 6 { lead_at(edit crossing, F64(seconds), :weaver, -6.0, 10.0, 3.0) }
+  for seconds in 4..800 by 6 {
+    lead_at(edit crossing, F64(seconds), :weaver, -6.0, 10.0, 3.0)
+  }
+
   meet_from(edit crossing, 800.0)
+  crossing
+}
+
+// They pass each other, and turn back.
+pub fn crossed() -> Crossing {
+  var crossing = Crossing()
+  for seconds in [4.0, 10.0] {
+    lead_at(edit crossing, seconds, :weaver, 10.0, 0.0, 6.0)
+    lead_at(edit crossing, seconds, :cowherd, -10.0, 0.0, 6.0)
+  }
+
+  meet_from(edit crossing, 18.0)
   crossing
 }

@@ -1,0 +1,201 @@
+import ./almanac { Entry, Record }
+import ./crossing { Crossing }
+import ./geometry { point }
+import ./roster { Lover }
+import ./years { lead_at, meet_from, run_until }
+
+fn retracing_of(record: Record, year: Int = 1) -> Retracing { Entry { year, record }.retracing() }
+
+// A step is crowded if the other lover was within a pace and a half on the way to it.
+data Step { at: Point, is_crowded: Bool }
+
+// Presses "Walk it again", checks the walk and the meeting, and returns each lover's steps.
+fn walk_again(edit crossing: Crossing, record: Record) -> List<List<Step>> {
+  footfalls = max(record.route(:weaver).size, record.route(:cowherd).size)
+  deadline = crossing.seconds + 60.0 + 0.5 * F64(footfalls)
+  var steps: List<List<Step>> = [[], []], is_crowded = [false, false], waits = [0, 0]
+  crossing.retrace(retracing_of(record))
+  while crossing.act != :festival {
+    expect crossing.retraced_year() == 1 and crossing.seconds < deadline
+    before = copy crossing.walkers.map(walker => (walker.steps, walker.stride))
+    crossing.run(1.0 / 60.0)
+    between = crossing.place_of(:weaver) - crossing.place_of(:cowherd)
+    if between.y.abs() < 4.0 { expect between.xz().length() >= 0.8 }
+    for side, walker in crossing.walkers {
+      if between.y.abs() < 4.5 and between.xz().length() < 1.5 { is_crowded[side] = true }
+      if walker.steps > before[side].0 {
+        steps[side].push(Step {
+          at: crossing.flock.feet[side].planted,
+          is_crowded: is_crowded[side],
+        })
+
+        is_crowded[side] = false
+      }
+
+      is_waiting =
+        crossing.act == :walking and (walker.stride >= 1.0 or walker.stride == before[side].1)
+      waits[side] = if is_waiting { waits[side] + 1 } else { 0 }
+      expect waits[side] <= 60
+    }
+  }
+
+  expect distance(crossing.meeting_place(), record.meeting_place()) < 5.0
+  expect crossing.retraced_year() is none
+  steps
+}
+
+// Each footfall but five at each end has a step within a pace, and those steps come in order. If
+// the lovers `may_swerve`, it's three paces where they were in each other's way.
+fn check_followed(record: Record, walked: [List<Step>], may_swerve: Bool = false) {
+  for side, steps in walked {
+    route = record.route(Lover.all[side])
+    var at = 0
+    for n in 5..route.size - 5 {
+      while at < steps.size {
+        has_swerved =
+          may_swerve and steps[max(at - 8, 0)..min(at + 8, steps.size)].any(step => step.is_crowded)
+        if distance(steps[at].at, route[n]) <= (if has_swerved { 3.0 } else { 1.0 }) { break }
+        at += 1
+      }
+
+      expect at < steps.size
+    }
+  }
+}
+
+test "after a reload they go back and climb the same spiral, and then walk a year that starts in mid-air" {
+  set_time_limit(120s)
+  (first, second) = (Record(years.spiral()), Record(years.after_spiral()))
+  var crossing = Crossing()
+  run_until(edit crossing, 10.0)
+  crossing.send_to_rest(each(0, 18))
+  walked = walk_again(edit crossing, first)
+  check_followed(first, walked)
+  for side, lover in Lover.all {
+    expect walked[side].any(step => distance(step.at, sky.bank(lover)) < 1.5)
+  }
+
+  expect walked[0].any(step => step.at.y > 9.0) and crossing.seconds < 101.0
+  expect distance(crossing.meeting_place(), point(0.2, 5.1, 9.3)) < 5.0 and not crossing.was_led
+
+  run_until(edit crossing, crossing.seconds + 3.0)
+  check_followed(second, walk_again(edit crossing, second))
+  expect distance(crossing.meeting_place(), point(-1.4, 2.8, -1.5)) < 5.0
+  expect crossing.meetings == 2 and not crossing.was_led
+}
+
+test "lovers whose routes cross on the same level pass each other, and meet only at the end" {
+  var crossing = years.crossed()
+  record = Record(crossing)
+  expect crossing.seconds.is_near(26.0, 0.1) and record.steps == 93
+  if each(false, true) { crossing = Crossing() }
+  check_followed(record, walk_again(edit crossing, record))
+}
+
+test "whoever finishes first circles nearby, and isn't met until the other has finished too" {
+  var crossing = Crossing()
+  his = List.filled_by(
+    60,
+    n => point(10.0 * (F64(n) / 10.0).cos(), 0.0, 10.0 * (F64(n) / 10.0).sin()),
+  )
+  crossing.retrace(Retracing(1, [his[59]], his, his[59]))
+
+  // She's there by now. His bridge gets to its start after 4 seconds, and takes 29 more.
+  run_until(edit crossing, 22.0)
+  while crossing.seconds < 33.0 {
+    expect crossing.act == :walking and distance(crossing.place_of(:weaver), his[59]) < 4.0
+    crossing.run(0.1)
+  }
+
+  run_until(edit crossing, 48.0)
+  expect crossing.act == :festival
+}
+
+test "the longest entry is walked from the oldest footfall that it kept" {
+  set_time_limit(4m)
+  record = Record(years.longest())
+  var crossing = Crossing()
+  walked = walk_again(edit crossing, record)
+  check_followed(record, walked)
+  expect walked[0].size > 1400
+    and walked[0][..50].any(step => distance(step.at, record.route(:weaver)[0]) < 1.0)
+}
+
+test "lovers who swerve twice in each lap of a long route make up the time" {
+  set_time_limit(4m)
+  laps = [1.0, -1.0].map(way => List.filled_by(1500, n => {
+    angle = way * F64(n) / 3.8 + way
+    point(3.8 * angle.cos(), 2.0, 3.8 * angle.sin())
+  }))
+
+  var crossing = Crossing()
+  crossing.retrace(Retracing(1, laps[0], laps[1], laps[0][1499].mix(laps[1][1499], 0.5)))
+  while crossing.act != :festival and crossing.seconds < 60.0 + 750.0 { crossing.run(0.02) }
+  expect crossing.act == :festival and crossing.seconds > 700.0
+}
+
+test "leading ends a retracing for both, and the crossing counts every step since they set off" {
+  var crossing = years.spiral()
+  crossing.retrace(retracing_of(Record(crossing)))
+  expect crossing.act == :parting
+  lead_at(edit crossing, crossing.seconds + 20.0, :cowherd, 8.0, 2.0, 8.0)
+  expect crossing.retraced_year() is none and crossing.was_led
+  meet_from(edit crossing, crossing.seconds + 8.0)
+  expect Record(crossing).steps == crossing.steps() - 124 and Record(crossing).steps > 100
+}
+
+type Seconds = Int where 3 <= it <= 40
+
+test "lovers who are let meet during a retracing do so in 25 seconds, and weren't led" (
+  later: Seconds,
+) {
+  var crossing = years.spiral()
+  crossing.retrace(retracing_of(Record(crossing)))
+  pressed_at = crossing.seconds + F64(later)
+  meet_from(edit crossing, pressed_at)
+  expect crossing.seconds < pressed_at + 25.0 and not crossing.was_led
+}
+
+test "another year can be chosen on the way, but not while they're closing or parting" {
+  (first, second) = (Record(years.spiral()), Record(years.crossed()))
+  var crossing = Crossing()
+  crossing.retrace(retracing_of(second, year: 2))
+  run_until(edit crossing, 15.0)
+  check_followed(first, walk_again(edit crossing, first))
+  crossing.part()
+  crossing.retrace(retracing_of(second))
+  run_until(edit crossing, crossing.seconds + 3.0)
+  crossing.bring_together()
+  while crossing.act != :closing { crossing.run(0.02) }
+  crossing.retrace(retracing_of(second))
+  expect crossing.retraced_year() is none
+}
+
+type Paces = Int where -12 <= it <= 12
+type Resting = Int where 0 <= it <= 18
+type Tenths = Int where 1 <= it <= 60
+data Tug { lover: Lover, x: Paces, y: Paces, z: Paces, resting: Resting, tenths: Tenths }
+
+fn tug_about(edit crossing: Crossing, tugs: [Tug]) {
+  for tug in tugs {
+    at = sky.within_bounds(point(F64(tug.x), F64(tug.y), F64(tug.z)))
+    crossing.lead(tug.lover, Lure { at })
+    crossing.send_to_rest(tug.resting)
+    run_until(edit crossing, crossing.seconds + F64(tug.tenths) / 10.0)
+  }
+}
+
+test "any crossing can be walked again, from wherever the lovers have got to" (
+  then: [Tug; 8],
+  since: [Tug; 3],
+) {
+  set_time_limit(5m)
+  var crossing = Crossing()
+  tug_about(edit crossing, then)
+  meet_from(edit crossing, crossing.seconds)
+  record = Record(crossing)
+  crossing.part()
+  tug_about(edit crossing, since)
+  while not crossing.can_retrace() { crossing.run(0.02) }
+  check_followed(record, walk_again(edit crossing, record), may_swerve: true)
+}
