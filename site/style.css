@@ -62,6 +62,7 @@ figure {
   border: 1px solid var(--black);
   outline: 2px solid var(--black);
   outline-offset: 2px;
+  scroll-margin: 6px;
 }
 
 .sky { position: relative }
@@ -121,6 +122,7 @@ aside h2 span { color: var(--faint); font-weight: 400; letter-spacing: 0.06em }
 .apparatus { display: grid; gap: 0.55rem }
 .apparatus label { row-gap: 0.15rem; font-size: 0.95rem; font-weight: 400 }
 .note { margin: 0.15rem 0 0; color: var(--faint); font-size: 0.85rem; font-style: italic; line-height: 1.25 }
+.retracing { color: var(--red) }
 .notice { margin: 0.3rem 0 0; color: var(--red); font-size: 0.85rem; line-height: 1.25 }
 
 /* This keeps room for a second line, so that the controls below don't jump. */
@@ -186,7 +188,9 @@ figcaption {
   li p { margin: 0; font-size: 0.95rem; line-height: 1.2 }
   li .notice { grid-column: 1 / -1 }
   b { font-variant: small-caps; letter-spacing: 0.03em }
+  .walked p, .walked svg { border-color: var(--red); color: var(--red) }
   .choices { flex-wrap: wrap; gap: 0.25rem }
+  .again { flex-basis: 100% }
   [aria-pressed="true"]:enabled { background-color: var(--black); color: var(--paper) }
 
   svg { grid-row: span 2; width: 100%; border: 1px solid var(--black); background: var(--paper); forced-color-adjust: none }

@@ -19,6 +19,7 @@ pub view Apparatus() {
 view Leading() {
   live are_apart = story.crossing.are_apart()
   live led = Lover.all.filter(lover => story.crossing.lure(lover) is not none)
+  live year = story.crossing.retraced_year()
   live has_rings =
     viewpoint.ridden is none and not (story.is_paused and story.crossing.act == :printed)
 
@@ -37,7 +38,12 @@ view Leading() {
       }
     </div>
     <p class="note">
-      if not @are_apart {
+      <span class="retracing" role="status">
+        if @year is some(year) { "They are walking Year {year} again. " }
+      </span>
+      if @year is not none {
+        if @are_apart { "Leading either of them will end that." }
+      } else if not @are_apart {
         "They need no leading now. Drag the sky to turn it."
       } else if @led.size == 2 {
         "They are both following you."
@@ -88,17 +94,18 @@ view Resting() {
 
 view Meeting() {
   live have_met = story.crossing.act == :festival
-  live is_strolling = story.crossing.is_strolling()
+  live can_be_brought = story.crossing.is_strolling()
+    or (story.crossing.are_apart() and story.crossing.retraced_year() is not none)
   live is_parting = story.crossing.act == :parting
 
   <button
     class="meeting"
-    disabled={not (@have_met or @is_strolling)}
+    disabled={not (@have_met or @can_be_brought)}
     on.click={if @have_met { story.part() } else { story.bring_together() }}
   >
     if @have_met {
       "Part them for another year"
-    } else if @is_strolling {
+    } else if @can_be_brought {
       "Let them meet"
     } else if @is_parting {
       "They are saying goodbye"

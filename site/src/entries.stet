@@ -6,6 +6,7 @@ import ./recall
 import ./rules/almanac { Entry, Record, most_entries }
 import ./rules/roster { Lover }
 import ./shelf
+import ./story
 
 pub view Entries() {
   live count = shelf.almanac.entries.size
@@ -33,14 +34,19 @@ pub view Entries() {
 
 view Row(entry: Entry) {
   var is_stuck = false
+  live can_retrace = story.crossing.can_retrace()
+  live is_walked = story.crossing.retraced_year() == entry.year
 
-  <li>
+  <li class.walked={@is_walked}>
     <Plate record={entry.record}/>
     <p id="year-{entry.year}">
       <b>"Year {entry.year}:"</b>
       " {entry.record.steps.with_noun("step", "steps")}"
     </p>
     <div class="choices" role="group" aria-labelledby="year-{entry.year}">
+      <button class="again" disabled={not @can_retrace} on.click={recall.walk_again(entry)}>
+        "Walk it again"
+      </button>
       <button
         aria-pressed={recall.shown_year == entry.year}
         on.click={recall.toggle_shown(entry.year)}

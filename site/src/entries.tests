@@ -1,6 +1,6 @@
 import json
 import test_tabs { BrowserTab, becomes_true, css, open_blank_tab, wait }
-import ./helpers { color_of, open_figure }
+import ./helpers { canvas, color_of, open_figure }
 import ./rules/almanac { Almanac }
 import ./rules/geometry { Point }
 import ./rules/years
@@ -248,4 +248,82 @@ test "Show draws one entry's routes dashed, until it's pressed again or the entr
   expect tab.texts(css("li:has([aria-pressed=true]) > p")) == ["Year 2: 75 steps"]
   if each(false, true) { press_on(tab, 2, "Show") } else { remove(tab, 2) }
   expect not is_dashed(tab, second) and tab.count(css("[aria-pressed=true]")) == 0
+}
+
+fn walked_year(tab: BrowserTab) -> Text { tab.texts(css(".retracing")).join("") }
+
+test "walking a year again shows it, unpauses the figure, earns nothing and leaves it as it was" {
+  set_time_limit(4m)
+  two = almanac_of(2)
+  tab = open_with(two)
+  wait(9500ms)
+  for key in ["p", "w"] { tab.press(key) }
+  press_on(tab, 1, "Walk it again")
+  expect walked_year(tab) == "They are walking Year 1 again." and tab.is_visible("Pause")
+  expect tab.texts(css("li:has([aria-pressed=true]) > p")) == ["Year 1: 124 steps"]
+
+  // None of this is leading, though she had been chosen.
+  tab.press("left")
+  tab.type("Send magpies off to rest", "18")
+  tab.type("Ride along with", "7. Basket")
+  tab.click("Pause")
+  wait(2s)
+  tab.click("Play")
+  wait(35s)
+  expect walked_year(tab) == "They are walking Year 1 again." and tab.is_enabled("Let them meet")
+  await_festival(tab, 56s)
+  expect walked_year(tab) == "" and tab.count(css(".correction")) == 1
+
+  press_on(tab, 2, "Walk it again")
+  expect tab.is_visible("They are saying goodbye") and tab.count(css(".again:disabled")) == 2
+  expect walked_year(tab) == "They are walking Year 2 again."
+  await_festival(tab, 79s)
+  expect tab.stored(:local, "almanac") == two and receipt(tab) == ""
+  expect tab.count(css(".questions li:nth-child(-n + 4) .answer")) == 0
+  expect tab.count(css(".questions li:nth-child(n + 5) .answer")) == 3
+}
+
+type Ending = lead | meet | remove | remove_elsewhere
+
+test "leading, letting them meet or removing the entry ends a retracing, and only leading earns one" {
+  set_time_limit(4m)
+  tab = open_with(almanac_of(3))
+  press_on(tab, 2, "Walk it again")
+  wait(5s)
+  press_on(tab, 1, "Walk it again")
+  remove(tab, 3)
+  wait(20s)
+  expect walked_year(tab) == "They are walking Year 1 again."
+  ending = Ending.all[each(0..4)]
+  match ending {
+    :lead => lead(tab)
+    :meet => tab.click("Let them meet")
+    :remove => remove(tab, 1)
+    :remove_elsewhere => remove(open_figure(), 1)
+  }
+
+  expect walked_year(tab) == ""
+  await_festival(tab, if ending == :meet { 25s } else { 45s })
+  expect (receipt(tab) != "") == (ending == :lead)
+  if ending == :lead {
+    steps = tab.texts(css(".correction"))[0].cut_text("met after ").1 else ""
+    expect "{listed(tab)[0]}." == "Year 4: {steps}"
+  }
+}
+
+test "with a full almanac the figure keeps its size, and is in view when a retracing starts" {
+  set_time_limit(120s)
+  tab = open_with(almanac_of(12))
+  tab.click("Pause")
+  (width, height, size) = each((1280, 800, (922.0, 599.0)), (390, 800, (359.0, 468.0)))
+  tab.resize(width, height)
+  press_on(tab, 1, "Walk it again")
+  wait(1s)
+  sky = tab.bounding_box(canvas())
+  expect sky.width.is_near(size.0, 1.0) and sky.height.is_near(size.1, 1.0)
+  for box in [sky, tab.bounding_box(css(".retracing"))] {
+    expect 0.0 <= box.y and box.y + box.height <= F64(height)
+  }
+
+  expect not tab.overflows_horizontally(css("html, aside, .back-matter"))
 }

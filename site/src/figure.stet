@@ -41,7 +41,7 @@ fn animate(canvas: HTMLCanvasElement) {
 }
 
 pub view Plate() {
-  <div class="plate">
+  <div class="plate" id="plate">
     <div class="sky"><Sky/></div>
     // These go under the sky, since they'd hide birds if they were on it.
     <div class="foot">

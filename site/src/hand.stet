@@ -51,6 +51,12 @@ pub fn choose(lover: Lover) {
   @key_grip = none
 }
 
+pub fn let_go() {
+  @chosen = none
+  @key_grip = none
+  @grip = none
+}
+
 fn lover_led_from(at: Spot) -> Lover? {
   if not story.crossing.are_apart() { return none }
   if @chosen is not none { return @chosen }

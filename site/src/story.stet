@@ -1,5 +1,6 @@
 // The crossing that the page is showing, and what the reader can do to it.
 import ./rules/crossing { Crossing }
+import ./rules/retracing { Retracing }
 import ./rules/roster { Lover }
 import ./rules/sky { Lure }
 
@@ -25,7 +26,13 @@ pub fn toggle_pause() {
   @is_paused = not @is_paused
 }
 
-// These two would seem to do nothing in a figure that stayed paused.
+pub fn stop_retracing() {
+  claim identical(@crossing.flock, old @crossing.flock)
+
+  @crossing.stop_retracing()
+}
+
+// These three would seem to do nothing in a figure that stayed paused.
 pub fn bring_together() {
   claim identical(@crossing.flock, old @crossing.flock)
 
@@ -37,6 +44,13 @@ pub fn part() {
   claim identical(@crossing.flock, old @crossing.flock)
 
   @crossing.part()
+  @is_paused = false
+}
+
+pub fn retrace(take retracing: Retracing) {
+  claim identical(@crossing.flock, old @crossing.flock)
+
+  @crossing.retrace(retracing)
   @is_paused = false
 }
 
