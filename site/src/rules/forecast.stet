@@ -149,9 +149,11 @@ pub fn Forecast.dodge(self) -> Dodge {
 
 fn Forecast.best_swerves(self, turns: [F64; 2]?) -> (Dodge, F64) {
   var best = (Dodge {}, F64.infinity())
-  for hers in Swerve.all {
-    for his in Swerve.all {
-      dodge = Dodge { swerves: [hers, his], turns }
+  does_she_give_way = @wishes.retracing is some(retracing) and retracing.does_she_give_way()
+  for last_resort in Swerve.all {
+    for first_resort in Swerve.all {
+      swerves = if does_she_give_way { [first_resort, last_resort] } else { [last_resort, first_resort] }
+      dodge = Dodge { swerves, turns }
       crowding = @crowding(dodge)
       if crowding < best.1 { best = (dodge, crowding) }
       if crowding == 0.0 { return best }

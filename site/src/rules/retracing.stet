@@ -18,13 +18,15 @@ data Trail { footfalls: Frozen<List<Point>>, next: Int = 0, paces: F64 = 0.0 }
 
 fn Trail.is_finished(self) -> Bool { @next >= @footfalls.size }
 
+fn Trail.paces_lost(self) -> F64 { @paces - F64(@next) }
+
 fn Trail.is_done_with_next(self, tip: Point) -> Bool {
   footfall = @footfalls[@next]
   range = distance(tip, footfall)
   if range < near_enough { return true }
   before = @footfalls.get(@next - 1) else return false
   after = @footfalls.get(@next + 1) else return false
-  is_late = @paces > F64(@next) + most_lost
+  is_late = @paces_lost() > most_lost
   if is_late and range < hurried_sight and distance(before, after) > 1.8 { return true }
 
   // A tip that has swerved wide of a footfall doesn't go back for it.
@@ -47,6 +49,13 @@ pub fn Retracing.new(
 
 pub fn Retracing.is_finished(self) -> Bool { @trails[0].is_finished() and @trails[1].is_finished() }
 pub fn Retracing.is_near_old_meeting(self, place: Point) -> Bool { distance(place, @met_at) < 4.9 }
+
+// Where one swerve is enough, it's made by whoever has finished. Otherwise it's his to make, until
+// he has lost more time by it than she has.
+pub fn Retracing.does_she_give_way(self) -> Bool {
+  (hers, his) = (@trails[0], @trails[1])
+  not his.is_finished() and (hers.is_finished() or his.paces_lost() > hers.paces_lost() + 5.0)
+}
 
 // Whoever has finished circles the end of their route.
 pub fn Retracing.aim(self, side: Int) -> Aim {

@@ -134,6 +134,22 @@ test "lovers who swerve twice in each lap of a long route make up the time" {
   expect crossing.act == :festival and crossing.seconds > 700.0
 }
 
+// His route is the longer for all its swerves, and he'd fall far behind if he had to make them
+// again.
+test "lovers who circled each other for twelve minutes share the swerving, and have time in hand" {
+  set_time_limit(5m)
+  var crossing = Crossing()
+  for second in 3..800 {
+    lead_at(edit crossing, F64(second), :weaver, 4.0, 1.0, -3.0)
+    lead_at(edit crossing, F64(second), :cowherd, 4.0, 3.7, -3.0)
+  }
+
+  meet_from(edit crossing, 800.0)
+  (record, pressed_at) = (Record(crossing), crossing.seconds)
+  check_followed(record, walk_again(edit crossing, record), may_swerve: true)
+  expect record.route(:cowherd).size == 1500 and crossing.seconds < pressed_at + 30.0 + 750.0
+}
+
 test "leading ends a retracing for both, and the crossing counts every step since they set off" {
   var crossing = years.spiral()
   crossing.retrace(retracing_of(Record(crossing)))
