@@ -154,13 +154,21 @@ fn Forecast.best_swerves(self, turns: [F64; 2]?) -> (Dodge, F64) {
     for first_resort in Swerve.all {
       swerves = if does_she_give_way { [first_resort, last_resort] } else { [last_resort, first_resort] }
       dodge = Dodge { swerves, turns }
-      crowding = @crowding(dodge)
+      crowding = @crowding(dodge) + (if @is_winding(swerves) { slight_crowding / 10.0 } else { 0.0 })
       if crowding < best.1 { best = (dodge, crowding) }
       if crowding == 0.0 { return best }
     }
   }
 
   best
+}
+
+// Tips that swerve the same way, one above the other, could keep that up for ever. So any other
+// dodge that's as clear comes first.
+fn Forecast.is_winding(self, swerves: [Swerve; 2]) -> Bool {
+  swerves[0] != :as_aimed
+    and swerves[0] == swerves[1]
+    and (@courses[0].tip.at - @courses[1].tip.at).y.abs() >= headroom
 }
 
 // This is 0 if the lovers keep well clear, and grows with how close they come and for how long.

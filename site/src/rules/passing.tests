@@ -4,6 +4,7 @@ import ./crossing { Crossing }
 import ./geometry { Point, point }
 import ./roster { Lover }
 import ./sky { Lure }
+import ./years { meet_from }
 
 fn watch_until(edit crossing: Crossing, seconds: F64) {
   while crossing.seconds < seconds - 0.001 {
@@ -98,6 +99,38 @@ test "a reader who dithers just as the bridges are about to join doesn't get the
   }
 
   while crossing.act == :parting { watch_until(edit crossing, crossing.seconds + 0.01) }
+  crossing.bring_together()
+  watch_until(edit crossing, crossing.seconds + 25.0)
+  expect crossing.act == :festival
+}
+
+fn wander(edit crossing: Crossing, edit rng: random.Rng, tugs: Int, longest_gap: F64) {
+  across = [1.0, 4.0, 8.0, 18.0][rng.below(4)]
+  leads_both = rng.below(3) == 0
+  for _ in 0..tugs {
+    if rng.below(6) == 0 { crossing.send_to_rest(some_resting(edit rng)) }
+    (x, y, z) = (rng.float() * 2.0 - 1.0, rng.float() * 14.0 - 2.0, rng.float() * 2.0 - 1.0)
+    lure = Lure { at: sky.within_bounds(point(x * across, y, z * across)) }
+    if leads_both {
+      for lover in Lover.all { crossing.lead(lover, lure) }
+    } else {
+      crossing.lead(Lover.all[rng.below(2)], lure)
+    }
+
+    watch_until(edit crossing, crossing.seconds + rng.float() * longest_gap)
+  }
+}
+
+// With this seed she ends up just over four paces above him, with both bridges swerving left.
+test "lovers who swerve one above the other don't wind round together for ever" {
+  var rng = random.new(201170), crossing = Crossing()
+  expect rng.below(2) == 0
+  wander(edit crossing, edit rng, 3, 6.0)
+  meet_from(edit crossing, crossing.seconds)
+  crossing.part()
+  watch_until(edit crossing, crossing.seconds + 2.6)
+  tugs = 1 + rng.below(40)
+  wander(edit crossing, edit rng, tugs, 3.0)
   crossing.bring_together()
   watch_until(edit crossing, crossing.seconds + 25.0)
   expect crossing.act == :festival
