@@ -202,13 +202,21 @@ figcaption {
   .route-cowherd { stroke: var(--teal) }
 }
 
-/* On a narrow screen the margin goes under the figure, and the page scrolls. */
+/* On a narrow screen the margin goes under the figure, and the page scrolls. The caption goes above,
+   so that the sky and all of the controls are in view together. */
 @media (max-width: 56rem) {
   .leaf { grid-template: none / minmax(0, 1fr); height: auto; min-height: 100dvh; padding: 0.75rem 0.9rem 2rem }
   .leaf > header { grid-template-columns: 1fr; gap: 0; text-align: center }
   .leaf > header p:last-child { display: none }
+  figure { grid-template-rows: none }
+  figcaption { order: -1 }
   .sky { height: min(120vw, 68dvh) }
   aside { overflow: visible }
+  .apparatus { gap: 0.25rem }
+  .apparatus h2 { position: absolute; clip-path: inset(50%) }
+  .apparatus .note { margin-top: 0.1rem; line-height: 1.12 }
+  .resting label { display: flex; align-items: center; gap: 0.6rem; white-space: nowrap }
+  .resting input { flex: 1; width: 0 }
 }
 
 @media (max-width: 40rem) {

@@ -117,6 +117,20 @@ test "the page fits a phone, and the commentary stays clear of the figure's butt
   expect not tab.bounding_box(css(".commentary")).overlaps(tab.bounding_box(css(".corner")))
 }
 
+test "on a phone, the whole sky is on the screen with the slider and the button, even on a ride" {
+  tab = open_figure()
+  tab.resize(390, 800)
+  tab.type("Ride along with", each("no magpie", "13. Encampment"))
+  tab.type("Send magpies off to rest", each("0", "18"))
+  wait(500ms)
+  sky = tab.bounding_box(canvas())
+  expect sky.height == 468.0
+  for control in ["Send magpies off to rest", "Let them meet"] {
+    box = tab.bounding_box(control)
+    expect box.y > sky.y and box.y + box.height - sky.y <= 800.0
+  }
+}
+
 test "nothing on the page lies over the sky, on any screen, with or without a ride" {
   set_time_limit(120s)
   tab = open_figure()

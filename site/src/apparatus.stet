@@ -72,7 +72,7 @@ view Resting() {
   live are_apart = story.crossing.are_apart()
   live lap_seconds = story.crossing.lap_seconds()
 
-  <div>
+  <div class="resting">
     <label>
       "Send magpies off to rest"
       <input
