@@ -105,9 +105,10 @@ button:disabled { opacity: 1; border-color: #a99d7c; color: #857a5e }
 h2 { margin: 0; font-size: 0.72rem; letter-spacing: 0.14em; text-transform: uppercase }
 
 dialog { border: 3px double var(--black); background: var(--paper); color: var(--black) }
+dialog.confirm h2 { margin-bottom: 1rem }
 dialog dl { margin-block: 1rem }
 
-aside { display: grid; align-content: start; gap: 1rem; overflow-y: auto; margin: -3px; padding: 0 3px }
+aside { display: grid; align-content: start; gap: 1rem; overflow-y: auto; margin: -3px -4px; padding: 0 4px }
 aside h2 { display: flex; justify-content: space-between; padding-top: 0.3rem; border-top: 2px solid var(--black) }
 aside h2 span { color: var(--faint); font-weight: 400; letter-spacing: 0.06em }
 
@@ -115,8 +116,10 @@ aside h2 span { color: var(--faint); font-weight: 400; letter-spacing: 0.06em }
 
 /* If there's room, the controls stay put while a long almanac is scrolled. */
 @media (width > 56rem) and (height >= 42rem) {
-  aside { grid-template-rows: auto minmax(0, 1fr) }
-  .back-matter { overflow-y: auto; margin-inline: -3px; padding: 0 3px 3px }
+  aside { grid-template-rows: auto minmax(0, 1fr); gap: 0 }
+  .apparatus { padding-bottom: 1rem; border-bottom: 2px solid var(--black) }
+  .questions h2 { border-top: 0 }
+  .back-matter { overflow-y: auto; margin-inline: -4px; padding: 0 4px 4px }
 }
 
 .apparatus { display: grid; gap: 0.55rem }

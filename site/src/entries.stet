@@ -37,6 +37,19 @@ view Row(entry: Entry) {
   live can_retrace = story.crossing.can_retrace()
   live is_walked = story.crossing.retraced_year() == entry.year
 
+  action ask_to_remove() {
+    skip if running
+
+    has_agreed = await dialog.confirm(
+      "Remove Year {entry.year}?",
+      detail: "Its routes will be lost, and its number won't be used again.",
+      accept: "Remove it",
+      decline: "Keep it",
+      is_destructive: true,
+    )
+    if has_agreed { @is_stuck = not shelf.remove(entry.year) }
+  }
+
   <li class.walked={@is_walked}>
     <Plate record={entry.record}/>
     <p id="year-{entry.year}">
@@ -53,24 +66,12 @@ view Row(entry: Entry) {
       >
         "Show"
       </button>
-      <button on.click={@is_stuck = not await ask_to_remove(entry.year)}>"Remove"</button>
+      <button on.click={ask_to_remove()}>"Remove"</button>
     </div>
     if @is_stuck {
       <div class="notice" role="alert">"The browser wouldn't save that, so this entry stays."</div>
     }
   </li>
-}
-
-// Returns false if the reader agreed, and the browser didn't.
-fn ask_to_remove(year: Int) -> Bool {
-  has_agreed = await dialog.confirm(
-    "Remove Year {year}?",
-    detail: "Its routes will be lost, and its number won't be used again.",
-    accept: "Remove it",
-    decline: "Keep it",
-    is_destructive: true,
-  )
-  not has_agreed or shelf.remove(year)
 }
 
 view Plate(record: Record) {

@@ -84,7 +84,7 @@ test "each plate draws both of its own routes, inside its frame" {
     points = tab.attribute(css("li:last-child .route-{lover.name}"), "points") else ""
     spots =
       points.split(' ').list().map(pair => pair.split(',').list().map(n => n.to_float() else -1.0))
-    expect spots.size == 62 and spots.all(at => 0.0 < at[0] < 120.0 and 0.0 < at[1] < 80.0)
+    expect spots.size == 62 and spots.all(at => 0.0 < at[0] < 120.0 and 0.0 < at[1] < 98.0)
 
     // She sets out from the left, and he from the right.
     expect if lover == :weaver { spots[0][0] < 20.0 } else { spots[0][0] > 100.0 }
@@ -326,4 +326,14 @@ test "with a full almanac the figure keeps its size, and is in view when a retra
   }
 
   expect not tab.overflows_horizontally(css("html, aside, .back-matter"))
+}
+
+test "the question about removing is legible, and the focus stays in the almanac afterward" {
+  tab = open_with(almanac_of(2))
+  press_on(tab, 2, "Remove")
+  wait(1s)
+  expect not tab.bounding_box(css("dialog h2")).overlaps(tab.bounding_box(css("dialog p")))
+  tab.press_in("Remove it", "enter")
+  wait(1s)
+  expect listed(tab) == ["Year 1: 124 steps"] and tab.count(css(".almanac:focus-within")) == 1
 }

@@ -6,7 +6,7 @@ import ../rules/roster { Lover }
 import ../rules/sky
 import ./camera { Camera, Lens, Spot, spot }
 
-pub const vignette_size = spot(120.0, 80.0)
+pub const vignette_size = spot(120.0, 98.0)
 
 // The `river` is an outline, and the others are hers and then his.
 pub data Vignette { river: List<Spot>, banks: List<Spot>, routes: List<List<Spot>>, meeting: Spot }
@@ -14,7 +14,7 @@ pub data Vignette { river: List<Spot>, banks: List<Spot>, routes: List<List<Spot
 pub fn Vignette.new(record: Record) -> Vignette {
   routes = Lover.all.map(lover => record.route(lover))
   lens = Camera { zoom: 1.2 }.lens(vignette_size).taking_in(routes[0] + routes[1])
-  shores = [(-12.0, -60.0), (12.0, -60.0), (12.0, 30.0), (-12.0, 30.0)]
+  shores = [(-12.0, -90.0), (12.0, -90.0), (12.0, 40.0), (-12.0, 40.0)]
   Vignette {
     river: flattened(shores.map(((x, z)) => point(x, 0.0, z)), lens),
     banks: flattened(Lover.all.map(sky.bank), lens),
