@@ -1,10 +1,16 @@
 // The labels were set for a figure that would keep still. They hang on springs, as do their leader
 // lines, and so are always a little late.
+import math { tau }
 import ../rules/crossing { Crossing }
 import ../rules/geometry { Point, point, up }
 import ../rules/roster { Lover }
 import ../rules/sky { Cluster }
 import ./camera { Lens, Spot, spot }
+import ./scenery
+
+// A label that's walked on sags by this many pixels, and tips by up to this many radians.
+const sag = 12.0
+const steepest_tilt = 0.35
 
 // A label hangs at its `home` in the sky, so that it turns with everything else.
 pub table Subject | words: Str                | home: Point {
@@ -74,8 +80,11 @@ fn Subject.has_room(self, lens: Lens) -> Bool {
 }
 
 fn Subject.hook(self, lens: Lens) -> Spot {
-  margin = @extent(lens) + spot(8.0, 8.0)
-  at = lens.see(@home)?.at else lens.size
+  framed(lens.see(@home)?.at else lens.size, @extent(lens), lens)
+}
+
+fn framed(at: Spot, extent: Spot, lens: Lens) -> Spot {
+  margin = extent + spot(8.0, 8.0)
   at.min(lens.size - margin).max(margin)
 }
 
@@ -89,17 +98,30 @@ pub fn Labels.keep_up(edit self, lens: Lens, crossing: Crossing, seconds: F64) {
   }
 
   feet = Lover.all.filter_map(lover => lens.see(crossing.place_of(lover))?.at)
+  stars = star_discs(lens)
   var taken = List<(Spot, Spot)>()
   for edit label in @all {
     target = lens.see(label.subject.place(crossing))?.at
     extent = label.subject.extent(lens)
-    hook = clear_of(taken, label.subject.hook(lens), extent, lens)
+    hook = out_from_under(
+      stars,
+      taken,
+      clear_of(taken, label.subject.hook(lens), extent, lens),
+      extent,
+      lens,
+    )
     label.is_shown = label.subject.has_room(lens)
       and target is some(at)
       and at == at.max(spot(0.0, 0.0)).min(lens.size)
     if label.is_shown { taken.push((hook, extent)) }
     label.is_struck_out = label.subject == :shortfall and not crossing.are_apart()
-    label.footing = feet.filter_map(foot => footing(foot - hook, extent)).first()
+
+    // A label doesn't give way if that would tip its words under a star.
+    label.footing = feet
+      .filter_map(foot => footing(foot - hook, extent))
+      .first_where(
+        along => not is_under(stars, hook + spot(0.0, sag), extent, along * steepest_tilt)
+      )
     label.swing(hook, target else hook, seconds)
   }
 }
@@ -128,11 +150,55 @@ fn Label.new(subject: Subject, lens: Lens, crossing: Crossing) -> Label {
 // Moves a label up or down until it's off those that have already been placed.
 fn clear_of(taken: [(Spot, Spot)], hook: Spot, extent: Spot, lens: Lens) -> Spot {
   var at = hook
-  while taken.any(((other, reach)) => is_inside(at - other, extent + reach)) {
+  while is_on(taken, at, extent) {
     at.y += if hook.y < lens.size.y / 2.0 { 3.0 } else { -3.0 }
   }
 
   at
+}
+
+fn is_on(taken: [(Spot, Spot)], at: Spot, extent: Spot) -> Bool {
+  taken.any(((other, reach)) => is_inside(at - other, extent + reach))
+}
+
+data Disc { center: Spot, radius: F64 }
+
+// A ball looks largest at its near side, and is drawn out toward the edge of the picture.
+fn star_discs(lens: Lens) -> List<Disc> {
+  scenery.starry_places.filter_map(((place, radius)) => {
+    center = (try lens.see(place)).at
+    stretch = ((center - lens.size / 2.0).length() / lens.focal).hypot(1.0)
+    scale = lens.focal / lens.depth_of(place - lens.forward * radius)
+    Disc { center, radius: radius * scale * stretch + 2.0 }
+  })
+}
+
+fn is_under(stars: [Disc], at: Spot, extent: Spot, tilt: F64) -> Bool {
+  untilt = spot(tilt.cos(), -tilt.sin())
+  stars.any(star => {
+    gap = ((star.center - at).rotate(untilt).abs() - extent).max(spot(0.0, 0.0))
+    gap.length_squared() < star.radius * star.radius
+  })
+}
+
+// The nearest spot that's clear of the stars and of other labels. A close view may have none.
+fn out_from_under(
+  stars: [Disc],
+  taken: [(Spot, Spot)],
+  hook: Spot,
+  extent: Spot,
+  lens: Lens,
+) -> Spot {
+  if not is_under(stars, hook, extent, 0.0) { return hook }
+  for pixels in 4..lens.size.length().to_int_clamped() by 4 {
+    for way in 0..12 {
+      angle = F64(way) * tau / 12.0
+      at = framed(hook + spot(angle.sin(), -angle.cos()) * F64(pixels), extent, lens)
+      if not is_under(stars, at, extent, 0.0) and not is_on(taken, at, extent) { return at }
+    }
+  }
+
+  hook
 }
 
 fn is_inside(offset: Spot, extent: Spot) -> Bool {
@@ -145,7 +211,7 @@ fn footing(offset: Spot, extent: Spot) -> F64? {
 
 // A label that's walked on sags, and tips like a seesaw.
 fn Label.swing(edit self, hook: Spot, target: Spot, seconds: F64) {
-  rest = hook + spot(0.0, if @footing is none { 0.0 } else { 12.0 })
+  rest = hook + spot(0.0, if @footing is none { 0.0 } else { sag })
 
   // A spring flies apart if it's moved on by too long a time at once.
   steps = (seconds / 0.01).ceil()
@@ -154,6 +220,6 @@ fn Label.swing(edit self, hook: Spot, target: Spot, seconds: F64) {
     @center.chase(rest, 12.0, 0.5, time)
     @end.chase(target, 8.0, 0.28, time)
     @elbow.chase(@center.at.mix(@end.at, 0.6), 4.0, 0.45, time)
-    @tilt += ((@footing else 0.0) * 0.35 - @tilt) * 8.0 * time
+    @tilt += ((@footing else 0.0) * steepest_tilt - @tilt) * 8.0 * time
   }
 }

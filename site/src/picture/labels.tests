@@ -1,4 +1,8 @@
+import ../rules/years
 import ./camera { Camera }
+import ./director { Director }
+import ./facets { Mesh }
+import ./scenery
 
 const front = Camera {}.lens(spot(920.0, 640.0))
 
@@ -101,4 +105,74 @@ test "the shortfall's line finds the gap, wherever the bridges are led and howev
       expect miss(labels, front, (ends[0] + ends[1]) / 2.0, subject: :shortfall) < 0.5
     }
   }
+}
+
+// The labels that have a star over their words, going by the stars' own triangles.
+fn starred(labels: Labels, lens: Lens, crossing: Crossing) -> List<Subject> {
+  var stars = Mesh {}
+  scenery.add_stars(edit stars, crossing.seconds)
+  spots = stars.flattened(lens).flat_map(patch => {
+    [patch.a, patch.b, patch.c, patch.a.mix(patch.b, 0.5), patch.b.mix(patch.c, 0.5)]
+  })
+
+  covered = labels.all.filter(
+    label => label.is_shown and spots.any(at => {
+      offset = (at - label.center.at).rotate(spot(label.tilt.cos(), -label.tilt.sin()))
+      is_inside(offset, label.subject.extent(lens))
+    })
+  )
+
+  covered.map(label => label.subject)
+}
+
+const skies = [spot(922.0, 599.0), spot(359.0, 468.0), spot(290.0, 380.0), spot(1500.0, 830.0)]
+
+fn check_paused(edit labels: Labels, edit director: Director, crossing: Crossing, size: Spot) {
+  for _ in 0..40 {
+    director.glide(size, 0.25, crossing)
+    labels.keep_up(director.lens(), crossing, 0.25)
+  }
+
+  expect starred(labels, director.lens(), crossing) == []
+  for label in labels.all.filter(label => label.is_shown and label.footing is none) {
+    expect is_inside(
+      label.center.at - size / 2.0,
+      size / 2.0 - label.subject.extent(director.lens()),
+    )
+  }
+}
+
+test "paused at a meeting, the labels settle where no star covers a word" {
+  var crossing = Crossing(), labels = Labels(), director = Director()
+  (pressed_at, paused_at) = each((35.0, 35.0), (33.0, 33.0), (9.0, 16.5))
+  years.run_until(edit crossing, pressed_at)
+  crossing.bring_together()
+  years.run_until(edit crossing, paused_at)
+  check_paused(edit labels, edit director, crossing, skies[each(0..4)])
+}
+
+type Pixels = Int where -520 <= it <= 520
+type Sky = Int where 0 <= it < 4
+type Tenths = Int where 0 <= it <= 150
+
+test "however the sky is turned and wherever the lovers stand, no star covers a settled label" (
+  size: Sky,
+  drag: (Pixels, Pixels)?,
+  stands_back: Bool,
+  leads: [(Lover, Paces, Paces, Paces, Tenths); 3],
+) {
+  set_time_limit(120s)
+  var crossing = Crossing(), labels = Labels(), director = Director()
+  director.glide(skies[size], 0.0, crossing)
+  if drag is some((x, y)) { director.turn(spot(F64(x), F64(y)), crossing) }
+  if stands_back { director.zoom(0.7, spot(0.0, 0.0), crossing) }
+  for (lover, x, y, z, tenths) in leads {
+    crossing.lead(lover, sky.Lure { at: sky.within_bounds(point(F64(x), F64(y), F64(z))) })
+    crossing.run(F64(tenths) / 10.0)
+    check_paused(edit labels, edit director, crossing, skies[size])
+  }
+
+  crossing.bring_together()
+  while crossing.are_apart() { crossing.run(0.1) }
+  check_paused(edit labels, edit director, crossing, skies[size])
 }

@@ -109,10 +109,20 @@ table star_count(cluster: Cluster) -> Int {
   :beehive => 11
 }
 
+const cluster_radius = 1.45
+const dipper_star_size = 0.55
+
+// The second star of a cluster is its largest.
+fn star_size(n: Int, count: Int) -> F64 { (1.7 + 0.4 * F64(n * 2 % 3 - 1)) / F64(count).sqrt() }
+
+// The centers and radii of some balls that hold all of those stars, however they've turned.
+pub const starry_places: List<(Point, F64)> = sky.dipper.map(star => (star, dipper_star_size))
+  + Cluster.all.map(cluster => (cluster.center, cluster_radius + star_size(1, star_count(cluster))))
+
 pub fn add_stars(edit mesh: Mesh, seconds: F64) {
   for cluster in Cluster.all { add_cluster(edit mesh, cluster, seconds) }
   for n, star in sky.dipper {
-    add_star(edit mesh, Frame(star, F64(n) * 0.1, pitch: F64(n), size: 0.55), :ochre)
+    add_star(edit mesh, Frame(star, F64(n) * 0.1, pitch: F64(n), size: dipper_star_size), :ochre)
   }
 }
 
@@ -122,11 +132,10 @@ fn add_cluster(edit mesh: Mesh, cluster: Cluster, seconds: F64) {
   for n in 0..count {
     height = 1.0 - (2.0 * F64(n) + 1.0) / F64(count)
     bearing = F64(n) * 2.4 + seconds * 0.2
-    at = cluster.center + (level(bearing) * (1.0 - height * height).sqrt() + up * height) * 1.45
-    size = (1.7 + 0.4 * F64(n * 2 % 3 - 1)) / F64(count).sqrt()
+    at = cluster.center + (level(bearing) * (1.0 - height * height).sqrt() + up * height) * cluster_radius
     add_star(
       edit mesh,
-      Frame(at, 0.7 * bearing.sin(), pitch: F64(n), size: size),
+      Frame(at, 0.7 * bearing.sin(), pitch: F64(n), size: star_size(n, count)),
       if n % 3 == 2 { :teal } else { :ochre },
     )
   }
