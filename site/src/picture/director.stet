@@ -2,8 +2,15 @@
 import math { pi }
 import ../rules/crossing { Crossing }
 import ../rules/geometry { Point, bearing_of, catch_up, distance, eased, turn_between, up }
-import ../rules/roster { Bird }
+import ../rules/roster { Bird, Lover }
 import ./camera { Camera, Lens, Spot, is_before, is_in_frame, spot }
+import ./scenery
+
+// The lovers are still side by side if the camera is this many radians off their profile.
+const widest_slant = 0.44
+
+// The line of sight has to miss a bank by this many paces, for both lovers to be clear of it.
+const bank_berth = 3.6
 
 // The `seat` is a camera whose bearing is measured from `heading`. That follows the bird's own
 // bearing slowly, so that the rider isn't flung about.
@@ -202,6 +209,27 @@ fn calls_for_close_up(crossing: Crossing) -> Bool {
 // This goes round to whichever side is nearer, to see both lovers in profile.
 fn close_up(crossing: Crossing, wide: Camera) -> Camera {
   between = bearing_of(crossing.flock.last_stance(:cowherd) - crossing.flock.last_stance(:weaver))
-  bearing = between + (pi / 2.0).copysign(turn_between(between, wide.bearing))
-  Camera { focus: crossing.meeting_place() + up * 1.5, bearing, pitch: 0.3, zoom: 1.6 * wide.zoom }
+  profile = between + (pi / 2.0).copysign(turn_between(between, wide.bearing))
+  slant = slant_past_banks(crossing.meeting_place(), profile)
+
+  // It looks down more as well, which lifts the bank over their heads.
+  Camera {
+    focus: crossing.meeting_place() + up * 1.5,
+    bearing: profile + slant,
+    pitch: 0.3 + 0.5 * slant.abs(),
+    zoom: 1.6 * wide.zoom,
+  }
+}
+
+// The lovers would be lost against an ochre bank, so the camera looks past it if a slant will do.
+fn slant_past_banks(place: Point, bearing: F64) -> F64 {
+  for lover in Lover.all {
+    offset = scenery.middle_of_bank(lover) - place
+    aside = turn_between(bearing_of(offset), bearing)
+    needed = min((scenery.bank_radius + bank_berth) / offset.xz().length(), 1.0).asin()
+    slant = needed - aside.abs()
+    if 0.0 < slant <= widest_slant { return slant.copysign(aside) }
+  }
+
+  0.0
 }

@@ -2,8 +2,10 @@ import ../rules/geometry { point }
 import ../rules/roster { Lover }
 import ../rules/sky { Lure }
 import ./bird_shape { add_magpie }
-import ./facets { Mesh }
+import ./facets { Mesh, Patch }
+import ./lover_shapes { add_lover }
 import ./pointing
+import ./scenery
 
 test "a ridden magpie stays in the middle of the picture at work, at rest and at the festival" {
   var crossing = Crossing(), director = Director()
@@ -366,4 +368,42 @@ test "a reader who has turned the sky keeps their view through the meeting" {
   }
 
   expect showing.crossing.act == :festival
+}
+
+fn is_on_patch(at: Spot, patch: Patch) -> Bool {
+  sides = [(patch.a, patch.b), (patch.b, patch.c), (patch.c, patch.a)].map(
+    ((from, to)) => (to - from).cross(at - from)
+  )
+  sides.all(side => side > 0.0) or sides.all(side => side < 0.0)
+}
+
+// Whether any part of either lover is seen against a bank, the loom or the ox.
+fn Showing.are_against_scenery(self) -> Bool {
+  lens = @director.lens()
+  backdrop = scenery.banks.flattened(lens) + scenery.belongings.flattened(lens)
+  var lovers = Mesh {}
+  for lover in Lover.all { add_lover(edit lovers, @crossing, lover) }
+  lovers.flattened(lens).any(part => backdrop.any(patch => is_on_patch(part.a, patch)))
+}
+
+test "the untouched meeting is seen from the side against river or paper, paused or not" {
+  set_time_limit(120s)
+  var showing = fresh_figure(each(spot(922.0, 599.0), spot(359.0, 468.0)), 0)
+  showing.glide_for(33 * 60)
+  for _ in 0..20 {
+    showing.glide_for(6)
+    expect not showing.are_against_scenery()
+  }
+
+  expect showing.crossing.act == :festival and showing.slant() < 30.0
+  is_paused = each(false, true)
+  for _ in 0..50 {
+    if is_paused {
+      showing.director.glide(showing.size, 0.1, showing.crossing)
+    } else {
+      showing.glide_for(6)
+    }
+
+    expect not showing.are_against_scenery()
+  }
 }

@@ -22,6 +22,11 @@ const shoreline: [(F64, F64)] = [
   (-5.9, -2.2), (-4.8, -5.8), (-2.3, -6.6), (-0.7, -4.2), (-0.9, -1.9), (0.5, -0.5),
 ]
 
+// A bank, and what's on it, lies within this many paces of its middle.
+pub const bank_radius = 6.7
+
+pub fn middle_of_bank(lover: Lover) -> Point { bank_frame(lover).place(-3.2, 0.0) }
+
 fn bank_frame(lover: Lover) -> Frame {
   Frame(sky.bank(lover), if lover == :weaver { 0.0 } else { pi })
 }
