@@ -137,7 +137,8 @@ fn add_cluster(edit mesh: Mesh, cluster: Cluster, seconds: F64) {
   for n in 0..count {
     height = 1.0 - (2.0 * F64(n) + 1.0) / F64(count)
     bearing = F64(n) * 2.4 + seconds * 0.2
-    at = cluster.center + (level(bearing) * (1.0 - height * height).sqrt() + up * height) * cluster_radius
+    at = cluster.center
+      + (level(bearing) * (1.0 - height * height).sqrt() + up * height) * cluster_radius
     add_star(
       edit mesh,
       Frame(at, 0.7 * bearing.sin(), pitch: F64(n), size: star_size(n, count)),

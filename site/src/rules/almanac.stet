@@ -54,6 +54,14 @@ pub type Almanac { pub readonly entries: List<Entry>, pub readonly last_year: Si
   claim every older in 0..@entries.size {
     every newer in 0..older { @entries[newer].year > @entries[older].year }
   }
+  // No entry changes or goes unless it's removed, and a number that has been used stays used.
+  claim every method except [remove] {
+    every entry in old @entries { @entries.has(entry) }
+  }
+  claim every method {
+    @last_year >= old @last_year
+      and (every entry in @entries { entry.year > old @last_year or (old @entries).has(entry) })
+  }
 
 pub Record is Json
 pub Almanac is Json { is_saved = true }

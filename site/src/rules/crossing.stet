@@ -59,6 +59,10 @@ pub type Crossing {
   }
   // The lovers never pass through each other.
   claim keep_their_distance(@walkers[0].place(@flock), @walkers[1].place(@flock))
+  // Nobody has a lure during a retracing, and the bridges don't join until both have finished it.
+  claim if @retracing is some(retracing) {
+    @leads[0] is none and @leads[1] is none and (@act != :closing or retracing.is_finished())
+  }
 
 spec fn keep_their_distance(hers: Point, his: Point) -> Bool {
   if (hers - his).y.abs() < 4.0 { (hers - his).xz().length() >= 0.8 }
@@ -121,6 +125,7 @@ pub fn Crossing.send_to_rest(edit self, count: Int) {
 // While one is being led the other strolls, so that the game isn't cut short by a chase.
 pub fn Crossing.lead(edit self, lover: Lover, lure: Lure) {
   claim identical(@flock, old @flock)
+  claim if old @are_apart() { @was_led and @retracing is none }
 
   if not @are_apart() { return }
   @was_led = true
@@ -147,6 +152,7 @@ pub fn Crossing.retraced_year(self) -> Int? { @retracing?.year }
 
 pub fn Crossing.retrace(edit self, take retracing: Retracing) {
   claim identical(@flock, old @flock)
+  claim @was_led == old @was_led
 
   if not @can_retrace() { return }
   @part()
@@ -221,6 +227,9 @@ pub fn Crossing.advance(edit self, tick: Tick) {
   // A bird that's in a bridge holds still.
   claim have_planks_held(old @flock, @flock)
 
+  // Time alone never counts as leading.
+  claim if @was_led { old @was_led }
+
   @seconds += tick
   @act_seconds += tick
   if @act != :printed and tick > 0.0 {
@@ -276,6 +285,10 @@ fn Crossing.end_of_bridge(self, lover: Lover) -> End {
 
 // If the lovers would have no room to stand, or would bump on their way there, they go round again.
 fn Crossing.join_bridges(edit self) {
+  claim if @act != old @act and @retracing is some(retracing) {
+    retracing.is_near_old_meeting(@meeting_place())
+  }
+
   touch = @wishes().contact(@end_of_bridge(:weaver), @end_of_bridge(:cowherd))
   if touch == :apart or @are_getting_clear() { return }
   if touch == :joined and Forecast(@walkers, @flock, @wishes()).is_safe_to_join() {
@@ -286,6 +299,8 @@ fn Crossing.join_bridges(edit self) {
 }
 
 fn Crossing.begin(edit self, act: Act) {
+  proved require act != :closing or (@retracing?.is_finished() else true)
+
   @act = act
   @act_seconds = 0.0
 }

@@ -152,9 +152,15 @@ fn Forecast.best_swerves(self, turns: [F64; 2]?) -> (Dodge, F64) {
   does_she_give_way = @wishes.retracing is some(retracing) and retracing.does_she_give_way()
   for last_resort in Swerve.all {
     for first_resort in Swerve.all {
-      swerves = if does_she_give_way { [first_resort, last_resort] } else { [last_resort, first_resort] }
+      swerves = if does_she_give_way {
+        [first_resort, last_resort]
+      } else {
+        [last_resort, first_resort]
+      }
+
       dodge = Dodge { swerves, turns }
-      crowding = @crowding(dodge) + (if @is_winding(swerves) { slight_crowding / 10.0 } else { 0.0 })
+      crowding =
+        @crowding(dodge) + (if @is_winding(swerves) { slight_crowding / 10.0 } else { 0.0 })
       if crowding < best.1 { best = (dodge, crowding) }
       if crowding == 0.0 { return best }
     }

@@ -48,7 +48,13 @@ pub fn Retracing.new(
 }
 
 pub fn Retracing.is_finished(self) -> Bool { @trails[0].is_finished() and @trails[1].is_finished() }
-pub fn Retracing.is_near_old_meeting(self, place: Point) -> Bool { distance(place, @met_at) < 4.9 }
+
+pub fn Retracing.is_near_old_meeting(self, place: Point) -> Bool {
+  claim if result { distance(place, @met_at) <= 5.0 }
+
+  // The old place was rounded when it was entered.
+  distance(place, @met_at) < 4.9
+}
 
 // Where one swerve is enough, it's made by whoever has finished. Otherwise it's his to make, until
 // he has lost more time by it than she has.
