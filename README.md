@@ -20,11 +20,11 @@ It's a web page that draws on a 2D canvas, written in Stet. Stet's pages are exp
 - **The questions** are answered by doing what they say.
 - **The almanac** enters a crossing when the lovers meet, if you led either of them since they last set off. It has room for twelve. If it's full, or the browser won't save, the margin says so, and removing an entry during that festival enters this one.
 - **Show** draws an entry's routes dashed in the sky, until it's pressed again. One entry shows at a time.
-- **Walk it again** shows the entry, and has the lovers retrace it. It lets go of a lover that you'd chosen, so that dragging and the arrow keys turn the sky. Leading, "Let them meet" or removing the entry ends it. Retracing isn't leading, so by itself it earns no entry and answers none of questions 7.1 to 7.4.
+- **Walk it again** shows the entry, and has the lovers retrace it. It lets go of a lover that you'd chosen, so that dragging and the arrow keys turn the sky. In a festival it parts them first. Once they're walking, leading or "Let them meet" ends it, and removing the entry does so at any time, in any tab. Retracing isn't leading, so by itself it earns no entry and answers none of questions 7.1 to 7.4. If you'd already led them in that crossing, it's still entered.
 
 Keys lists the shortcuts. If your device asks for less motion, the figure starts paused. On a narrow screen the caption goes above the figure, so that the sky and the controls are in view together.
 
-Only the almanac is saved, in the browser, and every tab shares it. If what's saved can't be read, the page says so, and the next entry starts a new almanac at Year 1. The old text is first copied to the key "almanac.unread".
+Only the almanac is saved, in the browser, and every tab shares it. It lists just what has been saved, so an entry or a removal that the browser refuses doesn't happen. If what's saved can't be read, the page says so, and the next entry starts a new almanac at Year 1. The old text is first copied to the key "almanac.unread".
 
 ## The rules that it keeps
 
@@ -33,13 +33,20 @@ Only the almanac is saved, in the browser, and every tab shares it. If what's sa
 - Only tested: that the swerving keeps their way clear, so that nobody stands for over a second, and they don't block each other for good; that they meet within 25 seconds of "Let them meet"; that lovers who were never led lose no time by it; and that leading one ring to the other makes them meet.
 
 **An entry never changes, and goes only when you remove it.** Years count entries from 1, and no number is used twice. An entry keeps as much of each route as the route remembered, to a hundredth of a pace.
+- Proved: an almanac has at most twelve entries, newest first, each with its own number. Entering adds one with the next number, and is refused only if it's full. Removing takes out just that year. Nothing that's done to an almanac changes an entry or brings back an old number.
+- Proved: the page removes an entry only after a question has been answered yes, and writes to storage from one function.
+- Only tested: that the question names the year that goes; that a record has the crossing's routes and steps; that just the led crossings are entered, once each; and that what's saved is the newest almanac with that one change, through reloads, other tabs and a full store.
+- Not guaranteed: a browser has no lock on this storage, so if two tabs save within a few hundredths of a second, one change can be lost. A browser that's killed can lose its last minute of saves.
 
 **A retracing follows the old routes, and keeps every rule of walking.** Leaving out five at each end, the lovers step within a pace of every kept footfall, in order, except where they swerve to avoid each other. They meet only once both have finished, within five paces of the old place. That takes at most a minute, plus half a second for each footfall of the longer route.
+- Proved: what's proved above and below about distance, footfalls and journeys holds during a retracing too. Nobody has a lure during one, leading ends it, and neither starting it nor time passing counts as leading. The bridges join only when both have been counted as finished, and within five paces of the place that the retracing was given.
+- Only tested: that count, and so the following of the routes; that the place is the entry's; the time that it takes; that nobody waits over a second; and that the questions stay unanswered.
 
 **A label that has settled is clear of the clusters and the Dipper's stars,** unless you've zoomed in or are riding.
+- Only tested, with each label's width judged from the number of its letters. Birds and lovers can still pass in front of one.
 
-**The meeting is seen from the side,** unless you've moved the view or are riding. The untouched meeting is seen against river or paper.
-- Only tested: that within two seconds of meeting, the level line between the lovers is within 30 degrees of straight across the picture, however many birds rest, and that the camera goes there and back with no cut.
+**The meeting is seen from the side,** unless you've moved the view or are riding. If a bank would be behind the lovers, the camera looks past it, so long as that takes a slant of no more than 25 degrees.
+- Only tested: that within two seconds of meeting, the level line between the lovers is within 30 degrees of straight across the picture, however many birds rest, that the camera goes there and back with no cut, and that the untouched meeting is seen against river or paper.
 
 **Every footfall lands on a bird.**
 - Proved: from the first step off the bank, a lover always has one foot exactly on a bird of their own bridge. The other is exactly on the next bird for the last 15% of each stride, and for as long as they wait after it. The birds of a bridge hold still. The flock refuses a step only when the foot that it would lift has no bird to go to.
@@ -47,7 +54,7 @@ Only the almanac is saved, in the browser, and every tab shares it. If what's sa
 - Only tested: that a shoe is drawn there, on the back of a bird that's the right way up; that a foot goes from bird to bird in an arc, without jumping; that the next bird is about a pace away; and that the lovers keep walking, and never wait over a second for a bird.
 
 **Each magpie makes its whole journey visibly, and you can ride along with it.** It may pass behind things, and may leave a view that you've zoomed in or are riding in.
-- Proved: there are always 28 birds, each with a place and exactly one job. In no tick does one move faster than 30 paces a second along any axis, and the page's orders to lead, rest, pause, meet and part move none by themselves.
+- Proved: there are always 28 birds, each with a place and exactly one job. In no tick does one move faster than 30 paces a second along any axis, and the page's orders to lead, rest, pause, meet, part and retrace move none by themselves.
 - Proved: `story.run`, which each frame calls, does nothing to the crossing but run it on by the frame's time, or leave it as it is while paused. In a frame of up to a second, that moves no bird over 0.61 paces along any axis for each 50th of a second or part of one. Only tested: that the rest of a frame doesn't start the story again.
 - Proved: in any lane, the curve of a lap sags below the highest of the four places that it's drawn from, by over three paces at halfway. That those places are on the bridge is only tested, as is what follows: every finished lap goes over two paces under the whole bridge.
 - Proved: unless you've asked for a closer view than the opening one, or the camera is still pulling back from one, the middle of every bird that's in front of the camera is inside the frame. That includes the meeting's close-up. The proof takes the camera's numbers to be of ordinary size. It's only tested that they are, that no bird is behind the camera, that wings and tails fit too, and that the picture stays large enough to see.
@@ -71,13 +78,15 @@ Everything else is only tested, including that lovers who have met stand about o
 
 It's all in site/src.
 
-- rules/ has no vars or views. roster.stet and flock.stet are the proved core: only they can change a bird's job or move it. The choreography in the other files can only ask them to. crossing.stet runs the story, and forecast.stet looks ahead for collisions.
+- rules/ has no vars or views. roster.stet and flock.stet are the proved core: only they can change a bird's job or move it. The choreography in the other files can only ask them to. crossing.stet runs the story, forecast.stet looks ahead for collisions, and retracing.stet follows old routes. almanac.stet is what's saved, so run `stet accept` after changing its types.
 - picture/ turns a crossing into shaded triangles, and has the camera, the labels and the pointer's geometry.
-- The files at the top have the page's state and views, starting from app.stet.
+- The files at the top have the page's state and views, starting from app.stet. Only shelf.stet touches the browser's storage.
 
 Of Stet's own parts, it uses the starter's look, extra/gestures, and the widgets dialog and shortcuts. It leaves these:
 
 - extra/zoomable pans a flat picture, and this camera turns in three dimensions.
 - combobox is for picking by typing. Nobody knows the magpies' names beforehand, so a plain select suits them.
 - tooltips attach to elements, and a magpie's name has to follow a bird across the canvas.
-- toasts would cover the figure, so answers are written under their questions.
+- toasts would cover the figure, so answers are written under their questions, and the almanac's notices in the margin.
+- extra/data_table is for rows to sort and filter by column. The almanac is a short list of plates in one order.
+- `storage.slot` goes on showing a change that it couldn't save, and stops hearing other tabs meanwhile, so a year could be given out twice. `storage.records` saves each entry by itself, so two tabs could pass the limit or share a number.

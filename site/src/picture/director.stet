@@ -7,7 +7,7 @@ import ./camera { Camera, Lens, Spot, is_before, is_in_frame, spot }
 import ./scenery
 
 // The lovers are still side by side if the camera is this many radians off their profile.
-const widest_slant = 0.44
+const widest_slant = 0.435
 
 // The line of sight has to miss a bank by this many paces, for both lovers to be clear of it.
 const bank_berth = 3.6
