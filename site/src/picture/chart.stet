@@ -62,12 +62,20 @@ pub fn draw_routes(pen: Pen, lens: Lens, crossing: Crossing) {
   }
 }
 
+// A route with more footfalls than this is drawn finely, to keep the frames quick.
+const longest_bold_route = 400
+
 // An entry's routes, hers and then his, are dashed. A pale edge lifts them off the river.
 pub fn draw_old_routes(pen: Pen, lens: Lens, routes: [List<Point>]) {
   pen.set_line_dash([7.0, 5.0])
   for side, route in routes {
-    stroke_in_space(pen, lens, [route], inks.starlight, 4.4)
-    stroke(pen, inks.color_of(Lover.all[side]), 2.2)
+    ink = inks.color_of(Lover.all[side])
+    if route.size > longest_bold_route {
+      stroke_in_space(pen, lens, [route], ink, 1.0)
+    } else {
+      stroke_in_space(pen, lens, [route], inks.starlight, 4.4)
+      stroke(pen, ink, 2.2)
+    }
   }
 
   pen.set_line_dash(List<F64>())
