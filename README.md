@@ -15,6 +15,7 @@ It's a web page that draws on a 2D canvas, written in Stet. Stet's pages are exp
 - **Lead a lover** by dragging them, or the ring at the end of their bridge. Hold it overhead for a spiral, on a star cluster to go round that, or on the other ring to meet. Or choose a lover in the margin, and then press anywhere or use the arrow keys, which hold on until you let the lover go. Nobody climbs over ten paces, so pointing at the very top of the picture leads away toward the far rim.
 - **Send birds to rest** with the slider. They perch on the Dipper, and the others whirl faster.
 - **Ride a magpie** by clicking it, or picking its name.
+- **Give it a rest** sends the magpie that you're riding to the Dipper, and puts the slider up by one at once. A bird that's in a bridge, or about to land in one, is trodden on once more first. It still goes if you hop off, and waits for Play if the figure is paused. It isn't leading. The button is disabled for a bird that's resting or sent, and from when the bridges join until the lovers set off again.
 - **Let them meet,** or leave them alone and they will. If one bridge comes down on top of the other, they go round again. Unless you've moved the view or are riding, the camera glides round to show them side by side, and back. It comes closer too, if no bird is far off. Meeting wakes the resting birds. You can then part them for another crossing.
 - **The shortfall's label** points halfway between the last birds of the two bridges. From when they join until the lovers set off again, it's struck out and has no line.
 - **The questions** are answered by doing what they say.
@@ -67,6 +68,11 @@ Only the almanac is saved, in the browser, and every tab shares it. It lists jus
 **The flock always keeps enough birds at work to carry both walkers.**
 - Proved: each walker always has at least five birds at work, of which at least two are in the bridge. No bird is taken out of a bridge to rest. While each crew has over two birds in the air, the roster lets one go whenever it's asked, until 18 are resting.
 - Only tested: that five can keep up with a walker, that birds go off duty or come back on within ten seconds of being told to, and that those left at work then fly faster.
+
+**The magpie that you send is the one that rests,** within ten seconds. A reader who sends none sees the same crossings as if there were no such button. The ticket left these cases open:
+- If its crew is down to five, a bird from the other crew flies over to take its place.
+- If the slider is already at 18, it stays there, and the bird that has rested longest goes back to work. No more than 18 can be waiting to go, so the button is disabled for a nineteenth.
+- If you lower the slider before the bird has gone, resting birds are called back first. It's kept at work only if the slider leaves it no room, as at 0, or if the lovers meet first.
 
 **A route remembers its last 1,500 footfalls,** which is about twelve minutes of walking.
 - Proved: a route never has more. Each step adds its footfall, and drops nothing but the oldest one of a full route.
