@@ -38,6 +38,9 @@ pub type Crossing {
   pub readonly seconds: F64 = 0.0,
   pub readonly act_seconds: F64 = 0.0,
   pub readonly wanted_resting: Int = 0,
+  // The birds that the reader has sent to rest, but which are still at work, with the latest last.
+  // They count toward `wanted_resting`.
+  pub readonly sent: List<Bird> = [],
   pub readonly meetings: Int = 0,
   pub readonly steps_at_meeting: Int = 0,
   // Whether the reader has led either lover since they last set off.
@@ -120,6 +123,20 @@ pub fn Crossing.send_to_rest(edit self, count: Int) {
   claim identical(@flock, old @flock)
 
   @wanted_resting = count.clamp(0, most_resting)
+  @sent.truncate(@wanted_resting)
+}
+
+pub fn Crossing.can_give_rest(self, bird: Bird) -> Bool {
+  @are_apart()
+    and not @flock.roster.resting.has(bird)
+    and not @sent.has(bird)
+    and @sent.size < most_resting
+}
+
+pub fn Crossing.give_rest(edit self, bird: Bird) {
+  if not @can_give_rest(bird) { return }
+  @sent.push(bird)
+  @wanted_resting = min(@wanted_resting + 1, most_resting)
 }
 
 // While one is being led the other strolls, so that the game isn't cut short by a chase.
@@ -261,7 +278,7 @@ fn Crossing.move_story_on(edit self) {
 fn Crossing.celebrate(edit self) {
   @meetings += 1
   @steps_at_meeting = @steps()
-  @wanted_resting = 0
+  @send_to_rest(0)
   @retracing = none
   @parade = Parade(@walker(:weaver).route, @walker(:cowherd).route)
   @begin(:festival)
@@ -309,10 +326,28 @@ fn Crossing.change_shifts(edit self) {
   claim identical(@flock.places, old @flock.places)
   claim have_same_planks(old @flock.roster, @flock.roster)
 
-  resting = @flock.roster.resting.size
-  if resting == @wanted_resting or @seconds < @next_shift_at { return }
-  has_changed = if resting < @wanted_resting { @flock.rest_one() } else { @flock.recall_one() }
+  if @seconds < @next_shift_at { return }
+
+  // Calling back comes first, or it would take the very bird that had just been sent.
+  promised = @flock.roster.resting.size + @sent.size
+  has_changed = if promised > @wanted_resting {
+    @flock.recall_one()
+  } else {
+    @rest_sent_bird() or (promised < @wanted_resting and @flock.rest_one())
+  }
+
   if has_changed { @next_shift_at = @seconds + shift_gap }
+}
+
+fn Crossing.rest_sent_bird(edit self) -> Bool {
+  for n in 0..@sent.size {
+    if @flock.rest(@sent[n]) {
+      @sent.remove_range(n, n + 1)
+      return true
+    }
+  }
+
+  false
 }
 
 fn Crossing.steer(edit self, tick: Tick) {

@@ -127,4 +127,5 @@ fn nudge(from: F64, to: F64, reach: F64) -> F64 {
 
 pub fn Flock.land(edit self, lover: Lover) { @roster.land(lover) }
 pub fn Flock.rest_one(edit self) -> Bool { @roster.rest_one() }
+pub fn Flock.rest(edit self, bird: Bird) -> Bool { @roster.rest(bird) }
 pub fn Flock.recall_one(edit self) -> Bool { @roster.recall_one() }

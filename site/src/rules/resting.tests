@@ -1,5 +1,8 @@
 // Giving one magpie a rest, at 60 frames a second.
 import ./crossing { Crossing }
+import ./geometry { distance }
+import ./roster { Bird, flock_size }
+import ./sky
 import ./years { lead_at, meet_from, run_until }
 
 // This changes if any bird is anywhere else.
@@ -28,4 +31,89 @@ test "a reader who sends no bird sees the same crossings as ever" {
   meet_from(edit crossing, 56.0)
   expect crossing.seconds.is_near(60.4, 0.001) and crossing.steps() == 218
   expect fingerprint(crossing).is_near(-12279.923, 0.001)
+}
+
+const horn = 0
+const rooftop = 11
+
+// The slider is set at 4 seconds.
+fn at_ten_seconds(resting: Int = 0) -> Crossing {
+  var crossing = Crossing()
+  run_until(edit crossing, 4.0)
+  crossing.send_to_rest(resting)
+  run_until(edit crossing, 10.0)
+  crossing
+}
+
+fn resting_after_ten_more(edit crossing: Crossing) -> List<Bird> {
+  run_until(edit crossing, crossing.seconds + 10.0)
+  crossing.flock.roster.resting
+}
+
+test "a racing bird that's sent isn't trodden on again, and perches on the Dipper" {
+  var crossing = at_ten_seconds()
+  expect crossing.flock.roster.duty(rooftop) == :flying(:weaver, 4)
+  crossing.give_rest(rooftop)
+  expect crossing.wanted_resting == 1 and not crossing.can_give_rest(rooftop)
+  expect resting_after_ten_more(edit crossing) == [rooftop] and not crossing.can_give_rest(rooftop)
+  expect distance(crossing.flock.places[rooftop], sky.perch(0)) < 0.05
+  expect crossing.magpies[rooftop].times_trodden == 1 and not crossing.was_led
+}
+
+test "any bird can be sent, even from the printed figure, and the lovers don't lose a step" {
+  var crossing = Crossing()
+  bird: Bird = each(0..flock_size)
+  run_until(edit crossing, each(0.0, 4.25))
+  for _ in 0..2 { crossing.give_rest(bird) }
+  expect resting_after_ten_more(edit crossing) == [bird] and crossing.wanted_resting == 1
+  run_until(edit crossing, 2.5 + 14.25)
+  expect crossing.steps() == 56
+}
+
+test "a sent bird joins those that the slider chose, and is called back as they are" {
+  var crossing = at_ten_seconds(resting: 4)
+  chosen = copy crossing.flock.roster.resting
+  expect chosen.has(horn) and not crossing.can_give_rest(horn)
+  expect crossing.flock.roster.duty(rooftop) == :flying(:weaver, 3)
+  for bird in [horn, rooftop] { crossing.give_rest(bird) }
+  expect resting_after_ten_more(edit crossing) == chosen + [rooftop]
+  expect crossing.wanted_resting == 5
+  lowered = each(4, 0)
+  crossing.send_to_rest(lowered)
+  expect resting_after_ten_more(edit crossing) == chosen[..lowered]
+}
+
+test "a bird that's sent while others are being called back is the one that stays" {
+  var crossing = at_ten_seconds(resting: 4)
+  crossing.send_to_rest(0)
+  crossing.give_rest(rooftop)
+  expect resting_after_ten_more(edit crossing) == [rooftop]
+}
+
+test "lowering the slider keeps a sent bird at work only if that leaves it no room" {
+  var crossing = at_ten_seconds(resting: 4)
+  crossing.give_rest(rooftop)
+  (lowered, resting) = each((1, List.filled(1, rooftop)), (0, List<Int>()))
+  crossing.send_to_rest(lowered)
+  expect resting_after_ten_more(edit crossing) == resting
+  expect crossing.can_give_rest(rooftop) == (lowered == 0)
+}
+
+test "none can be sent from the join until they set off, and the meeting cancels one that hasn't gone" {
+  var crossing = Crossing()
+  crossing.bring_together()
+
+  // His fifteenth step is on this bird, so he's still standing on it in the festival.
+  while not crossing.flock.roster.is_plank(27) { crossing.run(1.0 / 60.0) }
+  crossing.give_rest(27)
+  while crossing.are_apart() { crossing.run(1.0 / 60.0) }
+  expect crossing.sent == [27]
+  while crossing.act != :walking {
+    for bird in 0..flock_size { expect not crossing.can_give_rest(bird) }
+    if crossing.act_seconds > 5.0 { crossing.part() }
+    crossing.run(1.0 / 60.0)
+  }
+
+  expect resting_after_ten_more(edit crossing) == [] and crossing.wanted_resting == 0
+  for bird in 0..flock_size { expect crossing.can_give_rest(bird) }
 }

@@ -29,6 +29,7 @@ pub type Duty =
 pub data Crew { birds: List<Bird>, landed: Int }
 
 pub fn Crew.flying(self) -> Int { @birds.size - @landed }
+fn Crew.can_spare_one(self) -> Bool { @birds.size > smallest_crew and @flying() > 2 }
 
 pub type Roster { pub readonly crews: [Crew; 2], pub readonly resting: List<Bird> }
   // Each walker always has enough birds at work, and two of them are in place for the feet.
@@ -116,9 +117,22 @@ pub fn Roster.rest_one(edit self) -> Bool {
   claim have_same_planks(old self, self)
 
   edit crew = @crews[if @crews[0].birds.size >= @crews[1].birds.size { 0 } else { 1 }]
-  if crew.birds.size <= smallest_crew or crew.flying() <= 2 { return false }
+  if not crew.can_spare_one() { return false }
   @resting.push(crew.birds.remove(crew.birds.size - 1))
   true
+}
+
+// Sends off just this bird, on the same terms. One that's about to land has to do so, since the next
+// couldn't get there in time.
+pub fn Roster.rest(edit self, bird: Bird) -> Bool {
+  for edit crew in @crews {
+    place = crew.birds.find(bird) else continue
+    if place <= crew.landed or not crew.can_spare_one() { return false }
+    @resting.push(crew.birds.remove(place))
+    return true
+  }
+
+  false
 }
 
 // Calls the latest bird to rest back to the smaller crew.
