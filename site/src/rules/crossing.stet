@@ -5,7 +5,7 @@ import ./forecast { End, Forecast, Wishes, are_clear, clearing_seconds }
 import ./geometry { Point, bearing_of, distance }
 import ./magpie { Magpie }
 import ./retracing { Retracing }
-import ./roster { Bird, Lover, flock_size, have_same_planks, most_resting }
+import ./roster { Bird, Lover, flock_size, have_same_planks, most_resting, smallest_crew }
 import ./sky { Lure }
 import ./walker { Walker, stride_seconds }
 
@@ -18,7 +18,7 @@ const stroll_seconds = 24.0
 // A lure goes on drawing a walker for this long after it's let go.
 const lure_seconds = 8.0
 
-// Birds leave work or come back to it one at a time, at least this many seconds apart.
+// The slider's birds leave work or come back to it one at a time, this many seconds apart.
 const shift_gap = 0.15
 
 pub type Act =
@@ -50,6 +50,8 @@ pub type Crossing {
   retracing: Retracing? = none,
   parade: Parade? = none,
   next_shift_at: F64 = 0.0,
+  // This moves on when the earliest bird to rest is called back, so the others keep their seats.
+  first_perch: Int = 0,
   clear_at: F64 = 0.0,
   strolls_until: F64 = printed_seconds + stroll_seconds,
 }
@@ -326,14 +328,21 @@ fn Crossing.change_shifts(edit self) {
   claim identical(@flock.places, old @flock.places)
   claim have_same_planks(old @flock.roster, @flock.roster)
 
-  if @seconds < @next_shift_at { return }
-
-  // Calling back comes first, or it would take the very bird that had just been sent.
+  is_due = @seconds >= @next_shift_at
   promised = @flock.roster.resting.size + @sent.size
-  has_changed = if promised > @wanted_resting {
-    @flock.recall_one()
+
+  // Calling back comes first, or it would take the very bird that had just been sent. It's hurried
+  // for that bird's sake, since one that misses its chance has to go round again.
+  has_changed = if promised > most_resting {
+    @flock.recall_earliest()
+    @first_perch += 1
+    true
+  } else if promised > @wanted_resting {
+    (is_due or not @sent.is_empty()) and @flock.recall_one()
   } else {
-    @rest_sent_bird() or (promised < @wanted_resting and @flock.rest_one())
+    @rest_sent_bird()
+      or @find_stand_in()
+      or (is_due and promised < @wanted_resting and @flock.rest_one())
   }
 
   if has_changed { @next_shift_at = @seconds + shift_gap }
@@ -345,6 +354,19 @@ fn Crossing.rest_sent_bird(edit self) -> Bool {
       @sent.remove_range(n, n + 1)
       return true
     }
+  }
+
+  false
+}
+
+// A crew that its sent birds would leave short borrows from the other.
+fn Crossing.find_stand_in(edit self) -> Bool {
+  for lover in Lover.all {
+    staying = @flock.roster.crew(lover).birds.count(bird => not @sent.has(bird))
+    if staying >= smallest_crew { continue }
+    stand_in = @flock.borrow_for(lover) else continue
+    @magpies[stand_in].break_off_flight()
+    return true
   }
 
   false
@@ -432,7 +454,7 @@ fn Crossing.choose_mark(edit self, bird: Bird, tick: Tick) -> Point {
   at = @flock.places[bird]
   match @flock.roster.duty(bird) {
     :plank(_, _) => at
-    :resting(perch) => @magpies[bird].seek(at, sky.perch(perch), 1.6, tick)
+    :resting(place) => @magpies[bird].seek(at, sky.perch(@first_perch + place), 1.6, tick)
     :flying(lover, queued) if @act != :walking => {
       goal = @festival_goal(bird, lover, queued)
       @magpies[bird].seek(at, goal, 4.5, tick)
@@ -455,7 +477,7 @@ fn Crossing.pose(edit self, bird: Bird, velocity: Point, tick: Tick) {
   magpie.leave_wake(@flock.places[bird], tick)
   match @flock.roster.duty(bird) {
     :plank(lover, place) => magpie.hold_still(@flock.along_bridge(lover, place), tick)
-    :resting(perch) if distance(@flock.places[bird], sky.perch(perch)) < 0.4 =>
+    :resting(place) if distance(@flock.places[bird], sky.perch(@first_perch + place)) < 0.4 =>
       magpie.perch(velocity, tick)
     else => magpie.fly(velocity, tick)
   }

@@ -129,3 +129,5 @@ pub fn Flock.land(edit self, lover: Lover) { @roster.land(lover) }
 pub fn Flock.rest_one(edit self) -> Bool { @roster.rest_one() }
 pub fn Flock.rest(edit self, bird: Bird) -> Bool { @roster.rest(bird) }
 pub fn Flock.recall_one(edit self) -> Bool { @roster.recall_one() }
+pub fn Flock.recall_earliest(edit self) { @roster.recall_earliest() }
+pub fn Flock.borrow_for(edit self, lover: Lover) -> Bird? { @roster.borrow_for(lover) }

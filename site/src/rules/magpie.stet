@@ -52,6 +52,7 @@ pub fn Magpie.new(number: Int, bearing: F64) -> Magpie {
 pub fn Magpie.is_flat(self) -> Bool { @flatness > 0.5 }
 pub fn Magpie.bear_foot(edit self) { @times_trodden += 1 }
 pub fn Magpie.drop_away(edit self, from: Point) { @flight = Flight { from, is_lap: true } }
+pub fn Magpie.break_off_flight(edit self) { @flight = none }
 
 // Where to be next, so as to land on the tip just as the `queued` birds ahead have had their turns.
 // `heel` is where the walker is.

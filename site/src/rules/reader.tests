@@ -8,10 +8,12 @@ import ./sky { Lure }
 type Paces = Int where -20 <= it <= 20
 type Count = Int where -2 <= it <= 30
 type Tenths = Int where 0 <= it <= 80
+type Several = Int where 1 <= it <= 20
 
 type Whim =
   | lead(Lover, Paces, Paces, Paces)
   | rest(Count)
+  | give_rest(first: Bird, count: Several)
   | bring_together
   | part
   | meet_and_part(Tenths)
@@ -67,18 +69,21 @@ data Reading {
   waits: [Int; 2] = [0, 0],
   // When the number of birds that should be resting last changed.
   rest_changed_at: F64 = 0.0,
+  // When each bird was sent to rest, if it hasn't yet gone or been called back.
+  sent_at: List<F64?> = List.filled(flock_size, none),
   // For each bird that's on a lap, the furthest that it has yet been below the whole of its bridge.
   dips: List<F64?> = List.filled(flock_size, none),
   laps_flown: List<Int> = List.filled(flock_size, 0),
 }
 
-// A lap that's cut short by a rest or a meeting doesn't count.
+// A lap that's cut short by a rest, a change of crew or a meeting doesn't count.
 fn Reading.check_lap(edit self, before: Crossing, bird: Bird) {
   dip = @dips[bird].take()
   if @crossing.act != :walking { return }
   flock = @crossing.flock
   at = flock.places[bird]
   match flock.roster.duty(bird) {
+    :flying(lover, _) if not before.flock.roster.crew(lover).birds.has(bird) => return
     :flying(lover, _) if dip is not none or before.flock.roster.is_plank(bird) => {
       crew = flock.roster.crew(lover)
       depths = crew.birds[..crew.landed].map(plank => flock.places[plank].y - at.y)
@@ -111,6 +116,15 @@ fn Reading.check_rest(edit self, before: Crossing) {
   }
 }
 
+// A sent bird goes within ten seconds, unless the slider or a meeting leaves it no room.
+fn Reading.check_sent(edit self, bird: Bird) {
+  sent_at = @sent_at[bird] else return
+  expect @crossing.seconds < sent_at + 10.0
+  if @crossing.flock.roster.resting.has(bird) or @crossing.act == :festival {
+    @sent_at[bird] = none
+  }
+}
+
 fn Reading.watch(edit self, tenths: Int) {
   for _ in 0..tenths * 5 {
     before = copy @crossing
@@ -120,7 +134,11 @@ fn Reading.watch(edit self, tenths: Int) {
     if between.y.abs() < 4.0 { expect between.xz().length() >= 0.8 }
     @check_rest(before)
     check_treading(before, @crossing)
-    for bird in 0..flock_size { @check_lap(before, bird) }
+    for bird in 0..flock_size {
+      @check_lap(before, bird)
+      @check_sent(bird)
+    }
+
     for side, lover in Lover.all {
       check_walker(@crossing, lover)
       check_swing(before, @crossing, lover)
@@ -157,8 +175,21 @@ fn Reading.act_on(edit self, whim: Whim) {
     :lead(lover, x, y, z) =>
       @crossing.lead(lover, Lure { at: sky.within_bounds(point(F64(x), F64(y), F64(z))) })
     :rest(count) => {
+      for n, bird in @crossing.sent {
+        if n >= count { @sent_at[bird] = none }
+      }
+
       @crossing.send_to_rest(count)
       @rest_changed_at = @crossing.seconds
+    }
+    :give_rest(first, count) => {
+      for n in 0..count {
+        bird = (first + n) % flock_size
+        if not @crossing.can_give_rest(bird) { continue }
+        @crossing.give_rest(bird)
+        @sent_at[bird] = @crossing.seconds
+        @rest_changed_at = @crossing.seconds
+      }
     }
     :bring_together => @crossing.bring_together()
     :part => @crossing.part()
@@ -202,6 +233,27 @@ test "whatever the reader does, a retracing keeps every rule of walking" (
     reading.act_on(whim)
   }
 
+  reading.meet()
+}
+
+type Quick = Int where 0 <= it <= 15
+
+test "birds that are sent in quick succession all go, wherever the slider is" (
+  rounds: [(Count, [(Bird, Several, Quick); 4]); 3],
+) {
+  set_time_limit(5m)
+  var reading = Reading {}
+  for (resting, presses) in rounds {
+    reading.act_on(:rest(resting))
+    for (first, count, tenths) in presses {
+      reading.watch(tenths)
+      reading.act_on(:give_rest(first, count))
+    }
+
+    reading.watch(30)
+  }
+
+  reading.watch(75)
   reading.meet()
 }
 

@@ -1,7 +1,7 @@
 // Giving one magpie a rest, at 60 frames a second.
 import ./crossing { Crossing }
 import ./geometry { distance }
-import ./roster { Bird, flock_size }
+import ./roster { Bird, Lover, flock_size }
 import ./sky
 import ./years { lead_at, meet_from, run_until }
 
@@ -116,4 +116,42 @@ test "none can be sent from the join until they set off, and the meeting cancels
 
   expect resting_after_ten_more(edit crossing) == [] and crossing.wanted_resting == 0
   for bird in 0..flock_size { expect crossing.can_give_rest(bird) }
+}
+
+test "a whole crew can be sent at once, and five of the other's birds take over" {
+  var crossing = Crossing()
+  run_until(edit crossing, each(0.0, 4.0, 9.3))
+  lover = each(Lover.weaver, Lover.cowherd)
+  birds = copy crossing.flock.roster.crew(lover).birds
+  for bird in birds { crossing.give_rest(bird) }
+  expect resting_after_ten_more(edit crossing).sorted() == birds.sorted()
+  expect crossing.flock.roster.crew(lover).birds.size == 5 and crossing.wanted_resting == 14
+  crossing.send_to_rest(0)
+  expect resting_after_ten_more(edit crossing) == []
+  expect crossing.flock.roster.crews.all(crew => crew.birds.size == 14)
+}
+
+test "with 18 resting, a sent bird takes the seat of the one that has rested longest" {
+  var crossing = Crossing()
+  crossing.send_to_rest(18)
+  run_until(edit crossing, 12.0)
+  resting = copy crossing.flock.roster.resting
+  crew = crossing.flock.roster.crews[each(0, 1)]
+  (first, second) = (crew.birds[each(0, 1, 2)], crew.birds[each(3, 4)])
+  crossing.give_rest(first)
+  run_until(edit crossing, 16.0)
+  crossing.give_rest(second)
+  expect resting_after_ten_more(edit crossing) == resting[2..] + [first, second]
+  expect crossing.wanted_resting == 18
+  for perch, bird in [first, second] + resting[2..] {
+    expect distance(crossing.flock.places[bird], sky.perch(perch)) < 0.05
+    expect crossing.magpies[bird].folded > 0.9
+  }
+}
+
+test "no more than 18 can be waiting to go" {
+  var crossing = Crossing()
+  for bird in 0..flock_size { crossing.give_rest(bird) }
+  expect resting_after_ten_more(edit crossing).sorted() == List.filled_by(18, bird => bird)
+  expect crossing.wanted_resting == 18 and crossing.can_give_rest(18)
 }

@@ -18,18 +18,21 @@ pub fn Lover.partner(self) -> Lover {
   if self == :weaver { :cowherd } else { :weaver }
 }
 
-// A `place` counts from 0, which is the plank nearest the walker or the next bird to land.
+// A `place` counts from 0, which is the plank nearest the walker or the next bird to land, or
+// the bird that has rested longest.
 pub type Duty =
   | plank(lover: Lover, place: Int)
   | flying(lover: Lover, place: Int)
-  | resting(perch: Int)
+  | resting(place: Int)
 
 // The birds that carry one walker, in the order in which they'll be trodden on. The first `landed`
 // of them are the planks of the bridge, and the others are in the air.
 pub data Crew { birds: List<Bird>, landed: Int }
 
 pub fn Crew.flying(self) -> Int { @birds.size - @landed }
-fn Crew.can_spare_one(self) -> Bool { @birds.size > smallest_crew and @flying() > 2 }
+
+// The bird that's about to land has to do so, since the next couldn't get there in time.
+fn Crew.can_spare(self, place: Int) -> Bool { @birds.size > smallest_crew and place > @landed }
 
 pub type Roster { pub readonly crews: [Crew; 2], pub readonly resting: List<Bird> }
   // Each walker always has enough birds at work, and two of them are in place for the feet.
@@ -73,7 +76,7 @@ pub fn Roster.duty(self, bird: Bird) -> Duty {
       0 <= place < @crews[Int(lover)].landed and @crews[Int(lover)].birds[place] == bird
     :flying(lover, place) =>
       place >= 0 and @crews[Int(lover)].birds.get(@crews[Int(lover)].landed + place) == bird
-    :resting(perch) => @resting.get(perch) == bird
+    :resting(place) => @resting.get(place) == bird
   }
 
   for lover in Lover.all {
@@ -117,17 +120,16 @@ pub fn Roster.rest_one(edit self) -> Bool {
   claim have_same_planks(old self, self)
 
   edit crew = @crews[if @crews[0].birds.size >= @crews[1].birds.size { 0 } else { 1 }]
-  if not crew.can_spare_one() { return false }
+  if crew.birds.size <= smallest_crew or crew.flying() <= 2 { return false }
   @resting.push(crew.birds.remove(crew.birds.size - 1))
   true
 }
 
-// Sends off just this bird, on the same terms. One that's about to land has to do so, since the next
-// couldn't get there in time.
+// Sends off just this bird, if its crew can spare it yet.
 pub fn Roster.rest(edit self, bird: Bird) -> Bool {
   for edit crew in @crews {
     place = crew.birds.find(bird) else continue
-    if place <= crew.landed or not crew.can_spare_one() { return false }
+    if not crew.can_spare(place) { return false }
     @resting.push(crew.birds.remove(place))
     return true
   }
@@ -141,6 +143,28 @@ pub fn Roster.recall_one(edit self) -> Bool {
   claim @resting.size == max(old @resting.size - 1, 0)
 
   bird = @resting.pop() else return false
-  @crews[if @crews[0].birds.size <= @crews[1].birds.size { 0 } else { 1 }].birds.push(bird)
+  @crews[@smaller_side()].birds.push(bird)
   true
+}
+
+// Calls back the bird that has rested longest, to make room for another.
+pub fn Roster.recall_earliest(edit self) {
+  require not @resting.is_empty()
+
+  bird = @resting.remove(0)
+  @crews[@smaller_side()].birds.push(bird)
+}
+
+fn Roster.smaller_side(self) -> Int {
+  if @crews[0].birds.size <= @crews[1].birds.size { 0 } else { 1 }
+}
+
+// Moves the last bird of the other crew to this lover's, which never grows past half the flock.
+pub fn Roster.borrow_for(edit self, lover: Lover) -> Bird? {
+  if @crew(lover).birds.size >= flock_size / 2 { return none }
+  edit lender = @crews[Int(lover.partner())]
+  if not lender.can_spare(lender.birds.size - 1) { return none }
+  bird = lender.birds.remove(lender.birds.size - 1)
+  @crews[Int(lover)].birds.push(bird)
+  bird
 }

@@ -64,8 +64,9 @@ const perches: [(Int, F64)] = [
   (5, 0.2), (1, 0.78), (3, 0.66), (2, 0.22), (5, 0.6), (0, 0.78),
 ]
 
+// The numbers go round, so any 18 in a row are different perches.
 pub fn perch(number: Int) -> Point {
-  (line, along) = perches[number]
+  (line, along) = perches[number % perches.size]
   dipper[line].mix(dipper[line + 1], along) + point(0.0, 0.45, 0.0)
 }
 
