@@ -3,7 +3,7 @@ import ./festival { Parade }
 import ./flock { Flock, Tick, is_within, longest_tick }
 import ./forecast { End, Forecast, Wishes, are_clear, clearing_seconds }
 import ./geometry { Point, bearing_of, distance }
-import ./magpie { Magpie }
+import ./magpie { Magpie, cruising_speed }
 import ./retracing { Retracing }
 import ./roster { Bird, Lover, flock_size, have_same_planks, most_resting, smallest_crew }
 import ./sky { Lure }
@@ -20,6 +20,9 @@ const lure_seconds = 8.0
 
 // The slider's birds leave work or come back to it one at a time, this many seconds apart.
 const shift_gap = 0.15
+
+// A bird that's still in the bridge has at least this many paces to fly to its far end.
+const short_lap = 6.0
 
 pub type Act =
   | printed  // The figure is still only a figure.
@@ -350,13 +353,22 @@ fn Crossing.change_shifts(edit self) {
 
 fn Crossing.rest_sent_bird(edit self) -> Bool {
   for n in 0..@sent.size {
-    if @flock.rest(@sent[n]) {
+    if not @has_to_land(@sent[n]) and @flock.rest(@sent[n]) {
       @sent.remove_range(n, n + 1)
       return true
     }
   }
 
   false
+}
+
+// A bird keeps its turn if the next couldn't get there in time, as when that's coming from afar.
+fn Crossing.has_to_land(self, bird: Bird) -> Bool {
+  :flying(lover, queued) = @flock.roster.duty(bird) else return false
+  (crew, walker) = (@flock.roster.crew(lover), @walker(lover))
+  next = crew.birds.get(crew.landed + queued + 1)
+  paces = next.map(other => distance(@flock.places[other], walker.tip.at)) else short_lap
+  paces > cruising_speed * stride_seconds * (F64(queued + 1) - walker.laying)
 }
 
 // A crew that its sent birds would leave short borrows from the other.

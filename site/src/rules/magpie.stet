@@ -11,7 +11,7 @@ pub const names: [Str] = [
   "Well", "Ghost", "Willow", "Star", "Bow", "Wings", "Chariot",
 ]
 
-const cruising_speed = 16.0
+pub const cruising_speed = 16.0
 
 // Laps swing out to the two sides by turns, so that the birds don't collide, and can be told from
 // the bridge even when that's seen end on.

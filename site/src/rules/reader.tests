@@ -1,4 +1,5 @@
 // A reader who does anything at any time, and what must be true throughout.
+import random
 import ./almanac { Entry, Record }
 import ./crossing { Crossing }
 import ./geometry { Point, distance, point }
@@ -329,5 +330,29 @@ test "birds that are sent off during the festival go, and ten can carry the next
   reading.act_on(:part)
   reading.watch(150)
   expect reading.crossing.flock.roster.at_work() == 10 and reading.crossing.act == :walking
+  reading.meet()
+}
+
+fn Reading.dabble(edit self, seed: Int) {
+  var rng = random.new(seed)
+  for _ in 0..25 {
+    match rng.below(10) {
+      0 => @act_on(:rest([0, 18, 17, rng.below(19)][rng.below(4)]))
+      1 | 2 | 3 => @act_on(
+        :lead(Lover.all[rng.below(2)], rng.below(31) - 15, rng.below(11), rng.below(31) - 15)
+      )
+      4 => @act_on(:give_rest(rng.below(28), 1 + rng.below(20)))
+      5 => if rng.below(4) == 0 { @act_on(:meet_and_part(rng.below(30))) }
+      else => @act_on(:give_rest(rng.below(if seed % 2 == 0 { 14 } else { 28 }), 1))
+    }
+
+    @watch(rng.below(30))
+  }
+}
+
+test "a sent bird that's alone in the air goes, and one whose stand-in is far off lands first" {
+  set_time_limit(120s)
+  var reading = Reading {}
+  reading.dabble(each(3188, 5955))
   reading.meet()
 }

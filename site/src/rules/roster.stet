@@ -31,9 +31,6 @@ pub data Crew { birds: List<Bird>, landed: Int }
 
 pub fn Crew.flying(self) -> Int { @birds.size - @landed }
 
-// The bird that's about to land has to do so, since the next couldn't get there in time.
-fn Crew.can_spare(self, place: Int) -> Bool { @birds.size > smallest_crew and place > @landed }
-
 pub type Roster { pub readonly crews: [Crew; 2], pub readonly resting: List<Bird> }
   // Each walker always has enough birds at work, and two of them are in place for the feet.
   claim every crew in @crews { crew.birds.size >= 5 and 2 <= crew.landed <= crew.birds.size }
@@ -125,11 +122,11 @@ pub fn Roster.rest_one(edit self) -> Bool {
   true
 }
 
-// Sends off just this bird, if its crew can spare it yet.
+// Sends off just this bird, if it's in the air and its crew can spare it.
 pub fn Roster.rest(edit self, bird: Bird) -> Bool {
   for edit crew in @crews {
     place = crew.birds.find(bird) else continue
-    if not crew.can_spare(place) { return false }
+    if place < crew.landed or crew.birds.size <= smallest_crew { return false }
     @resting.push(crew.birds.remove(place))
     return true
   }
@@ -163,7 +160,7 @@ fn Roster.smaller_side(self) -> Int {
 pub fn Roster.borrow_for(edit self, lover: Lover) -> Bird? {
   if @crew(lover).birds.size >= flock_size / 2 { return none }
   edit lender = @crews[Int(lover.partner())]
-  if not lender.can_spare(lender.birds.size - 1) { return none }
+  if lender.birds.size <= smallest_crew or lender.flying() <= 1 { return none }
   bird = lender.birds.remove(lender.birds.size - 1)
   @crews[Int(lover)].birds.push(bird)
   bird

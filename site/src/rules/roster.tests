@@ -32,9 +32,9 @@ test "planks can't rest until they've been trodden on, and ten birds never can" 
   expect roster.at_work() == 10
 }
 
-test "a chosen bird can leave from the middle of the queue, but not from its front or the bridge" {
+test "a chosen bird can leave from the middle of the queue, but not from the bridge" {
   var roster = Roster()
-  expect not roster.rest(6) and not roster.rest(7) and roster == Roster()
+  expect not roster.rest(6) and roster == Roster()
   expect roster.rest(22) and roster.rest(9) and not roster.rest(9)
   expect roster.resting == [22, 9] and roster.duty(10) == :flying(:weaver, 2)
 }
