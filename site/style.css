@@ -84,7 +84,8 @@ canvas { position: absolute; inset: 0; width: 100%; height: 100%; touch-action: 
   border-top: 1px solid var(--black);
 }
 
-.corner { display: flex; gap: 0.35rem; margin-left: auto }
+.saddle, .corner { display: flex; gap: 0.35rem }
+.corner { margin-left: auto }
 
 button, select {
   min-height: 1.9rem;
@@ -165,14 +166,11 @@ figcaption {
 @keyframes print { from { opacity: 0 } }
 
 .commentary {
-  flex: 1 1 28rem;
-  display: flex;
-  align-items: center;
-  gap: 0.75rem;
+  flex: 1 1 18rem;
   font-size: 0.9rem;
   line-height: 1.2;
 
-  p { flex: 1; margin: 0 }
+  p { margin: 0 }
   i { display: block; color: var(--red) }
 }
 
@@ -226,5 +224,8 @@ figcaption {
   figcaption { grid-template-columns: 1fr; font-size: 0.95rem }
   figcaption > div { min-height: 3lh }
   button, select { min-height: 2.4rem }
-  .commentary { min-height: 3lh; font-size: 0.85rem }
+  .commentary { font-size: 0.85rem }
+
+  /* On a ride, four buttons share the line under the commentary. */
+  .foot:has(.saddle) button { padding-inline: 0.4rem }
 }

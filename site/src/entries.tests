@@ -283,6 +283,28 @@ test "walking a year again shows it, unpauses the figure, earns nothing and leav
   expect tab.count(css(".questions li:nth-child(n + 5) .answer")) == 3
 }
 
+test "giving the last racer a rest doesn't end a retracing, or earn an entry" {
+  set_time_limit(4m)
+  tab = open_with(almanac_of(1))
+  press_on(tab, 1, "Walk it again")
+  wait(10s)
+  tab.click("Pause")
+
+  // Wall comes just before Horn, so it's the last in her queue.
+  tab.type("Ride along with", "1. Horn")
+  expect tab.texts(css(".commentary i")) == ["Bearing the Weaver Girl."]
+  tab.type("Ride along with", "14. Wall")
+  expect tab.texts(css(".commentary i")) == ["Racing underneath, with 5 ahead."]
+  tab.click("Give it a rest")
+  tab.click("Play")
+  wait(10s)
+  expect tab.texts(css(".commentary i")) == ["Off duty, with a seat on the Dipper."]
+  expect walked_year(tab) == "They are walking Year 1 again."
+  tab.click("Hop off")
+  await_festival(tab, 70s)
+  expect listed(tab) == ["Year 1: 124 steps"] and receipt(tab) == ""
+}
+
 type Ending = lead | meet | remove | remove_elsewhere
 
 test "leading, letting them meet or removing the entry ends a retracing, and only leading earns one" {

@@ -24,6 +24,7 @@ pub view Chooser() {
 pub view Commentary(bird: Bird) {
   live doing = describe(story.crossing.flock.roster.duty(bird), story.crossing.act)
   live times = story.crossing.magpies[bird].times_trodden
+  live can_rest = story.crossing.can_give_rest(bird)
 
   <div class="commentary">
     <p>
@@ -31,6 +32,9 @@ pub view Commentary(bird: Bird) {
       "No. {bird + 1}, {names[bird]}, trodden on {@times.with_noun("time", "times")}. "
       <i>{@doing}</i>
     </p>
+  </div>
+  <div class="saddle">
+    <button disabled={not @can_rest} on.click={story.give_rest(bird)}>"Give it a rest"</button>
     <button on.click={viewpoint.ride(none)}>"Hop off"</button>
   </div>
 }

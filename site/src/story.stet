@@ -1,7 +1,7 @@
 // The crossing that the page is showing, and what the reader can do to it.
 import ./rules/crossing { Crossing }
 import ./rules/retracing { Retracing }
-import ./rules/roster { Lover }
+import ./rules/roster { Bird, Lover }
 import ./rules/sky { Lure }
 
 pub var crossing = Crossing()
@@ -18,6 +18,12 @@ pub fn send_to_rest(count: Int) {
   claim identical(@crossing.flock, old @crossing.flock)
 
   @crossing.send_to_rest(count)
+}
+
+pub fn give_rest(bird: Bird) {
+  claim identical(@crossing.flock, old @crossing.flock)
+
+  @crossing.give_rest(bird)
 }
 
 pub fn toggle_pause() {

@@ -92,6 +92,18 @@ test "lovers whose routes cross on the same level pass each other, and meet only
   check_followed(record, walk_again(edit crossing, record))
 }
 
+test "they finish a retracing in which the last of her racers, or all of her crew, are sent to rest" {
+  record = Record(years.spiral())
+  var crossing = Crossing()
+  crossing.retrace(retracing_of(record))
+  run_until(edit crossing, 3.6)
+  sent = copy crossing.flock.roster.crew(:weaver).birds[each(13, 0)..]
+  for bird in sent { crossing.give_rest(bird) }
+  expect crossing.retraced_year() == 1
+  check_followed(record, walk_again(edit crossing, record))
+  expect sent.all(bird => crossing.flock.roster.resting.has(bird)) and not crossing.was_led
+}
+
 test "whoever finishes first circles nearby, and isn't met until the other has finished too" {
   var crossing = Crossing()
   his = List.filled_by(
