@@ -22,6 +22,7 @@ pub fn send_to_rest(count: Int) {
 
 pub fn give_rest(bird: Bird) {
   claim identical(@crossing.flock, old @crossing.flock)
+  claim @is_paused == old @is_paused
 
   @crossing.give_rest(bird)
 }

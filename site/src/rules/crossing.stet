@@ -126,6 +126,7 @@ pub fn Crossing.lap_seconds(self) -> F64 { F64(@flock.roster.at_work()) / 2.0 * 
 
 pub fn Crossing.send_to_rest(edit self, count: Int) {
   claim identical(@flock, old @flock)
+  claim @sent == (old @sent)[..count.clamp(0, 18).clamp(0, old @sent.size)]
 
   @wanted_resting = count.clamp(0, most_resting)
   @sent.truncate(@wanted_resting)
@@ -139,6 +140,19 @@ pub fn Crossing.can_give_rest(self, bird: Bird) -> Bool {
 }
 
 pub fn Crossing.give_rest(edit self, bird: Bird) {
+  spec is_allowed = old @act is :printed | :walking
+    and not old @flock.roster.resting.has(bird)
+    and not old @sent.has(bird)
+    and old @sent.size < 18
+  claim if is_allowed {
+    @sent == old @sent + [bird] and @wanted_resting == min(old @wanted_resting + 1, 18)
+  } else {
+    identical(self, old self)
+  }
+
+  // It moves no bird, isn't leading, and doesn't end a retracing.
+  claim identical(self, Crossing { ..old self, sent: @sent, wanted_resting: @wanted_resting })
+
   if not @can_give_rest(bird) { return }
   @sent.push(bird)
   @wanted_resting = min(@wanted_resting + 1, most_resting)
@@ -252,6 +266,12 @@ pub fn Crossing.advance(edit self, tick: Tick) {
   // Time alone never counts as leading.
   claim if @was_led { old @was_led }
 
+  // Nor does it send a bird, and only the meeting lets a sent one be forgotten.
+  claim if old @sent.is_empty() { @sent.is_empty() }
+  claim every bird in old @sent {
+    @sent.has(bird) or @flock.roster.resting.has(bird) or @act == :festival
+  }
+
   @seconds += tick
   @act_seconds += tick
   if @act != :printed and tick > 0.0 {
@@ -330,6 +350,15 @@ fn Crossing.begin(edit self, act: Act) {
 fn Crossing.change_shifts(edit self) {
   claim identical(@flock.places, old @flock.places)
   claim have_same_planks(old @flock.roster, @flock.roster)
+  claim if old @sent.is_empty() { identical(self, after_slider_alone(old self)) }
+  claim every bird in old @sent { @sent.has(bird) or @flock.roster.resting.has(bird) }
+
+  // No other bird gets a rest that was meant for a sent one.
+  claim if old @flock.roster.resting.size + old @sent.size >= old @wanted_resting {
+    every bird in @flock.roster.resting {
+      old @flock.roster.resting.has(bird) or old @sent.has(bird)
+    }
+  }
 
   is_due = @seconds >= @next_shift_at
   promised = @flock.roster.resting.size + @sent.size
@@ -351,7 +380,37 @@ fn Crossing.change_shifts(edit self) {
   if has_changed { @next_shift_at = @seconds + shift_gap }
 }
 
+// What the slider does for a reader who sends no birds.
+spec fn after_slider_alone(before: Crossing) -> Crossing {
+  var after = before
+  resting = before.flock.roster.resting.size
+  if resting == before.wanted_resting or not (before.seconds >= before.next_shift_at) {
+    return after
+  }
+
+  if resting < before.wanted_resting {
+    has_gone = after.flock.rest_one()
+    if not has_gone { return after }
+  } else {
+    has_come = after.flock.recall_one()
+    if not has_come { return after }
+  }
+
+  after.next_shift_at = before.seconds + 0.15
+  after
+}
+
 fn Crossing.rest_sent_bird(edit self) -> Bool {
+  claim identical(@flock.places, old @flock.places)
+  claim have_same_planks(old @flock.roster, @flock.roster)
+  claim if not result { identical(self, old self) }
+  claim if result {
+    any n, bird in old @sent {
+      @flock.roster.resting == old @flock.roster.resting + [bird]
+        and @sent == (old @sent)[..n] + (old @sent)[n + 1..]
+    }
+  }
+
   for n in 0..@sent.size {
     if not @has_to_land(@sent[n]) and @flock.rest(@sent[n]) {
       @sent.remove_range(n, n + 1)
@@ -373,6 +432,11 @@ fn Crossing.has_to_land(self, bird: Bird) -> Bool {
 
 // A crew that its sent birds would leave short borrows from the other.
 fn Crossing.find_stand_in(edit self) -> Bool {
+  claim identical(@flock.places, old @flock.places)
+  claim have_same_planks(old @flock.roster, @flock.roster)
+  claim @sent == old @sent and @flock.roster.resting == old @flock.roster.resting
+  claim if result { not @sent.is_empty() } else { identical(self, old self) }
+
   for lover in Lover.all {
     staying = @flock.roster.crew(lover).birds.count(bird => not @sent.has(bird))
     if staying >= smallest_crew { continue }

@@ -124,6 +124,9 @@ pub fn Roster.rest_one(edit self) -> Bool {
 
 // Sends off just this bird, if it's in the air and its crew can spare it.
 pub fn Roster.rest(edit self, bird: Bird) -> Bool {
+  claim if result { @resting == old @resting + [bird] } else { identical(self, old self) }
+  claim have_same_planks(old self, self)
+
   for edit crew in @crews {
     place = crew.birds.find(bird) else continue
     if place < crew.landed or crew.birds.size <= smallest_crew { return false }
@@ -140,24 +143,29 @@ pub fn Roster.recall_one(edit self) -> Bool {
   claim @resting.size == max(old @resting.size - 1, 0)
 
   bird = @resting.pop() else return false
-  @crews[@smaller_side()].birds.push(bird)
+  @crews[smaller_side(@crews)].birds.push(bird)
   true
 }
 
 // Calls back the bird that has rested longest, to make room for another.
 pub fn Roster.recall_earliest(edit self) {
   require not @resting.is_empty()
+  claim @resting == (old @resting)[1..]
+  claim have_same_planks(old self, self)
 
   bird = @resting.remove(0)
-  @crews[@smaller_side()].birds.push(bird)
+  @crews[smaller_side(@crews)].birds.push(bird)
 }
 
-fn Roster.smaller_side(self) -> Int {
-  if @crews[0].birds.size <= @crews[1].birds.size { 0 } else { 1 }
+fn smaller_side(crews: [Crew; 2]) -> Int {
+  if crews[0].birds.size <= crews[1].birds.size { 0 } else { 1 }
 }
 
 // Moves the last bird of the other crew to this lover's, which never grows past half the flock.
 pub fn Roster.borrow_for(edit self, lover: Lover) -> Bird? {
+  claim if result is none { identical(self, old self) } else { @resting == old @resting }
+  claim have_same_planks(old self, self)
+
   if @crew(lover).birds.size >= flock_size / 2 { return none }
   edit lender = @crews[Int(lover.partner())]
   if lender.birds.size <= smallest_crew or lender.flying() <= 1 { return none }
