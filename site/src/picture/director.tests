@@ -23,6 +23,25 @@ test "a ridden magpie stays in the middle of the picture at work, at rest and at
   expect crossing.act == :festival
 }
 
+test "a ridden magpie stays in the middle on its way to rest, and so does its stand-in" {
+  var showing = Showing(each(Screen.phone, Screen.laptop))
+  showing.crossing.send_to_rest(each(0, 18))
+  for _ in 0..240 { showing.next_frame() }
+  roster = copy showing.crossing.flock.roster
+  (crews, resting) = (roster.crews, roster.resting)
+  bird = each(crews[0].birds[4], resting.first() else crews[1].birds[13])
+  showing.director.ride_with(bird, showing.crossing)
+  for _ in 0..40 { showing.next_frame() }
+  for sent in crews[0].birds { showing.crossing.give_rest(sent) }
+  for _ in 0..200 {
+    showing.next_frame()
+    seen = showing.director.lens().see(showing.crossing.flock.places[bird])
+    expect seen?.at is some(at) and (at - showing.size / 2.0).length() < 0.15 * showing.size.y
+  }
+
+  expect crews[0].birds.all(sent => showing.crossing.flock.roster.resting.has(sent))
+}
+
 test "until the lovers meet, the view that the page opens with takes in every magpie" {
   var crossing = Crossing(), director = Director()
   size = each(spot(920.0, 640.0), spot(1000.0, 470.0), spot(355.0, 440.0))
@@ -330,6 +349,14 @@ test "the lovers meet side by side while magpies are resting" {
     each((18, 9, spot(922.0, 599.0)), (1, 8, spot(922.0, 599.0)), (18, 6, spot(359.0, 468.0)))
   var showing = fresh_figure(size, resting)
   showing.glide_for(seconds * 60)
+  expect showing.slant_at_meeting() < 30.0
+}
+
+test "they meet side by side when one crew is much smaller than the other" {
+  var showing = fresh_figure(each(Screen.phone, Screen.laptop).size, 0)
+  first = each(0, 14)
+  for bird in first..first + 9 { showing.crossing.give_rest(bird) }
+  showing.glide_for(each(6, 9, 14, 20) * 60)
   expect showing.slant_at_meeting() < 30.0
 }
 

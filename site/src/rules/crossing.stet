@@ -21,7 +21,7 @@ const lure_seconds = 8.0
 // The slider's birds leave work or come back to it one at a time, this many seconds apart.
 const shift_gap = 0.15
 
-// A bird that's still in the bridge has at least this many paces to fly to its far end.
+// A bird that's still in the bridge is reckoned to have this many paces to fly to its far end.
 const short_lap = 6.0
 
 pub type Act =

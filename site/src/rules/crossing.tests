@@ -31,9 +31,10 @@ test "a bird that's been trodden on passes under the bridge, and comes up at the
 }
 
 // The average speed of the birds that are racing round, once this many have gone to rest.
-fn airspeed(resting: Int) -> F64 {
+fn airspeed(resting: Int, sent: Int = 0) -> F64 {
   var crossing = Crossing(), speeds = List<F64>()
   crossing.send_to_rest(resting)
+  for n in 0..sent { crossing.give_rest(2 * n) }
   crossing.run(15.0)
   for _ in 0..100 {
     crossing.advance(0.02)
@@ -50,6 +51,7 @@ fn airspeed(resting: Int) -> F64 {
 test "the more birds rest, the faster the others whirl" {
   expect airspeed(10) > 1.25 * airspeed(0)
   expect airspeed(18) > 2.0 * airspeed(0)
+  expect airspeed(0, sent: 10) > 1.25 * airspeed(0)
 }
 
 test "asking too many to rest leaves ten at work, and the lovers don't lose a step" {
