@@ -15,7 +15,7 @@ It's a web page that draws on a 2D canvas, written in Stet. Stet's pages are exp
 - **Lead a lover** by dragging them, or the ring at the end of their bridge. Hold it overhead for a spiral, on a star cluster to go round that, or on the other ring to meet. Or choose a lover in the margin, and then press anywhere or use the arrow keys, which hold on until you let the lover go. Nobody climbs over ten paces, so pointing at the very top of the picture leads away toward the far rim.
 - **Send birds to rest** with the slider. They perch on the Dipper, and the others whirl faster.
 - **Ride a magpie** by clicking it, or picking its name.
-- **Give it a rest** sends the magpie that you're riding to the Dipper, and puts the slider up by one at once. A bird that's in a bridge, or about to land in one, is trodden on once more first. It still goes if you hop off, and waits for Play if the figure is paused. It isn't leading. The button is disabled for a bird that's resting or sent, and from when the bridges join until the lovers set off again.
+- **Give it a rest** sends the magpie that you're riding to the Dipper, and puts the slider up by one at once. A bird that's in a bridge is trodden on once more first, and so is a racer if the one behind couldn't take its turn in time. It still goes if you hop off, and waits for Play if the figure is paused. It isn't leading. The button is disabled for a bird that's resting or sent, and from when the bridges join until the lovers set off again.
 - **Let them meet,** or leave them alone and they will. If one bridge comes down on top of the other, they go round again. Unless you've moved the view or are riding, the camera glides round to show them side by side, and back. It comes closer too, if no bird is far off. Meeting wakes the resting birds. You can then part them for another crossing.
 - **The shortfall's label** points halfway between the last birds of the two bridges. From when they join until the lovers set off again, it's struck out and has no line.
 - **The questions** are answered by doing what they say.
@@ -55,7 +55,7 @@ Only the almanac is saved, in the browser, and every tab shares it. It lists jus
 - Only tested: that a shoe is drawn there, on the back of a bird that's the right way up; that a foot goes from bird to bird in an arc, without jumping; that the next bird is about a pace away; and that the lovers keep walking, and never wait over a second for a bird.
 
 **Each magpie makes its whole journey visibly, and you can ride along with it.** It may pass behind things, and may leave a view that you've zoomed in or are riding in.
-- Proved: there are always 28 birds, each with a place and exactly one job. In no tick does one move faster than 30 paces a second along any axis, and the page's orders to lead, rest, pause, meet, part and retrace move none by themselves.
+- Proved: there are always 28 birds, each with a place and exactly one job. In no tick does one move faster than 30 paces a second along any axis, and the page's orders to lead, rest, give a rest, pause, meet, part and retrace move none by themselves.
 - Proved: `story.run`, which each frame calls, does nothing to the crossing but run it on by the frame's time, or leave it as it is while paused. In a frame of up to a second, that moves no bird over 0.61 paces along any axis for each 50th of a second or part of one. Only tested: that the rest of a frame doesn't start the story again.
 - Proved: in any lane, the curve of a lap sags below the highest of the four places that it's drawn from, by over three paces at halfway. That those places are on the bridge is only tested, as is what follows: every finished lap goes over two paces under the whole bridge.
 - Proved: unless you've asked for a closer view than the opening one, or the camera is still pulling back from one, the middle of every bird that's in front of the camera is inside the frame. That includes the meeting's close-up. The proof takes the camera's numbers to be of ordinary size. It's only tested that they are, that no bird is behind the camera, that wings and tails fit too, and that the picture stays large enough to see.
@@ -70,9 +70,14 @@ Only the almanac is saved, in the browser, and every tab shares it. It lists jus
 - Only tested: that five can keep up with a walker, that birds go off duty or come back on within ten seconds of being told to, and that those left at work then fly faster.
 
 **The magpie that you send is the one that rests,** within ten seconds. A reader who sends none sees the same crossings as if there were no such button. The ticket left these cases open:
-- If its crew is down to five, a bird from the other crew flies over to take its place.
+- If its crew would be left with under five, a bird from the other crew flies over to take its place. Otherwise only its own crew whirls faster, and the tally's lap is the average of the two.
 - If the slider is already at 18, it stays there, and the bird that has rested longest goes back to work. No more than 18 can be waiting to go, so the button is disabled for a nineteenth.
-- If you lower the slider before the bird has gone, resting birds are called back first. It's kept at work only if the slider leaves it no room, as at 0, or if the lovers meet first.
+- If you lower the slider before the bird has gone, resting birds are called back first, all in a moment. It's kept at work only if the slider leaves it no room, as at 0, or if the lovers meet first.
+
+How that's checked:
+- Proved: a press adds just that bird to those waiting to go, and raises the slider by one, up to 18. It's refused just in the cases above, and changes nothing else in the crossing, or whether it's paused. As time passes, a waiting bird stays waiting until it rests or the lovers meet. No other bird goes to rest unless the slider asks for more than are resting or waiting.
+- Proved: time sends no bird by itself, and while none is waiting, the slider changes the birds' jobs by just its old rule. The rules above about crews, footfalls and journeys hold with sent birds too.
+- Only tested: the ten seconds; that the button names the ridden bird, and is disabled when it should be; who stands in, and that the other resting birds keep their seats; and that two recorded crossings are the same as they were before there was a button.
 
 **A route remembers its last 1,500 footfalls,** which is about twelve minutes of walking.
 - Proved: a route never has more. Each step adds its footfall, and drops nothing but the oldest one of a full route.
