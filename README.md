@@ -75,9 +75,9 @@ Only the almanac is saved, in the browser, and every tab shares it. It lists jus
 - If you lower the slider before the bird has gone, resting birds are called back first, all in a moment. It's kept at work only if the slider leaves it no room, as at 0, or if the lovers meet first.
 
 How that's checked:
-- Proved: a press adds just that bird to those waiting to go, and raises the slider by one, up to 18. It's refused just in the cases above, and changes nothing else in the crossing, or whether it's paused. As time passes, a waiting bird stays waiting until it rests or the lovers meet. No other bird goes to rest unless the slider asks for more than are resting or waiting.
-- Proved: time sends no bird by itself, and while none is waiting, the slider changes the birds' jobs by just its old rule. The rules above about crews, footfalls and journeys hold with sent birds too.
-- Only tested: the ten seconds; that the button names the ridden bird, and is disabled when it should be; who stands in, and that the other resting birds keep their seats; and that two recorded crossings are the same as they were before there was a button.
+- Proved: a press adds just that bird to those waiting to go, and raises the slider by one, up to 18. It's refused just in the cases above, and changes nothing else in the crossing, or whether it's paused. As time passes, a waiting bird stays waiting until it rests or the lovers meet. `Crossing.change_shifts`, which picks who rests, picks no other bird unless the slider asks for more than are resting or waiting.
+- Proved: time sends no bird by itself, and while none is waiting, that function asks the roster for just what it did before there was a button. The rules above about crews, footfalls and journeys hold with sent birds too.
+- Only tested: the ten seconds; that the button names the ridden bird, and is disabled when it should be; who stands in, and that the other resting birds keep their seats; and that two recorded crossings haven't changed.
 
 **A route remembers its last 1,500 footfalls,** which is about twelve minutes of walking.
 - Proved: a route never has more. Each step adds its footfall, and drops nothing but the oldest one of a full route.
