@@ -25,23 +25,25 @@ It's a web page that draws on a 2D canvas, written in Stet. Stet's pages are exp
 
 Keys lists the shortcuts. If your device asks for less motion, the figure starts paused. On a narrow screen the caption goes above the figure, so that the sky and the controls are in view together.
 
-Only the almanac is saved, in the browser, and every tab shares it. It lists just what has been saved, so an entry or a removal that the browser refuses doesn't happen. If what's saved can't be read, the page says so, and the next entry starts a new almanac at Year 1. The old text is first copied to the key "almanac.unread".
+Only the almanac is saved, in the browser, and every tab shares it. It lists just what has been saved, so an entry or a removal that the browser refuses doesn't happen. If what's saved can't be read, the page says so, and the next entry starts a new almanac at Year 1. The old text is first copied to the key "almanac.unread", in place of any earlier copy.
 
 ## The rules that it keeps
 
+The proofs are about the figure's workings: where the birds, the lovers and the camera are, and what's in the almanac. Unless a line below says otherwise, it's only tested that each control asks them for the right thing and no more, and that the picture shows what they say. A tick is one update of the figure, and lasts a 50th of a second at most.
+
 **The lovers never pass through each other, and can always be brought to meet.** Where they would collide, or only just miss, the bridges swerve, so that they go round each other or meet properly.
-- Proved: whenever their places, `Crossing.place_of`, differ by under four paces in height, they're at least 0.8 paces apart on the level. That holds because it's checked on every tick, and a lover who would come closer stands still. Sleeves and baskets can still brush.
+- Proved: whenever the points where they stand differ by under four paces in height, they're at least 0.8 paces apart on the level. That holds because it's checked on every tick, and a lover who would come closer stands still. Sleeves and baskets can still brush.
 - Only tested: that the swerving keeps their way clear, so that nobody stands for over a second, and they don't block each other for good; that they meet within 25 seconds of "Let them meet"; that lovers who were never led lose no time by it; and that leading one ring to the other makes them meet.
 
 **An entry never changes, and goes only when you remove it.** Years count entries from 1, and no number is used twice. An entry keeps as much of each route as the route remembered, to a hundredth of a pace.
-- Proved: an almanac has at most twelve entries, newest first, each with its own number. Entering adds one with the next number, and is refused only if it's full. Removing takes out just that year. Nothing that's done to an almanac changes an entry or brings back an old number.
-- Proved: the page removes an entry only after a question has been answered yes, and writes to storage from one function.
-- Only tested: that the question names the year that goes; that a record has the crossing's routes and steps; that just the led crossings are entered, once each; and that what's saved is the newest almanac with that one change, through reloads, other tabs and a full store.
-- Not guaranteed: a browser has no lock on this storage, so if two tabs save within a few hundredths of a second, one change can be lost. A browser that's killed can lose its last minute of saves.
+- Proved: an almanac has at most twelve entries, newest first, each with its own number. Entering adds one with the next number, and is refused only if it's full. Removing takes out just that year. Neither changes another entry or brings back an old number.
+- Proved: the page asks the almanac to remove a year only after you've answered yes to a question.
+- Only tested: that saving loses and changes no other entry, through reloads, other tabs and a full store; that the question names the year that goes; that an entry has the crossing's routes and steps; and that just the led crossings are entered, once each.
+- Not guaranteed: a browser has no lock on this storage, so if two tabs save within a few hundredths of a second, one change can be lost. A browser that's killed can lose its last minute of saves. If any part of the saved almanac can't be read, none of it is listed. In each case a year's number can be given out again.
 
 **A retracing follows the old routes, and keeps every rule of walking.** Leaving out five at each end, the lovers step within a pace of every kept footfall, in order, except where they swerve to avoid each other. They meet only once both have finished, within five paces of the old place. That takes at most a minute, plus half a second for each footfall of the longer route.
-- Proved: what's proved above and below about distance, footfalls and journeys holds during a retracing too. Nobody has a lure during one, leading ends it, and neither starting it nor time passing counts as leading. The bridges join only when both have been counted as finished, and within five paces of the place that the retracing was given.
-- Only tested: that count, and so the following of the routes; that the place is the entry's; the time that it takes; that nobody waits over a second; and that the questions stay unanswered.
+- Proved: what's proved above and below about distance, footfalls and journeys holds during a retracing too. Nobody is being led during one, leading ends it, and neither starting it nor time passing counts as leading. While it lasts, the bridges join only when both are marked as finished, and within five paces of the place where it's set to end.
+- Only tested: that the routes are followed, and marked as finished only at their ends; that the place is the entry's; the time that it takes; that nobody waits over a second; and that the questions stay unanswered.
 
 **A label that has settled is clear of the clusters and the Dipper's stars,** unless you've zoomed in or are riding.
 - Only tested, with each label's width judged from the number of its letters. Birds and lovers can still pass in front of one.
@@ -50,34 +52,36 @@ Only the almanac is saved, in the browser, and every tab shares it. It lists jus
 - Only tested: that within two seconds of meeting, the level line between the lovers is within 30 degrees of straight across the picture, however many birds rest, that the camera goes there and back with no cut, and that the untouched meeting is seen against river or paper.
 
 **Every footfall lands on a bird.**
-- Proved: from the first step off the bank, a lover always has one foot exactly on a bird of their own bridge. The other is exactly on the next bird for the last 15% of each stride, and for as long as they wait after it. The birds of a bridge hold still. The flock refuses a step only when the foot that it would lift has no bird to go to.
-- The proof stops at the places of the feet that the picture is given, `Crossing.soles`.
+- Proved: from the first step off the bank, a lover always has one foot exactly on a bird of their own bridge. The other is exactly on the next bird for the last 15% of each stride, and for as long as they wait after it. The birds of a bridge hold still. A step is put off for want of a bird only when the next one hasn't landed.
 - Only tested: that a shoe is drawn there, on the back of a bird that's the right way up; that a foot goes from bird to bird in an arc, without jumping; that the next bird is about a pace away; and that the lovers keep walking, and never wait over a second for a bird.
 
 **Each magpie makes its whole journey visibly, and you can ride along with it.** It may pass behind things, and may leave a view that you've zoomed in or are riding in.
 - Proved: there are always 28 birds, each with a place and exactly one job. In no tick does one move faster than 30 paces a second along any axis, and the page's orders to lead, rest, give a rest, pause, meet, part and retrace move none by themselves.
-- Proved: `story.run`, which each frame calls, does nothing to the crossing but run it on by the frame's time, or leave it as it is while paused. In a frame of up to a second, that moves no bird over 0.61 paces along any axis for each 50th of a second or part of one. Only tested: that the rest of a frame doesn't start the story again.
-- Proved: in any lane, the curve of a lap sags below the highest of the four places that it's drawn from, by over three paces at halfway. That those places are on the bridge is only tested, as is what follows: every finished lap goes over two paces under the whole bridge.
-- Proved: unless you've asked for a closer view than the opening one, or the camera is still pulling back from one, the middle of every bird that's in front of the camera is inside the frame. That includes the meeting's close-up. The proof takes the camera's numbers to be of ordinary size. It's only tested that they are, that no bird is behind the camera, that wings and tails fit too, and that the picture stays large enough to see.
-- Proved: a zoom multiplies the closeness that you've asked for by just its own factor, within the limits of 0.7 and 6, and neither turning nor waiting changes it. Only tested: that resizing the window doesn't make a view close, and that pulling back is over in two seconds.
+- Proved: running the figure on for a frame of up to a second moves no bird over 0.61 paces along any axis for each 50th of a second or part of one, and changes nothing while it's paused. Only tested: that nothing else in a frame starts the story again.
+- Proved: halfway through a lap, the curve that a bird is asked to fly is over three paces below the highest of the four points that shape it. Only tested: that every finished lap really goes over two paces under the whole bridge.
+- Proved: in a view that's no closer than the opening one, the middle of every bird in front of the camera is inside the frame. That holds in the meeting's close-up too, unless the camera is making allowance for a close view of your own. The proof assumes that the camera's numbers are of ordinary size.
+- Only tested: that those numbers are ordinary; that only zooming in or riding earns that allowance, and it's over two seconds after you stop; that no bird is behind the camera; that wings and tails fit too; and that the picture stays large enough to see.
+- Proved: zooming changes how close you've asked to be by just the amount of the zoom, within the limits of 0.7 and 6, and neither turning nor waiting changes it. Only tested: that resizing the window doesn't make a view close.
 - Only tested: that the birds do fly, that each is drawn at full size, that each can be picked, that a ridden bird stays near the middle of the picture, and that no button or text of the page lies over the sky.
 
 **A bridge reads as a walkway.** A bird that has landed holds its wings flat and shows them ochre, with a pale edge. The racers are dark, flap, trail speed lines, and swing out to either side as they pass below.
 - Only tested: those inks, lines and lanes. How well they read was judged by eye.
 
 **The flock always keeps enough birds at work to carry both walkers.**
-- Proved: each walker always has at least five birds at work, of which at least two are in the bridge. No bird is taken out of a bridge to rest. While each crew has over two birds in the air, the roster lets one go whenever it's asked, until 18 are resting.
+- Proved: each walker always has at least five birds at work, of which at least two are in the bridge. No bird is taken out of a bridge to rest. When the slider calls for another bird, one can go so long as each walker has over two in the air, until 18 are resting.
 - Only tested: that five can keep up with a walker, that birds go off duty or come back on within ten seconds of being told to, and that those left at work then fly faster.
 
 **The magpie that you send is the one that rests,** within ten seconds. A reader who sends none sees the same crossings as if there were no such button. The ticket left these cases open:
-- If its crew would be left with under five, a bird from the other crew flies over to take its place. Otherwise only its own crew whirls faster, and the tally's lap is the average of the two.
+- If its crew, the birds that carry one walker, would be left with under five, a bird from the other crew flies over to take its place. Otherwise only its own crew whirls faster, and the tally's lap is the average of the two.
 - If the slider is already at 18, it stays there, and the bird that has rested longest goes back to work. No more than 18 can be waiting to go, so the button is disabled for a nineteenth.
 - If you lower the slider before the bird has gone, resting birds are called back first, all in a moment. It's kept at work only if the slider leaves it no room, as at 0, or if the lovers meet first.
 
 How that's checked:
-- Proved: a press adds just that bird to those waiting to go, and raises the slider by one, up to 18. It's refused just in the cases above, and changes nothing else in the crossing, or whether it's paused. As time passes, a waiting bird stays waiting until it rests or the lovers meet. `Crossing.change_shifts`, which picks who rests, picks no other bird unless the slider asks for more than are resting or waiting.
-- Proved: time sends no bird by itself, and while none is waiting, that function asks the roster for just what it did before there was a button. The rules above about crews, footfalls and journeys hold with sent birds too.
-- Only tested: the ten seconds; that the button names the ridden bird, and is disabled when it should be; who stands in, and that the other resting birds keep their seats; and that two recorded crossings haven't changed.
+- Proved: sending a bird adds just that one to those waiting to go, raises the slider by one, up to 18, and changes nothing else in the crossing. It's refused only for a bird that's resting or already waiting, for a nineteenth, or from when the bridges join until the lovers set off again. The button moves no bird, and doesn't pause or unpause the figure.
+- Proved: as time passes, a waiting bird stays waiting until it rests or the lovers meet. The rule that picks who rests picks only waiting birds, unless the slider asks for more than are resting or waiting. What's proved above about crews, footfalls and journeys holds with sent birds too.
+- Proved: while no bird is waiting, time makes none wait, and the slider sends birds off and calls them back one at a time, as it did before there was a button.
+- Only tested: the ten seconds; that the button sends the ridden bird, does nothing more, and is disabled when it should be; that nothing else sends a bird to rest, or adds one to those that are waiting; who stands in, and that the other resting birds keep their seats.
+- Only tested, on two recorded crossings: that a reader who sends none sees the same crossings, with the same birds picked by the slider.
 
 **A route remembers its last 1,500 footfalls,** which is about twelve minutes of walking.
 - Proved: a route never has more. Each step adds its footfall, and drops nothing but the oldest one of a full route.
