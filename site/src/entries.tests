@@ -217,6 +217,29 @@ test "a removal that the browser won't save is refused, and one that it will mak
   expect listed(tab) == ["Year 3: 30 steps", "Year 2: 75 steps"]
 }
 
+test "a crossing that the browser wouldn't save is entered when another tab makes room in time" {
+  set_time_limit(120s)
+  tab = open_figure()
+  lead_and_meet(tab)
+  tab.set_storage_full(true)
+  tab.reload()
+  lead_and_meet(tab)
+  expect receipt(tab).starts_with("This crossing's entry couldn't be saved.")
+  has_parted = each(false, true)
+  if has_parted { tab.click("Part them for another year") }
+
+  other = open_figure()
+  tab.set_storage_full(false)
+  remove(other, 1)
+  wait(2s)
+  entries: List<Text> = if has_parted { [] } else { ["Year 2: 30 steps"] }
+  expect listed(tab) == entries and listed(other) == entries
+  expect receipt(tab) == if has_parted { "" } else { "Entered in the almanac as Year 2." }
+  wait(10s)
+  tab.reload()
+  expect listed(tab) == entries and listed(other) == entries
+}
+
 // The share of the way along the middle of a route that's drawn in its lover's own ink.
 fn inked_share(tab: BrowserTab, route: [Point], lover: Lover) -> F64 {
   ink = if lover == :weaver { [168, 106, 20] } else { [23, 102, 106] }
