@@ -240,6 +240,62 @@ test "a crossing that the browser wouldn't save is entered when another tab make
   expect listed(tab) == entries and listed(other) == entries
 }
 
+type Obstacle = twelve_entries | full_storage | both
+
+type Errand = remove_here | remove_elsewhere | remove_too_little | clear_other_data | part
+
+// Each removal takes the oldest entry. It frees the storage, unless it's too little.
+test "a waiting crossing is entered once, as soon as there's room, however and wherever that's made" {
+  set_time_limit(5m)
+  (obstacle, first, is_hidden) = (each(Obstacle.all), each(Errand.all), each(false, true))
+  saved = almanac_of(if obstacle == :full_storage { 5 } else { 12 })
+  (tab, other) = (open_with(saved), open_figure())
+  other.click("Pause")
+  tab.store(:local, "other data", "magpies")
+  var is_full = obstacle != :twelve_entries, is_waiting = true
+  tab.set_storage_full(is_full)
+  lead_and_meet(tab)
+
+  var kept = json.decode<Almanac>(saved), added = List<Text>()
+  new_entry = "Year {kept.last_year + 1}: 30 steps"
+  for errand in [first, :remove_elsewhere, :remove_here] {
+    oldest = kept.entries[kept.entries.size - 1].year
+    if errand is :remove_here | :remove_elsewhere | :clear_other_data { is_full = false }
+    if errand is :remove_here | :remove_elsewhere | :remove_too_little { kept.remove(oldest) }
+    if is_hidden and errand is not :remove_here | :part { tab.hide() } else { tab.show() }
+    tab.set_storage_full(is_full)
+    match errand {
+      :remove_here => remove(tab, oldest)
+      :remove_elsewhere => remove(other, oldest)
+      :remove_too_little => {
+        var almanac = stored_almanac(tab)
+        almanac.remove(oldest)
+        tab.store(:local, "almanac", json.encode(almanac))
+      }
+      :clear_other_data => tab.store(:local, "other data", none)
+      :part => {
+        tab.click("Part them for another year")
+        is_waiting = false
+      }
+    }
+
+    if is_waiting and not is_full and kept.has_room() {
+      added.push(new_entry)
+      is_waiting = false
+    }
+
+    wait(2s)
+    entries = added + kept.entries.map(entry => "Year {entry.year}: {entry.record.steps} steps")
+    expect listed(tab) == entries and listed(other) == entries
+    expect stored_almanac(tab).entries[added.size..] == kept.entries
+    expect tab.count(css(".receipt .notice")) == if is_waiting { 1 } else { 0 }
+  }
+}
+
+fn stored_almanac(tab: BrowserTab) -> Almanac {
+  json.decode<Almanac>(tab.stored(:local, "almanac") else panic("nothing is saved"))
+}
+
 // The share of the way along the middle of a route that's drawn in its lover's own ink.
 fn inked_share(tab: BrowserTab, route: [Point], lover: Lover) -> F64 {
   ink = if lover == :weaver { [168, 106, 20] } else { [23, 102, 106] }
