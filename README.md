@@ -19,7 +19,7 @@ It's a web page that draws on a 2D canvas, written in Stet. Stet's pages are exp
 - **Let them meet,** or leave them alone and they will. If one bridge comes down on top of the other, they go round again. Unless you've moved the view or are riding, the camera glides round to show them side by side, and back. It comes closer too, if no bird is far off. Meeting wakes the resting birds. You can then part them for another crossing.
 - **The shortfall's label** points halfway between the last birds of the two bridges. From when they join until the lovers set off again, it's struck out and has no line.
 - **The questions** are answered by doing what they say.
-- **The almanac** enters a crossing when the lovers meet, if you led either of them since they last set off. It has room for twelve. If it's full, or the browser won't save, the margin says so, and removing an entry during that festival enters this one.
+- **The almanac** enters a crossing when the lovers meet, if you led either of them since they last set off. It has room for twelve. If it's full, or the browser won't save, the margin says so, and the crossing waits until they part. Removing an entry meanwhile, in any tab, enters it at once, and so does another tab's clearing of the site's other data. If the browser still refuses, the notice stays.
 - **Show** draws an entry's routes dashed in the sky, until it's pressed again. One entry shows at a time.
 - **Walk it again** shows the entry, and has the lovers retrace it. It lets go of a lover that you'd chosen, so that dragging and the arrow keys turn the sky. In a festival it parts them first. Once they're walking, leading or "Let them meet" ends it, and removing the entry does so at any time, in any tab. Retracing isn't leading, so by itself it earns no entry and answers none of questions 7.1 to 7.4. If you'd already led them in that crossing, it's still entered.
 
@@ -38,7 +38,7 @@ The proofs are about the figure's workings: where the birds, the lovers and the 
 **An entry never changes, and goes only when you remove it.** Years count entries from 1, and no number is used twice. An entry keeps as much of each route as the route remembered, to a hundredth of a pace.
 - Proved: an almanac has at most twelve entries, newest first, each with its own number. Entering adds one with the next number, and is refused only if it's full. Removing takes out just that year. Neither changes another entry or brings back an old number.
 - Proved: the page asks the almanac to remove a year only after you've answered yes to a question.
-- Only tested: that saving loses and changes no other entry, through reloads, other tabs and a full store; that the question names the year that goes; that an entry has the crossing's routes and steps; and that just the led crossings are entered, once each.
+- Only tested: that saving loses and changes no other entry, through reloads, other tabs and a full store; that the question names the year that goes; that an entry has the crossing's routes and steps; and that just the led crossings are entered, once each, including one that waits for room in a hidden tab.
 - Not guaranteed: a browser has no lock on this storage, so if two tabs save within a few hundredths of a second, one change can be lost. A browser that's killed can lose its last minute of saves. If any part of the saved almanac can't be read, none of it is listed. In each case a year's number can be given out again.
 
 **A retracing follows the old routes, and keeps every rule of walking.** Leaving out five at each end, the lovers step within a pace of every kept footfall, in order, except where they swerve to avoid each other. They meet only once both have finished, within five paces of the old place. That takes at most a minute, plus half a second for each footfall of the longer route.

@@ -140,9 +140,9 @@ test "an entry that the browser won't save isn't listed, and takes no year from 
   expect receipt(tab).starts_with("This crossing's entry couldn't be saved.")
   expect listed(tab) == ["Year 1: 124 steps"]
 
+  part(tab)
   tab.set_storage_full(false)
   tab.store(:local, "almanac", almanac_of(2))
-  part(tab)
   lead_and_meet(tab)
   expect receipt(tab) == "Entered in the almanac as Year 3."
     and listed(tab)[1] == "Year 2: 75 steps"
@@ -290,6 +290,28 @@ test "a waiting crossing is entered once, as soon as there's room, however and w
     expect stored_almanac(tab).entries[added.size..] == kept.entries
     expect tab.count(css(".receipt .notice")) == if is_waiting { 1 } else { 0 }
   }
+}
+
+test "tabs that are both waiting take the room by turns, and one that's still refused says so" {
+  set_time_limit(120s)
+  tabs = [open_with(almanac_of(12)), open_figure()]
+  other = open_figure()
+  other.click("Pause")
+  other.set_storage_full(true)
+  for tab in tabs { lead(tab) }
+  for tab in tabs { tab.click("Let them meet") }
+  for tab in tabs { await_festival(tab, 25s) }
+  for tab in tabs { tab.hide() }
+
+  other.set_storage_full(false)
+  for (year, notices) in [(1, 1), (2, 0), (3, 0)] {
+    remove(other, year)
+    wait(2s)
+    expect tabs.sum(tab => tab.count(css(".receipt .notice"))) == notices
+  }
+
+  expect tabs.map(receipt).sorted() == [13, 14].map(n => "Entered in the almanac as Year {n}.")
+  expect stored_almanac(other).entries.map(entry => entry.year) == List.filled_by(11, n => 14 - n)
 }
 
 fn stored_almanac(tab: BrowserTab) -> Almanac {

@@ -15,7 +15,8 @@ var saved: Almanac? = read(Storage.get(:local, key))
 pub live almanac = @saved else Almanac()
 pub live is_unreadable = @saved is none
 
-live other_tabs = storage.watch(key, on.outside_change: read_again())
+// All of the site's keys share the storage, so a change to any of them may have made room.
+live other_tabs = storage.watch("", on.outside_change: hear_other_tab())
 
 // What has become of the crossing whose festival this is.
 pub type Fate = entered(year: Int) | no_room | not_saved
@@ -23,7 +24,13 @@ pub type Fate = entered(year: Int) | no_room | not_saved
 pub var fate: Fate? = none
 
 fn read(text: Str?) -> Almanac? { json.try_decode<Almanac>(text else return Almanac()) }
-fn read_again() { @saved = read(Storage.get(:local, key)) }
+fn is_waiting() -> Bool { @fate is some(:no_room | :not_saved) and story.crossing.act == :festival }
+
+// This can't be left to the next frame, since a tab that's behind another gets none.
+fn hear_other_tab() {
+  @saved = read(Storage.get(:local, key))
+  if is_waiting() { _ = enter_after(_ => {}) }
+}
 
 // Changes the newest almanac that any tab has saved. If the browser won't save the change, it isn't
 // made, and this returns false.
@@ -44,11 +51,11 @@ fn change(make_change: fn(edit Almanac)) -> Bool {
   }
 }
 
-// This is called for each frame. Another tab may make room during the festival.
+// This is called for each frame.
 pub fn keep_up() {
   if story.crossing.act != :festival or not story.crossing.was_led {
     @fate = none
-  } else if @fate is none or (@fate == :no_room and @almanac.has_room()) {
+  } else if @fate is none {
     _ = enter_after(_ => {})
   }
 }
@@ -75,7 +82,6 @@ fn enter_after(make_room: fn(edit Almanac)) -> Bool {
 // Returns false if the browser wouldn't save. A crossing that's waiting is entered in the same
 // save, so that no other tab takes its place.
 pub fn remove(year: Int) -> Bool {
-  is_waiting = @fate is some(:no_room | :not_saved) and story.crossing.act == :festival
-  (is_waiting and enter_after((edit almanac) => almanac.remove(year)))
+  (is_waiting() and enter_after((edit almanac) => almanac.remove(year)))
     or change((edit almanac) => almanac.remove(year))
 }
