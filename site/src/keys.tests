@@ -57,3 +57,22 @@ test "every question can be answered with the keyboard alone, by doing what it s
   answer = css(".questions li:nth-child({Int(question) + 1}) .answer")
   expect tab.count(answer) == 0 and becomes_true(25s, () => tab.count(answer) == 1)
 }
+
+fn is_chosen(tab: BrowserTab, lover: Str) -> Bool { tab.attribute(lover, "aria-pressed") == "true" }
+
+test "holding P keeps the figure paused, and holding W or C keeps that lover chosen" {
+  tab = open_figure()
+  (key, repeats) = (each("p", "w", "c"), each(1, 5))
+  for is_on in [true, false] {
+    tab.key_down(key)
+    for _ in 0..repeats {
+      tab.key_repeat(key)
+      expect tab.is_visible("Play") == (is_on and key == "p")
+      expect is_chosen(tab, "Weaver Girl") == (is_on and key == "w")
+      expect is_chosen(tab, "Cowherd") == (is_on and key == "c")
+    }
+
+    tab.key_up(key)
+    expect tab.is_visible("Play") == (is_on and key == "p")
+  }
+}
