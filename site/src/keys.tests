@@ -1,5 +1,5 @@
-import test_tabs { BrowserTab, becomes_true, css, wait }
-import ./helpers { is_red, open_figure, spot_of }
+import test_tabs { BrowserTab, TestColor, becomes_true, css, wait }
+import ./helpers { canvas, is_red, open_figure, spot_of }
 import ./picture/camera { spot }
 import ./picture/labels { Subject }
 import ./picture/pointing
@@ -75,4 +75,32 @@ test "holding P keeps the figure paused, and holding W or C keeps that lover cho
     tab.key_up(key)
     expect tab.is_visible("Play") == (is_on and key == "p")
   }
+}
+
+// What a paused figure says and shows, some time after these steps.
+fn outcome(steps: fn(BrowserTab)) -> (Text, List<TestColor>) {
+  tab = open_figure()
+  tab.click("Pause")
+  steps(tab)
+  wait(1500ms)
+  colors = List.filled_by(8, n => tab.color_at(canvas(), 150.0 + 90.0 * F64(n), 330.0))
+  seen = (tab.screen(), colors)
+  tab.close()
+  seen
+}
+
+test "a held shortcut acts once, unless it's an arrow or a zoom, which acts for each repeat" {
+  set_time_limit(4m)
+  keys = each(Shortcut.all).keys
+  key = keys.strip_prefix("shift+") else keys
+  held = outcome(tab => {
+    if key != keys { tab.key_down("shift") }
+    tab.key_down(key)
+    for _ in 0..5 { tab.key_repeat(key) }
+  })
+
+  presses = if key is "left" | "right" | "up" | "down" | "plus" | "-" { 6 } else { 1 }
+  expect held == outcome(tab => {
+    for _ in 0..presses { tab.press(keys) }
+  })
 }
