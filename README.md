@@ -23,7 +23,7 @@ It's a web page that draws on a 2D canvas, written in Stet. Stet's pages are exp
 - **Show** draws an entry's routes dashed in the sky, until it's pressed again. One entry shows at a time.
 - **Walk it again** shows the entry, and has the lovers retrace it. It lets go of a lover that you'd chosen, so that dragging and the arrow keys turn the sky. In a festival it parts them first. Once they're walking, leading or "Let them meet" ends it, and removing the entry does so at any time, in any tab. Retracing isn't leading, so by itself it earns no entry and answers none of questions 7.1 to 7.4. If you'd already led them in that crossing, it's still entered.
 
-Keys lists the shortcuts. If your device asks for less motion, the figure starts paused. On a narrow screen the caption goes above the figure, so that the sky and the controls are in view together.
+Keys lists the shortcuts. The arrows and the zoom keys repeat while they're held, and the others act once for each press. If your device asks for less motion, the figure starts paused. On a narrow screen the caption goes above the figure, so that the sky and the controls are in view together.
 
 Only the almanac is saved, in the browser, and every tab shares it. It lists just what has been saved, so an entry or a removal that the browser refuses doesn't happen. If what's saved can't be read, the page says so, and the next entry starts a new almanac at Year 1. The old text is first copied to the key "almanac.unread", in place of any earlier copy.
 

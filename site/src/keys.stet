@@ -5,22 +5,23 @@ import ./hand
 import ./story
 import ./viewpoint
 
-table Shortcut | keys: Str     | label: Str {
-  left         | "left"        | "Turn or lead left"
-  right        | "right"       | "Turn or lead right"
-  up           | "up"          | "Turn or lead up"
-  down         | "down"        | "Turn or lead down"
-  weaver       | "w"           | "Lead the Weaver Girl, or let her go"
-  cowherd      | "c"           | "Lead the Cowherd, or let him go"
-  hop_off      | "escape"      | "Hop off a magpie"
-  zoom_in      | "plus"        | "Look closer"
-  zoom_left    | "shift+left"  | "Look closer at the left"
-  zoom_right   | "shift+right" | "Look closer at the right"
-  zoom_up      | "shift+up"    | "Look closer at the top"
-  zoom_down    | "shift+down"  | "Look closer at the bottom"
-  zoom_out     | "-"           | "Stand back"
-  reset        | "0"           | "Reset the view"
-  pause        | "p"           | "Pause or play"
+// A key that's held down acts again and again only if it `repeats`.
+table Shortcut | keys: Str     | repeats: Bool | label: Str {
+  left         | "left"        | true          | "Turn or lead left"
+  right        | "right"       | true          | "Turn or lead right"
+  up           | "up"          | true          | "Turn or lead up"
+  down         | "down"        | true          | "Turn or lead down"
+  weaver       | "w"           | false         | "Lead the Weaver Girl, or let her go"
+  cowherd      | "c"           | false         | "Lead the Cowherd, or let him go"
+  hop_off      | "escape"      | false         | "Hop off a magpie"
+  zoom_in      | "plus"        | true          | "Look closer"
+  zoom_left    | "shift+left"  | true          | "Look closer at the left"
+  zoom_right   | "shift+right" | true          | "Look closer at the right"
+  zoom_up      | "shift+up"    | true          | "Look closer at the top"
+  zoom_down    | "shift+down"  | true          | "Look closer at the bottom"
+  zoom_out     | "-"           | true          | "Stand back"
+  reset        | "0"           | false         | "Reset the view"
+  pause        | "p"           | false         | "Pause or play"
 }
 
 const commands: List<Command<Shortcut>> =
@@ -34,6 +35,7 @@ var listener = shortcuts.Listener()
 
 pub fn press(event: KeyEvent) {
   shortcut = @listener.press(event, heard) else return
+  if event.repeat and not shortcut.repeats { return }
   match shortcut {
     :left => hand.push(-1.0, 0.0)
     :right => hand.push(1.0, 0.0)

@@ -91,7 +91,7 @@ fn outcome(steps: fn(BrowserTab)) -> (Text, List<TestColor>) {
 
 test "a held shortcut acts once, unless it's an arrow or a zoom, which acts for each repeat" {
   set_time_limit(4m)
-  keys = each(Shortcut.all).keys
+  keys = each(Shortcut.all).keys.replace("plus", "+")
   key = keys.strip_prefix("shift+") else keys
   held = outcome(tab => {
     if key != keys { tab.key_down("shift") }
@@ -99,7 +99,7 @@ test "a held shortcut acts once, unless it's an arrow or a zoom, which acts for 
     for _ in 0..5 { tab.key_repeat(key) }
   })
 
-  presses = if key is "left" | "right" | "up" | "down" | "plus" | "-" { 6 } else { 1 }
+  presses = if key is "left" | "right" | "up" | "down" | "+" | "-" { 6 } else { 1 }
   expect held == outcome(tab => {
     for _ in 0..presses { tab.press(keys) }
   })
