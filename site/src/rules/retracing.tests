@@ -1,6 +1,8 @@
-import ./almanac { Entry, Record }
+import json
+import math { tau }
+import ./almanac { Almanac, Entry, Record }
 import ./crossing { Crossing }
-import ./geometry { point }
+import ./geometry { bearing_of, point, turn_between }
 import ./roster { Lover }
 import ./years { lead_at, meet_from, run_until }
 
@@ -90,6 +92,29 @@ test "lovers whose routes cross on the same level pass each other, and meet only
   expect crossing.seconds.is_near(26.0, 0.1) and record.steps == 93
   if each(false, true) { crossing = Crossing() }
   check_followed(record, walk_again(edit crossing, record))
+}
+
+// How many times a walk through these places goes round.
+fn turns_in(places: [Point]) -> F64 {
+  bearings = List.filled_by(places.size - 1, n => bearing_of(places[n + 1] - places[n]))
+  List.filled_by(bearings.size - 1, n => turn_between(bearings[n], bearings[n + 1])).sum() / tau
+}
+
+test "she goes round both of the tight loops in an entry that was saved with them" {
+  record = json.decode<Almanac>(years.saved_with_loops).entries[0].record
+  route = record.route(:weaver)
+  expect record.steps == 84 and route.size == 42
+  var crossing = Crossing()
+  run_until(edit crossing, 11.0)
+  walked = walk_again(edit crossing, record)
+  check_followed(record, walked)
+  expect crossing.seconds <= 92.0
+
+  // From her 11th footfall to her 30th, she has to turn as far as the route does.
+  steps = walked[0].map(step => step.at)
+  from = steps.find_where(at => distance(at, route[10]) < 0.7) else panic("she passes it")
+  more = steps[from..].find_where(at => distance(at, route[29]) < 1.0) else panic("she passes it")
+  expect turns_in(steps[from..=from + more]).is_near(turns_in(route[10..=29]), 0.25)
 }
 
 test "they finish a retracing in which the last of her racers, or all of her crew, are sent to rest" {

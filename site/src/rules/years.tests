@@ -60,3 +60,7 @@ pub fn crossed() -> Crossing {
   meet_from(edit crossing, 18.0)
   crossing
 }
+
+// An almanac just as the page once saved it. Year 2 was made by pressing "Walk it again" twice, and
+// its routes each have two tight loops at the bank.
+pub const saved_with_loops: Str = embed "samples/two_loops.json"
