@@ -2,7 +2,7 @@ import json
 import math { tau }
 import ./almanac { Almanac, Entry, Record }
 import ./crossing { Crossing }
-import ./geometry { bearing_of, point, turn_between }
+import ./geometry { bearing_of, level, point, turn_between }
 import ./roster { Lover }
 import ./years { lead_at, meet_from, run_until }
 
@@ -46,22 +46,25 @@ fn walk_again(edit crossing: Crossing, record: Record) -> List<List<Step>> {
   steps
 }
 
-// Each footfall but five at each end has a step within a pace, and those steps come in order. If
-// the lovers `may_swerve`, it's three paces where they were in each other's way.
 fn check_followed(record: Record, walked: [List<Step>], may_swerve: Bool = false) {
   for side, steps in walked {
-    route = record.route(Lover.all[side])
-    var at = 0
-    for n in 5..route.size - 5 {
-      while at < steps.size {
-        has_swerved =
-          may_swerve and steps[max(at - 8, 0)..min(at + 8, steps.size)].any(step => step.is_crowded)
-        if distance(steps[at].at, route[n]) <= (if has_swerved { 3.0 } else { 1.0 }) { break }
-        at += 1
-      }
+    check_route(record.route(Lover.all[side]), steps, may_swerve: may_swerve)
+  }
+}
 
-      expect at < steps.size
+// Each footfall but five at each end has a step within a pace, and those steps come in order. If
+// the lovers `may_swerve`, it's three paces where they were in each other's way.
+fn check_route(route: [Point], steps: [Step], may_swerve: Bool = false) {
+  var at = 0
+  for n in 5..route.size - 5 {
+    while at < steps.size {
+      has_swerved =
+        may_swerve and steps[max(at - 8, 0)..min(at + 8, steps.size)].any(step => step.is_crowded)
+      if distance(steps[at].at, route[n]) <= (if has_swerved { 3.0 } else { 1.0 }) { break }
+      at += 1
     }
+
+    expect at < steps.size
   }
 }
 
@@ -251,4 +254,52 @@ test "any crossing can be walked again, from wherever the lovers have got to" (
   tug_about(edit crossing, since)
   while not crossing.can_retrace() { crossing.run(0.02) }
   check_followed(record, walk_again(edit crossing, record), may_swerve: true)
+}
+
+// Joining an old route makes the tightest turns that an entry can have, and each press makes more.
+test "an entry that contains retracings can be walked again, and so can the entry of that" (
+  start: Seconds,
+  presses: [[Tenths; 3]; 3],
+) {
+  set_time_limit(5m)
+  var crossing = Crossing()
+  meet_from(edit crossing, F64(start))
+  for gaps in presses {
+    older = Record(crossing)
+    crossing = Crossing()
+    for tenths in gaps {
+      run_until(edit crossing, crossing.seconds + 2.0 + F64(tenths) / 10.0)
+      crossing.retrace(retracing_of(older))
+    }
+
+    while crossing.act != :festival { crossing.run(1.0 / 60.0) }
+    var later = Crossing()
+    run_until(edit later, F64(start) / 2.0)
+    check_followed(Record(crossing), walk_again(edit later, Record(crossing)), may_swerve: true)
+  }
+}
+
+// These are turns in tenths of a radian. A bridge can turn by 1.8 radians in a pace.
+type Bend = Int where -18 <= it <= 18
+
+test "any route that a bridge could lay is followed to within a pace, however it winds" (
+  bends: [Bend; 8],
+) {
+  set_time_limit(5m)
+  var hers: List<Point> = [point(-11.0, 0.0, 0.0)], bearing = 0.0
+  for n in 0..50 {
+    if 5 <= n < 45 { bearing += F64(bends[n / 5 - 1]) / 10.0 }
+    hers.push(hers[n] + level(bearing))
+  }
+
+  // He waits well above her.
+  his = [point(8.0, 10.0, 0.0)]
+  var crossing = Crossing(), steps = List<Step>()
+  crossing.retrace(Retracing(1, hers, his, his[0]))
+  while crossing.seconds < 60.0 {
+    crossing.run(0.02)
+    steps.push(Step { at: crossing.flock.feet[0].planted, is_crowded: false })
+  }
+
+  check_route(hers, steps)
 }
