@@ -41,9 +41,11 @@ The proofs are about the figure's workings: where the birds, the lovers and the 
 - Only tested: that saving loses and changes no other entry, through reloads, other tabs and a full store; that the question names the year that goes; that an entry has the crossing's routes and steps; and that just the led crossings are entered, once each, including one that waits for room in a hidden tab.
 - Not guaranteed: a browser has no lock on this storage, so if two tabs save within a few hundredths of a second, one change can be lost. A browser that's killed can lose its last minute of saves. If any part of the saved almanac can't be read, none of it is listed. In each case a year's number can be given out again.
 
-**A retracing follows the old routes, and keeps every rule of walking.** Leaving out five at each end, the lovers step within a pace of every kept footfall, in order, except where they swerve to avoid each other. They meet only once both have finished, within five paces of the old place. That takes at most a minute, plus half a second for each footfall of the longer route.
+**A retracing follows the old routes, and keeps every rule of walking.** Leaving out five at each end, the lovers step within a pace of every kept footfall, in order, except where they swerve to avoid each other. That goes for every entry, including one that contains a retracing. They meet only once both have finished, within five paces of the old place. That takes at most a minute, plus half a second for each footfall of the longer route.
 - Proved: what's proved above and below about distance, footfalls and journeys holds during a retracing too. Nobody is being led during one, leading ends it, and neither starting it nor time passing counts as leading. While it lasts, the bridges join only when both are marked as finished, and within five paces of the place where it's set to end.
-- Only tested: that the routes are followed, and marked as finished only at their ends; that the place is the entry's; the time that it takes; that nobody waits over a second; and that the questions stay unanswered.
+- Proved: unless it has swerved and isn't yet back on the route, a bridge counts a footfall as done only when the distance to it, plus the way to its next plank, is under a pace.
+- Only tested: that the plank then lands there and is trodden on, so that the routes are followed, tight loops included; that they're marked as finished only at their ends; that the place is the entry's; the time that it takes; that nobody waits over a second; and that the questions stay unanswered.
+- A lover who has fallen ten seconds behind, on a long route, makes up time by cutting corners. That can shorten a very tight loop, though still within the pace.
 
 **A label that has settled is clear of the clusters and the Dipper's stars,** unless you've zoomed in or are riding.
 - Only tested, with each label's width judged from the number of its letters. Birds and lovers can still pass in front of one.

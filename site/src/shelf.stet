@@ -24,12 +24,17 @@ pub type Fate = entered(year: Int) | no_room | not_saved
 pub var fate: Fate? = none
 
 fn read(text: Str?) -> Almanac? { json.try_decode<Almanac>(text else return Almanac()) }
-fn is_waiting() -> Bool { @fate is some(:no_room | :not_saved) and story.crossing.act == :festival }
+
+fn is_waiting() -> Bool {
+  @fate is some(:no_room | :not_saved) and story.crossing.act == :festival
+}
 
 // This can't be left to the next frame, since a tab that's behind another gets none.
 fn hear_other_tab() {
   @saved = read(Storage.get(:local, key))
-  if is_waiting() { _ = enter_after(_ => {}) }
+  if is_waiting() {
+    _ = enter_after(_ => {})
+  }
 }
 
 // Changes the newest almanac that any tab has saved. If the browser won't save the change, it isn't

@@ -456,8 +456,10 @@ fn Crossing.steer(edit self, tick: Tick) {
     other = @walkers[1 - side].tip.at
     edit walker = @walkers[side]
     if dodge.turns is some(turns) { walker.restart_tip(@flock, walker.tip.bearing + turns[side]) }
-    walker.extend(wishes.aim(side), dodge.swerves[side], other, crew, tick)
-    if edit @retracing is some(retracing) { retracing.keep_up(side, walker.tip.at, walker.advance) }
+    walker.extend(wishes.aim(side, walker.tip.at), dodge.swerves[side], other, crew, tick)
+    if edit @retracing is some(retracing) {
+      retracing.keep_up(side, walker.tip.at, walker.advance, walker.laying, dodge.swerves[side])
+    }
   }
 }
 

@@ -109,9 +109,10 @@ pub fn Wishes.contact(self, hers: End, his: End, doubt: F64 = 0.0) -> Contact {
   if retracing.is_near_old_meeting(hers.plank.mix(his.plank, 0.5)) { touch } else { :overlapping }
 }
 
-pub fn Wishes.aim(self, side: Int) -> Aim {
+pub fn Wishes.aim(self, side: Int, tip: Point) -> Aim {
   if @retracing is some(retracing) {
-    return if retracing.is_finished() and @clear_in <= 0.0 { :meet } else { retracing.aim(side) }
+    can_meet = retracing.is_finished() and @clear_in <= 0.0
+    return if can_meet { :meet } else { retracing.aim(side, tip) }
   }
 
   if @are_seeking and @clear_in <= 0.0 { :meet } else { :follow(@lures[side]) }
@@ -206,9 +207,16 @@ fn Forecast.look_further(edit self, swerves: [Swerve; 2], paces: Int) {
   @wishes.clear_in -= strides * stride_seconds
   for side in 0..2 {
     if needs_planks and not @are_joined {
-      @courses[side].extend(@wishes.aim(side), swerves[side], @courses[1 - side].tip.at, strides)
+      aim = @wishes.aim(side, @courses[side].tip.at)
+      @courses[side].extend(aim, swerves[side], @courses[1 - side].tip.at, strides)
       if edit @wishes.retracing is some(retracing) {
-        retracing.keep_up(side, @courses[side].tip.at, strides)
+        retracing.keep_up(
+          side,
+          @courses[side].tip.at,
+          strides,
+          @courses[side].laying,
+          swerves[side],
+        )
       }
 
       if @wishes.clear_in <= rough_seconds {

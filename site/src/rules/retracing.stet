@@ -1,36 +1,62 @@
 // How far the two bridges have got along the routes of an earlier year.
 import ./geometry { Point, distance }
 import ./sky { Lure }
-import ./tip { Aim }
+import ./tip { Aim, Swerve }
 
-// A tip that comes this close to a footfall has been there. Its planks are a pace apart, so one of
-// them lands within a pace.
-const near_enough = 0.8
+// A bridge has been to a footfall once its next plank is sure to land within this many paces of it.
+// The rest of a pace is to spare, since a tip overshoots a little before its bird lands.
+const widest_miss = 0.92
 
-// Swerves add up on a long route. A tip that has lost this many paces wins them back by looking
-// further ahead, which takes it round the inside of each gentle bend.
+// The tip has to come this close too, or it could pass a whole tight loop from the middle of it.
+const near_enough = 0.6
+
+// Swerves and loops add up on a long route. A tip that has lost this many paces wins them back by
+// coming no closer than it must, and by looking further ahead, which takes it round the inside of
+// each gentle bend.
 const most_lost = 20.0
 const hurried_sight = 1.5
 
-// `next` is the first footfall that the tip hasn't been to, and `paces` is how far it has come from
-// the start. The footfalls are shared, since each forecast takes a copy of the trail.
-data Trail { footfalls: Frozen<List<Point>>, next: Int = 0, paces: F64 = 0.0 }
+// `next` is the first footfall that the bridge hasn't been to, and `paces` is how far its tip has
+// come from the start. The footfalls are shared, since each forecast takes a copy of the trail.
+data Trail {
+  footfalls: Frozen<List<Point>>,
+  next: Int = 0,
+  paces: F64 = 0.0,
+  // This lasts until the bridge is back on the route.
+  has_swerved: Bool = false,
+}
 
 fn Trail.is_finished(self) -> Bool { @next >= @footfalls.size }
 
 fn Trail.paces_lost(self) -> F64 { @paces - F64(@next) }
+fn Trail.is_late(self) -> Bool { @paces_lost() > most_lost }
 
-fn Trail.is_done_with_next(self, tip: Point) -> Bool {
+fn Trail.goal(self, tip: Point) -> Point {
   footfall = @footfalls[@next]
-  range = distance(tip, footfall)
-  if range < near_enough { return true }
+  before = @footfalls.get(@next - 1) else return footfall
+  after = @footfalls.get(@next + 1) else return footfall
+  is_gentle = distance(before, after) > 1.8
+  if @is_late() and is_gentle and distance(tip, footfall) < hurried_sight {
+    after
+  } else {
+    footfall
+  }
+}
+
+// The next plank is `to_go` paces on from the tip, whichever way that turns meanwhile.
+fn Trail.has_reached_next(self, tip: Point, to_go: F64) -> Bool {
+  range = distance(tip, @footfalls[@next])
+  range + to_go < widest_miss and (range < near_enough or @is_late())
+}
+
+// A tip that has swerved wide of a footfall doesn't go back for it.
+fn Trail.has_swerved_past_next(self, tip: Point) -> Bool {
+  footfall = @footfalls[@next]
   before = @footfalls.get(@next - 1) else return false
   after = @footfalls.get(@next + 1) else return false
-  is_late = @paces_lost() > most_lost
-  if is_late and range < hurried_sight and distance(before, after) > 1.8 { return true }
-
-  // A tip that has swerved wide of a footfall doesn't go back for it.
-  (tip - footfall).dot(footfall - before) > 0.0 and distance(tip, after) < range
+  @has_swerved
+    and (tip - footfall).dot(footfall - before) > 0.0
+    and distance(tip, after) < distance(tip, footfall)
 }
 
 pub type Retracing { pub readonly year: Int, trails: [Trail; 2], met_at: Point }
@@ -64,18 +90,54 @@ pub fn Retracing.does_she_give_way(self) -> Bool {
 }
 
 // Whoever has finished circles the end of their route.
-pub fn Retracing.aim(self, side: Int) -> Aim {
+pub fn Retracing.aim(self, side: Int, tip: Point) -> Aim {
   trail = @trails[side]
   if trail.is_finished() {
     return :follow(Lure { at: trail.footfalls[trail.footfalls.size - 1] })
   }
 
-  :reach(trail.footfalls[trail.next])
+  :reach(trail.goal(tip))
 }
 
-// A tip has just moved on by this many `paces`.
-pub fn Retracing.keep_up(edit self, side: Int, tip: Point, paces: F64) {
+// A tip has just moved on by this many `paces`, and is `laying` paces past its last plank.
+pub fn Retracing.keep_up(
+  edit self,
+  side: Int,
+  tip: Point,
+  paces: F64,
+  laying: F64,
+  swerve: Swerve,
+) {
+  // Only a swerve lets a footfall be left behind while the next plank could land a pace from it.
+  spec before = old @trails[side]
+  spec has_kept_course = swerve == :as_aimed and not before.has_swerved
+  claim if has_kept_course {
+    every n in before.next..@trails[side].next {
+      is_within_a_pace(before.footfalls[n], tip, laying)
+    }
+  }
+
   edit trail = @trails[side]
   if trail.next > 0 { trail.paces += paces }
-  while not trail.is_finished() and trail.is_done_with_next(tip) { trail.next += 1 }
+  if swerve != :as_aimed { trail.has_swerved = true }
+  while not trail.is_finished() {
+    invariant if has_kept_course {
+      not trail.has_swerved
+        and (every n in before.next..trail.next {
+          is_within_a_pace(before.footfalls[n], tip, laying)
+        })
+    }
+
+    if trail.has_reached_next(tip, max(1.0 - laying, 0.0)) {
+      trail.has_swerved = false
+    } else if not trail.has_swerved_past_next(tip) {
+      return
+    }
+
+    trail.next += 1
+  }
+}
+
+spec fn is_within_a_pace(footfall: Point, tip: Point, laying: F64) -> Bool {
+  distance(tip, footfall) + max(1.0 - laying, 0.0) < 1.0
 }
