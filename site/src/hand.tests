@@ -1,4 +1,4 @@
-import test_tabs { BrowserTab, TestColor, css, wait }
+import test_tabs { BrowserTab, TestColor, becomes_true, css, open_blank_tab, wait }
 import ./helpers { canvas, is_dark, is_drawn_within, is_red, open_figure, point_to, spot_of }
 import ./picture/camera { spot }
 import ./picture/pointing
@@ -10,6 +10,7 @@ with test_tabs
 fn note(tab: BrowserTab) -> Text { tab.texts(css(".leading .note"))[0] }
 
 const nobody_led = "Drag the ring at the end of a bridge to lead it. Drag the sky to turn it."
+const staircase = "A staircase, less most of the stairs."
 
 test "dragging a walker leads their bridge to the pointer, and doesn't turn the sky" {
   set_time_limit(120s)
@@ -107,5 +108,24 @@ test "holding a ring high above its walker builds a staircase, as the question s
   tab.pointer_down()
   point_to(tab, point(-14.0, 9.0, 0.0))
   wait(14s)
-  expect tab.texts(css(".answer")).has("A staircase, less most of the stairs.")
+  expect tab.texts(css(".answer")).has(staircase)
+}
+
+test "a pointer that's held straight above a walker's feet builds a staircase, unless it's on a cluster" {
+  set_time_limit(4m)
+  (width, seconds, lover, at, answer) = each(
+    (1280, 8, "c", spot(592.0, 167.0), staircase),
+    (390, 1, "w", spot(61.0, 267.0), staircase),
+    (1280, 6, "c", spot(649.0, 182.0), "Yes."),
+  )
+
+  tab = open_blank_tab()
+  tab.set_frame_rate(4)
+  tab.resize(width, 800)
+  tab.visit("/")
+  wait(1s * seconds)
+  tab.press(lover)
+  tab.point_at(canvas(), at.x, at.y)
+  tab.pointer_down()
+  expect becomes_true(30s, () => tab.texts(css(".answer")).has(answer))
 }
