@@ -1,5 +1,7 @@
 import ../rules/geometry { distance, origin, point }
+import ../rules/workbook { Workbook }
 import ./camera { Camera, spot }
+import ./director { Director }
 
 const home = Camera {}.lens(spot(900.0, 600.0))
 const far_end = point(-14.0, 0.0, 6.0)
@@ -44,4 +46,45 @@ test "each of the 28 magpies can be picked by pointing at it, whatever it's doin
   }
 
   expect bird_at(spot(2.0, 2.0), home, crossing) is none
+}
+
+type Tenths = Int where 0 <= it <= 250
+type Height = Int where 41 <= it <= 119
+type Aside = Int where -18 <= it <= 18
+type Drag = Int where -600 <= it <= 600
+type Tilt = Int where -70 <= it <= 40
+
+// The height and the distance to one side are in tenths of a pace.
+test "a hold above a walker's head answers question 7.2, at any time and from any side" (
+  lover: Lover,
+  when: Tenths,
+  height: Height,
+  aside: Aside,
+  turn: (Drag, Tilt),
+  is_phone: Bool,
+) {
+  set_time_limit(4m)
+  size = if is_phone { spot(359.0, 468.0) } else { spot(922.0, 599.0) }
+  var crossing = Crossing(), director = Director(), workbook = Workbook()
+  director.glide(size, 0.0, crossing)
+  director.turn(spot(F64(turn.0), F64(turn.1)), crossing)
+  crossing.run(F64(when) / 10.0)
+  director.glide(size, 10.0, crossing)
+
+  lens = director.lens()
+  place = crossing.place_of(lover) + up * (F64(height) / 10.0) + lens.right * (F64(aside) / 10.0)
+  pointer = lens.see(place)?.at else panic("it's in front of the eye")
+  anchor = ring(crossing, lover)
+  for _ in 0..300 {
+    other_end = ring(crossing, lover.partner())
+    lure = lure_at(pointer, director.lens(), anchor, other_end)
+    if lure.at == other_end or Cluster.all.any(cluster => cluster.lure() == lure) { return }
+    crossing.lead(lover, lure)
+    crossing.run(0.1)
+    director.glide(size, 0.1, crossing)
+    workbook.watch(crossing, none, [])
+    if workbook.answered.has(:spiral) { break }
+  }
+
+  expect workbook.answered.has(:spiral)
 }
