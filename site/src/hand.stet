@@ -1,7 +1,7 @@
 // What the pointer and the keys do to the figure.
 import extra/gestures
 import ./picture/camera { Spot, spot }
-import ./picture/pointing
+import ./picture/pointing { Column }
 import ./rules/geometry { Point }
 import ./rules/roster { Bird, Lover }
 import ./story
@@ -12,8 +12,15 @@ const key_stride = 40.0
 
 // A hold on one end of a bridge. The `anchor` is where that was when it was taken, so that a
 // pointer that stays still means a place that stays still. It's slack while the press may yet be a
-// click.
-data Grip { lover: Lover, at: Spot, anchor: Point, is_slack: Bool = false }
+// click. It has a `column` while it's overhead.
+data Grip { lover: Lover, at: Spot, anchor: Point, is_slack: Bool = false, column: Column? = none }
+
+// The walker soon leaves the spot that a column stands on, and an unsteady hand mustn't lose it.
+fn Grip.moved_to(self, at: Spot) -> Grip {
+  if @column?.place_at(at) is not none { return Grip { ..self, at } }
+  column = Column(viewpoint.lens(), story.crossing, @lover)
+  Grip { ..self, at, column: if column.place_at(at) is none { none } else { column } }
+}
 
 var pointers = gestures.Pointers()
 var grip: Grip? = none
@@ -76,7 +83,8 @@ fn grip_on(lover: Lover) -> Grip {
 
 fn pull(held: Grip) {
   other_end = pointing.ring(story.crossing, held.lover.partner())
-  story.lead(held.lover, pointing.lure_at(held.at, viewpoint.lens(), held.anchor, other_end))
+  lure = pointing.lure_at(held.at, viewpoint.lens(), held.anchor, other_end, column: held.column)
+  story.lead(held.lover, lure)
 }
 
 // This is called for each frame, since a pointer that's held still sends no events.
@@ -102,16 +110,16 @@ pub fn press(event: PointerEvent) {
   @grip = if @pointers.count() > 1 {
     none
   } else {
-    lover_led_from(at).map(lover => Grip { ..grip_on(lover), at, is_slack: @chosen is none })
+    lover_led_from(at)
+      .map(lover => Grip { ..grip_on(lover).moved_to(at), is_slack: @chosen is none })
   }
 }
 
 pub fn move(event: PointerEvent) {
   if not event.touch { @hover = spot(event.x, event.y) }
   motion = @pointers.move(event) else return
-  if edit @grip is some(grip) {
-    grip.at = spot(motion.x, motion.y)
-    grip.is_slack = false
+  if @grip is some(grip) {
+    @grip = Grip { ..grip.moved_to(spot(motion.x, motion.y)), is_slack: false }
   } else if motion.pointer_count > 1 {
     viewpoint.zoom(motion.scale, spot(motion.x, motion.y))
   } else {
@@ -142,7 +150,7 @@ pub fn push(across: F64, down: F64) {
   drag = spot(across, down) * key_stride
   if @chosen is some(lover) and story.crossing.are_apart() {
     var held = @key_grip else grip_on(lover)
-    held.at = (held.at + drag).max(spot(0.0, 0.0)).min(viewpoint.lens().size)
+    held = held.moved_to((held.at + drag).max(spot(0.0, 0.0)).min(viewpoint.lens().size))
     pull(held)
     @key_grip = held
   } else {

@@ -3,7 +3,7 @@ import ./helpers { canvas, is_dark, is_drawn_within, is_red, open_figure, point_
 import ./picture/camera { spot }
 import ./picture/pointing
 import ./rules/crossing { Crossing }
-import ./rules/geometry { point }
+import ./rules/geometry { point, up }
 
 with test_tabs
 
@@ -128,4 +128,24 @@ test "a pointer that's held straight above a walker's feet builds a staircase, u
   tab.point_at(canvas(), at.x, at.y)
   tab.pointer_down()
   expect becomes_true(30s, () => tab.texts(css(".answer")).has(answer))
+}
+
+test "a ring that's dragged above its walker stays overhead in an unsteady hand" {
+  set_time_limit(120s)
+  tab = open_figure()
+  wait(7500ms)
+  tab.click("Pause")
+  var model = Crossing()
+  model.run(8.0)
+  point_to(tab, pointing.ring(model, :cowherd))
+  tab.pointer_down()
+  at = spot_of(tab, model.place_of(:cowherd) + up * 5.0)
+  tab.point_at(canvas(), at.x, at.y)
+  tab.press("p")
+  for n in 0..28 {
+    tab.point_at(canvas(), at.x + F64(n % 3), at.y + F64(n % 2))
+    wait(500ms)
+  }
+
+  expect tab.texts(css(".answer")).has(staircase)
 }

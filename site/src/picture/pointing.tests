@@ -48,6 +48,33 @@ test "each of the 28 magpies can be picked by pointing at it, whatever it's doin
   expect bird_at(spot(2.0, 2.0), home, crossing) is none
 }
 
+test "overhead is from 4 to 12 paces above the feet, and within 2 to either side" {
+  crossing = Crossing()
+  (height, aside) = (each(3.9, 4.1, 9.0, 11.9, 12.1), each(-2.1, -1.9, 0.0, 1.9, 2.1))
+  place = crossing.place_of(:weaver) + up * height + home.right * aside
+  found = Column(home, crossing, :weaver).place_at(spot_of(place))
+  expect (found is not none) == (4.0 < height < 12.0 and aside.abs() < 2.0)
+  if found is some(at) { expect distance(at, place) < 0.001 }
+}
+
+test "nothing is overhead in a view that's steeper than 55 degrees" {
+  (crossing, pitch) = (Crossing(), each(-0.97, -0.95, 0.95, 0.97))
+  lens = Camera { pitch }.lens(spot(900.0, 600.0))
+  pointer = lens.see(crossing.place_of(:weaver) + up * 8.0)?.at else panic("it's in front")
+  expect (Column(lens, crossing, :weaver).place_at(pointer) is none) == (pitch.abs() > 0.96)
+}
+
+test "a cluster or the other end wins over overhead" {
+  var crossing = Crossing()
+  crossing.run(6.0)
+  column = Column(home, crossing, :cowherd)
+  (beehive, above) = (Cluster.beehive, crossing.place_of(:cowherd) + up * 4.5)
+  expect [beehive.center, above].all(place => column.place_at(spot_of(place)) is not none)
+  expect lure_at(spot_of(beehive.center), home, origin, far_end, column: column) == beehive.lure()
+  other_end = home.place_under(spot_of(above), 55.0)
+  expect lure_at(spot_of(above), home, origin, other_end, column: column).at == other_end
+}
+
 type Tenths = Int where 0 <= it <= 250
 type Height = Int where 41 <= it <= 119
 type Aside = Int where -18 <= it <= 18
@@ -74,10 +101,10 @@ test "a hold above a walker's head answers question 7.2, at any time and from an
   lens = director.lens()
   place = crossing.place_of(lover) + up * (F64(height) / 10.0) + lens.right * (F64(aside) / 10.0)
   pointer = lens.see(place)?.at else panic("it's in front of the eye")
-  anchor = ring(crossing, lover)
+  (anchor, column) = (ring(crossing, lover), Column(lens, crossing, lover))
   for _ in 0..300 {
     other_end = ring(crossing, lover.partner())
-    lure = lure_at(pointer, director.lens(), anchor, other_end)
+    lure = lure_at(pointer, director.lens(), anchor, other_end, column: column)
     if lure.at == other_end or Cluster.all.any(cluster => cluster.lure() == lure) { return }
     crossing.lead(lover, lure)
     crossing.run(0.1)

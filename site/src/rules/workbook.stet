@@ -9,8 +9,8 @@ import ./tip { Tip }
 pub type Question = lead | spiral | cluster | label | rest | ride | meet
 
 // What a bridge has done since the reader took hold of it. `swept` is the angle that it has gone
-// through round a cluster.
-data Outing { start: Tip, latest: Tip, swept: F64 = 0.0 }
+// through round a cluster, and `lowest` is the least height that it has had.
+data Outing { start: Tip, latest: Tip, lowest: F64, swept: F64 = 0.0 }
 
 data Mount { bird: Bird, times_trodden: Int }
 
@@ -37,7 +37,7 @@ fn Workbook.answer_if(edit self, question: Question, is_done: Bool) {
 
 fn Workbook.watch_outing(edit self, crossing: Crossing, lover: Lover) {
   tip = crossing.walker(lover).tip
-  var outing = @outings[Int(lover)].take() else Outing { start: tip, latest: tip }
+  var outing = @outings[Int(lover)].take() else Outing { start: tip, latest: tip, lowest: tip.at.y }
   lure = crossing.lure(lover) else return
   if Cluster.all.any(cluster => cluster.lure() == lure) {
     outing.swept += turn_between(
@@ -48,11 +48,12 @@ fn Workbook.watch_outing(edit self, crossing: Crossing, lover: Lover) {
     outing.swept = 0.0
   }
 
-  (turned, climbed) = (tip.bearing - outing.start.bearing, tip.at.y - outing.start.at.y)
+  turned = tip.bearing - outing.start.bearing
+  (climbed, descended) = (tip.at.y - outing.lowest, outing.start.at.y - tip.at.y)
   @answer_if(:lead, distance(tip.at, outing.start.at) > 3.0)
-  @answer_if(:spiral, turned.abs() >= tau and climbed.abs() >= 2.5)
+  @answer_if(:spiral, turned.abs() >= tau and max(climbed, descended) >= 2.5)
   @answer_if(:cluster, outing.swept.abs() >= tau)
-  @outings[Int(lover)] = Outing { ..outing, latest: tip }
+  @outings[Int(lover)] = Outing { ..outing, latest: tip, lowest: min(outing.lowest, tip.at.y) }
 }
 
 // A whole lap runs from one treading to the next.

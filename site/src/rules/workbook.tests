@@ -47,6 +47,22 @@ test "a level circle is no spiral, and half a turn isn't once round a cluster" {
   expect after_leading(Cluster.sisters.lure(), 20).has(:cluster)
 }
 
+test "a spiral counts though it only climbs back to where the leading began" {
+  var crossing = Crossing(), workbook = Workbook()
+  crossing.run(14.0)
+  height = crossing.walker(:cowherd).tip.at.y
+  for (place, seconds) in [(point(8.0, 0.0, 12.0), 8), (point(8.0, height, 12.0), 15)] {
+    expect not workbook.answered.has(:spiral)
+    for _ in 0..seconds * 4 {
+      crossing.lead(:cowherd, Lure { at: place })
+      crossing.run(0.25)
+      workbook.watch(crossing, none, [])
+    }
+  }
+
+  expect workbook.answered.has(:spiral)
+}
+
 test "it's the walker who's being led that has to be on the label" {
   expect after_leading(Cluster.sisters.lure(), 1, on_labels: [:weaver]) == [:label]
   expect after_leading(Cluster.sisters.lure(), 1, on_labels: [:cowherd]).is_empty()
