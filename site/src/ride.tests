@@ -113,6 +113,35 @@ test "a ridden magpie is given a rest with its rider aboard, and the meeting wak
   expect doing(tab).starts_with("Racing") and tab.is_enabled(give_rest)
 }
 
+// Tries every fourth pixel near the ridden bird, which is a little below the middle of the sky.
+fn white_spots(tab: BrowserTab) -> Int {
+  sky = tab.bounding_box(canvas())
+  List
+    .filled_by(144, n => {
+      (across, down) = (F64(n % 12) * 4.0 - 22.0, F64(n / 12) * 4.0 + 52.0)
+      tab.color_at(canvas(), sky.width / 2.0 + across, sky.height / 2.0 + down)
+    })
+    .count(color => color.a > 200 and color.r > 240 and color.b > 215)
+}
+
+test "white shows on a ridden magpie that has perched, and after each quarter turn" {
+  set_time_limit(4m)
+  tab = open_figure()
+  wait(9750ms)
+  tab.type("Ride along with", "12. Rooftop")
+  tab.click(give_rest)
+  wait(10s)
+  tab.click("Pause")
+  for _ in 0..4 {
+    expect white_spots(tab) >= 5
+    tab.point_at(canvas(), 300.0, 100.0)
+    tab.pointer_down()
+    tab.point_at(canvas(), 562.0, 100.0)
+    tab.pointer_up()
+    wait(1s)
+  }
+}
+
 test "a magpie that's given a rest joins the slider's four, and comes back with them" {
   set_time_limit(120s)
   tab = open_figure()
