@@ -73,6 +73,9 @@ The proofs are about the figure's workings: where the birds, the lovers and the 
 **A bridge reads as a walkway.** A bird that has landed holds its wings flat and shows them ochre, with a pale edge. The racers are dark, flap, trail speed lines, and swing out to either side as they pass below.
 - Only tested: those inks, lines and lanes. How well they read was judged by eye.
 
+**A perched bird reads as a magpie** from any side, with a head, a plump body, a long tail, and a white shoulder and belly. Seen along the Dipper, its neighbors can hide it.
+- Only tested: that it's broad, and shows black and bright white, from drawn angles and on a ride. The likeness was judged by eye.
+
 **The flock always keeps enough birds at work to carry both walkers.**
 - Proved: each walker always has at least five birds at work, of which at least two are in the bridge. No bird is taken out of a bridge to rest. When the slider calls for another bird, one can go so long as each walker has over two in the air, until 18 are resting.
 - Only tested: that five can keep up with a walker, that birds go off duty or come back on within ten seconds of being told to, and that those left at work then fly faster.

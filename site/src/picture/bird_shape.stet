@@ -1,17 +1,76 @@
 // A magpie, folded as if from paper.
 import ../rules/geometry { Point }
 import ../rules/magpie { Magpie }
-import ./facets { Frame, Mesh }
+import ./facets { Facet, Frame, Mesh }
 import ./inks { Ink }
 
 // A bird's place is the middle of its back, since that's where a foot comes down. `sheen` is
 // the ink for its wings and tail.
 pub fn add_magpie(edit mesh: Mesh, at: Point, magpie: Magpie, sheen: Ink) {
-  frame = Frame(at, magpie.bearing, pitch: magpie.pitch, roll: magpie.roll, size: 0.8)
+  // As it settles, the perched shape grows out of the flying one, which then shrinks away.
+  if magpie.folded > 0.02 {
+    add_perched(edit mesh, frame_of(at, magpie, magpie.folded), sheen)
+  }
+
+  if magpie.folded > 0.98 { return }
+  frame = frame_of(at, magpie, 1.0 - magpie.folded)
   for side in [-1.0, 1.0] {
     add_flank(edit mesh, frame, side)
     add_tail(edit mesh, frame, side, magpie, sheen)
     add_wing(edit mesh, frame, side, magpie, sheen)
+  }
+}
+
+// A shape is at full size once the bird is halfway into it.
+fn frame_of(at: Point, magpie: Magpie, share: F64) -> Frame {
+  size = 0.8 * min(2.0 * share, 1.0)
+  Frame(at, magpie.bearing, pitch: magpie.pitch, roll: magpie.roll, size: size)
+}
+
+// It sits up, so its `gaze` dips from the frame's `forward` to be level.
+fn add_perched(edit mesh: Mesh, frame: Frame, sheen: Ink) {
+  for side in [-1.0, 1.0] { add_plump_side(edit mesh, frame, side, sheen) }
+
+  (head, gaze) = (frame.place(0.72, -0.14), frame.place(0.8, -0.6) - frame.at)
+  size = gaze.length()
+  mesh.gem(head, gaze * 0.3, 0.25 * size, :black)
+  mesh.tube(head + gaze * 0.21, head + gaze * 0.58, 0.11 * size, 0.0, :black, sides: 3)
+
+  (root, widest) = (frame.place(-0.55, -0.3), frame.place(-1.5, -0.56))
+  mesh.tube(root, widest, 0.08 * size, 0.15 * size, sheen, sides: 3)
+  mesh.tube(widest, frame.place(-1.76, -0.63), -0.15 * size, 0.0, sheen, sides: 3)
+}
+
+// From the top down, there's a black back, a white shoulder, a folded wing and a white belly.
+fn add_plump_side(edit mesh: Mesh, frame: Frame, side: F64, sheen: Ink) {
+  back = frame.at
+  nape = frame.place(0.52, -0.03)
+  throat = frame.place(0.6, -0.38)
+  breast = frame.place(0.36, -0.75)
+  belly = frame.place(-0.16, -0.86)
+  rump = frame.place(-0.72, -0.32)
+  shoulder = frame.place(0.4, -0.12, 0.27 * side)
+  saddle = frame.place(-0.3, -0.08, 0.23 * side)
+  wrist = frame.place(0.28, -0.34, 0.42 * side)
+  elbow = frame.place(-0.22, -0.3, 0.39 * side)
+  flank = frame.place(-0.2, -0.54, 0.41 * side)
+  mesh.quad(back, nape, shoulder, saddle, :black)
+  mesh.triangle(back, saddle, rump, :black)
+  mesh.quad(throat, nape, shoulder, wrist, :black)
+  mesh.triangle(throat, wrist, breast, :black)
+  mesh.triangle(wrist, elbow, flank, :black)
+  mesh.triangle(elbow, flank, rump, sheen)
+  mesh.triangle(belly, flank, rump, :black)
+
+  // White that was in shade would be taken for the paper.
+  for (a, b, c, tone) in [
+    (shoulder, saddle, wrist, 1.0),
+    (saddle, elbow, wrist, 1.0),
+    (saddle, rump, elbow, 0.9),
+    (wrist, flank, breast, 1.0),
+    (breast, flank, belly, 0.9),
+  ] {
+    mesh.facets.push(Facet { a, b, c, ink: :white, tone })
   }
 }
 

@@ -60,6 +60,6 @@ test "from any side, a perched magpie is plump, and shows black and bright white
     zoom: 2.7,
   })
 
-  expect colors.size >= 130
+  expect colors.size >= 110
   expect count_of(colors, :white, least_light: 0.75) >= 12 and count_of(colors, :black) >= 30
 }

@@ -9,8 +9,8 @@ const sunlight = point(-0.55, 0.72, 0.42)
 // A facet with a `tone` keeps that shade, and any other is lit by the way that it faces.
 pub data Facet { a: Point, b: Point, c: Point, ink: Ink, tone: F64? = none }
 
-// A facet as it lands on the paper. `color` is a position in the palette. White needs an outline,
-// to stand out from the paper.
+// A facet as it lands on the paper. `color` is a position in the palette. White needs an outline
+// to stand out from the paper, unless it's kept at its brightest.
 pub data Patch { a: Spot, b: Spot, c: Spot, depth: F64, color: Int, is_outlined: Bool }
 
 pub data Mesh { facets: List<Facet> = [] }
@@ -105,7 +105,7 @@ fn Facet.patch(self, lens: Lens) -> Patch? {
     c: c.at,
     depth: a.depth + b.depth + c.depth,
     color,
-    is_outlined: @ink == :white,
+    is_outlined: @ink == :white and @tone != 1.0,
   }
 }
 

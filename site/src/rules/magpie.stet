@@ -117,7 +117,7 @@ pub fn Magpie.hold_still(edit self, along: Point, tick: Tick) {
 }
 
 pub fn Magpie.perch(edit self, velocity: Point, tick: Tick) {
-  @lean(turn_between(@bearing, 0.9 + @lane * 0.12), 0.65, tick)
+  @lean(turn_between(@bearing, 0.5 + @lane * 0.03), 0.65, tick)
   @work_wings(velocity, 0.0, 1.0, tick)
 }
 
