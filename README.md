@@ -13,7 +13,7 @@ It's a web page that draws on a 2D canvas, written in Stet. Stet's pages are exp
 
 - **Turn the sky** by dragging it, and zoom with the wheel or a pinch. Shift and an arrow zooms toward that side. Unless you've zoomed in, the picture shrinks for as long as a magpie would otherwise be out of it.
 - **Lead a lover** by dragging them, or the ring at the end of their bridge. Hold it overhead for a spiral, on a star cluster to go round that, or on the other ring to meet. Or choose a lover in the margin, and then press anywhere or use the arrow keys, which hold on until you let the lover go. Nobody climbs over ten paces, so pointing at the very top of the picture leads away toward the far rim.
-- **Overhead** is from four to twelve paces straight above the walker's feet, and up to two to either side, as the picture shows them when you put the pointer there. The bridge then climbs a spiral round that place, to the pointer's height, or to three paces above its own end if that's higher. The place stays put until the pointer leaves it. A cluster or the other ring under the pointer wins, and nothing is overhead if you're looking down or up at over 55 degrees.
+- **Overhead** is from four to twelve paces straight above the walker's feet, and up to two to either side, as the picture shows them when you put the pointer there. The bridge then climbs a spiral round that place, to the pointer's height, or to three paces above its own end if that's higher. That patch of sky stays overhead until the pointer leaves it, though the walker moves on. A cluster or the other ring under the pointer wins, and nothing is overhead if you're looking down or up at over 55 degrees.
 - **Send birds to rest** with the slider. They perch on the Dipper, and the others whirl faster.
 - **Ride a magpie** by clicking it, or picking its name.
 - **Give it a rest** sends the magpie that you're riding to the Dipper, and puts the slider up by one at once. A bird that's in a bridge is trodden on once more first, and so is a racer if the one behind couldn't take its turn in time. It still goes if you hop off, and waits for Play if the figure is paused. It isn't leading. The button is disabled for a bird that's resting or sent, and from when the bridges join until the lovers set off again.
@@ -44,11 +44,11 @@ The proofs are about the figure's workings: where the birds, the lovers and the 
 
 **A retracing follows the old routes, and keeps every rule of walking.** Leaving out five at each end, the lovers step within a pace of every kept footfall, in order, except where they swerve to avoid each other. That goes for every entry, including one that contains a retracing. They meet only once both have finished, within five paces of the old place. That takes at most a minute, plus half a second for each footfall of the longer route.
 - Proved: what's proved above and below about distance, footfalls and journeys holds during a retracing too. Nobody is being led during one, leading ends it, and neither starting it nor time passing counts as leading. While it lasts, the bridges join only when both are marked as finished, and within five paces of the place where it's set to end.
-- Proved: unless it has swerved and isn't yet back on the route, a bridge counts a footfall as done only when the distance to it, plus the way to its next plank, is under a pace.
-- Only tested: that the plank then lands there and is trodden on, so that the routes are followed, tight loops included; that they're marked as finished only at their ends; that the place is the entry's; the time that it takes; that nobody waits over a second; and that the questions stay unanswered.
+- Proved: until it swerves, a bridge counts a footfall as done only when the distance to it, plus what it's told is the way to its next plank, is under a pace.
+- Only tested: that the plank then lands there and is trodden on, so that the routes are followed, tight loops included; that the same holds once a swerve is over; that the routes are marked as finished only at their ends; that the place is the entry's; the time that it takes; that nobody waits over a second; and that the questions stay unanswered.
 - A lover who has fallen ten seconds behind, on a long route, makes up time by cutting corners. That can shorten a very tight loop, though still within the pace.
 
-**Holding a ring overhead answers question 7.2** within 30 seconds, unless the bridges meet first, or the ring is over seven paces up already, and has too little sky left to climb.
+**Holding a ring overhead answers question 7.2** within 30 seconds, unless a cluster or the other ring comes under the pointer, the bridges meet first, or the ring is over seven paces up already, and has too little sky left to climb.
 - Only tested, at drawn times, heights and angles of view, on two sizes of sky.
 
 **A label that has settled is clear of the clusters and the Dipper's stars,** unless you've zoomed in or are riding.

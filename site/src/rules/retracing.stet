@@ -111,6 +111,7 @@ pub fn Retracing.keep_up(
   // Only a swerve lets a footfall be left behind while the next plank could land a pace from it.
   spec before = old @trails[side]
   spec has_kept_course = swerve == :as_aimed and not before.has_swerved
+  claim if has_kept_course { not @trails[side].has_swerved }
   claim if has_kept_course {
     every n in before.next..@trails[side].next {
       is_within_a_pace(before.footfalls[n], tip, laying)
