@@ -77,6 +77,19 @@ test "led crossings are entered newest first, with their own steps, and outlast 
   expect tab.count(css(".correction")) == 0 and tab.is_visible("0 of 7 answered")
 }
 
+test "an entry is saved in hundredths of a pace, with her route and then his" {
+  set_time_limit(120s)
+  tab = open_figure()
+  lead_and_meet(tab)
+  saved = tab.stored(:local, "almanac") else panic("nothing is saved")
+  expect saved.starts_with(
+    `{"entries":[{"year":1,"record":{"steps":30,"routes":[[[-1550,0,0],[-1450,0,0],`
+  )
+  expect saved.ends_with(`"met_at":[0,0,0]}}],"last_year":1}`)
+  record = stored_almanac(tab).entries[0].record
+  expect Lover.all.all(lover => record.route(lover).size == 15)
+}
+
 test "each plate draws both of its own routes, inside its frame" {
   tab = open_with(almanac_of(2))
   expect listed(tab) == ["Year 2: 75 steps", "Year 1: 124 steps"]

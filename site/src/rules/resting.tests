@@ -155,3 +155,16 @@ test "no more than 18 can be waiting to go" {
   expect resting_after_ten_more(edit crossing).sorted() == List.filled_by(18, bird => bird)
   expect crossing.wanted_resting == 18 and crossing.can_give_rest(18)
 }
+
+test "a crew that's sent all at once goes as each bird can be spared, and the lovers still meet" {
+  var crossing = at_ten_seconds()
+  for bird in 0..14 { crossing.give_rest(bird) }
+
+  // The page numbers the birds from 1.
+  expect resting_after_ten_more(edit crossing).map(bird => bird + 1)
+    == [8, 9, 11, 10, 12, 13, 1, 2, 3, 4, 5, 6, 7, 14]
+  expect crossing.flock.roster.crew(:weaver).birds.map(bird => bird + 1).sorted()
+    == [24, 25, 26, 27, 28]
+  while crossing.act != :festival { crossing.run(1.0 / 60.0) }
+  expect crossing.seconds.is_near(33.53, 0.005) and crossing.steps() == 123
+}

@@ -120,6 +120,19 @@ test "she goes round both of the tight loops in an entry that was saved with the
   expect turns_in(steps[from..=from + more]).is_near(turns_in(route[10..=29]), 0.25)
 }
 
+test "a retracing that starts at 11 seconds ends at a known time and place" {
+  looped = json.decode<Almanac>(years.saved_with_loops).entries[0].record
+  (record, seconds, steps, place) = each(
+    (looped, 42.03, 158, point(0.23, 1.83, 0.84)),
+    (Record(years.crossed()), 44.53, 167, point(-0.04, 0.0, 5.48)),
+  )
+  var crossing = Crossing()
+  run_until(edit crossing, 11.0)
+  check_followed(record, walk_again(edit crossing, record))
+  expect crossing.seconds.is_near(seconds, 0.005) and crossing.steps() == steps
+  expect distance(crossing.meeting_place(), place) < 0.01
+}
+
 test "they finish a retracing in which the last of her racers, or all of her crew, are sent to rest" {
   record = Record(years.spiral())
   var crossing = Crossing()
