@@ -1,3 +1,4 @@
+import ../rules/drawn { Paces, Resting, lure_near }
 import ../rules/geometry { point }
 import ../rules/roster { Lover }
 import ../rules/sky { Lure }
@@ -360,9 +361,6 @@ test "they meet side by side when one crew is much smaller than the other" {
   expect showing.slant_at_meeting() < 30.0
 }
 
-type Paces = Int where -16 <= it <= 16
-type Resting = Int where 0 <= it <= 18
-
 test "wherever the lovers meet and however many birds rest, the camera glides to their side and back" (
   screen: Screen,
   resting: Resting,
@@ -372,7 +370,7 @@ test "wherever the lovers meet and however many birds rest, the camera glides to
   var showing = fresh_figure(screen.size, resting)
   eye = showing.director.lens().eye
   for (lover, x, y, z, frames) in leads {
-    showing.crossing.lead(lover, Lure { at: sky.within_bounds(point(F64(x), F64(y), F64(z))) })
+    showing.crossing.lead(lover, lure_near(x, y, z))
     for _ in 0..120 + 2 * frames {
       if showing.crossing.are_apart() { showing.glide_for(1) }
     }

@@ -1,4 +1,5 @@
-import ../rules/years
+import ../rules/drawn { Paces, Resting, lure_near }
+import ../rules/running { run_until, run_while }
 import ./camera { Camera }
 import ./director { Director }
 import ./facets { Mesh }
@@ -87,15 +88,12 @@ test "paused at 20 seconds, the shortfall's line settles halfway between the bri
   expect miss(labels, front, halfway, subject: :shortfall) < 0.5
 }
 
-type Paces = Int where -12 <= it <= 12
-type Resting = Int where 0 <= it <= 18
-
 test "the shortfall's line finds the gap, wherever the bridges are led and however long they are" (
   leads: [(Lover, Paces, Paces, Paces, Resting); 3],
 ) {
   var crossing = Crossing(), labels = Labels()
   for (lover, x, y, z, resting) in leads {
-    crossing.lead(lover, sky.Lure { at: sky.within_bounds(point(F64(x), F64(y), F64(z))) })
+    crossing.lead(lover, lure_near(x, y, z))
     crossing.send_to_rest(resting)
     crossing.run(4.0)
     labels.keep_up(front, crossing, 5.0)
@@ -145,9 +143,9 @@ fn check_paused(edit labels: Labels, edit director: Director, crossing: Crossing
 test "paused at a meeting, the labels settle where no star covers a word" {
   var crossing = Crossing(), labels = Labels(), director = Director()
   (pressed_at, paused_at) = each((35.0, 35.0), (33.0, 33.0), (9.0, 16.5))
-  years.run_until(edit crossing, pressed_at)
+  run_until(edit crossing, pressed_at)
   crossing.bring_together()
-  years.run_until(edit crossing, paused_at)
+  run_until(edit crossing, paused_at)
   check_paused(edit labels, edit director, crossing, skies[each(0..4)])
 }
 
@@ -167,12 +165,12 @@ test "however the sky is turned and wherever the lovers stand, no star covers a 
   if drag is some((x, y)) { director.turn(spot(F64(x), F64(y)), crossing) }
   if stands_back { director.zoom(0.7, spot(0.0, 0.0), crossing) }
   for (lover, x, y, z, tenths) in leads {
-    crossing.lead(lover, sky.Lure { at: sky.within_bounds(point(F64(x), F64(y), F64(z))) })
+    crossing.lead(lover, lure_near(x, y, z))
     crossing.run(F64(tenths) / 10.0)
     check_paused(edit labels, edit director, crossing, skies[size])
   }
 
   crossing.bring_together()
-  while crossing.are_apart() { crossing.run(0.1) }
+  run_while(edit crossing, now => now.are_apart(), frame: 0.1)
   check_paused(edit labels, edit director, crossing, skies[size])
 }

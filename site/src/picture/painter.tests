@@ -1,3 +1,4 @@
+import ../rules/drawn { Paces, Resting, lure_near }
 import ../rules/geometry { Point, distance, point, up }
 import ../rules/sky { Lure }
 import ./camera { Camera, spot }
@@ -55,15 +56,12 @@ test "at the festival, each bird trails a ribbon unless it's bearing a lover" {
   }
 }
 
-type Paces = Int where -12 <= it <= 12
-type Resting = Int where 0 <= it <= 18
-
 test "wherever a bridge goes, its planks are broad ochre boards, and no other bird has any ochre" (
   leads: [(Lover, Paces, Paces, Paces, Resting); 4],
 ) {
   var crossing = Crossing()
   for (lover, x, y, z, resting) in leads {
-    crossing.lead(lover, Lure { at: sky.within_bounds(point(F64(x), F64(y), F64(z))) })
+    crossing.lead(lover, lure_near(x, y, z))
     crossing.send_to_rest(resting)
     crossing.run(4.0)
 

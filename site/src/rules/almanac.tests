@@ -1,4 +1,5 @@
 import ./geometry { distance }
+import ./running { lead_at, meet_from }
 import ./years
 
 fn check_routes(record: Record, crossing: Crossing) {
@@ -27,8 +28,8 @@ test "a record has both routes to a hundredth of a pace, and the steps of that c
 test "leading counts only for the crossing that it's done in" {
   var crossing = years.spiral()
   crossing.part()
-  years.lead_at(edit crossing, crossing.seconds + 1.0, :weaver, 0.0, 0.0, 0.0)
-  years.meet_from(edit crossing, crossing.seconds + 5.0)
+  lead_at(edit crossing, crossing.seconds + 1.0, :weaver, 0.0, 0.0, 0.0)
+  meet_from(edit crossing, crossing.seconds + 5.0)
   expect crossing.meetings == 2 and not crossing.was_led
 }
 

@@ -1,4 +1,5 @@
 import ./geometry { point }
+import ./running { meets_within, run_while }
 
 fn after(seconds: F64) -> Crossing {
   var crossing = Crossing()
@@ -26,7 +27,7 @@ test "a bird that's been trodden on passes under the bridge, and comes up at the
   expect crossing.flock.roster.duty(0) is :flying(_, _)
   crossing.run(1.5)
   expect crossing.flock.places[0].y < crossing.place_of(:weaver).y - 1.5
-  while not crossing.flock.roster.is_plank(0) { crossing.advance(0.02) }
+  run_while(edit crossing, now => not now.flock.roster.is_plank(0), frame: longest_tick)
   expect distance(crossing.flock.places[0], crossing.walker(:weaver).tip.at) < 0.01
 }
 
@@ -65,17 +66,11 @@ test "asking too many to rest leaves ten at work, and the lovers don't lose a st
   }
 }
 
-fn Crossing.meets_within(edit self, seconds: F64) -> Bool {
-  deadline = @seconds + seconds
-  while @act != :festival and @seconds < deadline { @advance(0.02) }
-  @act == :festival
-}
-
 test "left alone, the lovers stroll and then meet, and that wakes the resting birds" {
   var crossing = Crossing()
   crossing.send_to_rest(each(0, 7, 18))
-  expect not crossing.meets_within(26.0)
-  expect crossing.meets_within(15.0)
+  expect not meets_within(edit crossing, 26.0)
+  expect meets_within(edit crossing, 15.0)
   expect 1.0 < distance(crossing.place_of(:weaver), crossing.place_of(:cowherd)) < 2.8
   crossing.run(4.0)
   expect crossing.flock.roster.at_work() == 28
@@ -85,7 +80,7 @@ test "left alone, the lovers stroll and then meet, and that wakes the resting bi
 test "the birds that the lovers end on have been trodden on, like the rest" {
   var crossing = Crossing()
   crossing.bring_together()
-  expect crossing.meets_within(20.0) and crossing.steps() == 30
+  expect meets_within(edit crossing, 20.0) and crossing.steps() == 30
 
   // Each lover's fifteenth step is on the first of their fourteen birds.
   for bird, magpie in crossing.magpies {
@@ -110,7 +105,7 @@ fn Crossing.count_flying_both_routes(edit self, tenths: Int) -> Int {
 
 test "the flock bursts out, and then each free bird flies the whole of both routes" {
   var crossing = Crossing()
-  expect crossing.meets_within(45.0)
+  expect meets_within(edit crossing, 45.0)
   crossing.run(1.3)
   center = crossing.meeting_place()
   expect crossing.flock.places.count(place => distance(place, center) > 8.0) == 24
@@ -126,7 +121,7 @@ test "they fly the whole of a long route that the reader chose, too" {
     }
   }
 
-  expect crossing.meets_within(45.0) and crossing.walker(:weaver).route.size > 200
+  expect meets_within(edit crossing, 45.0) and crossing.walker(:weaver).route.size > 200
   expect crossing.count_flying_both_routes(1100) == 24
 }
 
@@ -135,13 +130,13 @@ test "lovers who are parted walk new routes, and can meet again" {
   crossing.part()
   expect crossing.act == :printed
   crossing.bring_together()
-  expect crossing.meets_within(20.0)
+  expect meets_within(edit crossing, 20.0)
   crossing.run(5.0)
   crossing.part()
   crossing.run(2.5 + 8.0)
   expect crossing.act == :walking and crossing.walker(:weaver).route.size == 17
   crossing.bring_together()
-  expect crossing.meets_within(20.0) and crossing.meetings == 2
+  expect meets_within(edit crossing, 20.0) and crossing.meetings == 2
 }
 
 test "a walker who's being led isn't chased, so the walk can go on and on" {
@@ -153,7 +148,7 @@ test "a walker who's being led isn't chased, so the walk can go on and on" {
 
   expect crossing.act == :walking
   expect distance(crossing.place_of(:weaver), point(-8.0, 6.0, 3.0)).is_near(2.6, 0.3)
-  expect crossing.meets_within(35.0)
+  expect meets_within(edit crossing, 35.0)
 }
 
 test "leading one end to the other joins them" {
@@ -181,13 +176,13 @@ test "a long walk remembers its last 1,500 footfalls, and can still end in a fes
   expect crossing.walker(:weaver).route == footfalls[100..]
   expect crossing.walker(:cowherd).route.size == 1500
   crossing.bring_together()
-  expect crossing.meets_within(20.0)
+  expect meets_within(edit crossing, 20.0)
 }
 
 test "no bird jumps in a festival that's watched for 40 seconds" {
   var crossing = after(4.0)
   crossing.bring_together()
-  expect crossing.meets_within(25.0)
+  expect meets_within(edit crossing, 25.0)
   for _ in 0..40 * 60 {
     before = copy crossing.flock.places
     crossing.run(1.0 / 60.0)

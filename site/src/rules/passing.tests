@@ -3,34 +3,23 @@ import random
 import ./crossing { Crossing }
 import ./geometry { Point, point }
 import ./roster { Lover }
+import ./running { lead_at, meet_from, run_for, run_until, run_while }
 import ./sky { Lure }
-import ./years { meet_from }
-
-fn watch_until(edit crossing: Crossing, seconds: F64) {
-  while crossing.seconds < seconds - 0.001 {
-    crossing.run(1.0 / 60.0)
-    between = crossing.place_of(:weaver) - crossing.place_of(:cowherd)
-    if between.y.abs() < 4.0 { expect between.xz().length() >= 0.8 }
-  }
-}
 
 // The lures are given four seconds apart, and four seconds later the lovers are let meet.
 fn led(lures: [(Lover, F64, F64, F64)], resting: Int = 0) -> Crossing {
   var crossing = Crossing()
   crossing.send_to_rest(resting)
-  for n, (lover, x, y, z) in lures {
-    watch_until(edit crossing, 4.0 * F64(n + 1))
-    crossing.lead(lover, Lure { at: point(x, y, z) })
-  }
+  for n, (lover, x, y, z) in lures { lead_at(edit crossing, 4.0 * F64(n + 1), lover, x, y, z) }
 
-  watch_until(edit crossing, 4.0 * F64(lures.size + 1))
+  run_until(edit crossing, 4.0 * F64(lures.size + 1))
   crossing.bring_together()
   crossing
 }
 
 test "lovers who make for each other from different heights keep their distance, and meet" {
   var crossing = led([(:cowherd, 7.0, 10.0, 11.0), (:weaver, 6.0, 3.0, 7.0)])
-  watch_until(edit crossing, 37.0)
+  run_until(edit crossing, 37.0)
   expect crossing.meetings == 1
 }
 
@@ -39,15 +28,15 @@ test "they keep their distance on long bridges and on short ones" {
     [(:cowherd, -4.0, 8.0, 3.0), (:cowherd, 1.0, 0.0, -9.0), (:weaver, 0.0, 10.0, 10.0)],
     resting: each(0, 18),
   )
-  watch_until(edit crossing, 41.0)
+  run_until(edit crossing, 41.0)
   expect crossing.meetings == 1
 }
 
 test "lovers who stood close keep their distance as they part" {
   var crossing = led([(:cowherd, 1.0, 4.0, -1.0), (:weaver, 0.0, 0.0, -1.0)])
-  watch_until(edit crossing, 52.0)
+  run_until(edit crossing, 52.0)
   crossing.part()
-  watch_until(edit crossing, 62.0)
+  run_until(edit crossing, 62.0)
   expect crossing.meetings == 1 and crossing.steps() >= crossing.steps_at_meeting + 28
 }
 
@@ -57,9 +46,9 @@ test "lovers who were never led lose no time to going round each other" {
   for n, pressed_at in [0.0, 4.0, 9.0, 15.0, 22.0] {
     var crossing = Crossing()
     crossing.send_to_rest(resting)
-    watch_until(edit crossing, pressed_at)
+    run_until(edit crossing, pressed_at)
     crossing.bring_together()
-    watch_until(edit crossing, deadlines[n])
+    run_until(edit crossing, deadlines[n])
     expect crossing.act == :festival
   }
 }
@@ -94,13 +83,13 @@ test "a reader who dithers just as the bridges are about to join doesn't get the
 
     for side, lover in Lover.all { crossing.lead(lover, Lure { at: lures[side] }) }
     if lets_meet { crossing.bring_together() }
-    watch_until(edit crossing, crossing.seconds + 0.1)
+    run_for(edit crossing, 0.1)
     crossing.part()
   }
 
-  while crossing.act == :parting { watch_until(edit crossing, crossing.seconds + 0.01) }
+  run_while(edit crossing, now => now.act == :parting)
   crossing.bring_together()
-  watch_until(edit crossing, crossing.seconds + 25.0)
+  run_for(edit crossing, 25.0)
   expect crossing.act == :festival
 }
 
@@ -117,7 +106,7 @@ fn wander(edit crossing: Crossing, edit rng: random.Rng, tugs: Int, longest_gap:
       crossing.lead(Lover.all[rng.below(2)], lure)
     }
 
-    watch_until(edit crossing, crossing.seconds + rng.float() * longest_gap)
+    run_for(edit crossing, rng.float() * longest_gap)
   }
 }
 
@@ -128,10 +117,10 @@ test "lovers who swerve one above the other don't wind round together for ever" 
   wander(edit crossing, edit rng, 3, 6.0)
   meet_from(edit crossing, crossing.seconds)
   crossing.part()
-  watch_until(edit crossing, crossing.seconds + 2.6)
+  run_for(edit crossing, 2.6)
   tugs = 1 + rng.below(40)
   wander(edit crossing, edit rng, tugs, 3.0)
   crossing.bring_together()
-  watch_until(edit crossing, crossing.seconds + 25.0)
+  run_for(edit crossing, 25.0)
   expect crossing.act == :festival
 }

@@ -2,11 +2,12 @@
 import random
 import ./almanac { Entry, Record }
 import ./crossing { Crossing }
-import ./geometry { Point, distance, point }
+import ./drawn { Paces, lure_near }
+import ./geometry { Point, distance }
 import ./roster { Bird, Lover, flock_size }
-import ./sky { Lure }
+import ./running { Waits, check_distance }
+import ./sky
 
-type Paces = Int where -20 <= it <= 20
 type Count = Int where -2 <= it <= 30
 type Tenths = Int where 0 <= it <= 80
 type Several = Int where 1 <= it <= 20
@@ -66,8 +67,7 @@ fn check_treading(before: Crossing, crossing: Crossing) {
 // A crossing, and what has to be remembered from one tick to the next to judge it.
 data Reading {
   crossing: Crossing = Crossing(),
-  // How many ticks each walker has been standing for.
-  waits: [Int; 2] = [0, 0],
+  waits: Waits = Waits(Crossing(), 50),
   // When the number of birds that should be resting last changed.
   rest_changed_at: F64 = 0.0,
   // When each bird was sent to rest, if it hasn't yet gone or been called back.
@@ -131,8 +131,8 @@ fn Reading.watch(edit self, tenths: Int) {
     before = copy @crossing
     @crossing.advance(0.02)
     expect @crossing.flock.places.all(place => place.length() < 34.0)
-    between = @crossing.place_of(:weaver) - @crossing.place_of(:cowherd)
-    if between.y.abs() < 4.0 { expect between.xz().length() >= 0.8 }
+    check_distance(@crossing)
+    @waits.check(@crossing)
     @check_rest(before)
     check_treading(before, @crossing)
     for bird in 0..flock_size {
@@ -140,18 +140,9 @@ fn Reading.watch(edit self, tenths: Int) {
       @check_sent(bird)
     }
 
-    for side, lover in Lover.all {
+    for lover in Lover.all {
       check_walker(@crossing, lover)
       check_swing(before, @crossing, lover)
-
-      // Nobody is left standing on the way for over a second, whether for a bird or for the other.
-      walker = @crossing.walker(lover)
-      is_on_the_way = @crossing.act == :walking
-        or (@crossing.act == :closing and not walker.is_at_end(@crossing.flock))
-      is_waiting =
-        is_on_the_way and (walker.stride >= 1.0 or walker.stride == before.walker(lover).stride)
-      @waits[side] = if is_waiting { @waits[side] + 1 } else { 0 }
-      expect @waits[side] <= 50
     }
   }
 }
@@ -173,8 +164,7 @@ fn Reading.meet(edit self) {
 
 fn Reading.act_on(edit self, whim: Whim) {
   match whim {
-    :lead(lover, x, y, z) =>
-      @crossing.lead(lover, Lure { at: sky.within_bounds(point(F64(x), F64(y), F64(z))) })
+    :lead(lover, x, y, z) => @crossing.lead(lover, lure_near(x, y, z))
     :rest(count) => {
       for n, bird in @crossing.sent {
         if n >= count { @sent_at[bird] = none }

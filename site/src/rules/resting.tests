@@ -2,8 +2,8 @@
 import ./crossing { Crossing }
 import ./geometry { distance }
 import ./roster { Bird, Lover, flock_size }
+import ./running { lead_at, meet_from, run_for, run_to_act, run_until, run_while, usual_frame }
 import ./sky
-import ./years { lead_at, meet_from, run_until }
 
 // This changes if any bird is anywhere else.
 fn fingerprint(crossing: Crossing) -> F64 {
@@ -12,10 +12,10 @@ fn fingerprint(crossing: Crossing) -> F64 {
   sum
 }
 
-// These figures were taken before there was a way to send a bird.
-test "a reader who sends no bird sees the same crossings as ever" {
+// These figures were recorded from the page, so that any change to an ordinary crossing shows.
+test "a reader who sends no bird sees the two recorded crossings" {
   var crossing = Crossing()
-  while crossing.act != :festival { crossing.run(1.0 / 60.0) }
+  run_to_act(edit crossing, :festival)
   expect crossing.seconds.is_near(34.033, 0.001) and crossing.steps() == 125
   expect fingerprint(crossing).is_near(22075.424, 0.001)
 
@@ -46,7 +46,7 @@ fn at_ten_seconds(resting: Int = 0) -> Crossing {
 }
 
 fn resting_after_ten_more(edit crossing: Crossing) -> List<Bird> {
-  run_until(edit crossing, crossing.seconds + 10.0)
+  run_for(edit crossing, 10.0)
   crossing.flock.roster.resting
 }
 
@@ -104,14 +104,14 @@ test "none can be sent from the join until they set off, and the meeting cancels
   crossing.bring_together()
 
   // His fifteenth step is on this bird, so he's still standing on it in the festival.
-  while not crossing.flock.roster.is_plank(27) { crossing.run(1.0 / 60.0) }
+  run_while(edit crossing, now => not now.flock.roster.is_plank(27))
   crossing.give_rest(27)
-  while crossing.are_apart() { crossing.run(1.0 / 60.0) }
+  run_while(edit crossing, now => now.are_apart())
   expect crossing.sent == [27]
   while crossing.act != :walking {
     for bird in 0..flock_size { expect not crossing.can_give_rest(bird) }
     if crossing.act_seconds > 5.0 { crossing.part() }
-    crossing.run(1.0 / 60.0)
+    crossing.run(usual_frame)
   }
 
   expect resting_after_ten_more(edit crossing) == [] and crossing.wanted_resting == 0
@@ -165,6 +165,6 @@ test "a crew that's sent all at once goes as each bird can be spared, and the lo
     == [8, 9, 11, 10, 12, 13, 1, 2, 3, 4, 5, 6, 7, 14]
   expect crossing.flock.roster.crew(:weaver).birds.map(bird => bird + 1).sorted()
     == [24, 25, 26, 27, 28]
-  while crossing.act != :festival { crossing.run(1.0 / 60.0) }
+  run_to_act(edit crossing, :festival)
   expect crossing.seconds.is_near(33.53, 0.005) and crossing.steps() == 123
 }

@@ -2,9 +2,15 @@ import json
 import math { tau }
 import ./almanac { Almanac, Entry, Record }
 import ./crossing { Crossing }
+import ./drawn { Paces, Resting, lure_near }
+import ./flock { longest_tick }
 import ./geometry { bearing_of, level, point, turn_between }
 import ./roster { Lover }
-import ./years { lead_at, meet_from, run_until }
+import ./running {
+  Waits, check_distance, lead_at, meet_from, meets_within, run_for, run_to_act, run_until,
+  run_while, usual_frame,
+}
+import ./years
 
 fn retracing_of(record: Record, year: Int = 1) -> Retracing { Entry { year, record }.retracing() }
 
@@ -15,17 +21,18 @@ data Step { at: Point, is_crowded: Bool }
 fn walk_again(edit crossing: Crossing, record: Record) -> List<List<Step>> {
   footfalls = max(record.route(:weaver).size, record.route(:cowherd).size)
   deadline = crossing.seconds + 60.0 + 0.5 * F64(footfalls)
-  var steps: List<List<Step>> = [[], []], is_crowded = [false, false], waits = [0, 0]
+  var steps: List<List<Step>> = [[], []], is_crowded = [false, false], waits = Waits(crossing, 60)
   crossing.retrace(retracing_of(record))
   while crossing.act != :festival {
     expect crossing.retraced_year() == 1 and crossing.seconds < deadline
-    before = copy crossing.walkers.map(walker => (walker.steps, walker.stride))
-    crossing.run(1.0 / 60.0)
+    before = copy crossing.walkers.map(walker => walker.steps)
+    crossing.run(usual_frame)
+    check_distance(crossing)
+    waits.check(crossing)
     between = crossing.place_of(:weaver) - crossing.place_of(:cowherd)
-    if between.y.abs() < 4.0 { expect between.xz().length() >= 0.8 }
     for side, walker in crossing.walkers {
       if between.y.abs() < 4.5 and between.xz().length() < 1.5 { is_crowded[side] = true }
-      if walker.steps > before[side].0 {
+      if walker.steps > before[side] {
         steps[side].push(Step {
           at: crossing.flock.feet[side].planted,
           is_crowded: is_crowded[side],
@@ -33,11 +40,6 @@ fn walk_again(edit crossing: Crossing, record: Record) -> List<List<Step>> {
 
         is_crowded[side] = false
       }
-
-      is_waiting =
-        crossing.act == :walking and (walker.stride >= 1.0 or walker.stride == before[side].1)
-      waits[side] = if is_waiting { waits[side] + 1 } else { 0 }
-      expect waits[side] <= 60
     }
   }
 
@@ -83,7 +85,7 @@ test "after a reload they go back and climb the same spiral, and then walk a yea
   expect walked[0].any(step => step.at.y > 9.0) and crossing.seconds < 101.0
   expect distance(crossing.meeting_place(), point(0.2, 5.1, 9.3)) < 5.0 and not crossing.was_led
 
-  run_until(edit crossing, crossing.seconds + 3.0)
+  run_for(edit crossing, 3.0)
   check_followed(second, walk_again(edit crossing, second))
   expect distance(crossing.meeting_place(), point(-1.4, 2.8, -1.5)) < 5.0
   expect crossing.meetings == 2 and not crossing.was_led
@@ -183,8 +185,7 @@ test "lovers who swerve twice in each lap of a long route make up the time" {
 
   var crossing = Crossing()
   crossing.retrace(Retracing(1, laps[0], laps[1], laps[0][1499].mix(laps[1][1499], 0.5)))
-  while crossing.act != :festival and crossing.seconds < 60.0 + 750.0 { crossing.run(0.02) }
-  expect crossing.act == :festival and crossing.seconds > 700.0
+  expect meets_within(edit crossing, 60.0 + 750.0) and crossing.seconds > 700.0
 }
 
 // His route is the longer for all its swerves, and he'd fall far behind if he had to make them
@@ -233,24 +234,21 @@ test "another year can be chosen on the way, but not while they're closing or pa
   check_followed(first, walk_again(edit crossing, first))
   crossing.part()
   crossing.retrace(retracing_of(second))
-  run_until(edit crossing, crossing.seconds + 3.0)
+  run_for(edit crossing, 3.0)
   crossing.bring_together()
-  while crossing.act != :closing { crossing.run(0.02) }
+  run_to_act(edit crossing, :closing, frame: longest_tick)
   crossing.retrace(retracing_of(second))
   expect crossing.retraced_year() is none
 }
 
-type Paces = Int where -12 <= it <= 12
-type Resting = Int where 0 <= it <= 18
 type Tenths = Int where 1 <= it <= 60
 data Tug { lover: Lover, x: Paces, y: Paces, z: Paces, resting: Resting, tenths: Tenths }
 
 fn tug_about(edit crossing: Crossing, tugs: [Tug]) {
   for tug in tugs {
-    at = sky.within_bounds(point(F64(tug.x), F64(tug.y), F64(tug.z)))
-    crossing.lead(tug.lover, Lure { at })
+    crossing.lead(tug.lover, lure_near(tug.x, tug.y, tug.z))
     crossing.send_to_rest(tug.resting)
-    run_until(edit crossing, crossing.seconds + F64(tug.tenths) / 10.0)
+    run_for(edit crossing, F64(tug.tenths) / 10.0)
   }
 }
 
@@ -265,7 +263,7 @@ test "any crossing can be walked again, from wherever the lovers have got to" (
   record = Record(crossing)
   crossing.part()
   tug_about(edit crossing, since)
-  while not crossing.can_retrace() { crossing.run(0.02) }
+  run_while(edit crossing, now => not now.can_retrace(), frame: longest_tick)
   check_followed(record, walk_again(edit crossing, record), may_swerve: true)
 }
 
@@ -281,11 +279,11 @@ test "an entry that contains retracings can be walked again, and so can the entr
     older = Record(crossing)
     crossing = Crossing()
     for tenths in gaps {
-      run_until(edit crossing, crossing.seconds + 2.0 + F64(tenths) / 10.0)
+      run_for(edit crossing, 2.0 + F64(tenths) / 10.0)
       crossing.retrace(retracing_of(older))
     }
 
-    while crossing.act != :festival { crossing.run(1.0 / 60.0) }
+    run_to_act(edit crossing, :festival)
     var later = Crossing()
     run_until(edit later, F64(start) / 2.0)
     check_followed(Record(crossing), walk_again(edit later, Record(crossing)), may_swerve: true)

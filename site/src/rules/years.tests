@@ -1,24 +1,6 @@
 // Crossings for the almanac's tests to enter and retrace, at 60 frames a second.
 import ./crossing { Crossing }
-import ./geometry { point }
-import ./roster { Lover }
-import ./sky { Lure }
-
-pub fn run_until(edit crossing: Crossing, seconds: F64) {
-  while crossing.seconds < seconds - 0.001 { crossing.run(1.0 / 60.0) }
-}
-
-pub fn lead_at(edit crossing: Crossing, seconds: F64, lover: Lover, x: F64, y: F64, z: F64) {
-  run_until(edit crossing, seconds)
-  crossing.lead(lover, Lure { at: point(x, y, z) })
-}
-
-// Presses "Let them meet" at this time, and runs on until they do.
-pub fn meet_from(edit crossing: Crossing, seconds: F64) {
-  run_until(edit crossing, seconds)
-  crossing.bring_together()
-  while crossing.act != :festival { crossing.run(1.0 / 60.0) }
-}
+import ./running { lead_at, meet_from, run_until }
 
 // She climbs a spiral to ten paces.
 pub fn spiral() -> Crossing {
@@ -61,6 +43,6 @@ pub fn crossed() -> Crossing {
   crossing
 }
 
-// An almanac just as the page once saved it. Year 2 was made by pressing "Walk it again" twice, and
+// An almanac just as the page saved it. Year 2 was made by pressing "Walk it again" twice, and
 // its routes each have two tight loops at the bank.
 pub const saved_with_loops: Str = embed "samples/two_loops.json"
