@@ -1,6 +1,7 @@
 // Finds places in the sky on the canvas, so that tests can look at them and point at them.
 import test_tabs { BrowserTab, TestColor, css, open_blank_tab, wait }
 import ./picture/camera { Camera, Spot, spot }
+import ./picture/viewing { seen_through }
 import ./rules/geometry { Point }
 
 pub fn canvas() -> Text { css("canvas") }
@@ -16,7 +17,7 @@ pub fn open_figure() -> BrowserTab {
 
 pub fn spot_of(tab: BrowserTab, place: Point, from: Camera = Camera {}) -> Spot {
   box = tab.bounding_box(canvas())
-  from.lens(spot(box.width, box.height)).see(place)?.at else panic("it's behind the eye")
+  seen_through(from.lens(spot(box.width, box.height)), place).at
 }
 
 pub fn point_to(tab: BrowserTab, place: Point) {

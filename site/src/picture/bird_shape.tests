@@ -1,25 +1,17 @@
 import ../rules/crossing { Crossing }
-import ./camera { Camera, Spot, spot }
-import ./facets { Patch }
-
-fn covers(patch: Patch, at: Spot) -> Bool {
-  sides = [(patch.a, patch.b), (patch.b, patch.c), (patch.c, patch.a)].map(((from, to)) => {
-    (to.x - from.x) * (at.y - from.y) - (to.y - from.y) * (at.x - from.x)
-  })
-
-  sides.all(side => side > 0.0) or sides.all(side => side < 0.0)
-}
+import ./camera { Camera, spot }
+import ./viewing { Screen, is_on_patch, seen_through }
 
 // The colors that show at points a 20th of a pace apart, so that there are 400 to a square pace.
 fn colors_seen(mesh: Mesh, camera: Camera) -> List<Int> {
-  lens = camera.lens(spot(900.0, 600.0))
-  middle = lens.see(camera.focus) else panic("it's in front of the eye")
+  lens = camera.lens(Screen.plain.size)
+  middle = seen_through(lens, camera.focus)
   patches = mesh.back_to_front(lens)
   var colors = List<Int>()
   for across in -30..=30 {
     for down in -30..=30 {
       at = middle.at + spot(F64(across), F64(down)) * (middle.scale / 20.0)
-      if patches.last_where(patch => covers(patch, at)) is some(top) { colors.push(top.color) }
+      if patches.last_where(patch => is_on_patch(at, patch)) is some(top) { colors.push(top.color) }
     }
   }
 

@@ -1,23 +1,25 @@
 import ../rules/drawn { Paces, Resting, lure_near }
 import ../rules/geometry { point }
 import ../rules/roster { Lover }
+import ../rules/running { usual_frame }
 import ../rules/sky { Lure }
 import ./bird_shape { add_magpie }
-import ./facets { Mesh, Patch }
+import ./facets { Mesh }
 import ./lover_shapes { add_lover }
 import ./pointing
 import ./scenery
+import ./viewing { Screen, Showing, is_on_patch, seen_through }
 
 test "a ridden magpie stays in the middle of the picture at work, at rest and at the festival" {
   var crossing = Crossing(), director = Director()
   bird: Bird = each(0, 13, 20)
-  size = spot(each(350.0, 900.0), 550.0)
+  size = each(Screen.phone, Screen.plain).size
   crossing.send_to_rest(each(0, 18))
   director.ride_with(bird, crossing)
   for _ in 0..1500 {
     crossing.run(0.033)
     director.glide(size, 0.033, crossing)
-    seen = director.lens().see(crossing.flock.places[bird]) else panic("it's behind the eye")
+    seen = seen_through(director.lens(), crossing.flock.places[bird])
     expect (seen.at - size / 2.0).length() < 80.0
   }
 
@@ -25,8 +27,7 @@ test "a ridden magpie stays in the middle of the picture at work, at rest and at
 }
 
 test "a ridden magpie stays in the middle on its way to rest, and so does its stand-in" {
-  var showing = Showing(each(Screen.phone, Screen.laptop))
-  showing.crossing.send_to_rest(each(0, 18))
+  var showing = Showing(each(Screen.phone, Screen.laptop), resting: each(0, 18))
   for _ in 0..240 { showing.next_frame() }
   roster = copy showing.crossing.flock.roster
   (crews, resting) = (roster.crews, roster.resting)
@@ -45,12 +46,12 @@ test "a ridden magpie stays in the middle on its way to rest, and so does its st
 
 test "until the lovers meet, the view that the page opens with takes in every magpie" {
   var crossing = Crossing(), director = Director()
-  size = each(spot(920.0, 640.0), spot(1000.0, 470.0), spot(355.0, 440.0))
+  size = each(Screen.all).size
   crossing.send_to_rest(each(0, 18))
   while crossing.are_apart() {
     director.glide(size, 0.1, crossing)
     for place in crossing.flock.places {
-      at = director.lens().see(place)?.at else panic("it's behind the eye")
+      at = seen_through(director.lens(), place).at
       expect 0.0 < at.x < size.x and 0.0 < at.y < size.y
     }
 
@@ -58,33 +59,8 @@ test "until the lovers meet, the view that the page opens with takes in every ma
   }
 }
 
-table Screen | size: Spot {
-  phone      | spot(355.0, 465.0)
-  square     | spot(630.0, 640.0)
-  laptop     | spot(920.0, 640.0)
-  letterbox  | spot(1000.0, 470.0)
-}
-
-const frame_seconds = 0.05
-
-// The figure as the page runs it, a frame at a time.
-data Showing { size: Spot, crossing: Crossing = Crossing(), director: Director = Director() }
-
-fn Showing.next_frame(edit self) {
-  @crossing.run(frame_seconds)
-  @director.glide(@size, frame_seconds, @crossing)
-}
-
-fn Showing.new(screen: Screen) -> Showing {
-  var showing = Showing { size: screen.size }
-  showing.next_frame()
-  showing
-}
-
 // How many pixels a pace takes up, in the middle of the sky.
-fn Showing.scale(self) -> F64 {
-  @director.lens().see(up * 2.2)?.scale else panic("it's behind the eye")
-}
+fn Showing.scale(self) -> F64 { seen_through(@director.lens(), up * 2.2).scale }
 
 // Every feather is in the frame.
 fn Showing.check_flock(self) {
@@ -164,7 +140,7 @@ test "the camera leans in to see the lovers meet, and pulls back even if the sky
   showing.crossing.bring_together()
 
   // This is just before the flock bursts out, which the picture has to make room for.
-  showing.watch(195)
+  showing.watch(196)
   expect showing.crossing.act == :closing
   bearing = bearing_of(showing.director.lens().forward)
   showing.director.turn(spot(100.0, 0.0), showing.crossing)
@@ -175,12 +151,11 @@ test "the camera leans in to see the lovers meet, and pulls back even if the sky
 }
 
 test "birds that wake for the meeting are seen all the way from the Dipper" {
-  var showing = Showing(:phone)
-  showing.crossing.send_to_rest(18)
+  var showing = Showing(:phone, resting: 18)
   while showing.crossing.seconds < 45.0 {
     showing.next_frame()
     for place in showing.crossing.flock.places {
-      at = showing.director.lens().see(place)?.at else panic("it's behind the eye")
+      at = showing.spot_of(place)
       expect 0.0 < at.x < showing.size.x and 0.0 < at.y < showing.size.y
     }
   }
@@ -191,17 +166,16 @@ test "birds that wake for the meeting are seen all the way from the Dipper" {
 test "zooming out while the lovers meet ends the close view" {
   var showing = Showing(:phone)
   showing.crossing.bring_together()
-  showing.watch(164)
+  showing.watch(165)
   showing.director.zoom(0.8, spot(0.0, 0.0), showing.crossing)
   showing.watch(106)
 }
 
 test "a sky that's been turned doesn't become a close view when a phone is laid on its side" {
-  var showing = Showing(:phone)
-  showing.crossing.send_to_rest(18)
+  var showing = Showing(:phone, resting: 18)
   showing.director.turn(spot(0.0, 200.0), showing.crossing)
   showing.watch(200)
-  showing.size = spot(700.0, 260.0)
+  showing.size = Screen.phone_on_side.size
   for _ in 0..10 { showing.next_frame() }
   showing.watch(200)
 }
@@ -241,7 +215,7 @@ test "a reader who ends up no closer than they began sees the whole flock, whate
 
   // This starts as the camera is leaning in.
   showing.crossing.bring_together()
-  for _ in 0..160 { showing.next_frame() }
+  for _ in 0..161 { showing.next_frame() }
   for (look, frames) in looks {
     match look {
       :pinch(wider, x, y) => {
@@ -270,8 +244,7 @@ test "a magpie that's picked at any moment stays in the middle, however its ride
   rides: [(Bird, Frames, Pixels, Pixels, Percent); 4],
 ) {
   set_time_limit(120s)
-  var showing = Showing(screen)
-  showing.crossing.send_to_rest(12)
+  var showing = Showing(screen, resting: 12)
   for (bird, frames, across, down, closeness) in rides {
     showing.director.ride_with(bird, showing.crossing)
     showing.director.turn(spot(F64(across), F64(down)), showing.crossing)
@@ -291,7 +264,7 @@ test "the camera glides to a magpie without a cut, and its rider can turn it" {
   var showing = Showing(:laptop)
   showing.watch(200)
   bank = point(-15.5, 0.0, 0.0)
-  before = showing.director.lens().see(bank) else panic("it's behind the eye")
+  before = seen_through(showing.director.lens(), bank)
   showing.director.ride_with(20, showing.crossing)
   showing.director.glide(showing.size, 0.016, showing.crossing)
   expect showing.director.lens().see(bank)?.at is some(at) and (at - before.at).length() < 20.0
@@ -315,21 +288,13 @@ fn Showing.slant(self) -> F64 {
 fn Showing.glide_for(edit self, frames: Int) {
   for _ in 0..frames {
     (forward, scale) = (@director.lens().forward, @scale())
-    @crossing.run(1.0 / 60.0)
-    @director.glide(@size, 1.0 / 60.0, @crossing)
+    @next_frame(seconds: usual_frame)
     lens = @director.lens()
     expect (lens.forward - forward).length() < 0.04 and (@scale() / scale).is_near(1.0, 0.05)
     expect @crossing.flock.places.all(
       place => lens.see(place)?.at is some(at) and 0.0 < at.x < @size.x and 0.0 < at.y < @size.y
     )
   }
-}
-
-fn fresh_figure(size: Spot, resting: Int) -> Showing {
-  var showing = Showing { size }
-  showing.director.glide(size, 0.0, showing.crossing)
-  showing.crossing.send_to_rest(resting)
-  showing
 }
 
 // Lets the lovers meet, and returns the least slant in the two seconds after that.
@@ -346,15 +311,15 @@ fn Showing.slant_at_meeting(edit self) -> F64 {
 }
 
 test "the lovers meet side by side while magpies are resting" {
-  (resting, seconds, size) =
-    each((18, 9, spot(922.0, 599.0)), (1, 8, spot(922.0, 599.0)), (18, 6, spot(359.0, 468.0)))
-  var showing = fresh_figure(size, resting)
+  (resting, seconds, screen) =
+    each((18, 9, Screen.laptop), (1, 8, Screen.laptop), (18, 6, Screen.phone))
+  var showing = Showing(screen, resting: resting)
   showing.glide_for(seconds * 60)
   expect showing.slant_at_meeting() < 30.0
 }
 
 test "they meet side by side when one crew is much smaller than the other" {
-  var showing = fresh_figure(each(Screen.phone, Screen.laptop).size, 0)
+  var showing = Showing(each(Screen.phone, Screen.laptop))
   first = each(0, 14)
   for bird in first..first + 9 { showing.crossing.give_rest(bird) }
   showing.glide_for(each(6, 9, 14, 20) * 60)
@@ -367,7 +332,7 @@ test "wherever the lovers meet and however many birds rest, the camera glides to
   leads: [(Lover, Paces, Paces, Paces, Frames); 3],
 ) {
   set_time_limit(120s)
-  var showing = fresh_figure(screen.size, resting)
+  var showing = Showing(screen, resting: resting)
   eye = showing.director.lens().eye
   for (lover, x, y, z, frames) in leads {
     showing.crossing.lead(lover, lure_near(x, y, z))
@@ -382,7 +347,7 @@ test "wherever the lovers meet and however many birds rest, the camera glides to
 }
 
 test "a reader who has turned the sky keeps their view through the meeting" {
-  var showing = fresh_figure(spot(922.0, 599.0), each(0, 1, 18))
+  var showing = Showing(:laptop, resting: each(0, 1, 18))
   showing.director.turn(spot(20.0, 0.0), showing.crossing)
   showing.glide_for(9 * 60)
   eye = showing.director.lens().eye
@@ -393,13 +358,6 @@ test "a reader who has turned the sky keeps their view through the meeting" {
   }
 
   expect showing.crossing.act == :festival
-}
-
-fn is_on_patch(at: Spot, patch: Patch) -> Bool {
-  sides = [(patch.a, patch.b), (patch.b, patch.c), (patch.c, patch.a)].map(
-    ((from, to)) => (to - from).cross(at - from)
-  )
-  sides.all(side => side > 0.0) or sides.all(side => side < 0.0)
 }
 
 // Whether any part of either lover is seen against a bank, the loom or the ox.
@@ -413,7 +371,7 @@ fn Showing.are_against_scenery(self) -> Bool {
 
 test "the untouched meeting is seen from the side against river or paper, paused or not" {
   set_time_limit(120s)
-  var showing = fresh_figure(each(spot(922.0, 599.0), spot(359.0, 468.0)), 0)
+  var showing = Showing(each(Screen.laptop, Screen.phone))
   showing.glide_for(33 * 60)
   for _ in 0..20 {
     showing.glide_for(6)

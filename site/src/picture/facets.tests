@@ -1,6 +1,7 @@
-import ./camera { Camera, spot }
+import ./camera { Camera }
+import ./viewing { Screen }
 
-fn lens_from(pitch: F64) -> Lens { Camera { pitch }.lens(spot(900.0, 600.0)) }
+fn lens_from(pitch: F64) -> Lens { Camera { pitch }.lens(Screen.plain.size) }
 
 fn Mesh.add_tile(edit self, z: F64, ink: Ink) {
   @triangle(point(0.0, 0.0, z), point(1.0, 0.0, z), point(0.0, 0.0, z + 1.0), ink)

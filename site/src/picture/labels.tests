@@ -4,11 +4,12 @@ import ./camera { Camera }
 import ./director { Director }
 import ./facets { Mesh }
 import ./scenery
+import ./viewing { Screen, seen_through }
 
-const front = Camera {}.lens(spot(920.0, 640.0))
+const front = Camera {}.lens(Screen.laptop.size)
 
 fn miss(labels: Labels, lens: Lens, place: Point, subject: Subject = :weaver) -> F64 {
-  at = lens.see(place)?.at else panic("it's behind the eye")
+  at = seen_through(lens, place).at
   (labels.all[Int(subject)].end.at - at).length()
 }
 
@@ -26,7 +27,7 @@ test "a leader line is left behind when the sky turns, and then catches up" {
 }
 
 test "from any side, the labels settle inside the figure and clear of each other" {
-  size = each(front.size, spot(350.0, 440.0))
+  size = each(Screen.laptop, Screen.phone, Screen.small_phone).size
   lens = Camera { bearing: F64(each(0..6)), pitch: each(-1.0, 0.0, 1.5) }.lens(size)
   var labels = Labels()
   labels.keep_up(lens, Crossing(), 5.0)
@@ -123,8 +124,6 @@ fn starred(labels: Labels, lens: Lens, crossing: Crossing) -> List<Subject> {
   covered.map(label => label.subject)
 }
 
-const skies = [spot(922.0, 599.0), spot(359.0, 468.0), spot(290.0, 380.0), spot(1500.0, 830.0)]
-
 fn check_paused(edit labels: Labels, edit director: Director, crossing: Crossing, size: Spot) {
   for _ in 0..40 {
     director.glide(size, 0.25, crossing)
@@ -146,31 +145,30 @@ test "paused at a meeting, the labels settle where no star covers a word" {
   run_until(edit crossing, pressed_at)
   crossing.bring_together()
   run_until(edit crossing, paused_at)
-  check_paused(edit labels, edit director, crossing, skies[each(0..4)])
+  check_paused(edit labels, edit director, crossing, each(Screen.all).size)
 }
 
 type Pixels = Int where -520 <= it <= 520
-type Sky = Int where 0 <= it < 4
 type Tenths = Int where 0 <= it <= 150
 
 test "however the sky is turned and wherever the lovers stand, no star covers a settled label" (
-  size: Sky,
+  screen: Screen,
   drag: (Pixels, Pixels)?,
   stands_back: Bool,
   leads: [(Lover, Paces, Paces, Paces, Tenths); 3],
 ) {
   set_time_limit(120s)
   var crossing = Crossing(), labels = Labels(), director = Director()
-  director.glide(skies[size], 0.0, crossing)
+  director.glide(screen.size, 0.0, crossing)
   if drag is some((x, y)) { director.turn(spot(F64(x), F64(y)), crossing) }
   if stands_back { director.zoom(0.7, spot(0.0, 0.0), crossing) }
   for (lover, x, y, z, tenths) in leads {
     crossing.lead(lover, lure_near(x, y, z))
     crossing.run(F64(tenths) / 10.0)
-    check_paused(edit labels, edit director, crossing, skies[size])
+    check_paused(edit labels, edit director, crossing, screen.size)
   }
 
   crossing.bring_together()
   run_while(edit crossing, now => now.are_apart(), frame: 0.1)
-  check_paused(edit labels, edit director, crossing, skies[size])
+  check_paused(edit labels, edit director, crossing, screen.size)
 }

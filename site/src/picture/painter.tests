@@ -1,8 +1,9 @@
 import ../rules/drawn { Paces, Resting, lure_near }
 import ../rules/geometry { Point, distance, point, up }
 import ../rules/sky { Lure }
-import ./camera { Camera, spot }
+import ./camera { Camera }
 import ./facets { Facet }
+import ./viewing { Screen }
 
 // The facets of a bird's back fan out from its place.
 fn back_at(facets: [Facet], place: Point) -> List<Facet> {
@@ -13,7 +14,7 @@ fn area(facet: Facet) -> F64 { (facet.b - facet.a).cross(facet.c - facet.a).leng
 
 test "every magpie and both lovers are in the cast at full size, from the first act to the last" {
   var crossing = Crossing()
-  lens = Camera { pitch: each(0.5, -0.5) }.lens(spot(900.0, 600.0))
+  lens = Camera { pitch: each(0.5, -0.5) }.lens(Screen.plain.size)
   crossing.send_to_rest(12)
   for second in 0..50 {
     if second == 44 { crossing.part() }
@@ -32,7 +33,7 @@ test "every magpie and both lovers are in the cast at full size, from the first 
 
 test "a bird that's underfoot lies with its back up, even on the steepest climb" {
   var crossing = Crossing()
-  lens = Camera {}.lens(spot(900.0, 600.0))
+  lens = Camera {}.lens(Screen.plain.size)
   crossing.send_to_rest(each(0, 18))
   for _ in 0..100 {
     crossing.lead(:weaver, Lure { at: point(-8.0, 10.0, 0.0) })
@@ -47,7 +48,7 @@ test "at the festival, each bird trails a ribbon unless it's bearing a lover" {
   var crossing = Crossing()
   crossing.bring_together()
   crossing.run(20.0)
-  facets = cast(Camera {}.lens(spot(900.0, 600.0)), crossing, none).facets
+  facets = cast(Camera {}.lens(Screen.plain.size), crossing, none).facets
   for bird, place in crossing.flock.places {
     behind = crossing.magpies[bird].wake[0]
     has_ribbon =

@@ -2,11 +2,12 @@ import ../rules/geometry { distance, origin, point }
 import ../rules/workbook { Workbook }
 import ./camera { Camera, spot }
 import ./director { Director }
+import ./viewing { Screen, seen_through }
 
-const home = Camera {}.lens(spot(900.0, 600.0))
+const home = Camera {}.lens(Screen.plain.size)
 const far_end = point(-14.0, 0.0, 6.0)
 
-fn spot_of(place: Point) -> Spot { home.see(place)?.at else panic("it's in front of the eye") }
+fn spot_of(place: Point) -> Spot { seen_through(home, place).at }
 
 test "a lure is under the pointer, whether that's high or low on the page" {
   pointer = spot(each(380.0, 460.0), each(150.0, 300.0, 440.0))
@@ -59,8 +60,8 @@ test "overhead is from 4 to 12 paces above the feet, and within 2 to either side
 
 test "nothing is overhead in a view that's steeper than 55 degrees" {
   (crossing, pitch) = (Crossing(), each(-0.97, -0.95, 0.95, 0.97))
-  lens = Camera { pitch }.lens(spot(900.0, 600.0))
-  pointer = lens.see(crossing.place_of(:weaver) + up * 8.0)?.at else panic("it's in front")
+  lens = Camera { pitch }.lens(Screen.plain.size)
+  pointer = seen_through(lens, crossing.place_of(:weaver) + up * 8.0).at
   expect (Column(lens, crossing, :weaver).place_at(pointer) is none) == (pitch.abs() > 0.96)
 }
 
@@ -91,7 +92,7 @@ test "a hold above a walker's head answers question 7.2, at any time and from an
   is_phone: Bool,
 ) {
   set_time_limit(4m)
-  size = if is_phone { spot(359.0, 468.0) } else { spot(922.0, 599.0) }
+  size = if is_phone { Screen.phone.size } else { Screen.laptop.size }
   var crossing = Crossing(), director = Director(), workbook = Workbook()
   director.glide(size, 0.0, crossing)
   director.turn(spot(F64(turn.0), F64(turn.1)), crossing)
@@ -100,7 +101,7 @@ test "a hold above a walker's head answers question 7.2, at any time and from an
 
   lens = director.lens()
   place = crossing.place_of(lover) + up * (F64(height) / 10.0) + lens.right * (F64(aside) / 10.0)
-  pointer = lens.see(place)?.at else panic("it's in front of the eye")
+  pointer = seen_through(lens, place).at
   (anchor, column) = (ring(crossing, lover), Column(lens, crossing, lover))
   for _ in 0..300 {
     other_end = ring(crossing, lover.partner())
