@@ -1,8 +1,8 @@
 import test_tabs { css, wait }
 import ./helpers { canvas, color_of, is_dark, open_figure, spot_of }
 import ./picture/camera { Camera, spot }
-import ./picture/director { Director }
 import ./picture/pointing
+import ./picture/viewing { Showing }
 import ./rules/crossing { Crossing }
 import ./rules/geometry { distance, level, point, up }
 
@@ -81,12 +81,10 @@ test "the birds that the Cowherd is about to walk on are a light walkway, on a l
   seconds = each(8, 20)
   wait(1s * seconds - 500ms)
 
-  var model = Crossing(), director = Director()
   box = tab.bounding_box(canvas())
-  for _ in 0..seconds * 4 {
-    model.run(0.25)
-    director.glide(spot(box.width, box.height), 0.25, model)
-  }
+  var showing = Showing { size: spot(box.width, box.height) }
+  for _ in 0..seconds * 4 { showing.next_frame(seconds: 0.25) }
+  Showing { crossing: model, director, .. } = showing
 
   // When he's walking away he hides the nearest of them, and may hide a wing of the others.
   for bird in model.flock.roster.crew(:cowherd).birds[3..6] {

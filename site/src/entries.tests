@@ -1,6 +1,7 @@
 import json
-import test_tabs { BrowserTab, becomes_true, css, open_blank_tab, wait }
-import ./helpers { canvas, color_of, open_figure }
+import test_tabs { BrowserTab, becomes_true, css, wait }
+import ./helpers { canvas, color_of, open_figure, open_figure_with }
+import ./picture/viewing { Screen }
 import ./rules/almanac { Almanac }
 import ./rules/geometry { Point }
 import ./rules/years
@@ -14,15 +15,10 @@ fn listed(tab: BrowserTab) -> List<Text> { tab.texts(css(".almanac li > p")) }
 fn receipt(tab: BrowserTab) -> Text { tab.texts(css(".receipt p")).join(" ") }
 
 fn open_with(saved: Str) -> BrowserTab {
-  tab = open_blank_tab()
-  tab.set_frame_rate(4)
-  tab.store(:local, "almanac", saved)
-  tab.visit("/")
-  wait(500ms)
-  tab
+  open_figure_with(tab => tab.store(:local, "almanac", saved))
 }
 
-// The ticket's first two years, by turns.
+// The entries are the spiral and the crossing after it, by turns.
 fn almanac_of(count: Int) -> Text {
   records = [Record(years.spiral()), Record(years.after_spiral())]
   var almanac = Almanac()
@@ -451,12 +447,12 @@ test "with a full almanac the figure keeps its size, and is in view when a retra
   set_time_limit(120s)
   tab = open_with(almanac_of(12))
   tab.click("Pause")
-  (width, height, size) = each((1280, 800, (922.0, 599.0)), (390, 800, (359.0, 468.0)))
+  (width, height, size) = each((1280, 800, Screen.laptop.size), (390, 800, Screen.phone.size))
   tab.resize(width, height)
   press_on(tab, 1, "Walk it again")
   wait(1s)
   sky = tab.bounding_box(canvas())
-  expect sky.width.is_near(size.0, 1.0) and sky.height.is_near(size.1, 1.0)
+  expect sky.width.is_near(size.x, 1.0) and sky.height.is_near(size.y, 1.0)
   for box in [sky, tab.bounding_box(css(".retracing"))] {
     expect 0.0 <= box.y and box.y + box.height <= F64(height)
   }

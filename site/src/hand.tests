@@ -1,5 +1,7 @@
-import test_tabs { BrowserTab, TestColor, becomes_true, css, open_blank_tab, wait }
-import ./helpers { canvas, is_dark, is_drawn_within, is_red, open_figure, point_to, spot_of }
+import test_tabs { BrowserTab, TestColor, becomes_true, css, wait }
+import ./helpers {
+  canvas, is_dark, is_drawn_within, is_red, open_figure, open_figure_with, point_to, spot_of,
+}
 import ./picture/camera { spot }
 import ./picture/pointing
 import ./rules/crossing { Crossing }
@@ -119,11 +121,7 @@ test "a pointer that's held straight above a walker's feet builds a staircase, u
     (1280, 6, "c", spot(649.0, 182.0), "Yes."),
   )
 
-  tab = open_blank_tab()
-  tab.set_frame_rate(4)
-  tab.resize(width, 800)
-  tab.visit("/")
-  wait(1s * seconds)
+  tab = open_figure_with(blank => blank.resize(width, 800), time: 1s * seconds)
   tab.press(lover)
   tab.point_at(canvas(), at.x, at.y)
   tab.pointer_down()

@@ -1,4 +1,4 @@
-// Finds places in the sky on the canvas, so that tests can look at them and point at them.
+// Opens the page, and finds places in the sky on its canvas, to look at them and point at them.
 import test_tabs { BrowserTab, TestColor, css, open_blank_tab, wait }
 import ./picture/camera { Camera, Spot, spot }
 import ./picture/viewing { seen_through }
@@ -6,13 +6,19 @@ import ./rules/geometry { Point }
 
 pub fn canvas() -> Text { css("canvas") }
 
-// Frames are slow to paint without a GPU, and the story doesn't depend on their rate.
-pub fn open_figure() -> BrowserTab {
+// Frames are slow to paint without a GPU, and the story doesn't depend on their rate. `prepare`
+// sets up the device or its storage, and the figure has run for `time` when this returns.
+pub fn open_figure_with(prepare: fn(BrowserTab), time: Duration = 500ms) -> BrowserTab {
   tab = open_blank_tab()
   tab.set_frame_rate(4)
+  prepare(tab)
   tab.visit("/")
-  wait(500ms)
+  wait(time)
   tab
+}
+
+pub fn open_figure() -> BrowserTab {
+  open_figure_with(_ => {})
 }
 
 pub fn spot_of(tab: BrowserTab, place: Point, from: Camera = Camera {}) -> Spot {

@@ -1,5 +1,5 @@
-import test_tabs { BoundingBox, BrowserTab, becomes_true, css, open_blank_tab, wait }
-import ./helpers { canvas, is_dark, open_figure, point_to }
+import test_tabs { BoundingBox, BrowserTab, becomes_true, css, wait }
+import ./helpers { canvas, is_dark, open_figure, open_figure_with, point_to }
 import ./rules/geometry { point }
 
 with test_tabs
@@ -201,11 +201,11 @@ test "a rest can be given by keyboard, and the keys still work afterward" {
 }
 
 test "on a phone, both buttons and the commentary can be read, and a tap gives the rest" {
-  tab = open_blank_tab()
-  tab.add_touch_screen()
-  tab.set_frame_rate(4)
-  tab.resize(390, 800)
-  tab.visit("/")
+  tab = open_figure_with(blank => {
+    blank.add_touch_screen()
+    blank.resize(390, 800)
+  })
+
   tab.type("Ride along with", "13. Encampment")
   tab.tap(give_rest)
   wait(4s)

@@ -1,5 +1,5 @@
-import test_tabs { BrowserTab, css, open_blank_tab, wait }
-import ./helpers { canvas, is_dark, open_figure }
+import test_tabs { BrowserTab, css, wait }
+import ./helpers { canvas, is_dark, open_figure, open_figure_with }
 import ./picture/camera { Camera, spot }
 import ./rules/geometry { point }
 
@@ -91,11 +91,7 @@ test "the keys can zoom in toward any side or corner, as the wheel can" {
 
 test "a reader who prefers less motion gets a still figure until they press Play" {
   set_time_limit(120s)
-  tab = open_blank_tab()
-  tab.set_frame_rate(4)
-  tab.set_reduced_motion(true)
-  tab.visit("/")
-  wait(5s)
+  tab = open_figure_with(blank => blank.set_reduced_motion(true), time: 5s)
   expect is_dark(tab, point(1.7, 0.0, 0.0))
   tab.click("Play")
   wait(5s)
