@@ -1,5 +1,7 @@
 import test_tabs { BrowserTab, becomes_true, css, wait }
-import ./helpers { canvas, color_of, is_drawn_within, is_red, open_figure, spot_of }
+import ./helpers {
+  canvas, color_of, is_drawn_within, is_red, open_figure, open_figure_with, spot_of,
+}
 import ./picture/camera { spot }
 import ./picture/labels { Subject }
 import ./rules/crossing { Crossing }
@@ -51,6 +53,20 @@ test "when the lovers meet, the caption is corrected and both routes are hung wi
   wait(6s)
   tab.click("Let them meet")
   expect becomes_true(25s, () => tab.has_text(css(".correction"), "done so 2 times"))
+}
+
+test "a second meeting gets a further correction, which counts the steps of both" {
+  set_time_limit(120s)
+  tab = open_figure_with(blank => blank.set_frame_rate(60), time: 0s)
+  tab.click("Let them meet")
+  wait(12s)
+  tab.click("Part them for another year")
+  wait(3s)
+  tab.click("Let them meet")
+  expect becomes_true(25s, () => tab.is_visible("Part them for another year"))
+  expect tab.texts(css(".correction")) == [
+    "Further correction. For “cannot meet” read “will not stop meeting”. They have now done so 2 times in 73 steps, on the same 28 magpies.",
+  ]
 }
 
 test "the correction stays for as long as the festival is watched" {

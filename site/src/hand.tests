@@ -2,10 +2,12 @@ import test_tabs { BrowserTab, TestColor, becomes_true, css, wait }
 import ./helpers {
   canvas, is_dark, is_drawn_within, is_red, open_figure, open_figure_with, point_to, spot_of,
 }
-import ./picture/camera { spot }
+import ./picture/camera { Camera, Spot, spot }
 import ./picture/pointing
+import ./picture/viewing { Screen, Showing, seen_through }
 import ./rules/crossing { Crossing }
 import ./rules/geometry { point, up }
+import ./rules/roster { Lover }
 
 with test_tabs
 
@@ -146,4 +148,119 @@ test "a ring that's dragged above its walker stays overhead in an unsteady hand"
   }
 
   expect tab.texts(css(".answer")).has(staircase)
+}
+
+fn cursor_shown(tab: BrowserTab) -> Text {
+  style = tab.attribute(canvas(), "style") else ""
+  style.replace("cursor:", "").replace(";", "").trim()
+}
+
+// Whether there are red words here. A line that's only passing through covers less of the row.
+fn has_red_words(tab: BrowserTab, center: Spot) -> Bool {
+  row = List.filled_by(40, n => center + spot(F64(n - 20), 1.0))
+  row.count(at => is_red(tab, at)) >= 5
+}
+
+test "the bird under the mouse is ringed and named, and the cursor says what a press would do" {
+  set_time_limit(120s)
+  tab = open_figure()
+  tab.click("Pause")
+  room = point(-11.5, 0.0, 0.0)
+  seen = seen_through(Camera {}.lens(Screen.laptop.size), room)
+  radius = 1.3 * seen.scale
+
+  // The ring is so thin that only some of the pixels along it are fully inked.
+  over_bird =
+    List.filled_by(20, n => seen.at - spot(F64(n - 10), 20.0).normalize_or_zero() * radius)
+  under_ring = seen.at + spot(0.0, radius + 12.0)
+
+  point_to(tab, room)
+  wait(500ms)
+  expect over_bird.any(at => is_red(tab, at)) and has_red_words(tab, under_ring)
+  expect cursor_shown(tab) == "pointer" and tab.count(css(".commentary")) == 0
+
+  point_to(tab, point(-15.5, 2.2, 0.0))
+  expect cursor_shown(tab) == "crosshair"
+  point_to(tab, point(0.0, -5.0, 5.0))
+  expect cursor_shown(tab) == "grab"
+  tab.pointer_down()
+  expect cursor_shown(tab) == "grabbing"
+  tab.pointer_up()
+
+  point_to(tab, room)
+  tab.press("w")
+  wait(500ms)
+  expect not over_bird.any(at => is_red(tab, at)) and not has_red_words(tab, under_ring)
+  expect cursor_shown(tab) == "crosshair"
+}
+
+// Runs the page and its model on together.
+fn watch_until(edit model: Showing, seconds: F64) {
+  while model.crossing.seconds < seconds - 0.001 {
+    wait(250ms)
+    model.next_frame(seconds: 0.25)
+  }
+}
+
+// The lovers whose rings say "drag me". The words are a little ahead of a ring.
+fn hinted(tab: BrowserTab, model: Showing) -> List<Lover> {
+  Lover.all.filter(lover => {
+    ring = model.spot_of(pointing.ring(model.crossing, lover))
+    ahead = (ring - model.spot_of(model.crossing.walker(lover).tip.at)).normalize_or_zero()
+    has_red_words(tab, ring + ahead.times(spot(44.0, 26.0)))
+  })
+}
+
+test "the rings say what they're for early in a crossing, and then stop" {
+  set_time_limit(120s)
+  tab = open_figure_with(_ => {}, time: 0s)
+  var model = Showing(:laptop)
+  watch_until(edit model, 5.0)
+  expect hinted(tab, model) == Lover.all
+  watch_until(edit model, 17.0)
+  expect hinted(tab, model) == []
+}
+
+test "the rings stop saying it once a lover has been led astray" {
+  set_time_limit(120s)
+  tab = open_figure_with(_ => {}, time: 0s)
+  var model = Showing(:laptop)
+  watch_until(edit model, 4.0)
+  for key in ["w", "up"] { tab.press(key) }
+  (hers, his) = (pointing.ring(model.crossing, :weaver), pointing.ring(model.crossing, :cowherd))
+  pointer = model.spot_of(hers) - spot(0.0, 40.0)
+  model.crossing.lead(:weaver, pointing.lure_at(pointer, model.director.lens(), hers, his))
+  watch_until(edit model, 5.0)
+  expect hinted(tab, model) == Lover.all
+  watch_until(edit model, 8.0)
+  expect hinted(tab, model) == []
+  expect tab.texts(css(".answer")).has("No. It only gets elsewhere.")
+}
+
+test "the rings say it again in the next crossing, if nobody has been led" {
+  set_time_limit(120s)
+  tab = open_figure_with(_ => {}, time: 0s)
+  var model = Showing(:laptop)
+  tab.click("Let them meet")
+  model.crossing.bring_together()
+  watch_until(edit model, 12.0)
+  tab.click("Part them for another year")
+  model.crossing.part()
+  watch_until(edit model, 18.0)
+  expect hinted(tab, model) == Lover.all
+}
+
+test "the arrow keys hold on until a click takes over, and that lasts for eight seconds" {
+  set_time_limit(120s)
+  tab = open_figure_with(_ => {}, time: 4s)
+  for key in ["w", "up"] { tab.press(key) }
+  wait(12s)
+  expect note(tab) == "The Weaver Girl is following you."
+  tab.point_at(canvas(), 300.0, 450.0)
+  tab.pointer_down()
+  tab.pointer_up()
+  wait(7s)
+  expect note(tab) == "The Weaver Girl is following you."
+  wait(2s)
+  expect note(tab) == "Press anywhere in the sky to lead the Weaver Girl there."
 }

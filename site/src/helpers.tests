@@ -6,7 +6,7 @@ import ./rules/geometry { Point }
 
 pub fn canvas() -> Text { css("canvas") }
 
-// Frames are slow to paint without a GPU, and the story doesn't depend on their rate. `prepare`
+// Frames are slow to paint without a GPU, and the story hardly depends on their rate. `prepare`
 // sets up the device or its storage, and the figure has run for `time` when this returns.
 pub fn open_figure_with(prepare: fn(BrowserTab), time: Duration = 500ms) -> BrowserTab {
   tab = open_blank_tab()

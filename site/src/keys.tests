@@ -60,6 +60,22 @@ test "every question can be answered with the keyboard alone, by doing what it s
 
 fn is_chosen(tab: BrowserTab, lover: Str) -> Bool { tab.attribute(lover, "aria-pressed") == "true" }
 
+test "Escape ends just a ride, 0 resets the view as well, and neither lets go of a chosen lover" {
+  tab = open_figure()
+  for key in ["left", "w"] { tab.press(key) }
+  tab.type("Ride along with", "8. Ladle")
+  expect tab.count(css(".commentary")) == 1
+  tab.press("escape")
+  expect tab.count(css(".commentary")) == 0
+  expect is_chosen(tab, "Weaver Girl") and tab.is_enabled("Reset view")
+
+  tab.type("Ride along with", "8. Ladle")
+  expect tab.count(css(".commentary")) == 1
+  tab.press_in("Pause", "0")
+  expect tab.count(css(".commentary")) == 0
+  expect is_chosen(tab, "Weaver Girl") and tab.is_disabled("Reset view")
+}
+
 test "holding P keeps the figure paused, and holding W or C keeps that lover chosen" {
   tab = open_figure()
   (key, repeats) = (each("p", "w", "c"), each(1, 5))

@@ -113,6 +113,17 @@ test "a ridden magpie is given a rest with its rider aboard, and the meeting wak
   expect doing(tab).starts_with("Racing") and tab.is_enabled(give_rest)
 }
 
+test "once the bridges have joined, a spare magpie wheels below, and nobody can be led" {
+  set_time_limit(120s)
+  tab = open_figure()
+  tab.click("Let them meet")
+  tab.type("Ride along with", "8. Ladle")
+  wait(7500ms)
+  expect doing(tab) == "Wheeling below, and not looking."
+  expect tab.is_visible("They need no leading now. Drag the sky to turn it.")
+  expect tab.is_disabled("Weaver Girl") and tab.is_disabled("Cowherd")
+}
+
 // Tries every fourth pixel near the ridden bird, which is a little below the middle of the sky.
 fn white_spots(tab: BrowserTab) -> Int {
   sky = tab.bounding_box(canvas())
