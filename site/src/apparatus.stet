@@ -80,7 +80,7 @@ view Resting() {
         min="0"
         max={most_resting}
         value={@wanted}
-        on.input={story.send_to_rest(value)}
+        on.input={story.want_resting(value)}
         on.keydown={keep_arrows(event)}
       />
     </label>

@@ -24,7 +24,7 @@ pub view Chooser() {
 pub view Commentary(bird: Bird) {
   live doing = describe(story.crossing.flock.roster.duty(bird), story.crossing.act)
   live times = story.crossing.magpies[bird].times_trodden
-  live can_rest = story.crossing.can_give_rest(bird)
+  live can_rest = story.crossing.can_send(bird)
 
   <div class="commentary">
     <p>
@@ -34,7 +34,7 @@ pub view Commentary(bird: Bird) {
     </p>
   </div>
   <div class="saddle">
-    <button disabled={not @can_rest} on.click={story.give_rest(bird)}>"Give it a rest"</button>
+    <button disabled={not @can_rest} on.click={story.send_bird(bird)}>"Give it a rest"</button>
     <button on.click={viewpoint.ride(none)}>"Hop off"</button>
   </div>
 }

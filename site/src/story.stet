@@ -14,17 +14,17 @@ pub fn lead(lover: Lover, lure: Lure) {
   @crossing.lead(lover, lure)
 }
 
-pub fn send_to_rest(count: Int) {
+pub fn want_resting(count: Int) {
   claim identical(@crossing.flock, old @crossing.flock)
 
-  @crossing.send_to_rest(count)
+  @crossing.want_resting(count)
 }
 
-pub fn give_rest(bird: Bird) {
+pub fn send_bird(bird: Bird) {
   claim identical(@crossing.flock, old @crossing.flock)
   claim @is_paused == old @is_paused
 
-  @crossing.give_rest(bird)
+  @crossing.send_bird(bird)
 }
 
 pub fn toggle_pause() {

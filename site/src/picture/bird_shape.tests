@@ -30,7 +30,7 @@ const dozing = after_a_long_rest()
 
 fn after_a_long_rest() -> Crossing {
   var crossing = Crossing()
-  crossing.send_to_rest(18)
+  crossing.want_resting(18)
   crossing.run(16.0)
   crossing
 }

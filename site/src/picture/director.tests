@@ -14,7 +14,7 @@ test "a ridden magpie stays in the middle of the picture at work, at rest and at
   var crossing = Crossing(), director = Director()
   bird: Bird = each(0, 13, 20)
   size = each(Screen.phone, Screen.plain).size
-  crossing.send_to_rest(each(0, 18))
+  crossing.want_resting(each(0, 18))
   director.ride_with(bird, crossing)
   for _ in 0..1500 {
     crossing.run(0.033)
@@ -34,7 +34,7 @@ test "a ridden magpie stays in the middle on its way to rest, and so does its st
   bird = each(crews[0].birds[4], resting.first() else crews[1].birds[13])
   showing.director.ride_with(bird, showing.crossing)
   for _ in 0..40 { showing.next_frame() }
-  for sent in crews[0].birds { showing.crossing.give_rest(sent) }
+  for sent in crews[0].birds { showing.crossing.send_bird(sent) }
   for _ in 0..200 {
     showing.next_frame()
     seen = showing.director.lens().see(showing.crossing.flock.places[bird])
@@ -47,7 +47,7 @@ test "a ridden magpie stays in the middle on its way to rest, and so does its st
 test "until the lovers meet, the view that the page opens with takes in every magpie" {
   var crossing = Crossing(), director = Director()
   size = each(Screen.all).size
-  crossing.send_to_rest(each(0, 18))
+  crossing.want_resting(each(0, 18))
   while crossing.are_apart() {
     director.glide(size, 0.1, crossing)
     for place in crossing.flock.places {
@@ -196,7 +196,7 @@ test "no magpie leaves the frame however the reader leads, and turns the sky" (
       :lead(lover, x, y) => showing.lead(lover, spot(F64(x), F64(y)) / 100.0, frames)
       :turn(x, y) => showing.director.turn(spot(F64(x), F64(y)), showing.crossing)
       :stand_back => showing.director.zoom(0.8, spot(0.0, 0.0), showing.crossing)
-      :rest => showing.crossing.send_to_rest(18)
+      :rest => showing.crossing.want_resting(18)
       :meet => showing.crossing.bring_together()
     }
 
@@ -321,7 +321,7 @@ test "the lovers meet side by side while magpies are resting" {
 test "they meet side by side when one crew is much smaller than the other" {
   var showing = Showing(each(Screen.phone, Screen.laptop))
   first = each(0, 14)
-  for bird in first..first + 9 { showing.crossing.give_rest(bird) }
+  for bird in first..first + 9 { showing.crossing.send_bird(bird) }
   showing.glide_for(each(6, 9, 14, 20) * 60)
   expect showing.slant_at_meeting() < 30.0
 }

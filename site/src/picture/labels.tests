@@ -67,7 +67,7 @@ test "a label tips under a walker who's led across it" {
 test "the leader lines find the lovers, a plank and a flying bird, wherever those have got to" {
   var crossing = Crossing(), labels = Labels()
   labels.keep_up(front, crossing, 0.016)
-  crossing.send_to_rest(each(0, 18))
+  crossing.want_resting(each(0, 18))
   crossing.run(12.0)
   labels.keep_up(front, crossing, 5.0)
   expect miss(labels, front, crossing.place_of(:weaver) + up * 4.6) < 0.5
@@ -95,7 +95,7 @@ test "the shortfall's line finds the gap, wherever the bridges are led and howev
   var crossing = Crossing(), labels = Labels()
   for (lover, x, y, z, resting) in leads {
     crossing.lead(lover, lure_near(x, y, z))
-    crossing.send_to_rest(resting)
+    crossing.want_resting(resting)
     crossing.run(4.0)
     labels.keep_up(front, crossing, 5.0)
     ends =

@@ -29,7 +29,7 @@ fn check_stands_on(mesh: Mesh, back: Point, facing: F64) {
 test "each foot that's down is drawn in a shoe on a bird's back, uphill, downhill and at rest" {
   var crossing = Crossing()
   lover = each(Lover.weaver, Lover.cowherd)
-  crossing.send_to_rest(each(0, 18))
+  crossing.want_resting(each(0, 18))
   crossing.run(3.1)
   while crossing.seconds < 40.0 {
     if crossing.seconds < 26.0 {

@@ -15,7 +15,7 @@ fn area(facet: Facet) -> F64 { (facet.b - facet.a).cross(facet.c - facet.a).leng
 test "every magpie and both lovers are in the cast at full size, from the first act to the last" {
   var crossing = Crossing()
   lens = Camera { pitch: each(0.5, -0.5) }.lens(Screen.plain.size)
-  crossing.send_to_rest(12)
+  crossing.want_resting(12)
   for second in 0..50 {
     if second == 44 { crossing.part() }
     facets = cast(lens, crossing, 3).facets
@@ -34,7 +34,7 @@ test "every magpie and both lovers are in the cast at full size, from the first 
 test "a bird that's underfoot lies with its back up, even on the steepest climb" {
   var crossing = Crossing()
   lens = Camera {}.lens(Screen.plain.size)
-  crossing.send_to_rest(each(0, 18))
+  crossing.want_resting(each(0, 18))
   for _ in 0..100 {
     crossing.lead(:weaver, Lure { at: point(-8.0, 10.0, 0.0) })
     crossing.run(0.15)
@@ -63,7 +63,7 @@ test "wherever a bridge goes, its planks are broad ochre boards, and no other bi
   var crossing = Crossing()
   for (lover, x, y, z, resting) in leads {
     crossing.lead(lover, lure_near(x, y, z))
-    crossing.send_to_rest(resting)
+    crossing.want_resting(resting)
     crossing.run(4.0)
 
     // A bird has a fifth of a second to change its look.
@@ -95,7 +95,7 @@ test "seen end on, the racers pass on both sides of the walkway, and not behind 
 
 test "each racer trails two speed lines, and no other bird does" {
   var crossing = Crossing()
-  crossing.send_to_rest(each(0, 18))
+  crossing.want_resting(each(0, 18))
   expect chart.speed_lines(crossing).is_empty()
   crossing.run(each(8.4, 20.4))
   lines = chart.speed_lines(crossing)

@@ -40,7 +40,7 @@ test "a walker is taken by the ring or the waist, and not from the open sky" {
 
 test "each of the 28 magpies can be picked by pointing at it, whatever it's doing" {
   var crossing = Crossing()
-  crossing.send_to_rest(9)
+  crossing.want_resting(9)
   crossing.run(each(0.0, 15.0, 45.0))
   for bird in 0..28 {
     expect bird_at(spot_of(crossing.flock.places[bird]), home, crossing) == bird

@@ -35,7 +35,7 @@ pub data Showing { size: Spot, crossing: Crossing = Crossing(), director: Direct
 pub fn Showing.new(screen: Screen, resting: Int = 0) -> Showing {
   var showing = Showing { size: screen.size }
   showing.director.glide(screen.size, 0.0, showing.crossing)
-  showing.crossing.send_to_rest(resting)
+  showing.crossing.want_resting(resting)
   showing
 }
 

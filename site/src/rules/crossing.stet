@@ -124,7 +124,7 @@ pub fn Crossing.is_strolling(self) -> Bool { @are_apart() and @seconds < @stroll
 // The average time between one treading of a working bird and the next.
 pub fn Crossing.lap_seconds(self) -> F64 { F64(@flock.roster.at_work()) / 2.0 * stride_seconds }
 
-pub fn Crossing.send_to_rest(edit self, count: Int) {
+pub fn Crossing.want_resting(edit self, count: Int) {
   claim identical(@flock, old @flock)
   claim @sent == (old @sent)[..count.clamp(0, 18).clamp(0, old @sent.size)]
 
@@ -132,14 +132,14 @@ pub fn Crossing.send_to_rest(edit self, count: Int) {
   @sent.truncate(@wanted_resting)
 }
 
-pub fn Crossing.can_give_rest(self, bird: Bird) -> Bool {
+pub fn Crossing.can_send(self, bird: Bird) -> Bool {
   @are_apart()
     and not @flock.roster.resting.has(bird)
     and not @sent.has(bird)
     and @sent.size < most_resting
 }
 
-pub fn Crossing.give_rest(edit self, bird: Bird) {
+pub fn Crossing.send_bird(edit self, bird: Bird) {
   spec is_allowed = old @act is :printed | :walking
     and not old @flock.roster.resting.has(bird)
     and not old @sent.has(bird)
@@ -153,7 +153,7 @@ pub fn Crossing.give_rest(edit self, bird: Bird) {
   // It moves no bird, isn't leading, and doesn't end a retracing.
   claim identical(self, Crossing { ..old self, sent: @sent, wanted_resting: @wanted_resting })
 
-  if not @can_give_rest(bird) { return }
+  if not @can_send(bird) { return }
   @sent.push(bird)
   @wanted_resting = min(@wanted_resting + 1, most_resting)
 }
@@ -303,7 +303,7 @@ fn Crossing.move_story_on(edit self) {
 fn Crossing.celebrate(edit self) {
   @meetings += 1
   @steps_at_meeting = @steps()
-  @send_to_rest(0)
+  @want_resting(0)
   @retracing = none
   @parade = Parade(@walker(:weaver).route, @walker(:cowherd).route)
   @begin(:festival)

@@ -34,8 +34,8 @@ test "a bird that's been trodden on passes under the bridge, and comes up at the
 // The average speed of the birds that are racing round, once this many have gone to rest.
 fn airspeed(resting: Int, sent: Int = 0) -> F64 {
   var crossing = Crossing(), speeds = List<F64>()
-  crossing.send_to_rest(resting)
-  for n in 0..sent { crossing.give_rest(2 * n) }
+  crossing.want_resting(resting)
+  for n in 0..sent { crossing.send_bird(2 * n) }
   crossing.run(15.0)
   for _ in 0..100 {
     crossing.advance(0.02)
@@ -57,7 +57,7 @@ test "the more birds rest, the faster the others whirl" {
 
 test "asking too many to rest leaves ten at work, and the lovers don't lose a step" {
   var crossing = Crossing()
-  crossing.send_to_rest(each(18, 19, 1000))
+  crossing.want_resting(each(18, 19, 1000))
   crossing.run(2.5 + 14.25)
   expect crossing.flock.roster.at_work() == 10
   expect crossing.steps() == 56
@@ -68,7 +68,7 @@ test "asking too many to rest leaves ten at work, and the lovers don't lose a st
 
 test "left alone, the lovers stroll and then meet, and that wakes the resting birds" {
   var crossing = Crossing()
-  crossing.send_to_rest(each(0, 7, 18))
+  crossing.want_resting(each(0, 7, 18))
   expect not meets_within(edit crossing, 26.0)
   expect meets_within(edit crossing, 15.0)
   expect 1.0 < distance(crossing.place_of(:weaver), crossing.place_of(:cowherd)) < 2.8

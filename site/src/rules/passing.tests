@@ -9,7 +9,7 @@ import ./sky { Lure }
 // The lures are given four seconds apart, and four seconds later the lovers are let meet.
 fn led(lures: [(Lover, F64, F64, F64)], resting: Int = 0) -> Crossing {
   var crossing = Crossing()
-  crossing.send_to_rest(resting)
+  crossing.want_resting(resting)
   for n, (lover, x, y, z) in lures { lead_at(edit crossing, 4.0 * F64(n + 1), lover, x, y, z) }
 
   run_until(edit crossing, 4.0 * F64(lures.size + 1))
@@ -45,7 +45,7 @@ test "lovers who were never led lose no time to going round each other" {
     each((0, [10.04, 11.04, 17.54, 22.54, 31.04]), (18, [10.04, 10.54, 14.54, 20.54, 28.54]))
   for n, pressed_at in [0.0, 4.0, 9.0, 15.0, 22.0] {
     var crossing = Crossing()
-    crossing.send_to_rest(resting)
+    crossing.want_resting(resting)
     run_until(edit crossing, pressed_at)
     crossing.bring_together()
     run_until(edit crossing, deadlines[n])
@@ -70,7 +70,7 @@ fn some_resting(edit rng: random.Rng) -> Int { [0, 18, rng.below(19)][rng.below(
 // 1897.
 test "a reader who dithers just as the bridges are about to join doesn't get the lovers stuck" {
   var rng = random.new(each(1897, 2171, 2902, 4260)), crossing = Crossing(), lets_meet = false
-  crossing.send_to_rest(some_resting(edit rng))
+  crossing.want_resting(some_resting(edit rng))
   var lures = scatter(edit rng, 2.0, 2.0)
   patience = 2 + rng.below(12)
   for _ in 0..500 {
@@ -78,7 +78,7 @@ test "a reader who dithers just as the bridges are about to join doesn't get the
     if rng.below(if are_close { patience } else { 40 }) == 0 {
       lets_meet = rng.below(3) == 0
       lures = scatter(edit rng, 6.0, 5.0)
-      if rng.below(4) == 0 { crossing.send_to_rest(some_resting(edit rng)) }
+      if rng.below(4) == 0 { crossing.want_resting(some_resting(edit rng)) }
     }
 
     for side, lover in Lover.all { crossing.lead(lover, Lure { at: lures[side] }) }
@@ -97,7 +97,7 @@ fn wander(edit crossing: Crossing, edit rng: random.Rng, tugs: Int, longest_gap:
   across = [1.0, 4.0, 8.0, 18.0][rng.below(4)]
   leads_both = rng.below(3) == 0
   for _ in 0..tugs {
-    if rng.below(6) == 0 { crossing.send_to_rest(some_resting(edit rng)) }
+    if rng.below(6) == 0 { crossing.want_resting(some_resting(edit rng)) }
     (x, y, z) = (rng.float() * 2.0 - 1.0, rng.float() * 14.0 - 2.0, rng.float() * 2.0 - 1.0)
     lure = Lure { at: sky.within_bounds(point(x * across, y, z * across)) }
     if leads_both {

@@ -15,7 +15,7 @@ type Several = Int where 1 <= it <= 20
 type Whim =
   | lead(Lover, Paces, Paces, Paces)
   | rest(Count)
-  | give_rest(first: Bird, count: Several)
+  | send_bird(first: Bird, count: Several)
   | bring_together
   | part
   | meet_and_part(Tenths)
@@ -170,14 +170,14 @@ fn Reading.act_on(edit self, whim: Whim) {
         if n >= count { @sent_at[bird] = none }
       }
 
-      @crossing.send_to_rest(count)
+      @crossing.want_resting(count)
       @rest_changed_at = @crossing.seconds
     }
-    :give_rest(first, count) => {
+    :send_bird(first, count) => {
       for n in 0..count {
         bird = (first + n) % flock_size
-        if not @crossing.can_give_rest(bird) { continue }
-        @crossing.give_rest(bird)
+        if not @crossing.can_send(bird) { continue }
+        @crossing.send_bird(bird)
         @sent_at[bird] = @crossing.seconds
         @rest_changed_at = @crossing.seconds
       }
@@ -238,7 +238,7 @@ test "birds that are sent in quick succession all go, wherever the slider is" (
     reading.act_on(:rest(resting))
     for (first, count, tenths) in presses {
       reading.watch(tenths)
-      reading.act_on(:give_rest(first, count))
+      reading.act_on(:send_bird(first, count))
     }
 
     reading.watch(30)
@@ -331,9 +331,9 @@ fn Reading.dabble(edit self, seed: Int) {
       1 | 2 | 3 => @act_on(
         :lead(Lover.all[rng.below(2)], rng.below(31) - 15, rng.below(11), rng.below(31) - 15)
       )
-      4 => @act_on(:give_rest(rng.below(28), 1 + rng.below(20)))
+      4 => @act_on(:send_bird(rng.below(28), 1 + rng.below(20)))
       5 => if rng.below(4) == 0 { @act_on(:meet_and_part(rng.below(30))) }
-      else => @act_on(:give_rest(rng.below(if seed % 2 == 0 { 14 } else { 28 }), 1))
+      else => @act_on(:send_bird(rng.below(if seed % 2 == 0 { 14 } else { 28 }), 1))
     }
 
     @watch(rng.below(30))

@@ -22,7 +22,7 @@ test "a reader who sends no bird sees the two recorded crossings" {
   crossing.part()
   for (seconds, resting) in [(35.0, 7), (41.0, 18), (49.0, 3), (50.0, 12)] {
     lead_at(edit crossing, seconds, :cowherd, -4.0, 6.0, 2.0)
-    crossing.send_to_rest(resting)
+    crossing.want_resting(resting)
   }
 
   run_until(edit crossing, 56.0)
@@ -40,7 +40,7 @@ const rooftop = 11
 fn at_ten_seconds(resting: Int = 0) -> Crossing {
   var crossing = Crossing()
   run_until(edit crossing, 4.0)
-  crossing.send_to_rest(resting)
+  crossing.want_resting(resting)
   run_until(edit crossing, 10.0)
   crossing
 }
@@ -53,9 +53,9 @@ fn resting_after_ten_more(edit crossing: Crossing) -> List<Bird> {
 test "a racing bird that's sent isn't trodden on again, and perches on the Dipper" {
   var crossing = at_ten_seconds()
   expect crossing.flock.roster.duty(rooftop) == :flying(:weaver, 4)
-  crossing.give_rest(rooftop)
-  expect crossing.wanted_resting == 1 and not crossing.can_give_rest(rooftop)
-  expect resting_after_ten_more(edit crossing) == [rooftop] and not crossing.can_give_rest(rooftop)
+  crossing.send_bird(rooftop)
+  expect crossing.wanted_resting == 1 and not crossing.can_send(rooftop)
+  expect resting_after_ten_more(edit crossing) == [rooftop] and not crossing.can_send(rooftop)
   expect distance(crossing.flock.places[rooftop], sky.perch(0)) < 0.05
   expect crossing.magpies[rooftop].times_trodden == 1 and not crossing.was_led
 }
@@ -64,7 +64,7 @@ test "any bird can be sent, even from the printed figure, and the lovers don't l
   var crossing = Crossing()
   bird: Bird = each(0..flock_size)
   run_until(edit crossing, each(0.0, 4.25))
-  for _ in 0..2 { crossing.give_rest(bird) }
+  for _ in 0..2 { crossing.send_bird(bird) }
   expect resting_after_ten_more(edit crossing) == [bird] and crossing.wanted_resting == 1
   run_until(edit crossing, 2.5 + 14.25)
   expect crossing.steps() == 56
@@ -73,30 +73,30 @@ test "any bird can be sent, even from the printed figure, and the lovers don't l
 test "a sent bird joins those that the slider chose, and is called back as they are" {
   var crossing = at_ten_seconds(resting: 4)
   chosen = copy crossing.flock.roster.resting
-  expect chosen.has(horn) and not crossing.can_give_rest(horn)
+  expect chosen.has(horn) and not crossing.can_send(horn)
   expect crossing.flock.roster.duty(rooftop) == :flying(:weaver, 3)
-  for bird in [horn, rooftop] { crossing.give_rest(bird) }
+  for bird in [horn, rooftop] { crossing.send_bird(bird) }
   expect resting_after_ten_more(edit crossing) == chosen + [rooftop]
   expect crossing.wanted_resting == 5
   lowered = each(4, 0)
-  crossing.send_to_rest(lowered)
+  crossing.want_resting(lowered)
   expect resting_after_ten_more(edit crossing) == chosen[..lowered]
 }
 
 test "a bird that's sent while others are being called back is the one that stays" {
   var crossing = at_ten_seconds(resting: 4)
-  crossing.send_to_rest(0)
-  crossing.give_rest(rooftop)
+  crossing.want_resting(0)
+  crossing.send_bird(rooftop)
   expect resting_after_ten_more(edit crossing) == [rooftop]
 }
 
 test "lowering the slider keeps a sent bird at work only if that leaves it no room" {
   var crossing = at_ten_seconds(resting: 4)
-  crossing.give_rest(rooftop)
+  crossing.send_bird(rooftop)
   (lowered, resting) = each((1, List.filled(1, rooftop)), (0, List<Int>()))
-  crossing.send_to_rest(lowered)
+  crossing.want_resting(lowered)
   expect resting_after_ten_more(edit crossing) == resting
-  expect crossing.can_give_rest(rooftop) == (lowered == 0)
+  expect crossing.can_send(rooftop) == (lowered == 0)
 }
 
 test "none can be sent from the join until they set off, and the meeting cancels one that hasn't gone" {
@@ -105,17 +105,17 @@ test "none can be sent from the join until they set off, and the meeting cancels
 
   // His fifteenth step is on this bird, so he's still standing on it in the festival.
   run_while(edit crossing, now => not now.flock.roster.is_plank(27))
-  crossing.give_rest(27)
+  crossing.send_bird(27)
   run_while(edit crossing, now => now.are_apart())
   expect crossing.sent == [27]
   while crossing.act != :walking {
-    for bird in 0..flock_size { expect not crossing.can_give_rest(bird) }
+    for bird in 0..flock_size { expect not crossing.can_send(bird) }
     if crossing.act_seconds > 5.0 { crossing.part() }
     crossing.run(usual_frame)
   }
 
   expect resting_after_ten_more(edit crossing) == [] and crossing.wanted_resting == 0
-  for bird in 0..flock_size { expect crossing.can_give_rest(bird) }
+  for bird in 0..flock_size { expect crossing.can_send(bird) }
 }
 
 test "a whole crew can be sent at once, and five of the other's birds take over" {
@@ -123,24 +123,24 @@ test "a whole crew can be sent at once, and five of the other's birds take over"
   run_until(edit crossing, each(0.0, 4.0, 9.3))
   lover = each(Lover.weaver, Lover.cowherd)
   birds = copy crossing.flock.roster.crew(lover).birds
-  for bird in birds { crossing.give_rest(bird) }
+  for bird in birds { crossing.send_bird(bird) }
   expect resting_after_ten_more(edit crossing).sorted() == birds.sorted()
   expect crossing.flock.roster.crew(lover).birds.size == 5 and crossing.wanted_resting == 14
-  crossing.send_to_rest(0)
+  crossing.want_resting(0)
   expect resting_after_ten_more(edit crossing) == []
   expect crossing.flock.roster.crews.all(crew => crew.birds.size == 14)
 }
 
 test "with 18 resting, a sent bird takes the seat of the one that has rested longest" {
   var crossing = Crossing()
-  crossing.send_to_rest(18)
+  crossing.want_resting(18)
   run_until(edit crossing, 12.0)
   resting = copy crossing.flock.roster.resting
   crew = crossing.flock.roster.crews[each(0, 1)]
   (first, second) = (crew.birds[each(0, 1, 2)], crew.birds[each(3, 4)])
-  crossing.give_rest(first)
+  crossing.send_bird(first)
   run_until(edit crossing, 16.0)
-  crossing.give_rest(second)
+  crossing.send_bird(second)
   expect resting_after_ten_more(edit crossing) == resting[2..] + [first, second]
   expect crossing.wanted_resting == 18
   for perch, bird in [first, second] + resting[2..] {
@@ -151,14 +151,14 @@ test "with 18 resting, a sent bird takes the seat of the one that has rested lon
 
 test "no more than 18 can be waiting to go" {
   var crossing = Crossing()
-  for bird in 0..flock_size { crossing.give_rest(bird) }
+  for bird in 0..flock_size { crossing.send_bird(bird) }
   expect resting_after_ten_more(edit crossing).sorted() == List.filled_by(18, bird => bird)
-  expect crossing.wanted_resting == 18 and crossing.can_give_rest(18)
+  expect crossing.wanted_resting == 18 and crossing.can_send(18)
 }
 
 test "a crew that's sent all at once goes as each bird can be spared, and the lovers still meet" {
   var crossing = at_ten_seconds()
-  for bird in 0..14 { crossing.give_rest(bird) }
+  for bird in 0..14 { crossing.send_bird(bird) }
 
   // The page numbers the birds from 1.
   expect resting_after_ten_more(edit crossing).map(bird => bird + 1)

@@ -75,7 +75,7 @@ test "after a reload they go back and climb the same spiral, and then walk a yea
   (first, second) = (Record(years.spiral()), Record(years.after_spiral()))
   var crossing = Crossing()
   run_until(edit crossing, 10.0)
-  crossing.send_to_rest(each(0, 18))
+  crossing.want_resting(each(0, 18))
   walked = walk_again(edit crossing, first)
   check_followed(first, walked)
   for side, lover in Lover.all {
@@ -141,7 +141,7 @@ test "they finish a retracing in which the last of her racers, or all of her cre
   crossing.retrace(retracing_of(record))
   run_until(edit crossing, 3.6)
   sent = copy crossing.flock.roster.crew(:weaver).birds[each(13, 0)..]
-  for bird in sent { crossing.give_rest(bird) }
+  for bird in sent { crossing.send_bird(bird) }
   expect crossing.retraced_year() == 1
   check_followed(record, walk_again(edit crossing, record))
   expect sent.all(bird => crossing.flock.roster.resting.has(bird)) and not crossing.was_led
@@ -247,7 +247,7 @@ data Tug { lover: Lover, x: Paces, y: Paces, z: Paces, resting: Resting, tenths:
 fn tug_about(edit crossing: Crossing, tugs: [Tug]) {
   for tug in tugs {
     crossing.lead(tug.lover, lure_near(tug.x, tug.y, tug.z))
-    crossing.send_to_rest(tug.resting)
+    crossing.want_resting(tug.resting)
     run_for(edit crossing, F64(tug.tenths) / 10.0)
   }
 }
