@@ -66,7 +66,7 @@ fn keep_arrows(event: KeyEvent) {
 }
 
 view Resting() {
-  live wanted: Int = story.crossing.wanted_resting
+  live wanted: Int = story.crossing.rota.wanted
   live at_work = story.crossing.flock.roster.at_work()
   live resting = story.crossing.flock.roster.resting.size
   live are_apart = story.crossing.are_apart()

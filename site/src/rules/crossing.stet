@@ -3,9 +3,10 @@ import ./festival { Parade }
 import ./flock { Flock, Tick, is_within, longest_tick }
 import ./forecast { End, Forecast, Wishes, are_clear, clearing_seconds }
 import ./geometry { Point, bearing_of, distance }
-import ./magpie { Magpie, cruising_speed }
+import ./magpie { Magpie }
 import ./retracing { Retracing }
-import ./roster { Bird, Lover, flock_size, have_same_planks, most_resting, smallest_crew }
+import ./roster { Bird, Lover, flock_size }
+import ./rota { Rota }
 import ./sky { Lure }
 import ./walker { Walker, stride_seconds }
 
@@ -17,12 +18,6 @@ const stroll_seconds = 24.0
 
 // A lure goes on drawing a walker for this long after it's let go.
 const lure_seconds = 8.0
-
-// The slider's birds leave work or come back to it one at a time, this many seconds apart.
-const shift_gap = 0.15
-
-// A bird that's still in the bridge is reckoned to have this many paces to fly to its far end.
-const short_lap = 6.0
 
 pub type Act =
   | printed  // The figure is still only a figure.
@@ -40,10 +35,7 @@ pub type Crossing {
   pub readonly act: Act = :printed,
   pub readonly seconds: F64 = 0.0,
   pub readonly act_seconds: F64 = 0.0,
-  pub readonly wanted_resting: Int = 0,
-  // The birds that the reader has sent to rest, but which are still at work, with the latest last.
-  // They count toward `wanted_resting`.
-  pub readonly sent: List<Bird> = [],
+  pub readonly rota: Rota = Rota(),
   pub readonly meetings: Int = 0,
   pub readonly steps_at_meeting: Int = 0,
   // Whether the reader has led either lover since they last set off.
@@ -52,9 +44,6 @@ pub type Crossing {
   leads: [Lead?; 2] = [none, none],
   retracing: Retracing? = none,
   parade: Parade? = none,
-  next_shift_at: F64 = 0.0,
-  // This moves on when the earliest bird to rest is called back, so the others keep their seats.
-  first_perch: Int = 0,
   clear_at: F64 = 0.0,
   strolls_until: F64 = printed_seconds + stroll_seconds,
 }
@@ -126,36 +115,30 @@ pub fn Crossing.lap_seconds(self) -> F64 { F64(@flock.roster.at_work()) / 2.0 * 
 
 pub fn Crossing.want_resting(edit self, count: Int) {
   claim identical(@flock, old @flock)
-  claim @sent == (old @sent)[..count.clamp(0, 18).clamp(0, old @sent.size)]
+  claim @rota.sent == (old @rota.sent)[..count.clamp(0, 18).clamp(0, old @rota.sent.size)]
 
-  @wanted_resting = count.clamp(0, most_resting)
-  @sent.truncate(@wanted_resting)
+  @rota.want(count)
 }
 
 pub fn Crossing.can_send(self, bird: Bird) -> Bool {
-  @are_apart()
-    and not @flock.roster.resting.has(bird)
-    and not @sent.has(bird)
-    and @sent.size < most_resting
+  @are_apart() and @rota.can_send(bird, @flock.roster)
 }
 
 pub fn Crossing.send_bird(edit self, bird: Bird) {
   spec is_allowed = old @act is :printed | :walking
     and not old @flock.roster.resting.has(bird)
-    and not old @sent.has(bird)
-    and old @sent.size < 18
+    and not old @rota.sent.has(bird)
+    and old @rota.sent.size < 18
   claim if is_allowed {
-    @sent == old @sent + [bird] and @wanted_resting == min(old @wanted_resting + 1, 18)
+    @rota.sent == old @rota.sent + [bird] and @rota.wanted == min(old @rota.wanted + 1, 18)
   } else {
     identical(self, old self)
   }
 
   // It moves no bird, isn't leading, and doesn't end a retracing.
-  claim identical(self, Crossing { ..old self, sent: @sent, wanted_resting: @wanted_resting })
+  claim identical(self, Crossing { ..old self, rota: @rota })
 
-  if not @can_send(bird) { return }
-  @sent.push(bird)
-  @wanted_resting = min(@wanted_resting + 1, most_resting)
+  if @can_send(bird) { @rota.send(bird) }
 }
 
 // While one is being led the other strolls, so that the game isn't cut short by a chase.
@@ -267,15 +250,15 @@ pub fn Crossing.advance(edit self, tick: Tick) {
   claim if @was_led { old @was_led }
 
   // Nor does it send a bird, and only the meeting lets a sent one be forgotten.
-  claim if old @sent.is_empty() { @sent.is_empty() }
-  claim every bird in old @sent {
-    @sent.has(bird) or @flock.roster.resting.has(bird) or @act == :festival
+  claim if old @rota.sent.is_empty() { @rota.sent.is_empty() }
+  claim every bird in old @rota.sent {
+    @rota.sent.has(bird) or @flock.roster.resting.has(bird) or @act == :festival
   }
 
   @seconds += tick
   @act_seconds += tick
   if @act != :printed and tick > 0.0 {
-    @change_shifts()
+    @rota.change_shifts(edit @flock, edit @magpies, @walkers, @seconds)
     @steer(tick)
     @fly(tick)
     for lover in Lover.all { @walk(lover, tick) }
@@ -345,107 +328,6 @@ fn Crossing.begin(edit self, act: Act) {
 
   @act = act
   @act_seconds = 0.0
-}
-
-fn Crossing.change_shifts(edit self) {
-  claim identical(@flock.places, old @flock.places)
-  claim have_same_planks(old @flock.roster, @flock.roster)
-  claim if old @sent.is_empty() { identical(self, after_slider_alone(old self)) }
-  claim every bird in old @sent { @sent.has(bird) or @flock.roster.resting.has(bird) }
-
-  // No other bird gets a rest that was meant for a sent one.
-  claim if old @flock.roster.resting.size + old @sent.size >= old @wanted_resting {
-    every bird in @flock.roster.resting {
-      old @flock.roster.resting.has(bird) or old @sent.has(bird)
-    }
-  }
-
-  is_due = @seconds >= @next_shift_at
-  promised = @flock.roster.resting.size + @sent.size
-
-  // Calling back comes first, or it would take the very bird that had just been sent. It's hurried
-  // for that bird's sake, since one that misses its chance has to go round again.
-  has_changed = if promised > most_resting {
-    @flock.recall_earliest()
-    @first_perch += 1
-    true
-  } else if promised > @wanted_resting {
-    (is_due or not @sent.is_empty()) and @flock.recall_one()
-  } else {
-    @rest_sent_bird()
-      or @find_stand_in()
-      or (is_due and promised < @wanted_resting and @flock.rest_one())
-  }
-
-  if has_changed { @next_shift_at = @seconds + shift_gap }
-}
-
-// What the slider does for a reader who sends no birds.
-spec fn after_slider_alone(before: Crossing) -> Crossing {
-  var after = before
-  resting = before.flock.roster.resting.size
-  if resting == before.wanted_resting or not (before.seconds >= before.next_shift_at) {
-    return after
-  }
-
-  if resting < before.wanted_resting {
-    has_gone = after.flock.rest_one()
-    if not has_gone { return after }
-  } else {
-    has_come = after.flock.recall_one()
-    if not has_come { return after }
-  }
-
-  after.next_shift_at = before.seconds + 0.15
-  after
-}
-
-fn Crossing.rest_sent_bird(edit self) -> Bool {
-  claim identical(@flock.places, old @flock.places)
-  claim have_same_planks(old @flock.roster, @flock.roster)
-  claim if not result { identical(self, old self) }
-  claim if result {
-    any n, bird in old @sent {
-      @flock.roster.resting == old @flock.roster.resting + [bird]
-        and @sent == (old @sent)[..n] + (old @sent)[n + 1..]
-    }
-  }
-
-  for n in 0..@sent.size {
-    if not @has_to_land(@sent[n]) and @flock.rest(@sent[n]) {
-      @sent.remove_range(n, n + 1)
-      return true
-    }
-  }
-
-  false
-}
-
-// A bird keeps its turn if the next couldn't get there in time, as when that's coming from afar.
-fn Crossing.has_to_land(self, bird: Bird) -> Bool {
-  :flying(lover, queued) = @flock.roster.duty(bird) else return false
-  (crew, walker) = (@flock.roster.crew(lover), @walker(lover))
-  next = crew.birds.get(crew.landed + queued + 1)
-  paces = next.map(other => distance(@flock.places[other], walker.tip.at)) else short_lap
-  paces > cruising_speed * stride_seconds * (F64(queued + 1) - walker.laying)
-}
-
-// A crew that its sent birds would leave short borrows from the other.
-fn Crossing.find_stand_in(edit self) -> Bool {
-  claim identical(@flock.places, old @flock.places)
-  claim have_same_planks(old @flock.roster, @flock.roster)
-  claim @sent == old @sent and @flock.roster.resting == old @flock.roster.resting
-  claim if result { not @sent.is_empty() } else { identical(self, old self) }
-
-  for lover in Lover.all {
-    staying = @flock.roster.crew(lover).birds.count(bird => not @sent.has(bird))
-    if staying >= smallest_crew { continue }
-    stand_in = @flock.borrow_for(lover) else continue
-    @magpies[stand_in].break_off_flight()
-    return true
-  }
-
-  false
 }
 
 fn Crossing.steer(edit self, tick: Tick) {
@@ -532,7 +414,7 @@ fn Crossing.choose_mark(edit self, bird: Bird, tick: Tick) -> Point {
   at = @flock.places[bird]
   match @flock.roster.duty(bird) {
     :plank(_, _) => at
-    :resting(place) => @magpies[bird].seek(at, sky.perch(@first_perch + place), 1.6, tick)
+    :resting(place) => @magpies[bird].seek(at, @rota.perch(place), 1.6, tick)
     :flying(lover, queued) if @act != :walking => {
       goal = @festival_goal(bird, lover, queued)
       @magpies[bird].seek(at, goal, 4.5, tick)
@@ -555,7 +437,7 @@ fn Crossing.pose(edit self, bird: Bird, velocity: Point, tick: Tick) {
   magpie.leave_wake(@flock.places[bird], tick)
   match @flock.roster.duty(bird) {
     :plank(lover, place) => magpie.hold_still(@flock.along_bridge(lover, place), tick)
-    :resting(place) if distance(@flock.places[bird], sky.perch(@first_perch + place)) < 0.4 =>
+    :resting(place) if distance(@flock.places[bird], @rota.perch(place)) < 0.4 =>
       magpie.perch(velocity, tick)
     else => magpie.fly(velocity, tick)
   }

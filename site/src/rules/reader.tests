@@ -108,12 +108,12 @@ fn Reading.check_lap(edit self, before: Crossing, bird: Bird) {
 
 // Birds go to rest or come back within ten seconds, once the figure has come to life.
 fn Reading.check_rest(edit self, before: Crossing) {
-  if @crossing.act == :printed or @crossing.wanted_resting != before.wanted_resting {
+  if @crossing.act == :printed or @crossing.rota.wanted != before.rota.wanted {
     @rest_changed_at = @crossing.seconds
   }
 
   if @crossing.seconds > @rest_changed_at + 10.0 {
-    expect @crossing.flock.roster.resting.size == @crossing.wanted_resting
+    expect @crossing.flock.roster.resting.size == @crossing.rota.wanted
   }
 }
 
@@ -166,7 +166,7 @@ fn Reading.act_on(edit self, whim: Whim) {
   match whim {
     :lead(lover, x, y, z) => @crossing.lead(lover, lure_near(x, y, z))
     :rest(count) => {
-      for n, bird in @crossing.sent {
+      for n, bird in @crossing.rota.sent {
         if n >= count { @sent_at[bird] = none }
       }
 

@@ -54,7 +54,7 @@ test "a racing bird that's sent isn't trodden on again, and perches on the Dippe
   var crossing = at_ten_seconds()
   expect crossing.flock.roster.duty(rooftop) == :flying(:weaver, 4)
   crossing.send_bird(rooftop)
-  expect crossing.wanted_resting == 1 and not crossing.can_send(rooftop)
+  expect crossing.rota.wanted == 1 and not crossing.can_send(rooftop)
   expect resting_after_ten_more(edit crossing) == [rooftop] and not crossing.can_send(rooftop)
   expect distance(crossing.flock.places[rooftop], sky.perch(0)) < 0.05
   expect crossing.magpies[rooftop].times_trodden == 1 and not crossing.was_led
@@ -65,7 +65,7 @@ test "any bird can be sent, even from the printed figure, and the lovers don't l
   bird: Bird = each(0..flock_size)
   run_until(edit crossing, each(0.0, 4.25))
   for _ in 0..2 { crossing.send_bird(bird) }
-  expect resting_after_ten_more(edit crossing) == [bird] and crossing.wanted_resting == 1
+  expect resting_after_ten_more(edit crossing) == [bird] and crossing.rota.wanted == 1
   run_until(edit crossing, 2.5 + 14.25)
   expect crossing.steps() == 56
 }
@@ -77,7 +77,7 @@ test "a sent bird joins those that the slider chose, and is called back as they 
   expect crossing.flock.roster.duty(rooftop) == :flying(:weaver, 3)
   for bird in [horn, rooftop] { crossing.send_bird(bird) }
   expect resting_after_ten_more(edit crossing) == chosen + [rooftop]
-  expect crossing.wanted_resting == 5
+  expect crossing.rota.wanted == 5
   lowered = each(4, 0)
   crossing.want_resting(lowered)
   expect resting_after_ten_more(edit crossing) == chosen[..lowered]
@@ -107,14 +107,14 @@ test "none can be sent from the join until they set off, and the meeting cancels
   run_while(edit crossing, now => not now.flock.roster.is_plank(27))
   crossing.send_bird(27)
   run_while(edit crossing, now => now.are_apart())
-  expect crossing.sent == [27]
+  expect crossing.rota.sent == [27]
   while crossing.act != :walking {
     for bird in 0..flock_size { expect not crossing.can_send(bird) }
     if crossing.act_seconds > 5.0 { crossing.part() }
     crossing.run(usual_frame)
   }
 
-  expect resting_after_ten_more(edit crossing) == [] and crossing.wanted_resting == 0
+  expect resting_after_ten_more(edit crossing) == [] and crossing.rota.wanted == 0
   for bird in 0..flock_size { expect crossing.can_send(bird) }
 }
 
@@ -125,7 +125,7 @@ test "a whole crew can be sent at once, and five of the other's birds take over"
   birds = copy crossing.flock.roster.crew(lover).birds
   for bird in birds { crossing.send_bird(bird) }
   expect resting_after_ten_more(edit crossing).sorted() == birds.sorted()
-  expect crossing.flock.roster.crew(lover).birds.size == 5 and crossing.wanted_resting == 14
+  expect crossing.flock.roster.crew(lover).birds.size == 5 and crossing.rota.wanted == 14
   crossing.want_resting(0)
   expect resting_after_ten_more(edit crossing) == []
   expect crossing.flock.roster.crews.all(crew => crew.birds.size == 14)
@@ -142,7 +142,7 @@ test "with 18 resting, a sent bird takes the seat of the one that has rested lon
   run_until(edit crossing, 16.0)
   crossing.send_bird(second)
   expect resting_after_ten_more(edit crossing) == resting[2..] + [first, second]
-  expect crossing.wanted_resting == 18
+  expect crossing.rota.wanted == 18
   for perch, bird in [first, second] + resting[2..] {
     expect distance(crossing.flock.places[bird], sky.perch(perch)) < 0.05
     expect crossing.magpies[bird].folded > 0.9
@@ -153,7 +153,7 @@ test "no more than 18 can be waiting to go" {
   var crossing = Crossing()
   for bird in 0..flock_size { crossing.send_bird(bird) }
   expect resting_after_ten_more(edit crossing).sorted() == List.filled_by(18, bird => bird)
-  expect crossing.wanted_resting == 18 and crossing.can_send(18)
+  expect crossing.rota.wanted == 18 and crossing.can_send(18)
 }
 
 test "a crew that's sent all at once goes as each bird can be spared, and the lovers still meet" {
