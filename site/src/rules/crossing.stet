@@ -1,14 +1,18 @@
-// The whole story, a tick at a time.
+// The whole story, a tick at a time. rota.stet decides who rests, and flying.stet where each bird
+// makes for.
 import ./festival { Parade }
 import ./flock { Flock, Tick, is_within, longest_tick }
 import ./forecast { End, Forecast, Wishes, are_clear, clearing_seconds }
 import ./geometry { Point, bearing_of, distance }
+import ./hops { are_within, hops_add_up }
 import ./magpie { Magpie }
 import ./retracing { Retracing }
 import ./roster { Bird, Lover, flock_size }
 import ./rota { Rota }
 import ./sky { Lure }
 import ./walker { Walker, stride_seconds }
+
+part flying
 
 const printed_seconds = 2.5
 const parting_seconds = 2.5
@@ -210,33 +214,6 @@ pub fn Crossing.run(edit self, seconds: F64) {
   }
 }
 
-spec fn are_within(reach: F64, before: Flock, after: Flock) -> Bool {
-  every bird in 0..28 { is_within(reach, before.places[bird], after.places[bird]) }
-}
-
-proof fn hops_add_up(done: Int, tick: Tick, start: Flock, before: Flock, after: Flock) {
-  spec applies = 0 <= done < 50
-    and are_within(0.61 * F64(done), start, before)
-    and are_within(30.0 * tick, before, after)
-  claim if applies { are_within(0.61 * F64(done + 1), start, after) }
-
-  if not applies { return }
-  prove every bird in 0..28 {
-    is_within(0.61 * F64(done + 1), start.places[bird], after.places[bird])
-  } by {
-    hop_adds_up(done, tick, start.places[bird].x, before.places[bird].x, after.places[bird].x)
-    hop_adds_up(done, tick, start.places[bird].y, before.places[bird].y, after.places[bird].y)
-    hop_adds_up(done, tick, start.places[bird].z, before.places[bird].z, after.places[bird].z)
-  }
-}
-
-proof fn hop_adds_up(done: Int, tick: Tick, start: F64, before: F64, after: F64) {
-  require 0 <= done < 50, -100.0 <= start <= 100.0, -100.0 <= before <= 100.0
-  require start - 0.61 * F64(done) <= before <= start + 0.61 * F64(done)
-  require before - 30.0 * tick <= after <= before + 30.0 * tick
-  claim start - 0.61 * F64(done + 1) <= after <= start + 0.61 * F64(done + 1)
-}
-
 pub fn Crossing.advance(edit self, tick: Tick) {
   // No magpie ever skips a part of its journey.
   claim every bird in 0..28 {
@@ -393,52 +370,4 @@ fn Crossing.walk(edit self, lover: Lover, tick: Tick) {
 fn Crossing.gaze(self, lover: Lover) -> Point {
   if @are_apart() or not @walker(lover).is_at_end(@flock) { return @flock.along_bridge(lover, 0) }
   @place_of(lover.partner()) - @place_of(lover)
-}
-
-fn Crossing.fly(edit self, tick: Tick) {
-  claim have_planks_held(old @flock, @flock)
-  claim every bird in 0..28 {
-    is_within(30.0 * tick, old @flock.places[bird], @flock.places[bird])
-  }
-
-  before = copy @flock.places
-  var marks = List<Point>()
-  for bird in 0..flock_size { marks.push(@choose_mark(bird, tick)) }
-  @flock.fly(marks, tick)
-  for bird in 0..flock_size {
-    @pose(bird, (@flock.places[bird] - before[bird]) / tick, tick)
-  }
-}
-
-fn Crossing.choose_mark(edit self, bird: Bird, tick: Tick) -> Point {
-  at = @flock.places[bird]
-  match @flock.roster.duty(bird) {
-    :plank(_, _) => at
-    :resting(place) => @magpies[bird].seek(at, @rota.perch(place), 1.6, tick)
-    :flying(lover, queued) if @act != :walking => {
-      goal = @festival_goal(bird, lover, queued)
-      @magpies[bird].seek(at, goal, 4.5, tick)
-    }
-    :flying(lover, queued) => {
-      heel = @place_of(lover)
-      @magpies[bird].race(at, @walkers[Int(lover)], heel, queued)
-    }
-  }
-}
-
-fn Crossing.festival_goal(self, bird: Bird, lover: Lover, queued: Int) -> Point {
-  parade = @parade else return festival.wheel(@meeting_place(), bird, @seconds)
-  if @act_seconds < festival.burst_seconds { return festival.burst(@meeting_place(), bird) }
-  parade.goal(lover, queued, @act_seconds)
-}
-
-fn Crossing.pose(edit self, bird: Bird, velocity: Point, tick: Tick) {
-  edit magpie = @magpies[bird]
-  magpie.leave_wake(@flock.places[bird], tick)
-  match @flock.roster.duty(bird) {
-    :plank(lover, place) => magpie.hold_still(@flock.along_bridge(lover, place), tick)
-    :resting(place) if distance(@flock.places[bird], @rota.perch(place)) < 0.4 =>
-      magpie.perch(velocity, tick)
-    else => magpie.fly(velocity, tick)
-  }
 }
