@@ -2,7 +2,7 @@
 // makes for.
 import ./festival { Parade }
 import ./flock { Flock, Tick, is_within, longest_tick }
-import ./forecast { End, Forecast, Wishes, are_clear, clearing_seconds }
+import ./forecast { Forecast, are_clear, clearing_seconds }
 import ./geometry { Point, bearing_of, distance }
 import ./hops { are_within, hops_add_up }
 import ./magpie { Magpie }
@@ -11,6 +11,7 @@ import ./roster { Bird, Lover, flock_size }
 import ./rota { Rota }
 import ./sky { Lure }
 import ./walker { Walker, stride_seconds }
+import ./wishes { End, Plan, Wishes }
 
 part flying
 
@@ -311,24 +312,22 @@ fn Crossing.steer(edit self, tick: Tick) {
   if @act != :walking { return }
   wishes = @wishes()
   dodge = Forecast(@walkers, @flock, wishes).dodge()
-  for side, crew in @flock.roster.crews {
-    other = @walkers[1 - side].tip.at
-    edit walker = @walkers[side]
-    if dodge.turns is some(turns) { walker.restart_tip(@flock, walker.tip.bearing + turns[side]) }
-    walker.extend(wishes.aim(side, walker.tip.at), dodge.swerves[side], other, crew, tick)
-    if edit @retracing is some(retracing) {
-      retracing.keep_up(side, walker.tip.at, walker.advance, walker.laying, dodge.swerves[side])
-    }
+  for lover in Lover.all {
+    other = @walker(lover.partner()).tip.at
+    edit walker = @walkers[Int(lover)]
+    if dodge.turns is some(turns) { walker.restart_tip(@flock, walker.tip.bearing + turns[Int(lover)]) }
+    (aim, swerve) = (wishes.aim(lover, walker.tip.at), dodge.swerves[Int(lover)])
+    headway = walker.extend(aim, swerve, other, @flock.roster.crew(lover), tick)
+    if edit @retracing is some(retracing) { retracing.keep_up(lover, headway) }
   }
 }
 
-fn Crossing.wishes(self) -> Wishes {
-  Wishes {
-    lures: [@lure_or_stroll(:weaver), @lure_or_stroll(:cowherd)],
-    are_seeking: not @is_strolling() or Lover.all.any(lover => @is_led_to_partner(lover)),
-    clear_in: @clear_at - @seconds,
-    retracing: @retracing,
-  }
+fn Crossing.wishes(self) -> Wishes { Wishes { plan: @plan(), clear_in: @clear_at - @seconds } }
+
+fn Crossing.plan(self) -> Plan {
+  if @retracing is some(retracing) { return :retrace(retracing) }
+  are_seeking = not @is_strolling() or Lover.all.any(lover => @is_led_to_partner(lover))
+  :roam([@lure_or_stroll(:weaver), @lure_or_stroll(:cowherd)], are_seeking)
 }
 
 fn Crossing.lure_or_stroll(self, lover: Lover) -> Lure {

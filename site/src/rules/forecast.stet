@@ -2,16 +2,13 @@
 // collision has to be seen coming while the bridges are still being laid.
 import ./flock { Flock }
 import ./geometry { Point, distance }
-import ./retracing { Retracing }
-import ./sky { Lure }
-import ./tip { Aim, Swerve, Tip }
+import ./roster { Lover }
+import ./tip { Aim, Headway, Swerve, Tip }
 import ./walker { Walker, haste, stance, stride_seconds }
+import ./wishes { End, Wishes }
 
 // Lovers who have just parted, or come too close, need time to get clear before they can meet.
 pub const clearing_seconds = 3.0
-
-// To take each other's hands, they have to stand at least this many paces apart.
-const elbow_room = 1.0
 
 // To pass each other they need 0.8 paces on the level, or 4 in height.
 const berth = 0.8
@@ -39,22 +36,6 @@ pub fn are_clear(hers: Point, his: Point) -> Bool {
   gap.y.abs() >= headroom or gap.xz().length() >= berth
 }
 
-pub type Contact = apart | joined | overlapping
-
-// A bridge's last plank, and where a walker would stand who had got to it.
-pub data End { plank: Point, stance: Point }
-
-// If one bridge has come down on top of the other, stopping would leave the lovers standing in the
-// same place. A join counts only if it has `doubt` paces to spare.
-fn contact(hers: End, his: End, doubt: F64) -> Contact {
-  gap = hers.plank - his.plank
-  slack = min(1.7 - gap.length(), 0.7 - gap.y.abs())
-  if slack < -doubt { return :apart }
-  room = (hers.stance - his.stance).xz().length()
-  if room < elbow_room + 2.0 * doubt { return :overlapping }
-  if slack >= doubt { :joined } else { :apart }
-}
-
 // A sketch of a walker. The `footholds` are where the feet last stood, and then the planks ahead.
 data Course { footholds: List<Point>, stride: F64, tip: Tip, laying: F64, crew_size: Int }
 
@@ -79,14 +60,18 @@ fn Course.end(self) -> End {
   End { plank, stance: @footholds[@footholds.size - 2].mix(plank, 0.5) }
 }
 
-fn Course.extend(edit self, aim: Aim, swerve: Swerve, other: Point, strides: F64) {
+fn Course.extend(edit self, aim: Aim, swerve: Swerve, other: Point, strides: F64) -> Headway {
   flying = @crew_size - (@footholds.size - 1)
   paces = haste(F64(flying) - @laying + @stride, @crew_size) * strides
   @tip.steer(aim, swerve, other, paces)
   @laying += paces
-  if @laying < 1.0 { return }
-  @laying -= 1.0
-  @footholds.push(@tip.at - @tip.forward() * @laying)
+  if @laying >= 1.0 {
+    @laying -= 1.0
+    @footholds.push(@tip.at - @tip.forward() * @laying)
+  }
+
+  // In the long run a tip goes one pace for each stride, and a sketch reports just that.
+  Headway { at: @tip.at, paces: strides, laying: @laying, swerve }
 }
 
 fn Course.walk(edit self, strides: F64) {
@@ -94,28 +79,6 @@ fn Course.walk(edit self, strides: F64) {
   if @stride < 1.0 or @paces_left() == 1 { return }
   @stride -= 1.0
   @footholds.remove_range(0, 1)
-}
-
-// The bridges can't join for another `clear_in` seconds, and follow their `lures` until then even
-// if the lovers are seeking each other. A `retracing` takes the place of both lures and seeking.
-pub data Wishes { lures: [Lure; 2], are_seeking: Bool, clear_in: F64, retracing: Retracing? }
-
-// Lovers who are retracing pass each other by until both have finished, and then go round again if
-// they've strayed from where they met before.
-pub fn Wishes.contact(self, hers: End, his: End, doubt: F64 = 0.0) -> Contact {
-  touch = contact(hers, his, doubt)
-  retracing = @retracing else return touch
-  if touch == :apart or not retracing.is_finished() { return :apart }
-  if retracing.is_near_old_meeting(hers.plank.mix(his.plank, 0.5)) { touch } else { :overlapping }
-}
-
-pub fn Wishes.aim(self, side: Int, tip: Point) -> Aim {
-  if @retracing is some(retracing) {
-    can_meet = retracing.is_finished() and @clear_in <= 0.0
-    return if can_meet { :meet } else { retracing.aim(side, tip) }
-  }
-
-  if @are_seeking and @clear_in <= 0.0 { :meet } else { :follow(@lures[side]) }
 }
 
 // How the two tips are to keep the lovers clear. If it's too late for a swerve alone, they first
@@ -150,10 +113,10 @@ pub fn Forecast.dodge(self) -> Dodge {
 
 fn Forecast.best_swerves(self, turns: [F64; 2]?) -> (Dodge, F64) {
   var best = (Dodge {}, F64.infinity())
-  does_she_give_way = @wishes.retracing is some(retracing) and retracing.does_she_give_way()
+  first_to_swerve = @wishes.first_to_swerve()
   for last_resort in Swerve.all {
     for first_resort in Swerve.all {
-      swerves = if does_she_give_way {
+      swerves = if first_to_swerve == :weaver {
         [first_resort, last_resort]
       } else {
         [last_resort, first_resort]
@@ -182,9 +145,9 @@ fn Forecast.is_winding(self, swerves: [Swerve; 2]) -> Bool {
 fn Forecast.crowding(self, dodge: Dodge) -> F64 {
   var future = copy self, crowding = 0.0
   if dodge.turns is some(turns) {
-    for side in 0..2 {
-      edit course = future.courses[side]
-      course.tip = Tip { at: course.end().plank, bearing: course.tip.bearing + turns[side] }
+    for lover in Lover.all {
+      edit course = future.courses[Int(lover)]
+      course.tip = Tip { at: course.end().plank, bearing: course.tip.bearing + turns[Int(lover)] }
       course.laying = 0.0
     }
   }
@@ -205,27 +168,26 @@ fn Forecast.look_further(edit self, swerves: [Swerve; 2], paces: Int) {
   strides = 1.0 / F64(looks_a_pace)
   needs_planks = @courses.any(course => course.paces_left() <= paces)
   @wishes.clear_in -= strides * stride_seconds
-  for side in 0..2 {
+  for lover in Lover.all {
     if needs_planks and not @are_joined {
-      aim = @wishes.aim(side, @courses[side].tip.at)
-      @courses[side].extend(aim, swerves[side], @courses[1 - side].tip.at, strides)
-      if edit @wishes.retracing is some(retracing) {
-        retracing.keep_up(
-          side,
-          @courses[side].tip.at,
-          strides,
-          @courses[side].laying,
-          swerves[side],
-        )
-      }
-
-      if @wishes.clear_in <= rough_seconds {
-        touch = @wishes.contact(@courses[0].end(), @courses[1].end(), doubt: roughness)
-        @are_joined = touch == :joined and @wishes.clear_in <= -rough_seconds
-        if touch == :overlapping { @wishes.clear_in = clearing_seconds }
-      }
+      @extend(lover, swerves[Int(lover)], strides)
+      @try_to_join()
     }
 
-    @courses[side].walk(strides)
+    @courses[Int(lover)].walk(strides)
   }
+}
+
+fn Forecast.extend(edit self, lover: Lover, swerve: Swerve, strides: F64) {
+  other = @courses[Int(lover.partner())].tip.at
+  edit course = @courses[Int(lover)]
+  headway = course.extend(@wishes.aim(lover, course.tip.at), swerve, other, strides)
+  @wishes.keep_up(lover, headway)
+}
+
+fn Forecast.try_to_join(edit self) {
+  if @wishes.clear_in > rough_seconds { return }
+  touch = @wishes.contact(@courses[0].end(), @courses[1].end(), doubt: roughness)
+  @are_joined = touch == :joined and @wishes.clear_in <= -rough_seconds
+  if touch == :overlapping { @wishes.clear_in = clearing_seconds }
 }

@@ -1,7 +1,8 @@
 // How far the two bridges have got along the routes of an earlier year.
 import ./geometry { Point, distance }
+import ./roster { Lover }
 import ./sky { Lure }
-import ./tip { Aim, Swerve }
+import ./tip { Aim, Headway }
 
 // A bridge has been to a footfall once its next plank is sure to land within this many paces of it.
 // The rest of a pace is to spare, since a tip overshoots a little before its bird lands.
@@ -84,14 +85,15 @@ pub fn Retracing.is_near_old_meeting(self, place: Point) -> Bool {
 
 // Where one swerve is enough, it's made by whoever has finished. Otherwise it's his to make, until
 // he has lost more time by it than she has.
-pub fn Retracing.does_she_give_way(self) -> Bool {
+pub fn Retracing.first_to_swerve(self) -> Lover {
   (hers, his) = (@trails[0], @trails[1])
-  not his.is_finished() and (hers.is_finished() or his.paces_lost() > hers.paces_lost() + 5.0)
+  if his.is_finished() { return :cowherd }
+  if hers.is_finished() or his.paces_lost() > hers.paces_lost() + 5.0 { :weaver } else { :cowherd }
 }
 
 // Whoever has finished circles the end of their route.
-pub fn Retracing.aim(self, side: Int, tip: Point) -> Aim {
-  trail = @trails[side]
+pub fn Retracing.aim(self, lover: Lover, tip: Point) -> Aim {
+  trail = @trails[Int(lover)]
   if trail.is_finished() {
     return :follow(Lure { at: trail.footfalls[trail.footfalls.size - 1] })
   }
@@ -99,39 +101,31 @@ pub fn Retracing.aim(self, side: Int, tip: Point) -> Aim {
   :reach(trail.goal(tip))
 }
 
-// A tip has just moved on by this many `paces`, and is `laying` paces past its last plank.
-pub fn Retracing.keep_up(
-  edit self,
-  side: Int,
-  tip: Point,
-  paces: F64,
-  laying: F64,
-  swerve: Swerve,
-) {
+pub fn Retracing.keep_up(edit self, lover: Lover, headway: Headway) {
   // Only a swerve lets a footfall be left behind while the next plank could land a pace from it.
-  spec before = old @trails[side]
-  spec has_kept_course = swerve == :as_aimed and not before.has_swerved
-  claim if has_kept_course { not @trails[side].has_swerved }
+  spec before = old @trails[Int(lover)]
+  spec has_kept_course = headway.swerve == :as_aimed and not before.has_swerved
+  claim if has_kept_course { not @trails[Int(lover)].has_swerved }
   claim if has_kept_course {
-    every n in before.next..@trails[side].next {
-      is_within_a_pace(before.footfalls[n], tip, laying)
+    every n in before.next..@trails[Int(lover)].next {
+      is_within_a_pace(before.footfalls[n], headway.at, headway.laying)
     }
   }
 
-  edit trail = @trails[side]
-  if trail.next > 0 { trail.paces += paces }
-  if swerve != :as_aimed { trail.has_swerved = true }
+  edit trail = @trails[Int(lover)]
+  if trail.next > 0 { trail.paces += headway.paces }
+  if headway.swerve != :as_aimed { trail.has_swerved = true }
   while not trail.is_finished() {
     invariant if has_kept_course {
       not trail.has_swerved
         and (every n in before.next..trail.next {
-          is_within_a_pace(before.footfalls[n], tip, laying)
+          is_within_a_pace(before.footfalls[n], headway.at, headway.laying)
         })
     }
 
-    if trail.has_reached_next(tip, max(1.0 - laying, 0.0)) {
+    if trail.has_reached_next(headway.at, max(1.0 - headway.laying, 0.0)) {
       trail.has_swerved = false
-    } else if not trail.has_swerved_past_next(tip) {
+    } else if not trail.has_swerved_past_next(headway.at) {
       return
     }
 

@@ -22,6 +22,10 @@ pub type Swerve = as_aimed | left | right
 
 pub data Tip { at: Point, bearing: F64, slope: F64 = 0.0 }
 
+// A tip has just moved on by this many `paces`, making this `swerve`. It's now `at` a place that's
+// `laying` paces past its last plank.
+pub data Headway { at: Point, paces: F64, laying: F64, swerve: Swerve }
+
 pub fn Tip.forward(self) -> Point { level(@bearing) * @slope.cos() + up * @slope.sin() }
 
 // A swerve takes the place of the aim, and levels out unless it has an old route's climb to keep up

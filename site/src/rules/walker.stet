@@ -5,7 +5,7 @@ import ./flock { Flock, Tick }
 import ./geometry { Point, bearing_of, catch_up, distance, eased, turn_between, up }
 import ./roster { Bird, Crew, Lover, smallest_crew }
 import ./sky
-import ./tip { Aim, Swerve, Tip }
+import ./tip { Aim, Headway, Swerve, Tip }
 
 pub const stride_seconds = 0.5
 
@@ -109,9 +109,10 @@ pub fn Walker.hold_out_hands(edit self, is_reaching: Bool, tick: Tick) {
 }
 
 // `other` is the tip of the other bridge.
-pub fn Walker.extend(edit self, aim: Aim, swerve: Swerve, other: Point, crew: Crew, tick: Tick) {
+pub fn Walker.extend(edit self, aim: Aim, swerve: Swerve, other: Point, crew: Crew, tick: Tick) -> Headway {
   @keep_time(crew, tick)
   @tip.steer(aim, swerve, other, @advance)
+  Headway { at: @tip.at, paces: @advance, laying: @laying, swerve }
 }
 
 // Takes the tip back to the last plank, to set out along this bearing.
