@@ -2,18 +2,15 @@
 import ./hand
 import ./rules/almanac { Entry }
 import ./rules/geometry { Point }
-import ./rules/roster { Lover }
 import ./shelf
 import ./story
 
 pub var shown_year: Int? = none
 
-// These are hers and then his, or there are none.
-pub live shown_routes: List<List<Point>> = if @shown_year is some(year)
-    and shelf.almanac.entry(year) is some(entry) {
-  Lover.all.map(lover => entry.record.route(lover))
+pub live shown_routes: [List<Point>; 2]? = if @shown_year is some(year) {
+  shelf.almanac.entry(year)?.record.both_routes()
 } else {
-  []
+  none
 }
 
 pub fn toggle_shown(year: Int) {

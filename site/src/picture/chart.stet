@@ -66,10 +66,11 @@ pub fn draw_routes(pen: Pen, lens: Lens, crossing: Crossing) {
 const longest_bold_route = 400
 
 // An entry's routes, hers and then his, are dashed. A pale edge lifts them off the river.
-pub fn draw_old_routes(pen: Pen, lens: Lens, routes: [List<Point>]) {
+pub fn draw_old_routes(pen: Pen, lens: Lens, routes: [List<Point>; 2]) {
   pen.set_line_dash([7.0, 5.0])
-  for side, route in routes {
-    ink = inks.color_of(Lover.all[side])
+  for lover in Lover.all {
+    route = routes[Int(lover)]
+    ink = inks.color_of(lover)
     if route.size > longest_bold_route {
       stroke_in_space(pen, lens, [route], ink, 1.0)
     } else {

@@ -26,11 +26,11 @@ pub fn paint(
   crossing: Crossing,
   labels: Labels,
   attention: Attention,
-  old_routes: [List<Point>],
+  old_routes: [List<Point>; 2]?,
 ) {
   Attention { ridden, hovered, has_led } = attention
   paint_ground(pen, lens, crossing.seconds)
-  chart.draw_old_routes(pen, lens, old_routes)
+  if old_routes is some(routes) { chart.draw_old_routes(pen, lens, routes) }
   chart.draw_routes(pen, lens, crossing)
   chart.draw_speed_lines(pen, lens, crossing)
   edge_patches(pen, boards(crossing).flattened(lens))

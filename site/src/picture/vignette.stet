@@ -8,17 +8,17 @@ import ./camera { Camera, Lens, Spot, spot }
 
 pub const vignette_size = spot(120.0, 98.0)
 
-// The `river` is an outline, and the others are hers and then his.
-pub data Vignette { river: List<Spot>, banks: List<Spot>, routes: List<List<Spot>>, meeting: Spot }
+// The `river` is an outline, and the `routes` are hers and then his.
+pub data Vignette { river: List<Spot>, banks: List<Spot>, routes: [List<Spot>; 2], meeting: Spot }
 
 pub fn Vignette.new(record: Record) -> Vignette {
-  routes = Lover.all.map(lover => record.route(lover))
-  lens = Camera { zoom: 1.2 }.lens(vignette_size).taking_in(routes[0] + routes[1])
+  [hers, his] = record.both_routes()
+  lens = Camera { zoom: 1.2 }.lens(vignette_size).taking_in(hers + his)
   shores = [(-12.0, -90.0), (12.0, -90.0), (12.0, 40.0), (-12.0, 40.0)]
   Vignette {
     river: flattened(shores.map(((x, z)) => point(x, 0.0, z)), lens),
     banks: flattened(Lover.all.map(sky.bank), lens),
-    routes: routes.map(route => flattened(route, lens)),
+    routes: [flattened(hers, lens), flattened(his, lens)],
     meeting: lens.see(record.meeting_place())?.at else (vignette_size / 2.0),
   }
 }

@@ -37,6 +37,9 @@ pub fn Record.route(self, lover: Lover) -> List<Point> {
   (if lover == :weaver { @routes.0 } else { @routes.1 }).map(place_of)
 }
 
+// These are hers and then his.
+pub fn Record.both_routes(self) -> [List<Point>; 2] { [@route(:weaver), @route(:cowherd)] }
+
 pub fn Record.meeting_place(self) -> Point { place_of(@met_at) }
 
 pub data Entry { key year: Int, record: Record }

@@ -81,7 +81,7 @@ test "a reader who dithers just as the bridges are about to join doesn't get the
       if rng.below(4) == 0 { crossing.want_resting(some_resting(edit rng)) }
     }
 
-    for side, lover in Lover.all { crossing.lead(lover, Lure { at: lures[side] }) }
+    for lover in Lover.all { crossing.lead(lover, Lure { at: lures[Int(lover)] }) }
     if lets_meet { crossing.bring_together() }
     run_for(edit crossing, 0.1)
     crossing.part()

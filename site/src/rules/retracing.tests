@@ -18,10 +18,10 @@ fn retracing_of(record: Record, year: Int = 1) -> Retracing { Entry { year, reco
 data Step { at: Point, is_crowded: Bool }
 
 // Presses "Walk it again", checks the walk and the meeting, and returns each lover's steps.
-fn walk_again(edit crossing: Crossing, record: Record) -> List<List<Step>> {
+fn walk_again(edit crossing: Crossing, record: Record) -> [List<Step>; 2] {
   footfalls = max(record.route(:weaver).size, record.route(:cowherd).size)
   deadline = crossing.seconds + 60.0 + 0.5 * F64(footfalls)
-  var steps: List<List<Step>> = [[], []], is_crowded = [false, false], waits = Waits(crossing, 60)
+  var steps: [List<Step>; 2] = [[], []], is_crowded = [false, false], waits = Waits(crossing, 60)
   crossing.retrace(retracing_of(record))
   while crossing.act != :festival {
     expect crossing.retraced_year() == 1 and crossing.seconds < deadline
@@ -30,15 +30,15 @@ fn walk_again(edit crossing: Crossing, record: Record) -> List<List<Step>> {
     check_distance(crossing)
     waits.check(crossing)
     between = crossing.place_of(:weaver) - crossing.place_of(:cowherd)
-    for side, walker in crossing.walkers {
-      if between.y.abs() < 4.5 and between.xz().length() < 1.5 { is_crowded[side] = true }
-      if walker.steps > before[side] {
-        steps[side].push(Step {
-          at: crossing.flock.feet[side].planted,
-          is_crowded: is_crowded[side],
+    for lover in Lover.all {
+      if between.y.abs() < 4.5 and between.xz().length() < 1.5 { is_crowded[Int(lover)] = true }
+      if crossing.walker(lover).steps > before[Int(lover)] {
+        steps[Int(lover)].push(Step {
+          at: crossing.flock.feet[Int(lover)].planted,
+          is_crowded: is_crowded[Int(lover)],
         })
 
-        is_crowded[side] = false
+        is_crowded[Int(lover)] = false
       }
     }
   }
@@ -48,9 +48,9 @@ fn walk_again(edit crossing: Crossing, record: Record) -> List<List<Step>> {
   steps
 }
 
-fn check_followed(record: Record, walked: [List<Step>], may_swerve: Bool = false) {
-  for side, steps in walked {
-    check_route(record.route(Lover.all[side]), steps, may_swerve: may_swerve)
+fn check_followed(record: Record, walked: [List<Step>; 2], may_swerve: Bool = false) {
+  for lover in Lover.all {
+    check_route(record.route(lover), walked[Int(lover)], may_swerve: may_swerve)
   }
 }
 
@@ -78,8 +78,8 @@ test "after a reload they go back and climb the same spiral, and then walk a yea
   crossing.want_resting(each(0, 18))
   walked = walk_again(edit crossing, first)
   check_followed(first, walked)
-  for side, lover in Lover.all {
-    expect walked[side].any(step => distance(step.at, sky.bank(lover)) < 1.5)
+  for lover in Lover.all {
+    expect walked[Int(lover)].any(step => distance(step.at, sky.bank(lover)) < 1.5)
   }
 
   expect walked[0].any(step => step.at.y > 9.0) and crossing.seconds < 101.0

@@ -44,8 +44,9 @@ pub type Roster { pub readonly crews: [Crew; 2], pub readonly resting: List<Bird
 spec fn times_in(birds: [Bird], bird: Int) -> Int { birds.count(other => other == bird) }
 
 pub spec fn have_same_planks(before: Roster, after: Roster) -> Bool {
-  every side, crew in before.crews {
-    after.crews[side].birds[..after.crews[side].landed] == crew.birds[..crew.landed]
+  every lover: Lover {
+    after.crew(lover).birds[..after.crew(lover).landed]
+      == before.crew(lover).birds[..before.crew(lover).landed]
   }
 }
 
@@ -143,7 +144,7 @@ pub fn Roster.recall_one(edit self) -> Bool {
   claim @resting.size == max(old @resting.size - 1, 0)
 
   bird = @resting.pop() else return false
-  @crews[smaller_side(@crews)].birds.push(bird)
+  @crews[Int(lover_with_fewer(@crews))].birds.push(bird)
   true
 }
 
@@ -154,11 +155,11 @@ pub fn Roster.recall_earliest(edit self) {
   claim have_same_planks(old self, self)
 
   bird = @resting.remove(0)
-  @crews[smaller_side(@crews)].birds.push(bird)
+  @crews[Int(lover_with_fewer(@crews))].birds.push(bird)
 }
 
-fn smaller_side(crews: [Crew; 2]) -> Int {
-  if crews[0].birds.size <= crews[1].birds.size { 0 } else { 1 }
+fn lover_with_fewer(crews: [Crew; 2]) -> Lover {
+  if crews[0].birds.size <= crews[1].birds.size { :weaver } else { :cowherd }
 }
 
 // Moves the last bird of the other crew to this lover's, which never grows past half the flock.

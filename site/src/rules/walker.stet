@@ -109,7 +109,14 @@ pub fn Walker.hold_out_hands(edit self, is_reaching: Bool, tick: Tick) {
 }
 
 // `other` is the tip of the other bridge.
-pub fn Walker.extend(edit self, aim: Aim, swerve: Swerve, other: Point, crew: Crew, tick: Tick) -> Headway {
+pub fn Walker.extend(
+  edit self,
+  aim: Aim,
+  swerve: Swerve,
+  other: Point,
+  crew: Crew,
+  tick: Tick,
+) -> Headway {
   @keep_time(crew, tick)
   @tip.steer(aim, swerve, other, @advance)
   Headway { at: @tip.at, paces: @advance, laying: @laying, swerve }

@@ -1,5 +1,5 @@
-// Where the two bridges want to go, and when they may join. The crossing and its forecast both steer
-// by this, so that what's foreseen is what happens.
+// Where the two bridges want to go, and when they may join. The crossing and its forecast both
+// steer by this, so that what's foreseen is what happens.
 import ./geometry { Point }
 import ./retracing { Retracing }
 import ./roster { Lover }
