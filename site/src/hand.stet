@@ -1,8 +1,7 @@
 // What the pointer and the keys do to the figure.
 import extra/gestures
 import ./picture/camera { Spot, spot }
-import ./picture/pointing { Column }
-import ./rules/geometry { Point }
+import ./picture/pointing { Grip }
 import ./rules/roster { Bird, Lover }
 import ./story
 import ./viewpoint
@@ -10,29 +9,21 @@ import ./viewpoint
 // An arrow key counts as a drag of this many pixels.
 const key_stride = 40.0
 
-// A hold on one end of a bridge. The `anchor` is where that was when it was taken, so that a
-// pointer that stays still means a place that stays still. It's slack while the press may yet be a
-// click. It has a `column` while it's overhead.
-data Grip { lover: Lover, at: Spot, anchor: Point, is_slack: Bool = false, column: Column? = none }
+// The pointer's hold on a lover. It's slack while the press may yet be a click on a bird.
+data Drag { grip: Grip, is_slack: Bool }
 
-// The walker soon leaves the spot that a column stands on, and an unsteady hand mustn't lose it.
-fn Grip.moved_to(self, at: Spot) -> Grip {
-  if @column?.place_at(at) is not none { return Grip { ..self, at } }
-  column = Column(viewpoint.lens(), story.crossing, @lover)
-  Grip { ..self, at, column: if column.place_at(at) is none { none } else { column } }
-}
+// While a lover is chosen, a press anywhere leads them, and so do the arrow keys. `key_grip` is
+// where those have got to, so it goes when the choice does.
+data Choice { lover: Lover, key_grip: Grip? = none }
 
 var pointers = gestures.Pointers()
-var grip: Grip? = none
+var drag: Drag? = none
+var choice: Choice? = none
+
+pub live chosen: Lover? = @choice?.lover
 
 // The bird will have flown on by the end of a click, so it's noted at the start.
 var pressed_bird: Bird? = none
-
-// Where the arrow keys have got to, in leading the chosen lover.
-var key_grip: Grip? = none
-
-// While a lover is chosen, a press anywhere leads them, and so do the arrow keys.
-pub var chosen: Lover? = none
 
 // This is none while no mouse is over the canvas.
 var hover: Spot? = none
@@ -54,14 +45,16 @@ pub live cursor: Literal = if @pointers.count() > 0 {
 }
 
 pub fn choose(lover: Lover) {
-  @chosen = if @chosen == lover { none } else { lover }
-  @key_grip = none
+  @choice = if @chosen == lover { none } else { Choice { lover } }
 }
 
 pub fn let_go() {
-  @chosen = none
-  @key_grip = none
-  @grip = none
+  @choice = none
+  @drag = none
+}
+
+fn drop_key_grip() {
+  if edit @choice is some(choice) { choice.key_grip = none }
 }
 
 fn lover_led_from(at: Spot) -> Lover? {
@@ -76,50 +69,54 @@ fn bird_picked_from(at: Spot) -> Bird? {
   pointing.bird_at(at, viewpoint.lens(), story.crossing)
 }
 
-fn grip_on(lover: Lover) -> Grip {
-  (lens, ring) = (viewpoint.lens(), pointing.ring(story.crossing, lover))
-  Grip { lover, at: lens.see(ring)?.at else (lens.size / 2.0), anchor: ring }
+fn grip_on(lover: Lover) -> Grip { Grip(lover, viewpoint.lens(), story.crossing) }
+fn moved(grip: Grip, to: Spot) -> Grip { grip.moved_to(to, viewpoint.lens(), story.crossing) }
+
+fn pull(grip: Grip) {
+  story.lead(grip.lover, grip.lure(viewpoint.lens(), story.crossing))
 }
 
-fn pull(held: Grip) {
-  other_end = pointing.ring(story.crossing, held.lover.partner())
-  lure = pointing.lure_at(held.at, viewpoint.lens(), held.anchor, other_end, column: held.column)
-  story.lead(held.lover, lure)
-}
-
-// This is called for each frame, since a pointer that's held still sends no events.
+// This is called for each frame, since a lure wears off, and a hand that's still sends no events.
 pub fn keep_hold() {
-  if @grip is some(grip) and not grip.is_slack { pull(grip) }
+  renew_drag()
+  renew_key_grip()
+}
 
-  // The keys hold on too, until the lover is let go or the story takes the lure away.
-  held = @key_grip else return
-  match story.crossing.lure(held.lover) {
-    some(lure) => story.lead(held.lover, lure)
-    none => @key_grip = none
+// The reader can see the pointer, so the lure has to be whatever is under it now.
+fn renew_drag() {
+  if @drag is some(drag) and not drag.is_slack { pull(drag.grip) }
+}
+
+// The keys show no pointer, so their lure stays where it is in the sky, however the view moves. Nor
+// is any key held down, so they let go when the story takes that lure away, as for a meeting.
+fn renew_key_grip() {
+  lover = @choice?.key_grip?.lover else return
+  match story.crossing.lure(lover) {
+    some(lure) => story.lead(lover, lure)
+    none => drop_key_grip()
   }
 }
 
 pub fn press(event: PointerEvent) {
   if event.button != 0 { return }
   @pointers.press(event)
-  @key_grip = none
+  drop_key_grip()
   at = spot(event.x, event.y)
   @pressed_bird = bird_picked_from(at)
 
   // A second finger turns a lead into a pinch.
-  @grip = if @pointers.count() > 1 {
-    none
+  @drag = if @pointers.count() <= 1 and lover_led_from(at) is some(lover) {
+    Drag { grip: moved(grip_on(lover), at), is_slack: @chosen is none }
   } else {
-    lover_led_from(at)
-      .map(lover => Grip { ..grip_on(lover).moved_to(at), is_slack: @chosen is none })
+    none
   }
 }
 
 pub fn move(event: PointerEvent) {
   if not event.touch { @hover = spot(event.x, event.y) }
   motion = @pointers.move(event) else return
-  if @grip is some(grip) {
-    @grip = Grip { ..grip.moved_to(spot(motion.x, motion.y)), is_slack: false }
+  if @drag is some(drag) {
+    @drag = Drag { grip: moved(drag.grip, spot(motion.x, motion.y)), is_slack: false }
   } else if motion.pointer_count > 1 {
     viewpoint.zoom(motion.scale, spot(motion.x, motion.y))
   } else {
@@ -131,12 +128,12 @@ pub fn lift(event: PointerEvent) {
   is_click = @pointers.lift(event)
   if is_click and @pressed_bird is some(bird) { viewpoint.ride(bird) }
   keep_hold()
-  @grip = none
+  @drag = none
 }
 
 pub fn cancel(event: PointerEvent) {
   @pointers.cancel(event)
-  @grip = none
+  @drag = none
 }
 
 pub fn leave() { @hover = none }
@@ -147,13 +144,13 @@ pub fn roll_wheel(event: PointerEvent) {
 }
 
 pub fn push(across: F64, down: F64) {
-  drag = spot(across, down) * key_stride
-  if @chosen is some(lover) and story.crossing.are_apart() {
-    var held = @key_grip else grip_on(lover)
-    held = held.moved_to((held.at + drag).max(spot(0.0, 0.0)).min(viewpoint.lens().size))
-    pull(held)
-    @key_grip = held
+  stride = spot(across, down) * key_stride
+  if @choice is some(Choice { lover, key_grip }) and story.crossing.are_apart() {
+    before = key_grip else grip_on(lover)
+    grip = moved(before, (before.at + stride).max(spot(0.0, 0.0)).min(viewpoint.lens().size))
+    pull(grip)
+    @choice = Choice { lover, key_grip: grip }
   } else {
-    viewpoint.turn(drag)
+    viewpoint.turn(stride)
   }
 }

@@ -227,9 +227,8 @@ test "the rings stop saying it once a lover has been led astray" {
   var model = Showing(:laptop)
   watch_until(edit model, 4.0)
   for key in ["w", "up"] { tab.press(key) }
-  (hers, his) = (pointing.ring(model.crossing, :weaver), pointing.ring(model.crossing, :cowherd))
-  pointer = model.spot_of(hers) - spot(0.0, 40.0)
-  model.crossing.lead(:weaver, pointing.lure_at(pointer, model.director.lens(), hers, his))
+  ring = model.spot_of(pointing.ring(model.crossing, :weaver))
+  model.pull(model.grip(:weaver, ring - spot(0.0, 40.0)))
   watch_until(edit model, 5.0)
   expect hinted(tab, model) == Lover.all
   watch_until(edit model, 8.0)

@@ -6,7 +6,6 @@ import ../rules/sky { Lure }
 import ./bird_shape { add_magpie }
 import ./facets { Mesh }
 import ./lover_shapes { add_lover }
-import ./pointing
 import ./scenery
 import ./viewing { Screen, Showing, is_on_patch, seen_through }
 
@@ -88,11 +87,9 @@ fn Showing.watch(edit self, frames: Int) {
 
 // The pointer is held at these shares of the figure's width and height.
 fn Showing.lead(edit self, lover: Lover, shares: Spot, frames: Int) {
-  anchor = pointing.ring(@crossing, lover)
+  grip = @grip(lover, @size.times(shares))
   for _ in 0..frames {
-    other_end = pointing.ring(@crossing, lover.partner())
-    lure = pointing.lure_at(@size.times(shares), @director.lens(), anchor, other_end)
-    @crossing.lead(lover, lure)
+    @pull(grip)
     @watch(1)
   }
 }

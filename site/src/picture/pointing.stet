@@ -63,14 +63,14 @@ pub fn bird_at(pointer: Spot, lens: Lens, crossing: Crossing) -> Bird? {
 }
 
 // The air above a walker, as the picture showed it at one moment. It stays there while they climb.
-pub type Column { lens: Lens, feet: Point, bridge_height: F64 }
+type Column { lens: Lens, feet: Point, bridge_height: F64 }
 
-pub fn Column.new(lens: Lens, crossing: Crossing, lover: Lover) -> Column {
+fn Column.new(lens: Lens, crossing: Crossing, lover: Lover) -> Column {
   Column { lens, feet: crossing.place_of(lover), bridge_height: crossing.walker(lover).tip.at.y }
 }
 
 // This is none unless the pointer is overhead.
-pub fn Column.place_at(self, pointer: Spot) -> Point? {
+fn Column.place_at(self, pointer: Spot) -> Point? {
   if @lens.forward.y.abs() > steepest_look.sin() { return none }
 
   // The pointer is put on an upright wall through the feet, which faces the eye.
@@ -83,32 +83,55 @@ pub fn Column.place_at(self, pointer: Spot) -> Point? {
   point(place.x, max(place.y, @bridge_height + least_climb), place.z)
 }
 
-// A pointer has no depth, so it's taken to be as far off as `anchor`, unless it's on a cluster of
-// stars, on the end of the other bridge, or in the walker's `column`.
-pub fn lure_at(
-  pointer: Spot,
-  lens: Lens,
+// A hold on one end of a bridge, which has been taken to the spot `at`. The `anchor` is where that
+// end was at first, so that a pointer that stays still means a place that stays still. It has a
+// `column` while it's overhead.
+pub type Grip {
+  pub readonly lover: Lover,
+  pub readonly at: Spot,
   anchor: Point,
-  other_end: Point,
   column: Column? = none,
-) -> Lure {
+}
+
+// A grip starts on the lover's ring.
+pub fn Grip.new(lover: Lover, lens: Lens, crossing: Crossing) -> Grip {
+  anchor = ring(crossing, lover)
+  Grip { lover, at: lens.see(anchor)?.at else (lens.size / 2.0), anchor }
+}
+
+// The walker soon leaves the spot that a column stands on, and an unsteady hand mustn't lose it.
+pub fn Grip.moved_to(self, at: Spot, lens: Lens, crossing: Crossing) -> Grip {
+  if @column?.place_at(at) is not none { return Grip { ..self, at } }
+  column = Column(lens, crossing, @lover)
+  Grip { ..self, at, column: if column.place_at(at) is none { none } else { column } }
+}
+
+// A spot has no depth, so it means the first of these that it's on: a cluster or the other ring, a
+// place overhead, or a place about as far off as the anchor.
+pub fn Grip.lure(self, lens: Lens, crossing: Crossing) -> Lure {
+  if landmark_at(@at, lens, ring(crossing, @lover.partner())) is some(lure) { return lure }
+  place = @column?.place_at(@at) else place_beside(@anchor, @at, lens)
+  Lure { at: sky.within_bounds(place) }
+}
+
+fn landmark_at(pointer: Spot, lens: Lens, other_ring: Point) -> Lure? {
   var targets = List<Target<Lure>>()
   for cluster in Cluster.all {
     targets.push(Target { id: cluster.lure(), at: cluster.center, radius: 2.0 })
   }
 
-  targets.push(Target { id: Lure { at: other_end }, at: other_end, radius: 1.5 })
-  if nearest(targets, lens, pointer) is some(lure) { return lure }
-  if column?.place_at(pointer) is some(place) { return Lure { at: sky.within_bounds(place) } }
-  ray = lens.place_under(pointer, 1.0) - lens.eye
-  Lure { at: sky.within_bounds(at_walking_height(on_wall(ray, lens, anchor), ray)) }
+  targets.push(Target { id: Lure { at: other_ring }, at: other_ring, radius: 1.5 })
+  nearest(targets, lens, pointer)
 }
 
-// The pointer slides on a wall through `anchor`. The wall is upright, so that what's above a walker
-// on the page is overhead in the sky. It tips over to face an eye that's looking steeply.
-fn on_wall(ray: Point, lens: Lens, anchor: Point) -> Point {
+// The pointer slides on a wall through `anchor`. In a level view the wall is upright, so that
+// pointing higher leads higher. It tips over to face an eye that's looking steeply, which would
+// otherwise see it edge on. A column can't tip, so it has a wall of its own.
+fn place_beside(anchor: Point, pointer: Spot, lens: Lens) -> Point {
+  ray = lens.place_under(pointer, 1.0) - lens.eye
   normal = point(lens.forward.x, lens.forward.y.powi(5), lens.forward.z)
-  lens.eye + ray * (max((anchor - lens.eye).dot(normal), 1.0) / max(ray.dot(normal), 0.1))
+  depth = max((anchor - lens.eye).dot(normal), 1.0) / max(ray.dot(normal), 0.1)
+  at_walking_height(lens.eye + ray * depth, ray)
 }
 
 // A place that's too high or low slides along the ray, so that it stays under the pointer. A ray

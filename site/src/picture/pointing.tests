@@ -1,34 +1,54 @@
 import ../rules/geometry { distance, origin, point }
 import ../rules/workbook { Workbook }
 import ./camera { Camera, spot }
-import ./director { Director }
-import ./viewing { Screen, seen_through }
+import ./viewing { Screen, Showing, seen_through }
 
 const home = Camera {}.lens(Screen.plain.size)
-const far_end = point(-14.0, 0.0, 6.0)
 
 fn spot_of(place: Point) -> Spot { seen_through(home, place).at }
 
+// Where she's led by a grip that was taken in the middle of the sky, and has been moved to this
+// spot.
+fn lure_at(pointer: Spot) -> Lure {
+  grip = Grip { lover: :weaver, at: spot_of(origin), anchor: origin }
+  grip.moved_to(pointer, home, Crossing()).lure(home, Crossing())
+}
+
 test "a lure is under the pointer, whether that's high or low on the page" {
   pointer = spot(each(380.0, 460.0), each(150.0, 300.0, 440.0))
-  lure = lure_at(pointer, home, origin, far_end)
+  lure = lure_at(pointer)
   expect (spot_of(lure.at) - pointer).length() < 0.001
   expect lure.at.y >= 0.0
 }
 
-test "pointing above a place means overhead, so that the way there is a spiral" {
-  overhead = point(0.0, 9.0, 0.0)
-  expect distance(lure_at(spot_of(overhead), home, origin, far_end).at, overhead) < 0.3
+test "pointing above the place where a ring was taken leads higher, and not further off" {
+  above = point(0.0, 9.0, 0.0)
+  expect distance(lure_at(spot_of(above)).at, above) < 0.3
+}
+
+test "pointing above a walker means overhead, so that the way there is a spiral" {
+  var crossing = Crossing()
+  crossing.run(8.0)
+  overhead = crossing.place_of(:weaver) + up * 6.0
+  grip = Grip(:weaver, home, crossing).moved_to(spot_of(overhead), home, crossing)
+  expect distance(grip.lure(home, crossing).at, overhead) < 0.001
+
+  // Her ring is at another depth, so the same spot would otherwise mean somewhere else.
+  expect distance(Grip { ..grip, column: none }.lure(home, crossing).at, overhead) > 1.0
 }
 
 test "pointing at a cluster means going round it" {
   cluster = Cluster.all[each(0..3)]
-  expect lure_at(spot_of(cluster.center) + spot(15.0, -15.0), home, origin, far_end)
-    == cluster.lure()
+  expect lure_at(spot_of(cluster.center) + spot(15.0, -15.0)) == cluster.lure()
 }
 
 test "pointing at the other end means going to it, however near or far it is" {
-  expect lure_at(spot_of(far_end) + spot(20.0, 0.0), home, origin, far_end).at == far_end
+  var crossing = Crossing()
+  crossing.run(each(0.0, 8.0, 25.0))
+  other_end = ring(crossing, :cowherd)
+  grip =
+    Grip(:weaver, home, crossing).moved_to(spot_of(other_end) + spot(20.0, 0.0), home, crossing)
+  expect grip.lure(home, crossing).at == other_end
 }
 
 test "a walker is taken by the ring or the waist, and not from the open sky" {
@@ -68,12 +88,15 @@ test "nothing is overhead in a view that's steeper than 55 degrees" {
 test "a cluster or the other end wins over overhead" {
   var crossing = Crossing()
   crossing.run(6.0)
-  column = Column(home, crossing, :cowherd)
-  (beehive, above) = (Cluster.beehive, crossing.place_of(:cowherd) + up * 4.5)
-  expect [beehive.center, above].all(place => column.place_at(spot_of(place)) is not none)
-  expect lure_at(spot_of(beehive.center), home, origin, far_end, column: column) == beehive.lure()
-  other_end = home.place_under(spot_of(above), 55.0)
-  expect lure_at(spot_of(above), home, origin, other_end, column: column).at == other_end
+  grip = Grip(:cowherd, home, crossing)
+  on_beehive = grip.moved_to(spot_of(Cluster.beehive.center), home, crossing)
+  expect on_beehive.column is not none and on_beehive.lure(home, crossing) == Cluster.beehive.lure()
+
+  // The view is then shifted, to bring her ring under the pointer.
+  above = grip.moved_to(spot_of(crossing.place_of(:cowherd) + up * 4.5), home, crossing)
+  other_end = ring(crossing, :weaver)
+  shifted = Lens { ..home, eye: home.eye + other_end - home.place_under(above.at, 55.0) }
+  expect above.column is not none and above.lure(shifted, crossing).at == other_end
 }
 
 type Tenths = Int where 0 <= it <= 250
@@ -92,25 +115,20 @@ test "a hold above a walker's head answers question 7.2, at any time and from an
   is_phone: Bool,
 ) {
   set_time_limit(4m)
-  size = if is_phone { Screen.phone.size } else { Screen.laptop.size }
-  var crossing = Crossing(), director = Director(), workbook = Workbook()
-  director.glide(size, 0.0, crossing)
-  director.turn(spot(F64(turn.0), F64(turn.1)), crossing)
-  crossing.run(F64(when) / 10.0)
-  director.glide(size, 10.0, crossing)
+  var showing = Showing(if is_phone { :phone } else { :laptop }), workbook = Workbook()
+  showing.director.turn(spot(F64(turn.0), F64(turn.1)), showing.crossing)
+  showing.crossing.run(F64(when) / 10.0)
+  showing.director.glide(showing.size, 10.0, showing.crossing)
 
-  lens = director.lens()
-  place = crossing.place_of(lover) + up * (F64(height) / 10.0) + lens.right * (F64(aside) / 10.0)
-  pointer = seen_through(lens, place).at
-  (anchor, column) = (ring(crossing, lover), Column(lens, crossing, lover))
+  offset = up * (F64(height) / 10.0) + showing.director.lens().right * (F64(aside) / 10.0)
+  grip = showing.grip(lover, showing.spot_of(showing.crossing.place_of(lover) + offset))
   for _ in 0..300 {
-    other_end = ring(crossing, lover.partner())
-    lure = lure_at(pointer, director.lens(), anchor, other_end, column: column)
+    lure = grip.lure(showing.director.lens(), showing.crossing)
+    other_end = ring(showing.crossing, lover.partner())
     if lure.at == other_end or Cluster.all.any(cluster => cluster.lure() == lure) { return }
-    crossing.lead(lover, lure)
-    crossing.run(0.1)
-    director.glide(size, 0.1, crossing)
-    workbook.watch(crossing, none, [])
+    showing.crossing.lead(lover, lure)
+    showing.next_frame(seconds: 0.1)
+    workbook.watch(showing.crossing, none, [])
     if workbook.answered.has(:spiral) { break }
   }
 

@@ -1,9 +1,11 @@
 // The sizes of sky that the tests use, and ways of looking at one.
 import ../rules/crossing { Crossing }
 import ../rules/geometry { Point }
+import ../rules/roster { Lover }
 import ./camera { Lens, Seen, Spot, spot }
 import ./director { Director }
 import ./facets { Patch }
+import ./pointing { Grip }
 
 // The page has the `phone` and `laptop` sizes in windows of 390 and 1,280 by 800 pixels. The
 // `plain` one is for figures that are worked out by hand.
@@ -45,3 +47,12 @@ pub fn Showing.next_frame(edit self, seconds: F64 = 0.05) {
 }
 
 pub fn Showing.spot_of(self, place: Point) -> Spot { seen_through(@director.lens(), place).at }
+
+// Takes a lover's ring to this spot.
+pub fn Showing.grip(self, lover: Lover, at: Spot) -> Grip {
+  Grip(lover, @director.lens(), @crossing).moved_to(at, @director.lens(), @crossing)
+}
+
+pub fn Showing.pull(edit self, grip: Grip) {
+  @crossing.lead(grip.lover, grip.lure(@director.lens(), @crossing))
+}
