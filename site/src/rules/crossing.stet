@@ -54,10 +54,10 @@ pub type Crossing {
 }
   claim @magpies.size == 28
   // Each walker walks on their own bridge, and is on it from the first step that they count.
-  claim every lover: Lover {
-    @walkers[Int(lover)].lover == lover
-      and @walkers[Int(lover)].steps >= 0
-      and (@walkers[Int(lover)].steps > 0) == @flock.feet[Int(lover)].has_left_bank
+  claim every side in 0..2 {
+    Int(@walkers[side].lover) == side
+      and @walkers[side].steps >= 0
+      and (@walkers[side].steps > 0) == @flock.feet[side].has_left_bank
   }
   // The lovers never pass through each other.
   claim keep_their_distance(@walkers[0].place(@flock), @walkers[1].place(@flock))

@@ -24,10 +24,8 @@ pub type Flock {
   claim @places.size == flock_size
   claim every place in @places { is_in_sky(place) }
   // From the first step on, a walker's planted foot is exactly where a plank of their bridge is.
-  claim every lover: Lover {
-    if @feet[Int(lover)].has_left_bank {
-      @feet[Int(lover)].planted == @places[@roster.crews[Int(lover)].birds[0]]
-    }
+  claim every side in 0..2 {
+    if @feet[side].has_left_bank { @feet[side].planted == @places[@roster.crews[side].birds[0]] }
   }
 
 fn is_in_sky(place: Point) -> Bool {

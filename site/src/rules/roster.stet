@@ -44,9 +44,8 @@ pub type Roster { pub readonly crews: [Crew; 2], pub readonly resting: List<Bird
 spec fn times_in(birds: [Bird], bird: Int) -> Int { birds.count(other => other == bird) }
 
 pub spec fn have_same_planks(before: Roster, after: Roster) -> Bool {
-  every lover: Lover {
-    after.crew(lover).birds[..after.crew(lover).landed]
-      == before.crew(lover).birds[..before.crew(lover).landed]
+  every side, crew in before.crews {
+    after.crews[side].birds[..after.crews[side].landed] == crew.birds[..crew.landed]
   }
 }
 
