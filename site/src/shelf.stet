@@ -32,28 +32,7 @@ fn is_waiting() -> Bool {
 // This can't be left to the next frame, since a tab that's behind another gets none.
 fn hear_other_tab() {
   @saved = read(Storage.get(:local, key))
-  if is_waiting() {
-    _ = enter_after(_ => {})
-  }
-}
-
-// Changes the newest almanac that any tab has saved. If the browser won't save the change, it isn't
-// made, and this returns false.
-fn change(make_change: fn(edit Almanac)) -> Bool {
-  loop {
-    text = Storage.get(:local, key)
-    @saved = read(text)
-    var changed = copy @almanac
-    make_change(edit changed)
-    if changed == @almanac { return true }
-    if @is_unreadable and not Storage.set(:local, "{key}.unread", text) { return false }
-    if Storage.set_if_unchanged(:local, key, text, json.encode(changed)) {
-      @saved = changed
-      return true
-    }
-
-    if Storage.get(:local, key) == text { return false }
-  }
+  if is_waiting() { try_to_enter() }
 }
 
 // This is called for each frame.
@@ -61,32 +40,51 @@ pub fn keep_up() {
   if story.crossing.act != :festival or not story.crossing.was_led {
     @fate = none
   } else if @fate is none {
-    _ = enter_after(_ => {})
+    try_to_enter()
   }
+}
+
+fn try_to_enter() { @fate = change(enter_crossing) else :not_saved }
+
+fn enter_crossing(edit almanac: Almanac) -> Fate {
+  if almanac.enter(Record(story.crossing)) { :entered(almanac.last_year) } else { :no_room }
 }
 
 // Returns false if the browser wouldn't save.
-fn enter_after(make_room: fn(edit Almanac)) -> Bool {
-  var has_room = false
-  is_saved = change((edit almanac) => {
-    make_room(edit almanac)
-    has_room = almanac.enter(Record(story.crossing))
-  })
+pub fn remove(year: Int) -> Bool {
+  // A crossing that's waiting is entered in the same save, so that no other tab takes its place.
+  if is_waiting() {
+    outcome = change((edit almanac) => {
+      almanac.remove(year)
+      enter_crossing(edit almanac)
+    })
 
-  @fate = if not is_saved {
-    :not_saved
-  } else if has_room {
-    :entered(@almanac.last_year)
-  } else {
-    :no_room
+    @fate = outcome else :not_saved
+    if outcome is not none { return true }
   }
 
-  is_saved
+  // A browser that had no room for that may still save the removal by itself.
+  change((edit almanac) => almanac.remove(year)) is not none
 }
 
-// Returns false if the browser wouldn't save. A crossing that's waiting is entered in the same
-// save, so that no other tab takes its place.
-pub fn remove(year: Int) -> Bool {
-  (is_waiting() and enter_after((edit almanac) => almanac.remove(year)))
-    or change((edit almanac) => almanac.remove(year))
+// Changes the newest almanac that any tab has saved, and returns what `make_change` did for that
+// one. If the browser won't save the change, it isn't made, and this is none.
+fn change<T>(make_change: fn(edit Almanac) -> T) -> T? {
+  loop {
+    text = Storage.get(:local, key)
+    @saved = read(text)
+    var changed = copy @almanac
+    outcome = make_change(edit changed)
+    if changed == @almanac { return outcome }
+    if @is_unreadable and not Storage.set(:local, "{key}.unread", text) { return none }
+    if Storage.set_if_unchanged(:local, key, text, json.encode(changed)) {
+      @saved = changed
+      return outcome
+    }
+
+    // A save fails in the same way if the browser refuses it, and if another tab got in first. Only
+    // the other tab would have changed the text, and only then is it worth starting again.
+    was_refused = Storage.get(:local, key) == text
+    if was_refused { return none }
+  }
 }
