@@ -1,7 +1,7 @@
 // A magpie, folded as if from paper.
 import ../rules/geometry { Point }
 import ../rules/magpie { Magpie }
-import ./facets { Facet, Frame, Mesh }
+import ./facets { Edge, Facet, Frame, Mesh }
 import ./inks { Ink }
 
 // A bird's place is the middle of its back, since that's where a foot comes down. `sheen` is
@@ -62,15 +62,16 @@ fn add_plump_side(edit mesh: Mesh, frame: Frame, side: F64, sheen: Ink) {
   mesh.triangle(elbow, flank, rump, sheen)
   mesh.triangle(belly, flank, rump, :black)
 
-  // White that was in shade would be taken for the paper.
-  for (a, b, c, tone) in [
-    (shoulder, saddle, wrist, 1.0),
-    (saddle, elbow, wrist, 1.0),
-    (saddle, rump, elbow, 0.9),
-    (wrist, flank, breast, 1.0),
-    (breast, flank, belly, 0.9),
+  // White that was in shade would be taken for the paper, so it keeps its tone. The brightest
+  // stands out by itself, and only what's a little duller needs an outline.
+  for (a, b, c, tone, edge) in [
+    (shoulder, saddle, wrist, 1.0, Edge.bare),
+    (saddle, elbow, wrist, 1.0, Edge.bare),
+    (saddle, rump, elbow, 0.9, Edge.inked),
+    (wrist, flank, breast, 1.0, Edge.bare),
+    (breast, flank, belly, 0.9, Edge.inked),
   ] {
-    mesh.facets.push(Facet { a, b, c, ink: :white, tone })
+    mesh.facets.push(Facet { a, b, c, ink: :white, tone, edge })
   }
 }
 
@@ -120,10 +121,22 @@ fn add_wing(edit mesh: Mesh, frame: Frame, side: F64, magpie: Magpie, sheen: Ink
   trailing = hip + arm * inner - chord * 0.1
   tip = wrist + hand * (1.38 - inner) - chord * 0.25
   feather = trailing + hand * (0.5 - 0.2 * flatness) + chord * 0.05
-  mesh.triangle(shoulder, wrist, hip, if magpie.is_flat() { :ochre } else { :black })
-  mesh.triangle(hip, wrist, trailing, if magpie.is_flat() { :ochre } else { sheen })
-  mesh.triangle(wrist, feather, trailing, if magpie.is_flat() { sheen } else { :white })
+  if magpie.is_flat() {
+    add_board(edit mesh, shoulder, wrist, hip)
+    add_board(edit mesh, hip, wrist, trailing)
+    mesh.triangle(wrist, feather, trailing, sheen)
+  } else {
+    mesh.triangle(shoulder, wrist, hip, :black)
+    mesh.triangle(hip, wrist, trailing, sheen)
+    mesh.triangle(wrist, feather, trailing, :white)
+  }
+
   mesh.triangle(wrist, tip, feather, :black)
+}
+
+// The walkways need an edge, to stand out from the banks, which are ochre too.
+fn add_board(edit mesh: Mesh, a: Point, b: Point, c: Point) {
+  mesh.facets.push(Facet { a, b, c, ink: :ochre, edge: :pale })
 }
 
 // The direction of a wing that's raised by `angle`, and swung back along the body as it folds.

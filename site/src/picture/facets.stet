@@ -6,11 +6,14 @@ import ./inks { Ink }
 
 const sunlight = point(-0.55, 0.72, 0.42)
 
-// A facet with a `tone` keeps that shade, and any other is lit by the way that it faces.
-pub data Facet { a: Point, b: Point, c: Point, ink: Ink, tone: F64? = none }
+// An `inked` edge is a thin black line, and a `pale` one is a broad margin that goes under the
+// cast.
+pub type Edge = bare | inked | pale
 
-// A facet as it lands on the paper. `color` is a position in the palette. White needs an outline
-// to stand out from the paper, unless it's kept at its brightest.
+// A facet with a `tone` keeps that shade, and any other is lit by the way that it faces.
+pub data Facet { a: Point, b: Point, c: Point, ink: Ink, tone: F64? = none, edge: Edge = :bare }
+
+// A facet as it lands on the paper. `color` is a position in the palette.
 pub data Patch { a: Spot, b: Spot, c: Spot, depth: F64, color: Int, is_outlined: Bool }
 
 pub data Mesh { facets: List<Facet> = [] }
@@ -35,8 +38,9 @@ pub fn Frame.place(self, ahead: F64, above: F64, aside: F64 = 0.0) -> Point {
   @at + @forward * ahead + @upward * above + @right * aside
 }
 
+// White needs an outline, to stand out from the paper.
 pub fn Mesh.triangle(edit self, a: Point, b: Point, c: Point, ink: Ink) {
-  @facets.push(Facet { a, b, c, ink })
+  @facets.push(Facet { a, b, c, ink, edge: if ink == :white { :inked } else { :bare } })
 }
 
 pub fn Mesh.quad(edit self, a: Point, b: Point, c: Point, d: Point, ink: Ink) {
@@ -89,7 +93,12 @@ pub fn Mesh.flattened(self, lens: Lens) -> List<Patch> {
   @facets.filter_map(facet => facet.patch(lens))
 }
 
-// The same, with the furthest first, so that nearer ones are painted over them.
+// Just those of them that have a pale edge.
+pub fn Mesh.pale_edged(self, lens: Lens) -> List<Patch> {
+  @facets.filter_map(facet => if facet.edge == :pale { facet.patch(lens) } else { none })
+}
+
+// All that can be seen, with the furthest first, so that nearer ones are painted over them.
 pub fn Mesh.back_to_front(self, lens: Lens) -> List<Patch> {
   var patches = @flattened(lens)
   patches.sort_with((a, b) => a.depth > b.depth)
@@ -105,7 +114,7 @@ fn Facet.patch(self, lens: Lens) -> Patch? {
     c: c.at,
     depth: a.depth + b.depth + c.depth,
     color,
-    is_outlined: @ink == :white and @tone != 1.0,
+    is_outlined: @edge == :inked,
   }
 }
 

@@ -33,9 +33,10 @@ pub fn paint(
   if old_routes is some(routes) { chart.draw_old_routes(pen, lens, routes) }
   chart.draw_routes(pen, lens, crossing)
   chart.draw_speed_lines(pen, lens, crossing)
-  edge_patches(pen, boards(crossing).flattened(lens))
+  mesh = cast(lens, crossing, ridden)
+  edge_patches(pen, mesh.pale_edged(lens))
   draw_labels(pen, lens, labels)
-  fill_patches(pen, cast(lens, crossing, ridden).back_to_front(lens))
+  fill_patches(pen, mesh.back_to_front(lens))
   for lover in Lover.all { handles.draw_leash(pen, lens, crossing, lover) }
   match ridden {
     some(bird) => handles.single_out(pen, lens, crossing, bird)
@@ -59,19 +60,6 @@ fn paint_ground(pen: Pen, lens: Lens, seconds: F64) {
 
 // From underneath, the loom and the ox are behind their banks, and not among the cast.
 fn is_under_banks(lens: Lens) -> Bool { lens.eye.y < 0.0 }
-
-// The walkways need an edge, to stand out from the banks, which are ochre too.
-fn boards(crossing: Crossing) -> Mesh {
-  var mesh = Mesh {}
-  for bird, magpie in crossing.magpies {
-    if magpie.is_flat() {
-      add_magpie(edit mesh, crossing.flock.places[bird], magpie, :teal)
-    }
-  }
-
-  mesh.facets.retain(facet => facet.ink == :ochre)
-  mesh
-}
 
 // Every magpie is drawn in every frame, whatever its job.
 fn cast(lens: Lens, crossing: Crossing, ridden: Bird?) -> Mesh {

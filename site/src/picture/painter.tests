@@ -76,6 +76,7 @@ test "wherever a bridge goes, its planks are broad ochre boards, and no other bi
       add_magpie(edit mesh, place, crossing.magpies[bird], :teal)
       ochre = mesh.facets.filter(facet => facet.ink == :ochre).sum(area)
       expect if is_plank { ochre > 0.9 } else { ochre == 0.0 }
+      expect mesh.facets.all(facet => (facet.edge == :pale) == (facet.ink == :ochre))
     }
   }
 }
