@@ -38,7 +38,7 @@ fn add_perched(edit mesh: Mesh, frame: Frame, sheen: Ink) {
 
   (root, widest) = (frame.place(-0.55, -0.3), frame.place(-1.5, -0.56))
   mesh.tube(root, widest, 0.08 * size, 0.15 * size, sheen, sides: 3)
-  mesh.tube(widest, frame.place(-1.76, -0.63), -0.15 * size, 0.0, sheen, sides: 3)
+  mesh.cap(widest, frame.place(-1.76, -0.63), 0.15 * size, sheen, 3)
 }
 
 // From the top down, there's a black back, a white shoulder, a folded wing and a white belly.

@@ -53,7 +53,8 @@ pub fn Mesh.strip(edit self, points: [Point], ink: Ink) {
   for n in 2..points.size { @triangle(points[n - 2], points[n - 1], points[n], ink) }
 }
 
-// An open tube, whose radius goes from `start` to `end`. It's a cone if `end` is 0.
+// An open tube, whose radius goes from `start` to `end`. It's a cone if `end` is 0. Its sides are
+// triangles, so the corners at its far end lie between those at its near one.
 pub fn Mesh.tube(
   edit self,
   from: Point,
@@ -63,16 +64,7 @@ pub fn Mesh.tube(
   ink: Ink,
   sides: Int = 4,
 ) {
-  axis = (to - from).normalize_or_zero()
-
-  // Nothing in the figure lines up with this slanted direction for long.
-  across = axis.cross(point(0.48, 0.6, 0.64)).normalize_or_zero()
-  over = axis.cross(across)
-  spokes = List.filled_by(2 * sides + 2, n => {
-    angle = F64(n) * tau / F64(2 * sides)
-    across * angle.cos() + over * angle.sin()
-  })
-
+  spokes = spokes_round(to - from, sides)
   for n in 0..2 * sides by 2 {
     (corner, peak) = (from + spokes[n + 2] * start, to + spokes[n + 1] * end)
     @triangle(from + spokes[n] * start, corner, peak, ink)
@@ -80,12 +72,36 @@ pub fn Mesh.tube(
   }
 }
 
+// A cone that closes the far end of a tube, and has its corners in the same places. With an odd
+// number of sides, those are just opposite the corners of the near end.
+pub fn Mesh.cap(edit self, from: Point, to: Point, radius: F64, ink: Ink, sides: Int) {
+  require sides % 2 == 1
+
+  spokes = spokes_round(to - from, sides)
+  for n in 0..2 * sides by 2 {
+    @triangle(from - spokes[n] * radius, from - spokes[n + 2] * radius, to, ink)
+  }
+}
+
+// The directions from a tube's axis to the corners of its near end and its far end, by turns.
+fn spokes_round(length: Point, sides: Int) -> List<Point> {
+  axis = length.normalize_or_zero()
+
+  // Nothing in the figure lines up with this slanted direction for long.
+  across = axis.cross(point(0.48, 0.6, 0.64)).normalize_or_zero()
+  over = axis.cross(across)
+  List.filled_by(2 * sides + 2, n => {
+    angle = F64(n) * tau / F64(2 * sides)
+    across * angle.cos() + over * angle.sin()
+  })
+}
+
 // A rounded lump, which reaches from `center` to plus and minus `half`.
 pub fn Mesh.gem(edit self, center: Point, half: Point, radius: F64, ink: Ink) {
   (low, high) = (center - half * 0.45, center + half * 0.45)
   @tube(low, center - half, radius, 0.0, ink, sides: 5)
   @tube(low, high, radius, radius, ink, sides: 5)
-  @tube(high, center + half, -radius, 0.0, ink, sides: 5)
+  @cap(high, center + half, radius, ink, 5)
 }
 
 // The facets that can be seen, in the order in which they were added.

@@ -1,3 +1,4 @@
+import ../rules/geometry { distance, origin }
 import ./camera { Camera }
 import ./viewing { Screen }
 
@@ -20,4 +21,15 @@ test "the underside of a facet is in shadow" {
   var mesh = Mesh {}
   mesh.add_tile(0.0, :teal)
   expect mesh.flattened(lens_from(-0.5))[0].color == Ink.teal.shade(0.14)
+}
+
+test "a cap has its corners on those at the far end of its tube" {
+  var tube = Mesh {}, cap = Mesh {}
+  sides = each(3, 5)
+  tube.tube(origin, up, 0.2, 0.5, :black, sides: sides)
+  cap.cap(up, up * 2.0, 0.5, :black, sides)
+  expect cap.facets.size == sides
+  for facet in cap.facets {
+    expect tube.facets.any(other => distance(other.c, facet.a) < 1e-9)
+  }
 }
