@@ -17,6 +17,9 @@ pub const cruising_speed = 16.0
 // the bridge even when that's seen end on.
 const lanes = [-2.8, 2.8, -3.8, 3.8]
 
+// Perched birds all face within 0.12 radians of one bearing, so that neighbors don't run together.
+const perch_bearings = [-0.7, 0.7, -0.95, 0.95].map(skew => 0.5 + 0.12 * skew)
+
 const wake_length = 14
 const wake_gap_seconds = 0.06
 
@@ -43,10 +46,16 @@ pub type Magpie {
   wake_seconds: F64 = 0.0,
   // How far to one side of the bridge it flies its laps.
   lane: F64,
+  perch_bearing: F64,
 }
 
 pub fn Magpie.new(number: Int, bearing: F64) -> Magpie {
-  Magpie { bearing, wingbeat: F64(number) * 2.4, lane: lanes[number % lanes.size] }
+  Magpie {
+    bearing,
+    wingbeat: F64(number) * 2.4,
+    lane: lanes[number % lanes.size],
+    perch_bearing: perch_bearings[number % perch_bearings.size],
+  }
 }
 
 pub fn Magpie.is_flat(self) -> Bool { @flatness > 0.5 }
@@ -117,7 +126,7 @@ pub fn Magpie.hold_still(edit self, along: Point, tick: Tick) {
 }
 
 pub fn Magpie.perch(edit self, velocity: Point, tick: Tick) {
-  @lean(turn_between(@bearing, 0.5 + @lane * 0.03), 0.65, tick)
+  @lean(turn_between(@bearing, @perch_bearing), 0.65, tick)
   @work_wings(velocity, 0.0, 1.0, tick)
 }
 
