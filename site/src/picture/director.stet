@@ -25,12 +25,12 @@ pub type Director {
   shown: Camera? = none,
   // This goes from 0 to 1 after a large change of view, which needs a gentler glide.
   settled: F64 = 1.0,
-  // This goes from 0 to 1 and back, as the camera goes round to see the lovers meet.
-  interest: F64 = 0.0,
-  // So does this, as it comes closer, unless a bird is too far off for that.
-  nearness: F64 = 0.0,
-  // If the reader turns or zooms in meanwhile, it leans in from there, and still pulls back.
-  was_moved_leaning: Bool = false,
+  // This goes from 0 to 1 and back, as the camera goes round to see the lovers meet from the side.
+  gone_round: F64 = 0.0,
+  // So does this, as it comes in for a close-up, unless a bird is too far off for that.
+  come_in: F64 = 0.0,
+  // If the reader turns or zooms in meanwhile, it comes in from there, and still pulls back.
+  was_moved_at_meeting: Bool = false,
   // This is under 1 while the picture is shrunk, to keep a magpie from leaving it.
   framing: F64 = 1.0,
   // Magpies may leave the picture only while this is over 0. A close view that the reader asks for
@@ -52,7 +52,7 @@ pub fn Director.turn(edit self, drag: Spot, crossing: Crossing) {
     ride.seat = ride.seat.turned(drag)
   } else {
     Camera { bearing, pitch, .. } = @wanted(crossing)
-    @was_moved_leaning = @is_leaning()
+    @was_moved_at_meeting = @is_attending_meeting()
     @chosen = Camera { ..@asked(), bearing, pitch }.turned(drag)
   }
 }
@@ -65,7 +65,7 @@ pub fn Director.zoom(edit self, factor: F64, about: Spot, crossing: Crossing) {
     ride.seat.zoom = ride.seat.zoomed(factor, about, @size).zoom
   } else {
     from = Camera { ..@wanted(crossing), zoom: @asked().zoom }
-    @was_moved_leaning = @is_leaning() and factor >= 1.0
+    @was_moved_at_meeting = @is_attending_meeting() and factor >= 1.0
     @chosen = from.zoomed(factor, about, @size)
   }
 }
@@ -74,14 +74,17 @@ pub fn Director.zoom(edit self, factor: F64, about: Spot, crossing: Crossing) {
 fn Director.asked(self) -> Camera { @chosen else Camera.fitting(@size) }
 fn Director.asked_zoom(self) -> F64 { @ride?.seat.zoom else @asked().zoom }
 
-// This goes from 0 at the opening view's zoom to 1 at a quarter closer.
-fn Director.closeness(self, zoom: F64) -> F64 {
+// The leeway that a zoom earns goes from 0 at the opening view's to 1 at a quarter closer.
+fn Director.leeway_for(self, zoom: F64) -> F64 {
   opening = Camera.fitting(@size).zoom
   if zoom <= opening { 0.0 } else { eased((zoom / opening - 1.0) / 0.25) }
 }
 
-// Whether the view is close for the lovers' sake, and not by the reader's choice.
-fn Director.is_leaning(self) -> Bool { @interest > 0.0 and (@chosen is none or @was_moved_leaning) }
+// Whether the camera is attending to the meeting, however close it has come. It doesn't if the
+// reader had chosen a view beforehand.
+fn Director.is_attending_meeting(self) -> Bool {
+  @gone_round > 0.0 and (@chosen is none or @was_moved_at_meeting)
+}
 
 pub fn Director.ride_with(edit self, choice: Bird?, crossing: Crossing) {
   @settled = 0.0
@@ -118,12 +121,12 @@ pub fn Director.glide(edit self, size: Spot, seconds: F64, crossing: Crossing) {
 
   @resize(size)
   @settled = min(@settled + seconds / 1.5, 1.0)
-  @leeway = max(@leeway - seconds / 2.0, @closeness(@asked_zoom()))
-  @nearness = lean(@nearness, calls_for_close_up(crossing), seconds)
+  @leeway = max(@leeway - seconds / 2.0, @leeway_for(@asked_zoom()))
+  @come_in = ramp(@come_in, calls_for_close_up(crossing), seconds)
 
   // Short bridges are soon walked, so the camera may still be on its way round when they meet.
-  @interest = lean(@interest, are_meeting(crossing, 1.5), seconds)
-  if @interest == 0.0 { @was_moved_leaning = false }
+  @gone_round = ramp(@gone_round, are_meeting(crossing, 1.5), seconds)
+  if @gone_round == 0.0 { @was_moved_at_meeting = false }
 
   var shown = @shown else @wanted(crossing)
   if edit @ride is some(ride) {
@@ -151,24 +154,24 @@ fn Director.resize(edit self, size: Spot) {
 // it doesn't pulse with each lap. The reader's own close view is left as it is.
 fn Director.frame_flock(edit self, shown: Camera, seconds: F64, crossing: Crossing) {
   full = shown.lens(@size)
-  closeness = min(@closeness(shown.zoom), @leeway)
+  usable_leeway = min(@leeway_for(shown.zoom), @leeway)
   places = crossing.flock.places
   soon = List.filled_by(places.size, bird => places[bird] + crossing.magpies[bird].velocity * 0.3)
-  goal = allowed_framing(full, soon, closeness)
-  rate = if goal < @framing { 3.0 } else { 0.3 + 10.0 * closeness }
+  goal = allowed_framing(full, soon, usable_leeway)
+  rate = if goal < @framing { 3.0 } else { 0.3 + 10.0 * usable_leeway }
   @framing += (goal - @framing) * catch_up(rate, seconds)
 
   // Easing can fall behind a quick bird, or a quick turn of the sky.
-  @framing = min(@framing, allowed_framing(full, places, closeness))
+  @framing = min(@framing, allowed_framing(full, places, usable_leeway))
   lens = Lens { ..full, focal: full.focal * @framing }
   is_wide = shown.zoom <= Camera.fitting(@size).zoom
   @framed = if is_wide or @leeway == 0.0 { lens.taking_in(places) } else { lens }
 }
 
-// This goes from what would take in all the places up to 1, as `closeness` goes from 0 to 1.
-fn allowed_framing(full: Lens, places: [Point], closeness: F64) -> F64 {
+// This goes from what would take in all the places up to 1, as `leeway` goes from 0 to 1.
+fn allowed_framing(full: Lens, places: [Point], leeway: F64) -> F64 {
   needed = full.taking_in(places).focal / full.focal
-  needed + (1.0 - needed) * closeness
+  needed + (1.0 - needed) * leeway
 }
 
 fn Director.wanted(self, crossing: Crossing) -> Camera {
@@ -181,18 +184,18 @@ fn Director.wanted(self, crossing: Crossing) -> Camera {
     }
   }
 
-  if @chosen is some(chosen) and not @was_moved_leaning { return chosen }
+  if @chosen is some(chosen) and not @was_moved_at_meeting { return chosen }
   var wide = @asked()
   close = close_up(crossing, wide)
-  wide.approach(Camera { ..wide, bearing: close.bearing, pitch: close.pitch }, eased(@interest))
-  wide.approach(Camera { ..wide, focus: close.focus, zoom: close.zoom }, eased(@nearness))
+  wide.approach(Camera { ..wide, bearing: close.bearing, pitch: close.pitch }, eased(@gone_round))
+  wide.approach(Camera { ..wide, focus: close.focus, zoom: close.zoom }, eased(@come_in))
   Camera { bearing, pitch, .. } = @chosen else return wide
   Camera { ..wide, bearing, pitch }
 }
 
-// Leaning in takes two and a half seconds, and so does pulling back.
-fn lean(amount: F64, is_inward: Bool, seconds: F64) -> F64 {
-  (amount + (if is_inward { seconds } else { -seconds }) / 2.5).clamp(0.0, 1.0)
+// It takes two and a half seconds to go from 0 to 1, and as long to come back.
+fn ramp(amount: F64, is_rising: Bool, seconds: F64) -> F64 {
+  (amount + (if is_rising { seconds } else { -seconds }) / 2.5).clamp(0.0, 1.0)
 }
 
 fn are_meeting(crossing: Crossing, lingering_seconds: F64) -> Bool {

@@ -131,7 +131,7 @@ test "a reader who zooms in gets as close as they asked, and the flock is back w
   showing.watch(40)
 }
 
-test "the camera leans in to see the lovers meet, and pulls back even if the sky is turned then" {
+test "the camera comes in to see the lovers meet, and pulls back even if the sky is turned then" {
   var showing = Showing(:phone)
   opening = showing.scale()
   showing.crossing.bring_together()
@@ -210,7 +210,7 @@ test "a reader who ends up no closer than they began sees the whole flock, whate
   set_time_limit(120s)
   var showing = Showing(screen), zoomed_by = 1.0
 
-  // This starts as the camera is leaning in.
+  // This starts as the camera is coming in.
   showing.crossing.bring_together()
   for _ in 0..161 { showing.next_frame() }
   for (look, frames) in looks {
