@@ -1,7 +1,7 @@
 // A magpie, folded as if from paper.
 import ../rules/geometry { Point }
 import ../rules/magpie { Magpie }
-import ./facets { Edge, Facet, Frame, Mesh }
+import ./facets { Facet, Frame, Mesh }
 import ./inks { Ink }
 
 // A bird's place is the middle of its back, since that's where a foot comes down. `sheen` is
@@ -61,18 +61,21 @@ fn add_plump_side(edit mesh: Mesh, frame: Frame, side: F64, sheen: Ink) {
   mesh.triangle(wrist, elbow, flank, :black)
   mesh.triangle(elbow, flank, rump, sheen)
   mesh.triangle(belly, flank, rump, :black)
+  add_bright_white(edit mesh, shoulder, saddle, wrist)
+  add_bright_white(edit mesh, saddle, elbow, wrist)
+  add_dull_white(edit mesh, saddle, rump, elbow)
+  add_bright_white(edit mesh, wrist, flank, breast)
+  add_dull_white(edit mesh, breast, flank, belly)
+}
 
-  // White that was in shade would be taken for the paper, so it keeps its tone. The brightest
-  // stands out by itself, and only what's a little duller needs an outline.
-  for (a, b, c, tone, edge) in [
-    (shoulder, saddle, wrist, 1.0, Edge.bare),
-    (saddle, elbow, wrist, 1.0, Edge.bare),
-    (saddle, rump, elbow, 0.9, Edge.inked),
-    (wrist, flank, breast, 1.0, Edge.bare),
-    (breast, flank, belly, 0.9, Edge.inked),
-  ] {
-    mesh.facets.push(Facet { a, b, c, ink: :white, tone, edge })
-  }
+// White that was in shade would be taken for the paper, so these two keep their tones. The brighter
+// stands out by itself, and only the duller needs an outline.
+fn add_bright_white(edit mesh: Mesh, a: Point, b: Point, c: Point) {
+  mesh.facets.push(Facet { a, b, c, ink: :white, tone: 1.0 })
+}
+
+fn add_dull_white(edit mesh: Mesh, a: Point, b: Point, c: Point) {
+  mesh.facets.push(Facet { a, b, c, ink: :white, tone: 0.9, edge: :inked })
 }
 
 fn add_flank(edit mesh: Mesh, frame: Frame, side: F64) {

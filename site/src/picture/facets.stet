@@ -14,7 +14,7 @@ pub type Edge = bare | inked | pale
 pub data Facet { a: Point, b: Point, c: Point, ink: Ink, tone: F64? = none, edge: Edge = :bare }
 
 // A facet as it lands on the paper. `color` is a position in the palette.
-pub data Patch { a: Spot, b: Spot, c: Spot, depth: F64, color: Int, is_outlined: Bool }
+pub data Patch { a: Spot, b: Spot, c: Spot, depth: F64, color: Int, edge: Edge }
 
 pub data Mesh { facets: List<Facet> = [] }
 
@@ -109,14 +109,10 @@ pub fn Mesh.flattened(self, lens: Lens) -> List<Patch> {
   @facets.filter_map(facet => facet.patch(lens))
 }
 
-// Just those of them that have a pale edge.
-pub fn Mesh.pale_edged(self, lens: Lens) -> List<Patch> {
-  @facets.filter_map(facet => if facet.edge == :pale { facet.patch(lens) } else { none })
-}
+pub fn Mesh.back_to_front(self, lens: Lens) -> List<Patch> { furthest_first(@flattened(lens)) }
 
-// All that can be seen, with the furthest first, so that nearer ones are painted over them.
-pub fn Mesh.back_to_front(self, lens: Lens) -> List<Patch> {
-  var patches = @flattened(lens)
+// In this order, nearer patches are painted over those behind them.
+pub fn furthest_first(take patches: List<Patch>) -> List<Patch> {
   patches.sort_with((a, b) => a.depth > b.depth)
   patches
 }
@@ -124,14 +120,8 @@ pub fn Mesh.back_to_front(self, lens: Lens) -> List<Patch> {
 fn Facet.patch(self, lens: Lens) -> Patch? {
   (a, b, c) = (try lens.see(@a), try lens.see(@b), try lens.see(@c))
   color = @ink.shade(@tone else @light(lens.eye))
-  Patch {
-    a: a.at,
-    b: b.at,
-    c: c.at,
-    depth: a.depth + b.depth + c.depth,
-    color,
-    is_outlined: @edge == :inked,
-  }
+  depth = a.depth + b.depth + c.depth
+  Patch { a: a.at, b: b.at, c: c.at, depth, color, edge: @edge }
 }
 
 // How well lit the side that faces the eye is, from 0 to 1.

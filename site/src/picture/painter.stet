@@ -6,7 +6,7 @@ import ../rules/roster { Bird, Lover }
 import ./bird_shape { add_magpie }
 import ./camera { Lens }
 import ./chart
-import ./facets { Mesh }
+import ./facets { Mesh, furthest_first }
 import ./handles
 import ./inks
 import ./labels { Labels }
@@ -33,10 +33,10 @@ pub fn paint(
   if old_routes is some(routes) { chart.draw_old_routes(pen, lens, routes) }
   chart.draw_routes(pen, lens, crossing)
   chart.draw_speed_lines(pen, lens, crossing)
-  mesh = cast(lens, crossing, ridden)
-  edge_patches(pen, mesh.pale_edged(lens))
+  patches = cast(lens, crossing, ridden).flattened(lens)
+  edge_patches(pen, patches)
   draw_labels(pen, lens, labels)
-  fill_patches(pen, mesh.back_to_front(lens))
+  fill_patches(pen, furthest_first(patches))
   for lover in Lover.all { handles.draw_leash(pen, lens, crossing, lover) }
   match ridden {
     some(bird) => handles.single_out(pen, lens, crossing, bird)

@@ -40,16 +40,17 @@ pub fn fill_patches(pen: Pen, patches: [Patch]) {
     pen.line_to(patch.b.x, patch.b.y)
     pen.line_to(patch.c.x, patch.c.y)
     pen.fill()
-    if patch.is_outlined {
+    if patch.edge == :inked {
       pen.close_path()
       pen.stroke()
     }
   }
 }
 
-// What's left showing, once the patches are filled, is a pale edge round them all.
+// What's left showing, once the patches are filled, is a pale edge round those that have one.
 pub fn edge_patches(pen: Pen, patches: [Patch]) {
   for patch in patches {
+    if patch.edge != :pale { continue }
     pen.begin_path()
     for corner in [patch.a, patch.b, patch.c] { pen.line_to(corner.x, corner.y) }
     pen.close_path()
